@@ -1,0 +1,75 @@
+import random
+
+fn Counts.count_of(self, key: Key) -> Int { @slots[find_slot(@slots, key)].count }
+
+fn expect_same(counts: Counts, model: [Key]) {
+  distinct = Set.of(model)
+  var pairs = 0
+  for key in distinct {
+    count = model.count(other => other == key)
+    expect counts.count_of(key) == count
+    pairs += count * (count - 1) / 2
+  }
+
+  expect counts.pairs == pairs and counts.size == distinct.size
+
+  // Every other slot is just as it was when the table was made, so there are no markers.
+  expect counts.slots.count(slot => slot != empty) == distinct.size
+}
+
+// A low limit keeps the table small, where keys often collide and wrap around. A high one grows it.
+test "it agrees with a plain list" (seed: u32) {
+  var rng = random.new(seed), counts = Counts.new(), model = List<Key>()
+  limit = each(4, 40)
+  for _ in 0..200 {
+    if model.size == limit or (model.size > 0 and rng.below(3) == 0) {
+      counts.remove(model.swap_remove(rng.below(model.size)))
+    } else {
+      key = Key { group: u32(rng.below(3)), sequence: u64(rng.below(12)) }
+      counts.add(key)
+      model.push(key)
+    }
+
+    expect_same(counts, model)
+  }
+}
+
+// Returns the nth key whose search starts at this slot of a new table.
+fn key_with_home(home: Int, n: Int) -> Key {
+  keys = List.filled_by(400, i => Key { group: 0, sequence: u64(i) })
+  keys.filter(key => home_slot(key, initial_slots - 1) == home)[n]
+}
+
+test "closing a gap hides no key, however four keys crowd around the table's end" {
+  homes = [14, 15, 0, 1]
+  choices = homes.map(home => List.filled_by(4, n => key_with_home(home, n)))
+  for pattern in 0..256 {
+    keys = List.filled_by(4, n => choices[(pattern >> (2 * n)) & 3][n])
+    for removed in 0..4 {
+      var counts = Counts.new(), model = copy keys
+      for key in keys { counts.add(key) }
+      counts.remove(model.remove(removed))
+      expect counts.slots.size == initial_slots
+      expect_same(counts, model)
+    }
+  }
+}
+
+test "keys that come and go leave the table as good as new" {
+  var counts = Counts.new()
+  for n in 0..10_000 {
+    key = Key { group: 7, sequence: u64(n) }
+    counts.add(key)
+    counts.remove(key)
+  }
+
+  expect counts == Counts.new()
+}
+
+test "the key of all zeros isn't mistaken for an empty slot" {
+  var counts = Counts.new()
+  key = Key { group: 0, sequence: 0 }
+  counts.add(key)
+  counts.add(key)
+  expect_same(counts, [key, key])
+}
