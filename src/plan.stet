@@ -1,0 +1,197 @@
+// A relay as its planner describes it, and the reader of that description.
+//
+// A fork's branches are shared out among the places where the stages visit it. The reader makes
+// sure that every such share gives a team the same legs: each branch is run equally often, and
+// always between the same two checkpoints.
+
+// A position in `Plan.names`.
+pub type Checkpoint = u32
+
+pub type Step =
+  | checkpoint(Checkpoint)
+  | visit(Int)  // a position in `Plan.visits`
+
+// A place where a stage takes one branch of a fork.
+pub data Visit { fork: Int, stage: Int, step: Int }
+
+// Its visits are positions in `Plan.visits`. A branch with no checkpoints is a direct leg.
+pub data Fork { name: Text, branches: List<List<Checkpoint>>, visits: List<Int> }
+
+pub type Plan {
+  pub readonly teams: Size = 0,
+  pub readonly names: List<Text> = [],
+  pub readonly forks: List<Fork> = [],
+  pub readonly stages: List<List<Step>> = [],
+  // They're in running order, stage by stage.
+  pub readonly visits: List<Visit> = [],
+}
+
+// It has no line number if something is missing from the plan as a whole.
+pub data PlanError { line: Int?, message: Text }
+
+type Meaning = checkpoint(Checkpoint) | fork(Int)
+
+type Reader {
+  plan: Plan = Plan {},
+  meanings: Map<Text, Meaning> = Map(),
+  fork_lines: List<Int> = [],
+  line: Int = 0,
+}
+
+pub fn parse(text: Str) -> Plan {
+  var reader = Reader {}
+  for line in text.trim_prefix("\u{feff}").lines() {
+    reader.line += 1
+    (content, _) = line.cut('#')
+    reader.read_line(content)
+  }
+
+  if reader.plan.teams == 0 {
+    fail PlanError { line: none, message: "the plan has no teams line" }
+  }
+
+  if reader.plan.stages.is_empty() {
+    fail PlanError { line: none, message: "the plan has no stage" }
+  }
+
+  for index, fork in reader.plan.forks {
+    if reader.plan.unfairness(fork) is some(message) {
+      fail PlanError { line: reader.fork_lines[index], message }
+    }
+  }
+
+  reader.plan
+}
+
+fn Reader.read_line(edit self, line: Str) {
+  words = line.words().list()
+  keyword = words.first() else return
+  match keyword {
+    "teams" => @read_teams(words[1..])
+    "checkpoints" => @read_checkpoints(words[1..])
+    "fork" => @read_fork(line.trim().trim_prefix("fork"))
+    "stage" => @read_stage(words[1..])
+    else => fail @error("expected teams, checkpoints, fork or stage, but found {keyword}")
+  }
+}
+
+fn Reader.read_teams(edit self, words: [Str]) {
+  if @plan.teams != 0 { fail @error("the number of teams is given twice") }
+  if words is [word] and word.to_int() is some(number) and Size.of(number) is some(teams) {
+    @plan.teams = teams
+  }
+
+  if @plan.teams == 0 { fail @error("expected a number of teams, of 1 or more") }
+}
+
+fn Reader.read_checkpoints(edit self, names: [Str]) {
+  for name in names {
+    checkpoint = Checkpoint.of(@plan.names.size) else fail @error("there are too many checkpoints")
+    @declare(name, :checkpoint(checkpoint))
+    @plan.names.push(name)
+  }
+}
+
+fn Reader.read_fork(edit self, text: Str) {
+  (name, some(list)) = text.cut(':') else fail @error("expected fork NAME: BRANCH | BRANCH")
+  @declare(name.trim(), :fork(@plan.forks.size))
+  branches = list.split('|').map(branch => @read_branch(branch.words().list()))
+  if branches.size < 2 { fail @error("a fork needs at least two branches") }
+  @plan.forks.push(Fork { name: name.trim(), branches, visits: [] })
+  @fork_lines.push(@line)
+}
+
+fn Reader.read_branch(self, names: [Str]) -> List<Checkpoint> {
+  if names.is_empty() { fail @error("a branch is empty: write - for a direct leg") }
+  if names is ["-"] { return [] }
+  names.map(name => match @meaning_of(name) {
+    :checkpoint(checkpoint) => checkpoint
+    :fork(_) => fail @error("a branch can't contain the fork {name}")
+  })
+}
+
+fn Reader.read_stage(edit self, names: [Str]) {
+  if names.size < 2 { fail @error("a stage needs at least a start and a finish") }
+  var steps = List<Step>()
+  for step, name in names {
+    match @meaning_of(name) {
+      :checkpoint(checkpoint) => {
+        if steps.last() == :checkpoint(checkpoint) {
+          fail @error("a leg goes from {name} to itself")
+        }
+
+        steps.push(:checkpoint(checkpoint))
+      }
+      :fork(fork) => {
+        if step == 0 or step == names.size - 1 or steps[step - 1] is :visit(_) {
+          fail @error("fork {name} needs a checkpoint on each side")
+        }
+
+        steps.push(:visit(@plan.visits.size))
+        @plan.forks[fork].visits.push(@plan.visits.size)
+        @plan.visits.push(Visit { fork, stage: @plan.stages.size, step })
+      }
+    }
+  }
+
+  @plan.stages.push(steps)
+}
+
+fn Reader.declare(edit self, name: Str, meaning: Meaning) {
+  if not is_name(name) { fail @error("\"{name}\" can't be a name") }
+  if @meanings.has(name) { fail @error("{name} is declared twice") }
+  @meanings[name] = meaning
+}
+
+fn Reader.meaning_of(self, name: Str) -> Meaning {
+  @meanings.get(name) else fail @error("{name} isn't a checkpoint or fork from an earlier line")
+}
+
+fn Reader.error(self, message: Str) -> PlanError { PlanError { line: @line, message } }
+
+fn is_name(word: Str) -> Bool {
+  not word.is_empty()
+    and word != "-"
+    and word.char_list().all(c => not (c is '|' | ':' or c.is_space() or c.is_unsafe_to_print()))
+}
+
+// Says why the fork's branches can't be shared out among its visits, if they can't.
+fn Plan.unfairness(self, fork: Fork) -> Text? {
+  first = fork.visits.first() else return "no stage visits fork {fork.name}"
+  if fork.visits.size % fork.branches.size != 0 {
+    visits = fork.visits.size.with_noun("visit", "visits")
+    return "the {fork.branches.size} branches of fork {fork.name} can't be run equally in {visits}"
+  }
+
+  for visit in fork.visits {
+    if @ends(visit) != @ends(first) {
+      return "fork {fork.name} goes {@describe_ends(first)}, but {@describe_ends(visit)}"
+    }
+  }
+
+  (from, to) = @ends(first)
+  for branch in fork.branches {
+    path = [from] + branch + [to]
+    for i in 1..path.size {
+      if path[i - 1] == path[i] {
+        return "a leg of fork {fork.name} goes from {@names[path[i]]} to itself"
+      }
+    }
+  }
+
+  none
+}
+
+// Returns the checkpoints just before and just after a visit.
+fn Plan.ends(self, visit: Int) -> (Checkpoint, Checkpoint) {
+  place = @visits[visit]
+  steps = @stages[place.stage]
+  (:checkpoint(from), :checkpoint(to)) = (steps[place.step - 1], steps[place.step + 1])
+    else panic("a visit has a checkpoint on each side")
+  (from, to)
+}
+
+fn Plan.describe_ends(self, visit: Int) -> Text {
+  (from, to) = @ends(visit)
+  "from {@names[from]} to {@names[to]} on stage {@visits[visit].stage + 1}"
+}

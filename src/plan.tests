@@ -1,0 +1,84 @@
+const heading = "teams 2\ncheckpoints S F a b c\n"
+
+fn refusal(text: Str) -> Text {
+  _ = parse(text) catch e { return "{e.line else 0}: {e.message}" }
+  "accepted"
+}
+
+// The rest starts on line 3.
+fn refusal_after_heading(rest: Str) -> Text { refusal(heading + rest) }
+
+test "it reads checkpoints, forks and stages" {
+  plan = parse(heading + "fork X: a b|-  # a comment\n\nstage S X c F\n  stage\tS X c\n")
+  expect plan.teams == 2 and plan.names == ["S", "F", "a", "b", "c"]
+  expect plan.forks == [Fork { name: "X", branches: [[2, 3], []], visits: [0, 1] }]
+  expect plan.stages[0] == [:checkpoint(0), :visit(0), :checkpoint(4), :checkpoint(1)]
+  expect plan.visits == [Visit { fork: 0, stage: 0, step: 1 }, Visit { fork: 0, stage: 1, step: 1 }]
+}
+
+test "it reads a file that was saved on Windows" {
+  plan = parse("\u{feff}teams 1\r\ncheckpoints Start\r\ncheckpoints Mål\r\nstage Start Mål\r\n")
+  expect plan.names == ["Start", "Mål"]
+}
+
+test refusal {
+  ""                           => "0: the plan has no teams line"
+  "teams 2"                    => "0: the plan has no stage"
+  "teams 0"                    => "1: expected a number of teams, of 1 or more"
+  "teams -3"                   => "1: expected a number of teams, of 1 or more"
+  "teams 2 3"                  => "1: expected a number of teams, of 1 or more"
+  "teams 99999999999999999999" => "1: expected a number of teams, of 1 or more"
+  "teams 2\nteams 2"           => "2: the number of teams is given twice"
+  "team 2"                     => "1: expected teams, checkpoints, fork or stage, but found team"
+  "checkpoints a a"            => "1: a is declared twice"
+  "checkpoints -"              => "1: \"-\" can't be a name"
+  "checkpoints a|b"            => "1: \"a|b\" can't be a name"
+  "checkpoints a\u{1b}"        => "1: \"a\u{1b}\" can't be a name"
+}
+
+test refusal_after_heading {
+  "fork X a | b"                 => "3: expected fork NAME: BRANCH | BRANCH"
+  "fork : a | b"                 => "3: \"\" can't be a name"
+  "fork X Y: a | b"              => "3: \"X Y\" can't be a name"
+  "fork a: b | c"                => "3: a is declared twice"
+  "fork X: a"                    => "3: a fork needs at least two branches"
+  "fork X: a |"                  => "3: a branch is empty: write - for a direct leg"
+  "fork X: a | X"                => "3: a branch can't contain the fork X"
+  "stage S"                      => "3: a stage needs at least a start and a finish"
+  "stage S d F"                  => "3: d isn't a checkpoint or fork from an earlier line"
+  "stage S a a F"                => "3: a leg goes from a to itself"
+  "fork X: a | b\nstage X F"     => "4: fork X needs a checkpoint on each side"
+  "fork X: a | b\nstage S X"     => "4: fork X needs a checkpoint on each side"
+  "fork X: a | b\nstage S X X F" => "4: fork X needs a checkpoint on each side"
+}
+
+// The fork is on line 3.
+fn fork_refusal(branches: Str, stages: [Str]) -> Text {
+  refusal_after_heading("fork X: {branches}\n" + stages.map(steps => "stage {steps}\n").join(""))
+}
+
+test "a fork has to give every team the same legs" {
+  expect fork_refusal("a | b", ["S F"]) == "3: no stage visits fork X"
+  expect fork_refusal("a | b", ["S X F"])
+    == "3: the 2 branches of fork X can't be run equally in 1 visit"
+  expect fork_refusal("a | b", ["S X F", "S X F", "S X F"])
+    == "3: the 2 branches of fork X can't be run equally in 3 visits"
+  expect fork_refusal("a | b", ["S X F", "S c X F"])
+    == "3: fork X goes from S to F on stage 1, but from c to F on stage 2"
+  expect fork_refusal("a | b", ["S X F", "S X c F"])
+    == "3: fork X goes from S to F on stage 1, but from S to c on stage 2"
+  expect fork_refusal("a | b", ["S X F", "S X F", "S X F", "S X F"]) == "accepted"
+}
+
+test "a fork may loop back to where it started, but not without a checkpoint between" {
+  expect fork_refusal("a | b", ["S c X c X c F"]) == "accepted"
+  expect fork_refusal("a | -", ["S c X c X c F"]) == "3: a leg of fork X goes from c to itself"
+  expect fork_refusal("a | b F", ["S X F", "S X F"]) == "3: a leg of fork X goes from F to itself"
+}
+
+test "damaged text is read or refused, and never causes a panic" (position: u8, new_byte: u8?) {
+  var input = copy (heading + "fork X: a b | -\nstage S X c F\nstage S X c\n").bytes
+  index = Int(position) % input.size
+  if new_byte is some(byte) { input[index] = byte } else { input.truncate(index) }
+  expect not refusal(input.utf8_lossy()).is_empty()
+}
