@@ -4,6 +4,9 @@
 // sure that every such share gives a team the same legs: each branch is run equally often, and
 // always between the same two checkpoints.
 
+// The table's counts have 32 bits, so a relay can't have more passes of a checkpoint than this.
+const max_passes = 0xffff_ffff
+
 // A position in `Plan.names`.
 pub type Checkpoint = u32
 
@@ -60,7 +63,21 @@ pub fn parse(text: Str) -> Plan {
     }
   }
 
+  most_teams = max_passes / reader.plan.passes_per_team()
+  if reader.plan.teams > most_teams {
+    fail PlanError { line: none, message: "these stages allow at most {most_teams} teams" }
+  }
+
   reader.plan
+}
+
+// Returns how many times a team passes a checkpoint, over all of its stages.
+fn Plan.passes_per_team(self) -> Int {
+  on_branches = @forks.sum(fork => {
+    fork.branches.sum(branch => branch.size) * (fork.visits.size / fork.branches.size)
+  })
+
+  @stages.sum(steps => steps.size) - @visits.size + on_branches
 }
 
 fn Reader.read_line(edit self, line: Str) {

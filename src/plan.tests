@@ -76,6 +76,13 @@ test "a fork may loop back to where it started, but not without a checkpoint bet
   expect fork_refusal("a | b F", ["S X F", "S X F"]) == "3: a leg of fork X goes from F to itself"
 }
 
+test "a relay has to fit in the table's counts" {
+  // A team passes 4 + 3 checkpoints.
+  rest = "\ncheckpoints S F a b c\nfork X: a b | c\nstage S X F\nstage S X F"
+  expect refusal("teams 613566756" + rest) == "accepted"
+  expect refusal("teams 613566757" + rest) == "0: these stages allow at most 613566756 teams"
+}
+
 test "damaged text is read or refused, and never causes a panic" (position: u8, new_byte: u8?) {
   var input = copy (heading + "fork X: a b | -\nstage S X c F\nstage S X c\n").bytes
   index = Int(position) % input.size

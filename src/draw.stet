@@ -1,0 +1,42 @@
+// Which branch each team takes at each visit to a fork.
+import random
+import ./plan { Checkpoint, Plan }
+
+// A position in `Fork.branches`.
+pub type Pick = u32
+
+// Each team has a row of picks, with one for each of the plan's visits.
+pub type Draw { picks: List<Pick>, row_size: Size }
+
+// Deals each fork's branches to each team in a random order.
+pub fn Draw.deal(plan: Plan, edit rng: random.Rng) -> Draw {
+  row_size = plan.visits.size
+  var picks = List.filled(plan.teams * row_size, Pick(0))
+  for fork in plan.forks {
+    var deck = List.filled_by(fork.visits.size, n => Pick(n % fork.branches.size))
+    for team in 0..plan.teams {
+      rng.shuffle(edit deck)
+      for n, visit in fork.visits { picks[team * row_size + visit] = deck[n] }
+    }
+  }
+
+  Draw { picks, row_size }
+}
+
+pub inline fn Draw.row(self, team: Int) -> [Pick] {
+  @picks[team * @row_size..(team + 1) * @row_size]
+}
+
+// Returns the checkpoints that a team's runner passes on a stage.
+pub fn Draw.course(self, plan: Plan, team: Int, stage: Int) -> List<Checkpoint> {
+  row = @row(team)
+  var course = List<Checkpoint>()
+  for step in plan.stages[stage] {
+    match step {
+      :checkpoint(checkpoint) => course.push(checkpoint)
+      :visit(visit) => course.extend(plan.forks[plan.visits[visit].fork].branches[row[visit]])
+    }
+  }
+
+  course
+}
