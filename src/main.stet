@@ -4,11 +4,14 @@ import random
 import system
 import ./draw { Draw }
 import ./plan { PlanError }
-import ./report
+import ./report { Report }
+
+type Length = Size where it >= 2, "a sequence has at least 2 checkpoints"
 
 // Assigns the forks of an orienteering relay, so that it's hard to follow a rival.
 data Options {
   file: cli.FileOrDash?,  // the plan, or else standard input
+  length: Length = 3,     // count sequences of N checkpoints
   seed: Int = 1,          // another seed gives another draw
 }
 
@@ -31,7 +34,8 @@ fn main() -> u8 {
 
   var rng = random.new(options.seed)
   dealt = Draw.deal(relay, edit rng)
-  io.with_stdout(add => report.write(relay, dealt, add)) catch e {
+  results = Report.new(relay, dealt, options.length)
+  io.with_stdout(add => results.write(add)) catch e {
     return report_error(3, "the output is incomplete: {e}")
   }
 

@@ -37,6 +37,42 @@ test "every team runs exactly the legs of the plan" (seed: u32) with scenarios {
   })
 }
 
+fn sequences_of(course: [Text], length: Int) -> List<Text> {
+  List.filled_by(max(course.size - length + 1, 0), at => course[at..at + length].join(" "))
+}
+
+// The model compares each runner with each rival, one sequence at a time.
+test "the reported overlaps equal a fresh count from the printed courses" (seed: u32)
+    with scenarios {
+  sample = samples.sample(seed)
+  length = 2 + Int(seed) % 4
+  with_tool(() => {
+    output = run_command("--seed {seed} --length {length}", input: sample.text).stdout
+    var expected = List<Text>(), total = 0
+    for stage in 1..=sample.stages {
+      runners = List.filled_by(sample.teams, team => {
+        sequences_of(printed_course(output, team + 1, stage), length)
+      })
+
+      for sequence in Set.of(runners.flatten()) {
+        passes = runners.map(runner => runner.count(other => other == sequence))
+        var overlap = 0
+        for team in 0..sample.teams {
+          for rival in 0..team { overlap += passes[team] * passes[rival] }
+        }
+
+        line = "stage {stage}: {sequence}: run {passes.sum()} times, overlap {overlap}"
+        if overlap > 0 { expected.push(line) }
+        total += overlap
+      }
+    }
+
+    listed = output.lines().filter(line => line.starts_with("stage ")).map(line => "{line}")
+    expect listed.sorted() == expected.sorted()
+    expect output.ends_with("\nTotal overlap: {total}\n")
+  })
+}
+
 test "a small relay, from a file or from standard input" with scenarios {
   expected = """
     Courses
@@ -44,6 +80,13 @@ test "a small relay, from a file or from standard input" with scenarios {
     team 1 stage 2 [A.2]: S 32 33 F
     team 2 stage 1 [A.1]: S 31 F
     team 2 stage 2 [A.2]: S 32 33 F
+
+    Shared sequences of 3 checkpoints
+    stage 1: S 31 F: run 2 times, overlap 1
+    stage 2: S 32 33: run 2 times, overlap 1
+    stage 2: 32 33 F: run 2 times, overlap 1
+
+    Total overlap: 3
 
     """
   with_tool(() => {
@@ -71,7 +114,7 @@ test "a missing file and a wrong option exit with 2" with scenarios {
   with_tool(() => {
     expect run_command("x")
       == CommandResult { exit_code: 2, stderr: "forks: \"x\": no such file or folder\n" }
-    expect run_command("plan --seed x").exit_code == 2
+    expect run_command(each("plan --seed x", "plan --length 1")).exit_code == 2
   })
 }
 
