@@ -34,7 +34,7 @@ pub fn Draw.course(self, plan: Plan, team: Int, stage: Int) -> List<Checkpoint> 
   for step in plan.stages[stage] {
     match step {
       :checkpoint(checkpoint) => course.push(checkpoint)
-      :visit(visit) => course.extend(plan.forks[plan.visits[visit].fork].branches[row[visit]])
+      :visit(visit) => course.extend(plan.branch(visit, row[visit]))
     }
   }
 

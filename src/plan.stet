@@ -29,6 +29,11 @@ pub type Plan {
   pub readonly visits: List<Visit> = [],
 }
 
+// Returns the checkpoints on one branch of the fork that a visit is to.
+pub inline fn Plan.branch(self, visit: Int, branch: Int) -> [Checkpoint] {
+  @forks[@visits[visit].fork].branches[branch]
+}
+
 // It has no line number if something is missing from the plan as a whole.
 pub data PlanError { line: Int?, message: Text }
 
