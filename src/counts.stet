@@ -52,6 +52,11 @@ pub inline fn Counts.remove(edit self, key: Key) {
   }
 }
 
+// Returns every count that isn't zero, so that two tables can be compared whatever their layout.
+pub fn Counts.to_map(self) -> Map<Key, u32> {
+  Map.of(@slots.filter(slot => slot.count != 0), slot => (slot.key(), slot.count))
+}
+
 fn Counts.grow(edit self) {
   var larger = List.filled(2 * @slots.size, empty)
   for slot in @slots {

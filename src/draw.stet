@@ -27,6 +27,11 @@ pub inline fn Draw.row(self, team: Int) -> [Pick] {
   @picks[team * @row_size..(team + 1) * @row_size]
 }
 
+// Exchanges a team's branches at two visits. They have to be visits to the same fork.
+pub inline fn Draw.swap(edit self, team: Int, first: Int, second: Int) {
+  @picks.swap(team * @row_size + first, team * @row_size + second)
+}
+
 // Returns the checkpoints that a team's runner passes on a stage.
 pub fn Draw.course(self, plan: Plan, team: Int, stage: Int) -> List<Checkpoint> {
   row = @row(team)
