@@ -2,9 +2,12 @@ import cli
 import io
 import random
 import system
+import ./balancer { Balancer }
 import ./draw { Draw }
 import ./plan { PlanError }
 import ./report { Report }
+import ./search
+import ./sequences { Packing, TooLong }
 
 type Length = Size where it >= 2, "a sequence has at least 2 checkpoints"
 
@@ -12,6 +15,7 @@ type Length = Size where it >= 2, "a sequence has at least 2 checkpoints"
 data Options {
   file: cli.FileOrDash?,  // the plan, or else standard input
   length: Length = 3,     // count sequences of N checkpoints
+  rounds: Size = 200,     // try N swaps for each fork on each runner's course
   seed: Int = 1,          // another seed gives another draw
 }
 
@@ -32,9 +36,16 @@ fn main() -> u8 {
     return report_error(1, if line is some(number) { "line {number}: {message}" } else { message })
   }
 
+  packing = Packing.new(relay.names.size, options.length) catch TooLong { longest } {
+    return report_error(2, "with {relay.names.size} checkpoints, --length can be at most {longest}")
+  }
+
   var rng = random.new(options.seed)
-  dealt = Draw.deal(relay, edit rng)
-  results = Report.new(relay, dealt, options.length)
+  var balancing = Balancer.new(relay, packing, Draw.deal(relay, edit rng))
+  search.run(edit balancing, relay, options.rounds, edit rng)
+
+  results = Report.new(relay, balancing.draw, options.length)
+  if results.overlap() != balancing.overlap() { panic("the table disagrees with a fresh count") }
   io.with_stdout(add => results.write(add)) catch e {
     return report_error(3, "the output is incomplete: {e}")
   }

@@ -73,20 +73,52 @@ test "the reported overlaps equal a fresh count from the printed courses" (seed:
   })
 }
 
+fn total_overlap(arguments: Str, input: Str) -> Int {
+  (_, total) = run_command(arguments, input: input).stdout.trim().cut_last(' ')
+  total?.to_int() else panic("the last word is the total")
+}
+
+test "more rounds never make the overlap worse" (seed: u32) with scenarios {
+  text = samples.sample(seed).text
+  with_tool(() => {
+    totals = [0, 1, 2, 10].map(rounds => total_overlap("--seed {seed} --rounds {rounds}", text))
+    expect totals.reversed().is_sorted()
+  })
+}
+
+// At best, two teams take each branch on each stage, and share its one sequence: 3 * 3 pairs.
+test "it spreads teams evenly over a fork" with scenarios {
+  text = "teams 6\ncheckpoints S F a b c\nfork X: a | b | c\n" + "stage S X F\n".repeat(3)
+  with_tool(() => { expect total_overlap("--seed {each(1..=5)}", text) == 9 })
+}
+
+test "it gives four teams the four ways through two forks" with scenarios {
+  text = "teams 4\ncheckpoints S M F a b c d\nfork X: a | b\nfork Y: c | d\n"
+    + "stage S X M Y F\n".repeat(2)
+  with_tool(() => {
+    expect total_overlap("--seed {each(1..=5)} --length 5", text) == 0
+  })
+}
+
+test "the most shared sequences are listed first" with scenarios {
+  text = "teams 4\ncheckpoints S M F a b\nfork X: a | b\n" + "stage S X M F\n".repeat(2)
+  with_tool(() => {
+    output = run_command("--length 2", input: text).stdout
+    expect output.contains("2 checkpoints\nstage 1: M F: run 4 times, overlap 6\nstage 1: S ")
+  })
+}
+
 test "a small relay, from a file or from standard input" with scenarios {
   expected = """
     Courses
-    team 1 stage 1 [A.1]: S 31 F
-    team 1 stage 2 [A.2]: S 32 33 F
+    team 1 stage 1 [A.2]: S 32 33 F
+    team 1 stage 2 [A.1]: S 31 F
     team 2 stage 1 [A.1]: S 31 F
     team 2 stage 2 [A.2]: S 32 33 F
 
     Shared sequences of 3 checkpoints
-    stage 1: S 31 F: run 2 times, overlap 1
-    stage 2: S 32 33: run 2 times, overlap 1
-    stage 2: 32 33 F: run 2 times, overlap 1
 
-    Total overlap: 3
+    Total overlap: 0
 
     """
   with_tool(() => {
@@ -114,7 +146,11 @@ test "a missing file and a wrong option exit with 2" with scenarios {
   with_tool(() => {
     expect run_command("x")
       == CommandResult { exit_code: 2, stderr: "forks: \"x\": no such file or folder\n" }
-    expect run_command(each("plan --seed x", "plan --length 1")).exit_code == 2
+    expect run_command(each("plan --seed x", "plan --length 1", "plan --rounds -1")).exit_code == 2
+    expect run_command("plan --length 22") == CommandResult {
+      exit_code: 2,
+      stderr: "forks: with 5 checkpoints, --length can be at most 21\n",
+    }
   })
 }
 
