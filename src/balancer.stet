@@ -24,6 +24,16 @@ inline fn Passes.remove(edit self, groups: Groups, sequence: u64) {
   if groups.runner is some(group) { @by_runner.remove(Key { group, sequence }) }
 }
 
+fn Passes.keep(edit self) {
+  @by_stage.keep()
+  @by_runner.keep()
+}
+
+fn Passes.roll_back(edit self) {
+  @by_stage.roll_back()
+  @by_runner.roll_back()
+}
+
 pub type Balancer {
   plan: read Plan,
   packing: Packing,
@@ -33,12 +43,14 @@ pub type Balancer {
 }
 
 pub fn Balancer.new(plan: Plan, packing: Packing, take draw: Draw) -> Balancer {
+  // A swap adds at most two courses' worth of sequences.
+  room = 2 * longest_course(plan)
   var balancer = Balancer {
     plan,
     packing,
     stage_may_repeat: List.filled_by(plan.stages.size, stage => may_repeat(plan, stage)),
     draw,
-    passes: Passes { by_stage: Counts.new(), by_runner: Counts.new() },
+    passes: Passes { by_stage: Counts.new(room), by_runner: Counts.new(room) },
   }
 
   for team in 0..plan.teams {
@@ -46,6 +58,7 @@ pub fn Balancer.new(plan: Plan, packing: Packing, take draw: Draw) -> Balancer {
       groups = balancer.groups(team, stage)
       course = balancer.draw.course(plan, team, stage)
       packing.each_in_course(course, sequence => balancer.passes.add(groups, sequence))
+      balancer.passes.keep()
     }
   }
 
@@ -69,10 +82,12 @@ pub fn Balancer.try_swap(edit self, team: Int, first: Int, second: Int) -> Bool 
   around_second = @packing.surroundings(@plan, @draw.row(team), second)
   @recount(team, first, around_first, a, b)
   @recount(team, second, around_second, b, a)
-  if @overlap() <= overlap_before { return true }
+  if @overlap() <= overlap_before {
+    @passes.keep()
+    return true
+  }
 
-  @recount(team, second, around_second, a, b)
-  @recount(team, first, around_first, b, a)
+  @passes.roll_back()
   @draw.swap(team, first, second)
   false
 }
@@ -89,6 +104,20 @@ inline fn Balancer.groups(self, team: Int, stage: Int) -> Groups {
     stage: u32(stage),
     runner: if @stage_may_repeat[stage] { u32(team * @plan.stages.size + stage) } else { none },
   }
+}
+
+fn longest_course(plan: Plan) -> Int {
+  longest_branches = plan.forks.map(fork => fork.branches.map(branch => branch.size).max() else 0)
+  var longest = 0
+  for steps in plan.stages {
+    size = steps.sum(step => {
+      if step is :visit(visit) { longest_branches[plan.visits[visit].fork] } else { 1 }
+    })
+
+    longest = max(longest, size)
+  }
+
+  longest
 }
 
 // A runner can only repeat a sequence by leaving some checkpoint twice. A wrong true just costs

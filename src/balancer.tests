@@ -26,7 +26,7 @@ test "a swap is kept unless it raises the overlap, and a rejected one changes no
   for _ in 0..30 {
     team = rng.below(relay.teams)
     visits = rng.sample(relay.forks[rng.below(relay.forks.size)].visits, 2)
-    (draw_before, counts_before) = (balancer.draw, balancer.all_counts())
+    (draw_before, counts_before) = (balancer.draw, balancer.passes)
     var swapped = copy draw_before
     swapped.swap(team, visits[0], visits[1])
 
@@ -34,7 +34,7 @@ test "a swap is kept unless it raises the overlap, and a rejected one changes no
     expect kept
       == (plain_overlap(relay, swapped, length) <= plain_overlap(relay, draw_before, length))
     expect balancer.draw == if kept { swapped } else { draw_before }
-    if not kept { expect balancer.all_counts() == counts_before }
+    if not kept { expect balancer.passes == counts_before }
 
     expect balancer.all_counts() == Balancer.new(relay, packing, balancer.draw).all_counts()
     expect balancer.overlap() == plain_overlap(relay, balancer.draw, length)

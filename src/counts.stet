@@ -17,39 +17,71 @@ type Slot { sequence: u64, group: u32, count: u32 }
 
 const empty = Slot { sequence: 0, group: 0, count: 0 }
 
+// What a slot held before it was written.
+type Undo { at: Int, slot: Slot }
+
 pub type Counts {
   slots: List<Slot>,
   // The number of keys whose count isn't zero.
-  pub readonly size: Size,
+  pub readonly size: Size = 0,
   // The sum of n * (n - 1) / 2 over all counts n: the pairs of equal keys that the table holds.
-  pub readonly pairs: Int,
+  pub readonly pairs: Int = 0,
+  room: Size,
+  // These lead back to the table as it was at the last `keep`.
+  journal: List<Undo> = [],
+  kept_size: Size = 0,
+  kept_pairs: Int = 0,
 } where slots.size.is_power_of_two()
 
-pub fn Counts.new() -> Counts {
-  Counts { slots: List.filled(initial_slots, empty), size: 0, pairs: 0 }
+// Growing would move the slots that the journal names, so it waits for a `keep`. Up to `room` new
+// keys can be added between one `keep` and the next.
+pub fn Counts.new(room: Size) -> Counts {
+  var counts = Counts { slots: List.filled(initial_slots, empty), room }
+  counts.keep()
+  counts
 }
 
 // Adds one to the key's count.
 pub inline fn Counts.add(edit self, key: Key) {
+  if @size == @slots.size - 1 { panic("the table was given too little room") }
   at = find_slot(@slots, key)
   count = @slots[at].count
-  @slots[at] = Slot { sequence: key.sequence, group: key.group, count: count + 1 }
+  @write(at, Slot { sequence: key.sequence, group: key.group, count: count + 1 })
   @pairs += count
   @size += Int(count == 0)
-  if @size > @slots.size / slots_per_key { @grow() }
 }
 
 // Takes one from the key's count, which mustn't be zero.
 pub inline fn Counts.remove(edit self, key: Key) {
   at = find_slot(@slots, key)
-  if @slots[at].count == 0 { panic("only a key that was added can be removed") }
-  count = @slots[at].count - 1
-  @slots[at].count = count
-  @pairs -= count
-  if count == 0 {
+  count = @slots[at].count
+  if count == 0 { panic("only a key that was added can be removed") }
+  @pairs -= count - 1
+  if count == 1 {
     @size -= 1
-    close_gap(edit @slots, at)
+    @close_gap(at)
+  } else {
+    @write(at, Slot { sequence: key.sequence, group: key.group, count: count - 1 })
   }
+}
+
+// Makes the changes so far permanent.
+pub fn Counts.keep(edit self) {
+  @journal.clear()
+  (@kept_size, @kept_pairs) = (@size, @pairs)
+  while @size * slots_per_key + @room >= @slots.size { @grow() }
+}
+
+// Undoes the changes since the last `keep`, with no hashing or searching.
+pub fn Counts.roll_back(edit self) {
+  for undo in reverse @journal { @slots[undo.at] = undo.slot }
+  @journal.clear()
+  (@size, @pairs) = (@kept_size, @kept_pairs)
+}
+
+inline fn Counts.write(edit self, at: Int, slot: Slot) {
+  @journal.push(Undo { at, slot: @slots[at] })
+  @slots[at] = slot
 }
 
 // Returns every count that isn't zero, so that two tables can be compared whatever their layout.
@@ -79,23 +111,22 @@ inline fn find_slot(slots: [Slot], key: Key) -> Int {
 
 // Empties a slot. A search stops at an empty slot, so each later key whose search would cross the
 // gap moves into it, and leaves a new gap behind.
-inline fn close_gap(edit slots: [Slot], emptied: Int) {
-  require 0 <= emptied < slots.size
-
-  mask = slots.size - 1
+inline fn Counts.close_gap(edit self, emptied: Int) {
+  mask = @slots.size - 1
   var gap = emptied, at = (emptied + 1) & mask
-  while slots[at].count != 0 {
-    from_home = (at - home_slot(slots[at].key(), mask)) & mask
+  while @slots[at].count != 0 {
+    slot = @slots[at]
+    from_home = (at - home_slot(slot.key(), mask)) & mask
     from_gap = (at - gap) & mask
     if from_home >= from_gap {
-      slots[gap] = slots[at]
+      @write(gap, slot)
       gap = at
     }
 
     at = (at + 1) & mask
   }
 
-  slots[gap] = empty
+  @write(gap, empty)
 }
 
 // Folding the two halves of the product together lets every bit of the key reach the low bits.

@@ -19,18 +19,45 @@ fn expect_same(counts: Counts, model: [Key]) {
 
 // A low limit keeps the table small, where keys often collide and wrap around. A high one grows it.
 test "it agrees with a plain list" (seed: u32) {
-  var rng = random.new(seed), counts = Counts.new(), model = List<Key>()
+  var rng = random.new(seed), counts = Counts.new(8), model = List<Key>()
   limit = each(4, 40)
-  for _ in 0..200 {
-    if model.size == limit or (model.size > 0 and rng.below(3) == 0) {
-      counts.remove(model.swap_remove(rng.below(model.size)))
+  for _ in 0..50 {
+    (counts_before, model_before) = (counts, model)
+    for _ in 0..rng.between(1, 8) {
+      if model.size == limit or (model.size > 0 and rng.below(3) == 0) {
+        counts.remove(model.swap_remove(rng.below(model.size)))
+      } else {
+        key = Key { group: u32(rng.below(3)), sequence: u64(rng.below(12)) }
+        counts.add(key)
+        model.push(key)
+      }
+
+      expect_same(counts, model)
+    }
+
+    if rng.below(3) == 0 {
+      counts.roll_back()
+      model = copy model_before
+      expect counts == counts_before
     } else {
-      key = Key { group: u32(rng.below(3)), sequence: u64(rng.below(12)) }
-      counts.add(key)
-      model.push(key)
+      counts.keep()
     }
 
     expect_same(counts, model)
+  }
+}
+
+test "it has all the room that was asked for" {
+  room = each(15, 16, 17, 64)
+  var counts = Counts.new(room), model = List<Key>()
+  for _ in 0..3 {
+    for _ in 0..room {
+      model.push(Key { group: 0, sequence: u64(model.size) })
+      counts.add(model[model.size - 1])
+    }
+
+    expect_same(counts, model)
+    counts.keep()
   }
 }
 
@@ -46,7 +73,7 @@ test "closing a gap hides no key, however four keys crowd around the table's end
   for pattern in 0..256 {
     keys = List.filled_by(4, n => choices[(pattern >> (2 * n)) & 3][n])
     for removed in 0..4 {
-      var counts = Counts.new(), model = copy keys
+      var counts = Counts.new(4), model = copy keys
       for key in keys { counts.add(key) }
       counts.remove(model.remove(removed))
       expect counts.slots.size == initial_slots
@@ -56,18 +83,20 @@ test "closing a gap hides no key, however four keys crowd around the table's end
 }
 
 test "keys that come and go leave the table as good as new" {
-  var counts = Counts.new()
+  var counts = Counts.new(4)
   for n in 0..10_000 {
     key = Key { group: 7, sequence: u64(n) }
     counts.add(key)
+    counts.keep()
     counts.remove(key)
+    counts.keep()
   }
 
-  expect counts == Counts.new()
+  expect counts == Counts.new(4)
 }
 
 test "the key of all zeros isn't mistaken for an empty slot" {
-  var counts = Counts.new()
+  var counts = Counts.new(4)
   key = Key { group: 0, sequence: 0 }
   counts.add(key)
   counts.add(key)
