@@ -14,6 +14,11 @@ type Passes {
 // The groups that one runner's passes are counted in.
 type Groups { stage: u32, runner: u32? }
 
+inline fn Groups.new(stage_may_repeat: [Bool], team: Int, stage: Int) -> Groups {
+  runner = team * stage_may_repeat.size + stage
+  Groups { stage: u32(stage), runner: if stage_may_repeat[stage] { u32(runner) } else { none } }
+}
+
 inline fn Passes.add(edit self, groups: Groups, sequence: u64) {
   @by_stage.add(Key { group: groups.stage, sequence })
   if groups.runner is some(group) { @by_runner.add(Key { group, sequence }) }
@@ -23,6 +28,32 @@ inline fn Passes.remove(edit self, groups: Groups, sequence: u64) {
   @by_stage.remove(Key { group: groups.stage, sequence })
   if groups.runner is some(group) { @by_runner.remove(Key { group, sequence }) }
 }
+
+// Updates the counts for a runner who changes from one branch to another.
+fn Passes.change_branch(
+  edit self,
+  packing: Packing,
+  groups: Groups,
+  around: Surroundings,
+  from: [Checkpoint],
+  to: [Checkpoint],
+) {
+  claim @rolls_back_like(old self)
+
+  packing.each_through(around, from, sequence => {
+    invariant @rolls_back_like(old self)
+
+    @remove(groups, sequence)
+  })
+
+  packing.each_through(around, to, sequence => {
+    invariant @rolls_back_like(old self)
+
+    @add(groups, sequence)
+  })
+}
+
+fn Passes.overlap(self) -> Int { @by_stage.pairs - @by_runner.pairs }
 
 fn Passes.keep(edit self) {
   @by_stage.keep()
@@ -34,6 +65,10 @@ fn Passes.roll_back(edit self) {
   @by_runner.roll_back()
 }
 
+spec fn Passes.rolls_back_like(self, other: Passes) -> Bool {
+  @by_stage.rolls_back_like(other.by_stage) and @by_runner.rolls_back_like(other.by_runner)
+}
+
 pub type Balancer {
   plan: read Plan,
   packing: Packing,
@@ -41,48 +76,54 @@ pub type Balancer {
   pub readonly draw: Draw,
   passes: Passes,
 }
+  // No trial is ever left half done.
+  claim @passes.by_stage.is_settled() and @passes.by_runner.is_settled()
 
 pub fn Balancer.new(plan: Plan, packing: Packing, take draw: Draw) -> Balancer {
+  stage_may_repeat = List.filled_by(plan.stages.size, stage => may_repeat(plan, stage))
+
   // A swap adds at most two courses' worth of sequences.
   room = 2 * longest_course(plan)
-  var balancer = Balancer {
-    plan,
-    packing,
-    stage_may_repeat: List.filled_by(plan.stages.size, stage => may_repeat(plan, stage)),
-    draw,
-    passes: Passes { by_stage: Counts.new(room), by_runner: Counts.new(room) },
-  }
-
+  var passes = Passes { by_stage: Counts.new(room), by_runner: Counts.new(room) }
   for team in 0..plan.teams {
     for stage in 0..plan.stages.size {
-      groups = balancer.groups(team, stage)
-      course = balancer.draw.course(plan, team, stage)
-      packing.each_in_course(course, sequence => balancer.passes.add(groups, sequence))
-      balancer.passes.keep()
+      groups = Groups.new(stage_may_repeat, team, stage)
+      packing.each_in_course(
+        draw.course(plan, team, stage),
+        sequence => passes.add(groups, sequence),
+      )
+      passes.keep()
     }
   }
 
-  balancer
+  Balancer { plan, packing, stage_may_repeat, draw, passes }
 }
 
-pub fn Balancer.overlap(self) -> Int { @passes.by_stage.pairs - @passes.by_runner.pairs }
+pub fn Balancer.overlap(self) -> Int { @passes.overlap() }
 
 // Exchanges a team's branches at two visits to one fork. If that raises the overlap, it puts
 // everything back and returns false.
 pub fn Balancer.try_swap(edit self, team: Int, first: Int, second: Int) -> Bool {
   require @plan.visits[first].fork == @plan.visits[second].fork
 
+  // A rejected swap leaves every count, and every team's picks, as they were.
+  claim result or identical(self, old self)
+  claim @overlap() <= (old self).overlap()
+
   overlap_before = @overlap()
-  (a, b) = (@draw.row(team)[first], @draw.row(team)[second])
+  a = @plan.branch(first, @draw.row(team)[first])
+  b = @plan.branch(second, @draw.row(team)[second])
+  first_groups = Groups.new(@stage_may_repeat, team, @plan.visits[first].stage)
+  second_groups = Groups.new(@stage_may_repeat, team, @plan.visits[second].stage)
 
   // The two visits may be close enough to share sequences. So the first changes while the second
   // still has its old branch, and the second changes once the first has its new one.
   around_first = @packing.surroundings(@plan, @draw.row(team), first)
   @draw.swap(team, first, second)
   around_second = @packing.surroundings(@plan, @draw.row(team), second)
-  @recount(team, first, around_first, a, b)
-  @recount(team, second, around_second, b, a)
-  if @overlap() <= overlap_before {
+  @passes.change_branch(@packing, first_groups, around_first, a, b)
+  @passes.change_branch(@packing, second_groups, around_second, b, a)
+  if @passes.overlap() <= overlap_before {
     @passes.keep()
     return true
   }
@@ -90,20 +131,6 @@ pub fn Balancer.try_swap(edit self, team: Int, first: Int, second: Int) -> Bool 
   @passes.roll_back()
   @draw.swap(team, first, second)
   false
-}
-
-// Updates the counts for a runner who changes from one branch to another.
-fn Balancer.recount(edit self, team: Int, visit: Int, around: Surroundings, from: Pick, to: Pick) {
-  groups = @groups(team, @plan.visits[visit].stage)
-  @packing.each_through(around, @plan.branch(visit, from), word => @passes.remove(groups, word))
-  @packing.each_through(around, @plan.branch(visit, to), word => @passes.add(groups, word))
-}
-
-inline fn Balancer.groups(self, team: Int, stage: Int) -> Groups {
-  Groups {
-    stage: u32(stage),
-    runner: if @stage_may_repeat[stage] { u32(team * @plan.stages.size + stage) } else { none },
-  }
 }
 
 fn longest_course(plan: Plan) -> Int {

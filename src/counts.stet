@@ -17,6 +17,8 @@ type Slot { sequence: u64, group: u32, count: u32 }
 
 const empty = Slot { sequence: 0, group: 0, count: 0 }
 
+type Pairs = Int where it >= 0
+
 // What a slot held before it was written.
 type Undo { at: Int, slot: Slot }
 
@@ -25,17 +27,36 @@ pub type Counts {
   // The number of keys whose count isn't zero.
   pub readonly size: Size = 0,
   // The sum of n * (n - 1) / 2 over all counts n: the pairs of equal keys that the table holds.
-  pub readonly pairs: Int = 0,
+  pub readonly pairs: Pairs = 0,
   room: Size,
   // These lead back to the table as it was at the last `keep`.
   journal: List<Undo> = [],
   kept_size: Size = 0,
-  kept_pairs: Int = 0,
+  kept_pairs: Pairs = 0,
 } where slots.size.is_power_of_two()
+
+// Nothing has changed since the last `keep` or `roll_back`.
+pub spec fn Counts.is_settled(self) -> Bool {
+  @journal.size == 0 and @size == @kept_size and @pairs == @kept_pairs
+}
+
+// Rolling back either table would give the same one.
+pub spec fn Counts.rolls_back_like(self, other: Counts) -> Bool {
+  undone(@slots, @journal) == undone(other.slots, other.journal)
+    and (@kept_size, @kept_pairs, @room) == (other.kept_size, other.kept_pairs, other.room)
+}
+
+spec fn undone(slots: [Slot], journal: [Undo]) -> [Slot] {
+  last = journal.last() else return slots
+  earlier = if 0 <= last.at < slots.size { slots.with_item_at(last.at, last.slot) } else { slots }
+  undone(earlier, journal[..journal.size - 1])
+}
 
 // Growing would move the slots that the journal names, so it waits for a `keep`. Up to `room` new
 // keys can be added between one `keep` and the next.
 pub fn Counts.new(room: Size) -> Counts {
+  claim result.is_settled()
+
   var counts = Counts { slots: List.filled(initial_slots, empty), room }
   counts.keep()
   counts
@@ -43,6 +64,8 @@ pub fn Counts.new(room: Size) -> Counts {
 
 // Adds one to the key's count.
 pub inline fn Counts.add(edit self, key: Key) {
+  claim @rolls_back_like(old self)
+
   if @size == @slots.size - 1 { panic("the table was given too little room") }
   at = find_slot(@slots, key)
   count = @slots[at].count
@@ -53,6 +76,8 @@ pub inline fn Counts.add(edit self, key: Key) {
 
 // Takes one from the key's count, which mustn't be zero.
 pub inline fn Counts.remove(edit self, key: Key) {
+  claim @rolls_back_like(old self)
+
   at = find_slot(@slots, key)
   count = @slots[at].count
   if count == 0 { panic("only a key that was added can be removed") }
@@ -67,6 +92,8 @@ pub inline fn Counts.remove(edit self, key: Key) {
 
 // Makes the changes so far permanent.
 pub fn Counts.keep(edit self) {
+  claim @is_settled() and @pairs == old @pairs
+
   @journal.clear()
   (@kept_size, @kept_pairs) = (@size, @pairs)
   while @size * slots_per_key + @room >= @slots.size { @grow() }
@@ -74,12 +101,21 @@ pub fn Counts.keep(edit self) {
 
 // Undoes the changes since the last `keep`, with no hashing or searching.
 pub fn Counts.roll_back(edit self) {
-  for undo in reverse @journal { @slots[undo.at] = undo.slot }
+  claim @is_settled() and @rolls_back_like(old self)
+
+  for n, undo in reverse @journal {
+    invariant undone(@slots, @journal[..n]) == undone(old @slots, @journal)
+
+    @slots[undo.at] = undo.slot
+  }
+
   @journal.clear()
   (@size, @pairs) = (@kept_size, @kept_pairs)
 }
 
 inline fn Counts.write(edit self, at: Int, slot: Slot) {
+  claim @rolls_back_like(old self)
+
   @journal.push(Undo { at, slot: @slots[at] })
   @slots[at] = slot
 }
@@ -112,9 +148,13 @@ inline fn find_slot(slots: [Slot], key: Key) -> Int {
 // Empties a slot. A search stops at an empty slot, so each later key whose search would cross the
 // gap moves into it, and leaves a new gap behind.
 inline fn Counts.close_gap(edit self, emptied: Int) {
+  claim @rolls_back_like(old self)
+
   mask = @slots.size - 1
   var gap = emptied, at = (emptied + 1) & mask
   while @slots[at].count != 0 {
+    invariant @rolls_back_like(old self)
+
     slot = @slots[at]
     from_home = (at - home_slot(slot.key(), mask)) & mask
     from_gap = (at - gap) & mask

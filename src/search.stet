@@ -6,6 +6,8 @@ import ./plan { Plan }
 // In each round, every team tries swapping each of its visits with another to the same fork. Going
 // team by team keeps a team's picks in the cache.
 pub fn run(edit balancer: Balancer, plan: Plan, rounds: Size, edit rng: random.Rng) {
+  claim balancer.overlap() <= (old balancer).overlap()
+
   for _ in 0..rounds {
     for team in 0..plan.teams {
       for fork in plan.forks {
