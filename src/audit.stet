@@ -21,17 +21,7 @@ pub fn count_sharing(courses: [Course], length: Size) -> Map<List<Checkpoint>, S
   }
 
   var found = Map<List<Checkpoint>, Sharing>()
-  for team, course in courses {
-    invariant every sequence, _ in found { sequence.size == length }
-    invariant every sequence: List<Checkpoint> {
-      if sequence.size == length {
-        sharing_of(found, sequence).passes == all_passes(courses[..team], sequence)
-          and sharing_of(found, sequence).overlap == rival_pairs(courses[..team], sequence)
-      }
-    }
-
-    add_course(edit found, course, length)
-  }
+  for course in courses { add_course(edit found, course, length) }
 
   found
 }

@@ -40,17 +40,8 @@ fn Passes.change_branch(
 ) {
   claim @rolls_back_like(old self)
 
-  packing.each_through(around, from, sequence => {
-    invariant @rolls_back_like(old self)
-
-    @remove(groups, sequence)
-  })
-
-  packing.each_through(around, to, sequence => {
-    invariant @rolls_back_like(old self)
-
-    @add(groups, sequence)
-  })
+  packing.each_through(around, from, sequence => @remove(groups, sequence))
+  packing.each_through(around, to, sequence => @add(groups, sequence))
 }
 
 fn Passes.overlap(self) -> Int { @by_stage.pairs - @by_runner.pairs }

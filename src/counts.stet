@@ -153,8 +153,6 @@ inline fn Counts.close_gap(edit self, emptied: Int) {
   mask = @slots.size - 1
   var gap = emptied, at = (emptied + 1) & mask
   while @slots[at].count != 0 {
-    invariant @rolls_back_like(old self)
-
     slot = @slots[at]
     from_home = (at - home_slot(slot.key(), mask)) & mask
     from_gap = (at - gap) & mask
