@@ -9,7 +9,8 @@ import ./report { Report }
 import ./search
 import ./sequences { Packing, TooLong }
 
-type Length = Size where it >= 2, "a sequence has at least 2 checkpoints"
+// A sequence is packed into 64 bits. A plan with more checkpoints allows fewer in a sequence.
+type Length = Int where 2 <= it <= 64
 
 // Assigns the forks of an orienteering relay, so that it's hard to follow a rival.
 data Options {
