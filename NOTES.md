@@ -14,3 +14,18 @@
 4. Balancing never makes the overlap worse.
 5. A count that falls to zero leaves nothing behind in the table, and hides no other count.
 6. A plan whose forks can't be shared out fairly is refused, and no course is printed.
+
+## Other rules
+- A leg has a direction, and can't go from a checkpoint to itself.
+- If a runner passes a sequence twice, each pass overlaps with each of a rival's. A runner never
+  overlaps with themselves.
+- A course that's shorter than `--length` has no sequences, and so no overlap.
+- Shared sequences are listed by stage, with the largest overlap first. Ties are in the order that
+  they first appear in the courses.
+- A stage starts and ends with a checkpoint. Forks can't be adjacent or nested, and a fork that no
+  stage visits is refused. A checkpoint that nobody visits is allowed.
+- A name is one word, and its case matters. It can't be `-`, or contain `|`, `:`, `#` or a control
+  character. Checkpoints may be declared on several lines.
+- A sequence has to fit in 64 bits, so `--length` can be up to 8 with 256 checkpoints, and up to 4
+  with 65,536. A longer one is refused, with the most that would fit.
+- Counts have 32 bits, so a relay in which checkpoints are passed 2^32 times or more is refused.
