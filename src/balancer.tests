@@ -1,16 +1,6 @@
 import random
-import ./audit
+import ./plain
 import ./samples
-
-fn plain_overlap(relay: Plan, dealt: Draw, length: Size) -> Int {
-  var total = 0
-  for stage in 0..relay.stages.size {
-    courses = List.filled_by(relay.teams, team => dealt.course(relay, team, stage))
-    total += audit.count_sharing(courses, length).values().sum(sharing => sharing.overlap)
-  }
-
-  total
-}
 
 fn Balancer.all_counts(self) -> (Map<Key, u32>, Map<Key, u32>) {
   (@passes.by_stage.to_map(), @passes.by_runner.to_map())
@@ -32,12 +22,12 @@ test "a swap is kept unless it raises the overlap, and a rejected one changes no
 
     kept = balancer.try_swap(team, visits[0], visits[1])
     expect kept
-      == (plain_overlap(relay, swapped, length) <= plain_overlap(relay, draw_before, length))
+      == (plain.overlap(relay, swapped, length) <= plain.overlap(relay, draw_before, length))
     expect balancer.draw == if kept { swapped } else { draw_before }
     if not kept { expect balancer.passes == counts_before }
 
     expect balancer.all_counts() == Balancer.new(relay, packing, balancer.draw).all_counts()
-    expect balancer.overlap() == plain_overlap(relay, balancer.draw, length)
+    expect balancer.overlap() == plain.overlap(relay, balancer.draw, length)
   }
 }
 

@@ -1,5 +1,6 @@
 // These tests run the real main on a simulated machine, and judge it only by what it prints.
 import server/scenarios { CommandResult, run_command, start_command }
+import ./plain
 import ./samples
 
 const small_plan = """
@@ -70,6 +71,17 @@ test "the reported overlaps equal a fresh count from the printed courses" (seed:
     listed = output.lines().filter(line => line.starts_with("stage ")).map(line => "{line}")
     expect listed.sorted() == expected.sorted()
     expect output.ends_with("\nTotal overlap: {total}\n")
+  })
+}
+
+test "the output is that of the plain version" (seed: u32) with scenarios {
+  text = samples.sample(seed).text
+  relay = plan.parse(text)
+  (length, rounds) = (2 + Int(seed) % 5, Int(seed) % 4)
+  expected = plain.report(relay, plain.search(relay, length, rounds, seed), length)
+  with_tool(() => {
+    result = run_command("--seed {seed} --length {length} --rounds {rounds}", input: text)
+    expect result == CommandResult { stdout: expected }
   })
 }
 

@@ -1,0 +1,81 @@
+// The plainest version of the search and the report, for tests to compare the real ones with. It
+// has no table, and counts a stage afresh whenever it needs an overlap.
+import random
+import ./audit { Course, Sharing }
+import ./draw { Draw }
+import ./plan { Checkpoint, Plan }
+
+pub fn courses(relay: Plan, dealt: Draw, stage: Int) -> List<Course> {
+  List.filled_by(relay.teams, team => dealt.course(relay, team, stage))
+}
+
+pub fn overlap(relay: Plan, dealt: Draw, length: Size) -> Int {
+  var total = 0
+  for stage in 0..relay.stages.size {
+    found = audit.count_sharing(courses(relay, dealt, stage), length)
+    total += found.values().sum(sharing => sharing.overlap)
+  }
+
+  total
+}
+
+pub fn search(relay: Plan, length: Size, rounds: Size, seed: Int) -> Draw {
+  var rng = random.new(seed)
+  var dealt = Draw.deal(relay, edit rng)
+  var lowest = overlap(relay, dealt, length)
+  for _ in 0..rounds {
+    for team in 0..relay.teams {
+      for fork in relay.forks {
+        for n, first in fork.visits {
+          other = rng.below(fork.visits.size - 1)
+          second = fork.visits[other + Int(other >= n)]
+          dealt.swap(team, first, second)
+          swapped = overlap(relay, dealt, length)
+          if swapped <= lowest { lowest = swapped } else { dealt.swap(team, first, second) }
+        }
+      }
+    }
+  }
+
+  dealt
+}
+
+pub fn report(relay: Plan, dealt: Draw, length: Size) -> Text {
+  var text = "Courses\n"
+  for team in 0..relay.teams {
+    for stage in 0..relay.stages.size {
+      branches = variant(relay, dealt, team, stage)
+      course = spelled(relay, dealt.course(relay, team, stage))
+      text.add("team {team + 1} stage {stage + 1} [{branches}]: {course}\n")
+    }
+  }
+
+  text.add("\nShared sequences of {length} checkpoints\n")
+  for stage in 0..relay.stages.size {
+    found = audit.count_sharing(courses(relay, dealt, stage), length).entry_list()
+    for entry in found.sorted_by(entry => -entry.value.overlap) {
+      Sharing { passes, overlap: pairs } = entry.value
+      sequence = spelled(relay, entry.key)
+      if pairs > 0 {
+        text.add("stage {stage + 1}: {sequence}: run {passes} times, overlap {pairs}\n")
+      }
+    }
+  }
+
+  text + "\nTotal overlap: {overlap(relay, dealt, length)}\n"
+}
+
+fn variant(relay: Plan, dealt: Draw, team: Int, stage: Int) -> Text {
+  var branches = List<Text>()
+  for step in relay.stages[stage] {
+    :visit(visit) = step else continue
+    fork = relay.forks[relay.visits[visit].fork]
+    branches.push("{fork.name}.{Int(dealt.row(team)[visit]) + 1}")
+  }
+
+  branches.join(" ")
+}
+
+fn spelled(relay: Plan, checkpoints: [Checkpoint]) -> Text {
+  checkpoints.map(checkpoint => relay.names[checkpoint]).join(" ")
+}
