@@ -90,6 +90,15 @@ pub inline fn Counts.remove(edit self, key: Key) {
   }
 }
 
+// Sets every count to zero.
+pub fn Counts.clear(edit self) {
+  claim @is_settled() and @pairs == 0
+
+  @slots.fill(empty)
+  (@size, @pairs) = (0, 0)
+  @keep()
+}
+
 // Makes the changes so far permanent.
 pub fn Counts.keep(edit self) {
   claim @is_settled() and @pairs == old @pairs

@@ -205,7 +205,7 @@ fn Plan.unfairness(self, fork: Fork) -> Text? {
 }
 
 // Returns the checkpoints just before and just after a visit.
-fn Plan.ends(self, visit: Int) -> (Checkpoint, Checkpoint) {
+pub fn Plan.ends(self, visit: Int) -> (Checkpoint, Checkpoint) {
   place = @visits[visit]
   steps = @stages[place.stage]
   (:checkpoint(from), :checkpoint(to)) = (steps[place.step - 1], steps[place.step + 1])

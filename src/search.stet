@@ -6,11 +6,12 @@ import ./plan { Plan }
 // In each round, every team tries swapping each of its visits with another to the same fork. Going
 // team by team keeps a team's picks in the cache.
 pub fn run(edit balancer: Balancer, plan: Plan, rounds: Size, edit rng: random.Rng) {
-  claim balancer.overlap() <= (old balancer).overlap()
+  tested claim balancer.overlap() <= (old balancer).overlap()
 
   for _ in 0..rounds {
     for team in 0..plan.teams {
-      for fork in plan.forks {
+      for index, fork in plan.forks {
+        balancer.prepare(team, index)
         for n, first in fork.visits {
           other = rng.below(fork.visits.size - 1)
           second = fork.visits[other + Int(other >= n)]

@@ -10,7 +10,7 @@ const word_bits = 64
 type Width = Int where 1 <= it <= 32
 type Length = Int where 2 <= it <= word_bits
 
-pub type Packing { width: Width, length: Length, mask: u64 }
+pub type Packing { width: Width, pub readonly length: Length, mask: u64 }
 
 pub data TooLong { longest: Int }
 
@@ -21,6 +21,11 @@ pub fn Packing.new(checkpoint_count: Size, length: Size) -> Packing {
   longest = word_bits / width
   if length > longest { fail TooLong { longest } }
   Packing { width, length, mask: ~u64(0) >> (word_bits - length * width) }
+}
+
+// Returns one of a sequence's checkpoints, counting back from its last.
+pub inline fn Packing.checkpoint(self, sequence: u64, from_end: Int) -> Checkpoint {
+  Checkpoint((sequence >> (from_end * @width)) & ((u64(1) << @width) - 1))
 }
 
 // Up to `length - 1` checkpoints on one side of a branch. The nearest is in the lowest field.

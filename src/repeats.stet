@@ -1,0 +1,54 @@
+// Works out where a runner might pass one sequence twice. A wrong "might" only costs time.
+import ./plan { Checkpoint, Plan }
+import ./sequences { Packing }
+
+pub type Repeats {
+  // For each checkpoint, whether a runner might come to it twice.
+  at_checkpoint: List<Bool>,
+  // For each fork, whether a runner might repeat a sequence that goes through it.
+  pub readonly at_fork: List<Bool>,
+}
+
+pub fn Repeats.new(plan: Plan) -> Repeats {
+  var at_checkpoint = List.filled(plan.names.size, false)
+  for steps in plan.stages {
+    var seen = Set<Checkpoint>()
+    for step in steps {
+      choices: List<List<Checkpoint>> = match step {
+        :checkpoint(checkpoint) => [[checkpoint]]
+        :visit(visit) => plan.forks[plan.visits[visit].fork].branches
+      }
+
+      for choice in choices {
+        var on_branch = Set<Checkpoint>()
+        for checkpoint in choice {
+          if seen.has(checkpoint) or on_branch.has(checkpoint) { at_checkpoint[checkpoint] = true }
+          on_branch.add(checkpoint)
+        }
+      }
+
+      seen.extend(choices.flatten())
+    }
+  }
+
+  at_fork = plan.forks.map(fork => {
+    (from, to) = plan.ends(fork.visits[0])
+    fork.branches.any(branch => {
+      if branch.is_empty() { return at_checkpoint[from] and at_checkpoint[to] }
+      branch.any(checkpoint => at_checkpoint[checkpoint])
+    })
+  })
+
+  Repeats { at_checkpoint, at_fork }
+}
+
+pub fn Repeats.are_possible(self) -> Bool { @at_checkpoint.has(true) }
+
+// A runner can only repeat a sequence by coming to each of its checkpoints twice.
+pub inline fn Repeats.has(self, packing: Packing, sequence: u64) -> Bool {
+  for at in 0..packing.length {
+    if not @at_checkpoint[packing.checkpoint(sequence, at)] { return false }
+  }
+
+  true
+}
