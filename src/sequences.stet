@@ -23,6 +23,11 @@ pub fn Packing.new(checkpoint_count: Size, length: Size) -> Packing {
   Packing { width, length, mask: ~u64(0) >> (word_bits - length * width) }
 }
 
+// Adds a checkpoint to the end of a sequence, and drops its first if it was full.
+pub inline fn Packing.followed_by(self, sequence: u64, checkpoint: Checkpoint) -> u64 {
+  ((sequence <<% @width) | u64(checkpoint)) & @mask
+}
+
 // Returns one of a sequence's checkpoints, counting back from its last.
 pub inline fn Packing.checkpoint(self, sequence: u64, from_end: Int) -> Checkpoint {
   Checkpoint((sequence >> (from_end * @width)) & ((u64(1) << @width) - 1))
@@ -47,7 +52,7 @@ pub inline fn Packing.each_through(
 ) {
   var window = around.before.packed, size = around.before.size
   for checkpoint in branch {
-    window = ((window <<% @width) | u64(checkpoint)) & @mask
+    window = @followed_by(window, checkpoint)
     size += 1
     if size >= @length { found(window) }
   }
