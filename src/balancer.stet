@@ -61,7 +61,7 @@ pub type Balancer {
 
 pub fn Balancer.new(plan: Plan, packing: Packing, take draw: Draw) -> Balancer {
   // A swap adds at most two courses' worth of sequences.
-  room = 2 * longest_course(plan)
+  room = 2 * plan.longest_course()
   var passes = Passes { by_stage: Counts.new(room), by_runner: Counts.new(room) }
   repeats = Repeats.new(plan)
   for team in 0..plan.teams {
@@ -157,18 +157,4 @@ pub fn Balancer.try_swap(edit self, team: Int, first: Int, second: Int) -> Bool 
   @passes.roll_back()
   @draw.swap(team, first, second)
   false
-}
-
-fn longest_course(plan: Plan) -> Int {
-  longest_branches = plan.forks.map(fork => fork.branches.map(branch => branch.size).max() else 0)
-  var longest = 0
-  for steps in plan.stages {
-    size = steps.sum(step => {
-      if step is :visit(visit) { longest_branches[plan.visits[visit].fork] } else { 1 }
-    })
-
-    longest = max(longest, size)
-  }
-
-  longest
 }

@@ -9,13 +9,13 @@ pub fn courses(relay: Plan, dealt: Draw, stage: Int) -> List<Course> {
   List.filled_by(relay.teams, team => dealt.course(relay, team, stage))
 }
 
+pub fn stage_overlap(runners: [Course], length: Size) -> Int {
+  audit.count_sharing(runners, length).values().sum(sharing => sharing.overlap)
+}
+
 pub fn overlap(relay: Plan, dealt: Draw, length: Size) -> Int {
   var total = 0
-  for stage in 0..relay.stages.size {
-    found = audit.count_sharing(courses(relay, dealt, stage), length)
-    total += found.values().sum(sharing => sharing.overlap)
-  }
-
+  for stage in 0..relay.stages.size { total += stage_overlap(courses(relay, dealt, stage), length) }
   total
 }
 

@@ -34,6 +34,20 @@ pub inline fn Plan.branch(self, visit: Int, branch: Int) -> [Checkpoint] {
   @forks[@visits[visit].fork].branches[branch]
 }
 
+pub fn Plan.longest_course(self) -> Int {
+  longest_branches = @forks.map(fork => fork.branches.map(branch => branch.size).max() else 0)
+  var longest = 0
+  for steps in @stages {
+    size = steps.sum(step => {
+      if step is :visit(visit) { longest_branches[@visits[visit].fork] } else { 1 }
+    })
+
+    longest = max(longest, size)
+  }
+
+  longest
+}
+
 // It has no line number if something is missing from the plan as a whole.
 pub data PlanError { line: Int?, message: Text }
 

@@ -32,9 +32,18 @@ pub data TooLarge {}
 // How much more work may be done, in steps of roughly one small item stored.
 pub data Budget { left: Int }
 
+const cells_per_step = 4
+
 pub inline fn Budget.spend(edit self, steps: Int) {
   if steps > @left { fail TooLarge {} }
   @left -= steps
+}
+
+// Pays for a table with this many bits in its index, and returns its size.
+pub fn Budget.spend_on_cells(edit self, bits: Int) -> Int {
+  if bits > 32 { fail TooLarge {} }
+  @spend((1 << bits) / cells_per_step)
+  1 << bits
 }
 
 // All of a stage's visits to one fork, whose fields are side by side. Their value is its state.
@@ -103,19 +112,19 @@ pub data Condition { mask: u64 = 0, value: u64 = 0 }
 
 pub inline fn Condition.holds(self, variant: Variant) -> Bool { variant & @mask == @value }
 
-// Finds each valid variant that meets the condition, and has no other bits outside the span.
+// Finds each valid variant that meets the condition, and has no other bits outside `bits`.
 pub inline fn Layout.each_variant<E>(
   self,
-  span: Span,
+  bits: u64,
   given: Condition,
   found: fn(Variant) fails E,
 ) {
-  free = span.mask() & ~given.mask
-  var bits: u64 = 0
+  free = bits & ~given.mask
+  var subset: u64 = 0
   loop {
-    if @is_valid(given.value | bits) { found(given.value | bits) }
-    if bits == free { break }
-    bits = (bits -% free) & free  // the next larger subset
+    if @is_valid(given.value | subset) { found(given.value | subset) }
+    if subset == free { break }
+    subset = (subset -% free) & free  // the next larger one
   }
 }
 

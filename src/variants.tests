@@ -40,9 +40,8 @@ test "a fork's visits are side by side" {
 test "only variants whose fields all name a branch are listed" {
   var found = List<u64>()
   given = Condition { mask: 3 << 10, value: 2 << 10 }
-  Layout.new(two_stations(), 0).each_variant(Span { low: 8, high: 13 }, given, variant => {
-    found.push(variant >> spare_bits)
-  })
+  Layout.new(two_stations(), 0)
+    .each_variant(0x1f00, given, variant => { found.push(variant >> spare_bits) })
 
   expect found == [0b0_10_00, 0b0_10_01, 0b0_10_10, 0b1_10_00, 0b1_10_01, 0b1_10_10]
 }
