@@ -37,6 +37,8 @@ pub data Effect { cell: u32, weight: i32 }
 // The effects of each value of a span are a run, and these runs are numbered from `first_run`.
 pub data Source { span: Span, first_run: Int }
 
+pub inline fn Source.run(self, variant: Variant) -> Int { @first_run + @span.get(variant) }
+
 pub type Prices {
   pub readonly layout: Layout,
   // For each station. The first also takes the runner's own passes off the price.
@@ -160,7 +162,7 @@ fn covering(spans: [Span], span: Span, own: Span) -> Span {
 fn Prices.add_view(edit self, span: Span, left_out: Span, own: Span, edit budget: Budget) -> View {
   row_bits = max(own.width(), min_row_bits)
   (below, above) = (left_out.low - span.low, span.high - left_out.high)
-  size = budget.spend_on_cells(row_bits + below + above)
+  size = budget.spend_on_table(row_bits + below + above)
   first = @cells.size
   @cells.grow_by(size, 0)
   View {
@@ -203,7 +205,7 @@ fn OwnPasses.new(
   groups: [Group],
   edit budget: Budget,
 ) -> OwnPasses {
-  var counts = List<Cell>.filled(budget.spend_on_cells(span.width() + own.width()), 0)
+  var counts = List<Cell>.filled(budget.spend_on_table(span.width() + own.width()), 0)
   for group in groups {
     each_cell(layout, group, own, span.mask(), (variant, state) => {
       budget.spend(group.windows.size)
@@ -241,7 +243,7 @@ fn Prices.add_effects(edit self, groups: [Group], uses: [Use], edit budget: Budg
       span = @layout.span_of(window.given.mask)
       if not first_runs.has(span) {
         first_runs[span] = run_count
-        run_count += budget.spend_on_cells(span.width())
+        run_count += budget.spend_on_table(span.width())
       }
 
       @layout.each_variant(span.mask(), window.given, variant => {

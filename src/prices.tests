@@ -16,9 +16,7 @@ test "a change of branch changes the overlap by the difference of two prices" (s
     for team in 0..relay.teams {
       variant = layout.variant(relay, stage, dealt.row(team))
       for source in prices.sources {
-        for effect in prices.run(source.first_run + source.span.get(variant)) {
-          cells[effect.cell] += effect.weight
-        }
+        for effect in prices.run(source.run(variant)) { cells[effect.cell] += effect.weight }
       }
     }
 

@@ -39,10 +39,12 @@ pub inline fn Budget.spend(edit self, steps: Int) {
   @left -= steps
 }
 
+pub fn Budget.spend_on_cells(edit self, cells: Int) { @spend(cells / cells_per_step) }
+
 // Pays for a table with this many bits in its index, and returns its size.
-pub fn Budget.spend_on_cells(edit self, bits: Int) -> Int {
+pub fn Budget.spend_on_table(edit self, bits: Int) -> Int {
   if bits > 32 { fail TooLarge {} }
-  @spend((1 << bits) / cells_per_step)
+  @spend_on_cells(1 << bits)
   1 << bits
 }
 

@@ -1,0 +1,146 @@
+// Screens out the swaps that would raise the overlap, before the table has to try them.
+//
+// Soon after the search starts, over 9 swaps in 10 are rejected. The screen sees that from a few
+// prices, which it updates whenever the table keeps a swap.
+import ./draw { Draw }
+import ./plan { Plan, Step }
+import ./prices { Cell, Prices, Source, View }
+import ./sequences { Packing }
+import ./variants { Budget, Span, Variant }
+
+// Where a visit's pick is, and which cells depend on it.
+type Place {
+  stage: Size,
+  field: Span,
+  station: Span,
+  route: Size,       // a position in `Screen.routes`
+  first_cell: Size,  // where the stage's cells begin
+  views: List<View>,
+  sources: List<Source>,
+}
+
+pub type Screen {
+  // Stages with the same route share one of these, but each has its own cells.
+  routes: List<Prices> = [],
+  places: List<Place> = [],
+  cells: List<Cell> = [],
+  // Each team has a row, with a variant for each stage.
+  variants: List<Variant>,
+  row_size: Size,
+}
+
+pub fn Screen.new(plan: Plan, packing: Packing, draw: Draw, max_steps: Int) -> Screen {
+  var budget = Budget { left: max_steps }
+  row_size = plan.stages.size
+  var screen = Screen { variants: List.filled(plan.teams * row_size, 0), row_size }
+  var known = Map<List<Step>, Int>()
+  for stage, steps in plan.stages {
+    if not steps.any(step => step is :visit(_)) { continue }
+    route = known.get_or_insert(by_fork(plan, steps), screen.routes.size)
+    if route == screen.routes.size {
+      screen.routes.push(Prices.new(plan, packing, stage, edit budget))
+    }
+
+    budget.spend_on_cells(screen.routes[route].cells.size)
+    screen.add_stage(plan, draw, stage, route)
+  }
+
+  screen
+}
+
+// Numbers each visit by its fork, so that two stages with the same route are equal.
+fn by_fork(plan: Plan, steps: [Step]) -> List<Step> {
+  steps.map(step => if step is :visit(visit) { :visit(plan.visits[visit].fork) } else { step })
+}
+
+fn Screen.add_stage(edit self, plan: Plan, draw: Draw, stage: Size, route: Size) {
+  prices = @routes[route]
+  first_cell = @cells.size
+  @cells.extend(prices.cells)
+
+  var runners = List.filled(prices.run_count(), i32(0))
+  for team in 0..plan.teams {
+    variant = prices.layout.variant(plan, stage, draw.row(team))
+    @variants[team * @row_size + stage] = variant
+    for source in prices.sources { runners[source.run(variant)] += 1 }
+  }
+
+  for run, count in runners {
+    for effect in prices.run(run) { @cells[first_cell + effect.cell] += effect.weight * count }
+  }
+
+  for at, step in plan.stages[stage] {
+    if step is not :visit(_) { continue }
+    field = prices.layout.fields[at]
+    n = prices.layout.stations.find_where(station => station.span.covers(field))
+      else panic("every visit has a station")
+    @places.push(Place {
+      stage,
+      field,
+      station: prices.layout.stations[n].span,
+      route,
+      first_cell,
+      views: prices.views[n].map(view => View { ..view, first: first_cell + view.first }),
+      sources: prices.sources.filter(source => source.span.covers(field)),
+    })
+  }
+}
+
+// Returns how much the overlap would rise if a team's picks at two visits were swapped.
+pub fn Screen.cost(self, team: Int, first: Int, second: Int) -> Int {
+  var cost = 0
+  @each_change(team, first, second, (place, from, to) => {
+    for view in place.views {
+      row = view.row(from)
+      cost += Int(@cells[row + place.station.get(to)]) - @cells[row + place.station.get(from)]
+    }
+  })
+
+  cost
+}
+
+// Follows a swap that the table has kept.
+pub fn Screen.swap(edit self, team: Int, first: Int, second: Int) {
+  (one, other) = (@places[first], @places[second])
+  edit row = @variants.chunk(team, @row_size)
+  (a, b) = (one.field.get(row[one.stage]), other.field.get(row[other.stage]))
+  set_pick(edit @cells, @routes[one.route], one, edit row[one.stage], b)
+  set_pick(edit @cells, @routes[other.route], other, edit row[other.stage], a)
+}
+
+inline fn set_pick(
+  edit cells: [Cell],
+  prices: Prices,
+  place: Place,
+  edit variant: Variant,
+  pick: Int,
+) {
+  changed = place.field.set(variant, pick)
+  edit own = cells[place.first_cell..]
+  for source in place.sources {
+    for effect in prices.run(source.run(variant)) { own[effect.cell] -= effect.weight }
+    for effect in prices.run(source.run(changed)) { own[effect.cell] += effect.weight }
+  }
+
+  variant = changed
+}
+
+// Finds the one or two runners whose variants a swap changes.
+inline fn Screen.each_change(
+  self,
+  team: Int,
+  first: Int,
+  second: Int,
+  found: fn(Place, Variant, Variant),
+) {
+  (one, other) = (@places[first], @places[second])
+  row = @variants.chunk(team, @row_size)
+  (x, y) = (row[one.stage], row[other.stage])
+  (a, b) = (one.field.get(x), other.field.get(y))
+  if one.stage == other.stage {
+    found(one, x, other.field.set(one.field.set(x, b), a))
+  } else {
+    found(one, x, one.field.set(x, b))
+    found(other, y, other.field.set(y, a))
+  }
+}
