@@ -43,7 +43,7 @@ fn main() -> u8 {
 
   var rng = random.new(options.seed)
   var balancing = Balancer.new(relay, packing, Draw.deal(relay, edit rng))
-  search.run(edit balancing, relay, packing, options.rounds, edit rng)
+  search.run(edit balancing, relay, packing, options.rounds, rng)
 
   results = Report.new(relay, balancing.draw, options.length)
   if results.overlap() != balancing.overlap() { panic("the table disagrees with a fresh count") }
