@@ -9,7 +9,7 @@
 // value of that span. A row has a cell for each state.
 import ./plan { Plan }
 import ./sequences { Packing }
-import ./variants { Budget, Condition, Layout, Span, TooLarge, Variant, Window }
+import ./variants { Bit, Budget, Condition, Layout, Span, TooLarge, Variant, Window }
 
 pub const max_cell = 1 << 25
 
@@ -19,7 +19,7 @@ pub type Cell = i32 where -max_cell <= it <= max_cell
 pub const min_row_bits = 3
 
 // Bits of a variant, moved down to where they belong in the position of a row.
-pub data Slice { shift: u64, mask: u64 }
+pub data Slice { shift: Bit, mask: u64 }
 
 // The rows are numbered by the bits below the station's own, and then by those above it.
 pub data View { first: Int, below: Slice, above: Slice }
@@ -38,6 +38,30 @@ pub data Effect { cell: u32, weight: i32 }
 pub data Source { span: Span, first_run: Int }
 
 pub inline fn Source.run(self, variant: Variant) -> Int { @first_run + @span.get(variant) }
+
+// Where a visit's pick is, and which cells depend on it.
+pub data Place {
+  stage: Size,
+  field: Span,
+  station: Span,
+  route: Size,       // which of the screen's `Prices` the stage has
+  first_cell: Size,  // where the stage's cells begin
+  views: List<View>,
+  sources: List<Source>,
+}
+
+// Returns the bits of a variant that finding its prices works on, shifts included.
+pub fn Place.bits_read(self) -> Span {
+  var low = @station.low, high = @station.high
+  for view in @views {
+    for slice in [view.below, view.above] {
+      if slice.mask == 0 { continue }
+      (low, high) = (min(low, slice.shift), max(high, slice.shift + slice.mask.bit_width()))
+    }
+  }
+
+  Span { low, high }
+}
 
 pub type Prices {
   pub readonly layout: Layout,
@@ -167,9 +191,9 @@ fn Prices.add_view(edit self, span: Span, left_out: Span, own: Span, edit budget
   @cells.grow_by(size, 0)
   View {
     first,
-    below: Slice { shift: u64(span.low - row_bits), mask: ((u64(1) << below) - 1) << row_bits },
+    below: Slice { shift: span.low - row_bits, mask: ((u64(1) << below) - 1) << row_bits },
     above: Slice {
-      shift: u64(left_out.high - row_bits - below),
+      shift: left_out.high - row_bits - below,
       mask: ((u64(1) << above) - 1) << (row_bits + below),
     },
   }

@@ -3,35 +3,26 @@
 // Soon after the search starts, over 9 swaps in 10 are rejected. The screen sees that from a few
 // prices, which it updates whenever the table keeps a swap.
 import ./draw { Draw }
+import ./panel { lanes }
 import ./plan { Plan, Step }
-import ./prices { Cell, Prices, Source, View }
+import ./prices { Cell, Place, Prices, View }
 import ./sequences { Packing }
-import ./variants { Budget, Span, Variant }
-
-// Where a visit's pick is, and which cells depend on it.
-type Place {
-  stage: Size,
-  field: Span,
-  station: Span,
-  route: Size,       // a position in `Screen.routes`
-  first_cell: Size,  // where the stage's cells begin
-  views: List<View>,
-  sources: List<Source>,
-}
+import ./variants { Budget, Variant }
 
 pub type Screen {
   // Stages with the same route share one of these, but each has its own cells.
   routes: List<Prices> = [],
-  places: List<Place> = [],
-  cells: List<Cell> = [],
-  // Each team has a row, with a variant for each stage.
+  pub readonly places: List<Place> = [],
+  // They begin with a row of zeros, for the lanes of a panel that have no stage.
+  pub readonly cells: List<Cell> where it.size >= lanes = List.filled(lanes, 0),
+  // Each team has a row, with a variant for each stage. It fills a panel's lanes at least.
   variants: List<Variant>,
   row_size: Size,
 }
 
 pub fn Screen.new(plan: Plan, packing: Packing, draw: Draw, max_steps: Int) -> Screen {
   var budget = Budget { left: max_steps }
-  row_size = plan.stages.size
+  row_size = max(plan.stages.size, lanes)
   var screen = Screen { variants: List.filled(plan.teams * row_size, 0), row_size }
   var known = Map<List<Step>, Int>()
   for stage, steps in plan.stages {
@@ -86,8 +77,19 @@ fn Screen.add_stage(edit self, plan: Plan, draw: Draw, stage: Size, route: Size)
   }
 }
 
+pub inline fn Screen.variants_of(self, team: Size) -> [Variant] { @variants.chunk(team, @row_size) }
+
+// Whether a swap would change the draw without raising the overlap.
+pub inline fn Screen.is_worth_trying(self, team: Size, first: Size, second: Size) -> Bool {
+  @pick(team, first) != @pick(team, second) and @cost(team, first, second) <= 0
+}
+
+inline fn Screen.pick(self, team: Size, visit: Size) -> Int {
+  @places[visit].field.get(@variants_of(team)[@places[visit].stage])
+}
+
 // Returns how much the overlap would rise if a team's picks at two visits were swapped.
-pub fn Screen.cost(self, team: Int, first: Int, second: Int) -> Int {
+inline fn Screen.cost(self, team: Int, first: Int, second: Int) -> Int {
   var cost = 0
   @each_change(team, first, second, (place, from, to) => {
     for view in place.views {
@@ -134,7 +136,7 @@ inline fn Screen.each_change(
   found: fn(Place, Variant, Variant),
 ) {
   (one, other) = (@places[first], @places[second])
-  row = @variants.chunk(team, @row_size)
+  row = @variants_of(team)
   (x, y) = (row[one.stage], row[other.stage])
   (a, b) = (one.field.get(x), other.field.get(y))
   if one.stage == other.stage {

@@ -1,13 +1,11 @@
-// Chooses which swaps to try.
-//
-// In each round every team has a turn, in which it tries swapping each of its visits with another
-// to the same fork. A die chooses the other.
+// Runs the rounds of the search, in which every team has a turn.
 import random { Rng }
 import ./balancer { Balancer }
 import ./dice { Dice, Sides }
 import ./plan { Plan }
 import ./screen { Screen }
 import ./sequences { Packing }
+import ./turn { Cursor, Trial, Turn, Turns, spare_rolls }
 import ./variants { TooLarge }
 
 // A step of making a screen takes much less time than a trial in the table, so a screen is given
@@ -25,14 +23,17 @@ pub fn run(edit balancer: Balancer, plan: Plan, packing: Packing, rounds: Size, 
   steps = min(trials, max_screen_steps)
   var screen: Screen? = Screen.new(plan, packing, balancer.draw, steps) catch TooLarge {} { none }
   var dice = Dice.new(rng, sides, min(trials, rolls_per_batch))
-  var rolls = List.filled(dice.batch_size, u8(0)), round = 0, team = 0
+  turn = Turn.new(plan, screen)
+  var rolls = List.filled(dice.batch_size + spare_rolls, u8(0)), round = 0, team = 0
   while round < rounds {
-    dice.roll(edit rolls)
-    for turn in rolls.chunks(sides.size) {
-      take_turn(edit balancer, edit screen, plan, team, turn)
-      team += 1
-      if team == plan.teams { (round, team) = (round + 1, 0) }
-      if round == rounds { break }
+    dice.roll(edit rolls[..dice.batch_size])
+    var done = 0
+    while done < dice.sets_per_batch and round < rounds {
+      end_team = min(team + dice.sets_per_batch - done, plan.teams)
+      turns = Turns { first_team: team, end_team, rolls: rolls[done * sides.size..] }
+      take_turns(edit balancer, edit screen, turn, turns)
+      done += end_team - team
+      (round, team) = if end_team == plan.teams { (round + 1, 0) } else { (round, end_team) }
     }
   }
 }
@@ -48,21 +49,22 @@ fn dice_for(plan: Plan) -> List<Sides>? {
   sides
 }
 
-// A roll numbers the visits apart from the nth.
-inline fn partner(n: Int, roll: Int) -> Int { roll + Int(roll >= n) }
-
-fn take_turn(edit balancer: Balancer, edit screen: Screen?, plan: Plan, team: Int, rolls: [u8]) {
-  var at = 0
-  for index, fork in plan.forks {
-    for n, first in fork.visits {
-      second = fork.visits[partner(n, rolls[at + n])]
-      if screen is some(found) and found.cost(team, first, second) > 0 { continue }
-      if try_swap(edit balancer, team, index, first, second) and edit screen is some(found) {
-        found.swap(team, first, second)
+fn take_turns(edit balancer: Balancer, edit screen: Screen?, turn: Turn, turns: Turns) {
+  if edit screen is some(found) {
+    var start = Cursor { team: turns.first_team, trial: 0 }
+    while turn.scan(found, turns, start) is some(Cursor { team, trial }) {
+      Trial { fork, visit, .. } = turn.trials[trial]
+      other = turn.partner(trial, turn.rolls_of(turns, team)[trial])
+      if try_swap(edit balancer, team, fork, visit, other) { found.swap(team, visit, other) }
+      start = Cursor { team, trial: trial + 1 }
+    }
+  } else {
+    for team in turns.first_team..turns.end_team {
+      rolls = turn.rolls_of(turns, team)
+      for n, trial in turn.trials {
+        _ = try_swap(edit balancer, team, trial.fork, trial.visit, turn.partner(n, rolls[n]))
       }
     }
-
-    at += fork.visits.size
   }
 }
 
@@ -72,7 +74,8 @@ fn run_one_by_one(edit balancer: Balancer, plan: Plan, rounds: Size, start: Rng)
     for team in 0..plan.teams {
       for index, fork in plan.forks {
         for n, first in fork.visits {
-          second = fork.visits[partner(n, rng.below(fork.visits.size - 1))]
+          other = rng.below(fork.visits.size - 1)
+          second = fork.visits[other + Int(other >= n)]
           _ = try_swap(edit balancer, team, index, first, second)
         }
       }

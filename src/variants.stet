@@ -12,7 +12,7 @@ const variant_bits = 63
 // The fields start this far up, so that a right shift can turn any of them into a row's number.
 pub const spare_bits = 8
 
-type Bit = Int where 0 <= it <= variant_bits
+pub type Bit = Int where 0 <= it <= variant_bits
 
 // Some neighboring bits of a variant, from `low` up to but not including `high`.
 pub data Span { low: Bit, high: Bit } where low <= high
