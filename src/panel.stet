@@ -105,8 +105,14 @@ fn narrowed(slice: Slice, near: Int) -> (Shift, Offset) {
 
 // Returns a bit for each trial that would change the draw without raising the overlap. The rolls
 // are read in whole blocks, and what the spare lanes make of the extra ones is dropped.
-pub inline fn Panel.worth_trying(self, cells: [Cell], variants: [Variant], rolls: [u8]) -> u32 {
-  require variants.size == lanes, cells.size >= max_states
+pub inline fn Panel.worth_trying(
+  self,
+  cells: [Cell],
+  variants: [Variant; lanes],
+  rolls: [u8],
+  start: Size,
+) -> u32 {
+  require cells.size >= max_states
 
   var near = [u32(0); lanes], states = [u32(0); lanes]
   for k in 0..lanes { near[k] = u32.wrap(variants[k] >> @near_shift[k]) }
@@ -115,10 +121,11 @@ pub inline fn Panel.worth_trying(self, cells: [Cell], variants: [Variant], rolls
   prices = @prices(cells, near)
   var worth: u32 = 0
   if @is_simple {
-    worth = judge(prices, simple_swaps(states, rolls[..lanes]))
+    worth = judge(prices, simple_swaps(states, rolls[start..start + lanes]))
   } else {
     for n, block in @blocks {
-      worth |= judge(prices, @swaps(block, states, rolls.chunk(n, lanes))) << (n * lanes)
+      worth |= judge(prices, @swaps(block, states, rolls[start + n * lanes..][..lanes]))
+        << (n * lanes)
     }
   }
 
@@ -128,18 +135,16 @@ pub inline fn Panel.worth_trying(self, cells: [Cell], variants: [Variant], rolls
 type Price = i32 where -max_views * max_cell <= it <= max_views * max_cell
 type Rise = i32 where -2 * max_views * max_cell <= it <= 2 * max_views * max_cell
 
-// Each row has the prices of two stages.
-type Prices = [[Price; 2 * max_states]; lanes / 2]
+// The prices of two stages.
+type Pair = [Price; 2 * max_states]
+type Prices = [Pair; lanes / 2]
 
 inline fn Panel.prices(self, cells: [Cell], near: Row) -> Prices {
   require cells.size >= max_states
 
-  last_row = cells.size - max_states
   var sums: Prices = [[0; 2 * max_states]; lanes / 2]
   for n, views in @views {
-    invariant every pair in 0..lanes / 2 {
-      every k in 0..2 * max_states { -n * max_cell <= sums[pair][k] <= n * max_cell }
-    }
+    invariant every pair in 0..lanes / 2 { is_sum_of(sums[pair], n) }
 
     var rows = [u32(0); lanes]
     for k in 0..lanes {
@@ -148,17 +153,33 @@ inline fn Panel.prices(self, cells: [Cell], near: Row) -> Prices {
       rows[k] = views.first[k] + (below | above)
     }
 
-    for pair in 0..lanes / 2 {
-      (even, odd) = (Int(rows[2 * pair]), Int(rows[2 * pair + 1]))
-      if even > last_row or odd > last_row { panic("a view's rows are among the cells") }
-      var both: [Cell; 2 * max_states] = [0; 2 * max_states]
-      for k in 0..max_states { both[k] = cells[even + k] }
-      for k in 0..max_states { both[max_states + k] = cells[odd + k] }
-      for k in 0..2 * max_states { sums[pair][k] += both[k] }
-    }
+    sums = [
+      plus_rows(sums[0], cells, rows[0], rows[1]),
+      plus_rows(sums[1], cells, rows[2], rows[3]),
+      plus_rows(sums[2], cells, rows[4], rows[5]),
+      plus_rows(sums[3], cells, rows[6], rows[7]),
+    ]
   }
 
   sums
+}
+
+spec fn is_sum_of(sums: [Price], cells: Int) -> Bool {
+  every k in 0..sums.size { -cells * max_cell <= sums[k] <= cells * max_cell }
+}
+
+inline fn plus_rows(sums: Pair, cells: [Cell], even: u32, odd: u32) -> Pair {
+  require cells.size >= max_states
+  proved require is_sum_of(sums, max_views - 1)
+  claim every k in 0..2 * max_states { -max_cell <= Int(result[k]) - sums[k] <= max_cell }
+
+  last_row = cells.size - max_states
+  if even > last_row or odd > last_row { panic("a view's rows are among the cells") }
+  var both: [Cell; 2 * max_states] = [0; 2 * max_states], total: Pair = [0; 2 * max_states]
+  for k in 0..max_states { both[k] = cells[Int(even) + k] }
+  for k in 0..max_states { both[max_states + k] = cells[Int(odd) + k] }
+  for k in 0..2 * max_states { total[k] = sums[k] + both[k] }
+  total
 }
 
 // One side of each of 8 trials: a runner's stage, and their states before and after.

@@ -15,15 +15,16 @@ pub type Screen {
   pub readonly places: List<Place> = [],
   // They begin with a row of zeros, for the lanes of a panel that have no stage.
   pub readonly cells: List<Cell> where it.size >= lanes = List.filled(lanes, 0),
-  // Each team has a row, with a variant for each stage. It fills a panel's lanes at least.
-  variants: List<Variant>,
-  row_size: Size,
+  // A variant for each team and stage. The stages are in bands of 8, which each have a row for
+  // every team, and the first band is the one that panels read.
+  pub readonly variants: List<[Variant; lanes]>,
+  teams: Size,
 }
 
 pub fn Screen.new(plan: Plan, packing: Packing, draw: Draw, max_steps: Int) -> Screen {
   var budget = Budget { left: max_steps }
-  row_size = max(plan.stages.size, lanes)
-  var screen = Screen { variants: List.filled(plan.teams * row_size, 0), row_size }
+  variants = List.filled(plan.stages.size.ceil_div(lanes) * plan.teams, [Variant(0); lanes])
+  var screen = Screen { variants, teams: plan.teams }
   var known = Map<List<Step>, Int>()
   for stage, steps in plan.stages {
     if not steps.any(step => step is :visit(_)) { continue }
@@ -52,7 +53,7 @@ fn Screen.add_stage(edit self, plan: Plan, draw: Draw, stage: Size, route: Size)
   var runners = List.filled(prices.run_count(), i32(0))
   for team in 0..plan.teams {
     variant = prices.layout.variant(plan, stage, draw.row(team))
-    @variants[team * @row_size + stage] = variant
+    @variant(team, stage) = variant
     for source in prices.sources { runners[source.run(variant)] += 1 }
   }
 
@@ -77,7 +78,9 @@ fn Screen.add_stage(edit self, plan: Plan, draw: Draw, stage: Size, route: Size)
   }
 }
 
-pub inline fn Screen.variants_of(self, team: Size) -> [Variant] { @variants.chunk(team, @row_size) }
+inline fn Screen.variant(self, team: Size, stage: Size) -> edit Variant {
+  @variants[stage / lanes * @teams + team][stage % lanes]
+}
 
 // Whether a swap would change the draw without raising the overlap.
 pub inline fn Screen.is_worth_trying(self, team: Size, first: Size, second: Size) -> Bool {
@@ -85,7 +88,7 @@ pub inline fn Screen.is_worth_trying(self, team: Size, first: Size, second: Size
 }
 
 inline fn Screen.pick(self, team: Size, visit: Size) -> Int {
-  @places[visit].field.get(@variants_of(team)[@places[visit].stage])
+  @places[visit].field.get(@variant(team, @places[visit].stage))
 }
 
 // Returns how much the overlap would rise if a team's picks at two visits were swapped.
@@ -103,28 +106,23 @@ inline fn Screen.cost(self, team: Int, first: Int, second: Int) -> Int {
 
 // Follows a swap that the table has kept.
 pub fn Screen.swap(edit self, team: Int, first: Int, second: Int) {
-  (one, other) = (@places[first], @places[second])
-  edit row = @variants.chunk(team, @row_size)
-  (a, b) = (one.field.get(row[one.stage]), other.field.get(row[other.stage]))
-  set_pick(edit @cells, @routes[one.route], one, edit row[one.stage], b)
-  set_pick(edit @cells, @routes[other.route], other, edit row[other.stage], a)
+  (a, b) = (@pick(team, first), @pick(team, second))
+  @set_pick(team, first, b)
+  @set_pick(team, second, a)
 }
 
-inline fn set_pick(
-  edit cells: [Cell],
-  prices: Prices,
-  place: Place,
-  edit variant: Variant,
-  pick: Int,
-) {
-  changed = place.field.set(variant, pick)
-  edit own = cells[place.first_cell..]
+inline fn Screen.set_pick(edit self, team: Size, visit: Size, pick: Int) {
+  place = @places[visit]
+  prices = @routes[place.route]
+  from = @variant(team, place.stage)
+  to = place.field.set(from, pick)
+  edit cells = @cells[place.first_cell..]
   for source in place.sources {
-    for effect in prices.run(source.run(variant)) { own[effect.cell] -= effect.weight }
-    for effect in prices.run(source.run(changed)) { own[effect.cell] += effect.weight }
+    for effect in prices.run(source.run(from)) { cells[effect.cell] -= effect.weight }
+    for effect in prices.run(source.run(to)) { cells[effect.cell] += effect.weight }
   }
 
-  variant = changed
+  @variant(team, @places[visit].stage) = to
 }
 
 // Finds the one or two runners whose variants a swap changes.
@@ -136,8 +134,7 @@ inline fn Screen.each_change(
   found: fn(Place, Variant, Variant),
 ) {
   (one, other) = (@places[first], @places[second])
-  row = @variants_of(team)
-  (x, y) = (row[one.stage], row[other.stage])
+  (x, y) = (@variant(team, one.stage), @variant(team, other.stage))
   (a, b) = (one.field.get(x), other.field.get(y))
   if one.stage == other.stage {
     found(one, x, other.field.set(one.field.set(x, b), a))

@@ -55,7 +55,11 @@ fn take_turns(edit balancer: Balancer, edit screen: Screen?, turn: Turn, turns: 
     while turn.scan(found, turns, start) is some(Cursor { team, trial }) {
       Trial { fork, visit, .. } = turn.trials[trial]
       other = turn.partner(trial, turn.rolls_of(turns, team)[trial])
-      if try_swap(edit balancer, team, fork, visit, other) { found.swap(team, visit, other) }
+      is_worth_trying = turn.has_panel(trial) or found.is_worth_trying(team, visit, other)
+      if is_worth_trying and try_swap(edit balancer, team, fork, visit, other) {
+        found.swap(team, visit, other)
+      }
+
       start = Cursor { team, trial: trial + 1 }
     }
   } else {

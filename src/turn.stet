@@ -2,7 +2,6 @@
 //
 // In a turn, a team tries swapping each of its visits with another to the same fork. A die chooses
 // the other.
-import hint
 import ./panel { Panel }
 import ./plan { Plan }
 import ./prices { Place }
@@ -51,6 +50,10 @@ fn Turn.add_to_lot(edit self, trials: Size, places: List<Place>?) {
   if edit lot.panel is some(panel) { panel.add(fork) }
 }
 
+pub inline fn Turn.has_panel(self, trial: Size) -> Bool {
+  @lots[@trials[trial].lot].panel is not none
+}
+
 // Returns the other visit of a trial. A roll numbers the fork's visits apart from the trial's own.
 pub inline fn Turn.partner(self, trial: Size, roll: Int) -> Size {
   number = @trials[trial].number
@@ -66,44 +69,30 @@ pub inline fn Turn.rolls_of(self, turns: Turns, team: Size) -> [u8] {
 
 pub data Cursor { team: Size, trial: Size }
 
-// Returns the first trial, from `start` on, that would change the draw without raising the overlap.
+// Returns the first trial, from `start` on, that its panel lets through or that has no panel.
 pub simd fn Turn.scan(self, screen: Screen, turns: Turns, start: Cursor) -> Cursor? {
-  var first_lot = @trials.get(start.trial)?.lot else @lots.size
-  var first_trial = start.trial
-  for team in start.team..turns.end_team {
-    (rolls, variants) = (@rolls_of(turns, team), screen.variants_of(team)[..panel.lanes])
-    for lot in @lots[first_lot..] {
-      if lot.panel is some(all) {
-        worth = all.worth_trying(screen.cells, variants, rolls[lot.first..])
-        if worth == 0 { continue }
-        skipped = max(first_trial - lot.first, 0)
-        if worth >> skipped == 0 { continue }
-        return Cursor { team, trial: lot.first + skipped + (worth >> skipped).trailing_zeros() }
-      } else if @scan_one_by_one(screen, team, rolls, max(first_trial, lot.first), lot.end)
-          is some(trial) {
-        return Cursor { team, trial }
-      }
-    }
-
-    (first_lot, first_trial) = (0, 0)
+  (cells, lots, rolls, rolls_per_turn) = (screen.cells[..], @lots[..], turns.rolls, @trials.size)
+  var team = start.team, lot = lots.size, pending = ~u32(0)
+  if @trials.get(start.trial) is some(trial) {
+    lot = trial.lot
+    if lots[lot].panel is none { return start }
+    pending = pending <<% (start.trial - lots[lot].first)
   }
 
-  none
-}
+  var turn_start = (team - turns.first_team) * rolls_per_turn
+  for variants in screen.variants[team..turns.end_team] {
+    while lot < lots.size {
+      first = lots[lot].first
+      panel = lots[lot].panel else return Cursor { team, trial: first }
+      worth = panel.worth_trying(cells, variants, rolls, turn_start + first) & pending
+      if worth != 0 {
+        return Cursor { team, trial: first + worth.trailing_zeros() }
+      }
 
-fn Turn.scan_one_by_one(
-  self,
-  screen: Screen,
-  team: Size,
-  rolls: [u8],
-  first: Size,
-  end: Size,
-) -> Size? {
-  hint.no_inline()
-  for trial in first..end {
-    if screen.is_worth_trying(team, @trials[trial].visit, @partner(trial, rolls[trial])) {
-      return trial
+      (lot, pending) = (lot + 1, ~u32(0))
     }
+
+    (team, lot, turn_start) = (team + 1, 0, turn_start + rolls_per_turn)
   }
 
   none

@@ -38,7 +38,12 @@ fn expect_scan_is_exact(text: Str, length: Size, seed: Int) -> Int {
   turns = Turns { first_team: 0, end_team: relay.teams, rolls }
   var found = List<Cursor>(), start = Cursor { team: 0, trial: 0 }
   while turn.scan(screen, turns, start) is some(next) {
-    found.push(next)
+    other = turn.partner(next.trial, turn.rolls_of(turns, next.team)[next.trial])
+    if turn.has_panel(next.trial)
+        or screen.is_worth_trying(next.team, turn.trials[next.trial].visit, other) {
+      found.push(next)
+    }
+
     start = Cursor { ..next, trial: next.trial + 1 }
   }
 
