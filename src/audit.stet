@@ -1,5 +1,5 @@
-// Judges finished courses from scratch. It's deliberately plain, and shares no code with the
-// search, so that a mistake in one shows up as a disagreement with the other.
+// The plain versions of the fresh count and the check of the legs, with their proofs. The program
+// runs the faster ones in tally.stet, which the tests compare with these.
 import ./plan { Checkpoint }
 
 pub type Course = List<Checkpoint>

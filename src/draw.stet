@@ -32,16 +32,20 @@ pub inline fn Draw.swap(edit self, team: Int, first: Int, second: Int) {
   @picks.swap(team * @row_size + first, team * @row_size + second)
 }
 
-// Returns the checkpoints that a team's runner passes on a stage.
-pub fn Draw.course(self, plan: Plan, team: Int, stage: Int) -> List<Checkpoint> {
+// Replaces `course` with the checkpoints that a team's runner passes on a stage.
+pub fn Draw.find_course(self, plan: Plan, team: Int, stage: Int, edit course: List<Checkpoint>) {
   row = @row(team)
-  var course = List<Checkpoint>()
+  course.clear()
   for step in plan.stages[stage] {
     match step {
       :checkpoint(checkpoint) => course.push(checkpoint)
-      :visit(visit) => course.extend(plan.branch(visit, row[visit]))
+      :visit(visit) => for checkpoint in plan.branch(visit, row[visit]) { course.push(checkpoint) }
     }
   }
+}
 
+pub fn Draw.course(self, plan: Plan, team: Int, stage: Int) -> List<Checkpoint> {
+  var course = List<Checkpoint>()
+  @find_course(plan, team, stage, edit course)
   course
 }

@@ -45,7 +45,7 @@ fn main() -> u8 {
   var balancing = Balancer.new(relay, packing, Draw.deal(relay, edit rng))
   search.run(edit balancing, relay, packing, options.rounds, rng)
 
-  results = Report.new(relay, balancing.draw, options.length)
+  results = Report.new(relay, balancing.draw, packing)
   if results.overlap() != balancing.overlap() { panic("the table disagrees with a fresh count") }
   io.with_stdout(add => results.write(add)) catch e {
     return report_error(3, "the output is incomplete: {e}")

@@ -1,72 +1,151 @@
 // What the command prints. Teams, stages and branches are numbered from 1.
-import ./audit { Course, Sharing }
+import parallel
+import ./audit { Sharing }
 import ./draw { Draw }
 import ./plan { Checkpoint, Plan }
+import ./sequences { Packing }
+import ./tally { Tally }
 
-type Stage { courses: List<Course>, sharing: Map<List<Checkpoint>, Sharing> }
+// The work is shared among the cores in jobs of about this many checkpoints.
+const job_size = 1 << 13
 
-// The overlaps are counted from the very courses that are printed.
-pub type Report { plan: read Plan, draw: read Draw, length: Size, stages: List<Stage> }
+// This many jobs' text is made before any of it is written.
+const jobs_per_write = 8
 
-pub fn Report.new(plan: Plan, draw: Draw, length: Size) -> Report {
-  by_stage = List.filled_by(plan.stages.size, stage => {
-    List.filled_by(plan.teams, team => draw.course(plan, team, stage))
+// A stage's sequences that have any overlap, with the largest first.
+type Shared = List<(u64, Sharing)>
+
+// The overlaps are counted from the very draw that's printed.
+pub type Report { plan: read Plan, draw: read Draw, packing: Packing, stages: List<Shared> }
+
+pub fn Report.new(plan: Plan, draw: Draw, packing: Packing) -> Report {
+  if not teams_run_same_legs(plan, draw) { panic("the teams run different legs") }
+
+  var stages = List.filled(plan.stages.size, Shared())
+  stages_per_job = job_size.ceil_div(plan.teams * plan.longest_course())
+  stages.parallel_chunks(stages_per_job, (first, edit chunk) => {
+    for n, edit shared in chunk { shared = count_shared(plan, draw, packing, first + n) }
   })
 
-  if not audit.teams_run_same_legs(by_stage, plan.teams) { panic("the teams run different legs") }
+  Report { plan, draw, packing, stages }
+}
 
-  var stages = List<Stage>()
-  for courses in take by_stage {
-    sharing = audit.count_sharing(courses, length)
-    stages.push(Stage { courses, sharing })
+fn teams_per_job(plan: Plan) -> Size { job_size.ceil_div(plan.stages.size * plan.longest_course()) }
+
+fn teams_run_same_legs(plan: Plan, draw: Draw) -> Bool {
+  size = teams_per_job(plan)
+  verdicts = parallel.filled_by(plan.teams.ceil_div(size), job => {
+    var course = List<Checkpoint>()
+    tally.run_same_legs(job * size, min(job * size + size, plan.teams), (team, found) => {
+      for stage in 0..plan.stages.size {
+        draw.find_course(plan, team, stage, edit course)
+        found(course)
+      }
+    })
+  })
+
+  not verdicts.has(false)
+}
+
+fn count_shared(plan: Plan, draw: Draw, packing: Packing, stage: Int) -> Shared {
+  var counts = Tally.new(packing), course = List<Checkpoint>()
+  for team in 0..plan.teams {
+    draw.find_course(plan, team, stage, edit course)
+    counts.add(course)
   }
 
-  Report { plan, draw, length, stages }
+  var shared = counts.sequences()
+  shared.retain(((_, sharing)) => sharing.overlap > 0)
+  shared.sort_by_int(((_, sharing)) => -sharing.overlap)
+  shared
 }
 
 pub fn Report.overlap(self) -> Int {
-  @stages.sum(stage => stage.sharing.values().sum(sharing => sharing.overlap))
+  @stages.sum(shared => shared.sum(((_, sharing)) => sharing.overlap))
 }
 
 pub fn Report.write<E>(self, add: fn([u8]) fails E) {
+  words = Words.new(@plan)
   add("Courses\n")
-  for team in 0..@plan.teams {
-    for index, stage in @stages {
-      course = @spelled(stage.courses[team])
-      add("team {team + 1} stage {index + 1} [{@variant(team, index)}]: {course}\n")
-    }
-  }
+  write_jobs(@plan.teams, teams_per_job(@plan), add, (team, edit text) => {
+    for stage in 0..@plan.stages.size { @spell_course(words, team, stage, edit text) }
+  })
 
-  add("\nShared sequences of {@length} checkpoints\n")
-  for index, stage in @stages {
-    shared = stage.sharing.entry_list().filter(entry => entry.value.overlap > 0)
-    for entry in shared.sorted_by(entry => -entry.value.overlap) {
-      Sharing { passes, overlap } = entry.value
-      add("stage {index + 1}: {@spelled(entry.key)}: run {passes} times, overlap {overlap}\n")
-    }
+  add("\nShared sequences of {@packing.length} checkpoints\n")
+  for stage, shared in @stages {
+    write_jobs(shared.size, job_size / 8, add, (n, edit text) => {
+      @spell_shared(words, stage, shared[n], edit text)
+    })
   }
 
   add("\nTotal overlap: {@overlap()}\n")
 }
 
-// Names the branches that a runner takes, as in "A.2 B.1".
-fn Report.variant(self, team: Int, stage: Int) -> Text {
-  var text = ""
-  for step in @plan.stages[stage] {
-    :visit(visit) = step else continue
-    if not text.is_empty() { text.push(' ') }
-    text.add("{@plan.forks[@plan.visits[visit].fork].name}.{Int(@draw.row(team)[visit]) + 1}")
-  }
+// Writes the text of each item in order.
+fn write_jobs<E>(
+  items: Size,
+  per_job: Size,
+  add: fn([u8]) fails E,
+  spell: pure fn(Int, edit Text),
+) {
+  var texts = List<Text>.filled(jobs_per_write, "")
+  for start in 0..items by per_job * jobs_per_write {
+    jobs = min((items - start).ceil_div(per_job), jobs_per_write)
+    texts[..jobs].parallel_each((job, edit text) => {
+      text.clear()
+      first = start + job * per_job
+      for item in first..min(first + per_job, items) { spell(item, edit text) }
+    })
 
-  text
+    for text in texts[..jobs] { add(text) }
+  }
 }
 
-fn Report.spelled(self, checkpoints: [Checkpoint]) -> Text {
-  var text = ""
-  for checkpoint in checkpoints {
-    if not text.is_empty() { text.push(' ') }
-    text.add(@plan.names[checkpoint])
+// The pieces of the lines. Each checkpoint's name has a space before it.
+type Words {
+  checkpoints: List<Text>,
+  // For each fork and branch, its checkpoints and its label, such as "A.2".
+  branches: List<List<Text>>,
+  labels: List<List<Text>>,
+}
+
+fn Words.new(plan: Plan) -> Words {
+  checkpoints = plan.names.map(name => " {name}")
+  branches = plan.forks.map(fork => {
+    fork.branches.map(branch => branch.map(checkpoint => checkpoints[checkpoint]).join(""))
+  })
+
+  labels = plan.forks.map(fork => List.filled_by(fork.branches.size, n => "{fork.name}.{n + 1}"))
+  Words { checkpoints, branches, labels }
+}
+
+fn Report.spell_course(self, words: Words, team: Int, stage: Int, edit text: Text) {
+  (steps, row) = (@plan.stages[stage][..], @draw.row(team))
+  text.add("team {team + 1} stage {stage + 1} [")
+  start = text.size
+  for step in steps {
+    :visit(visit) = step else continue
+    if text.size > start { text.push(' ') }
+    text.add(words.labels[@plan.visits[visit].fork][row[visit]])
   }
 
-  text
+  text.add("]:")
+  for step in steps {
+    match step {
+      :checkpoint(checkpoint) => text.add(words.checkpoints[checkpoint])
+      :visit(visit) => text.add(words.branches[@plan.visits[visit].fork][row[visit]])
+    }
+  }
+
+  text.push('\n')
+}
+
+fn Report.spell_shared(self, words: Words, stage: Int, entry: (u64, Sharing), edit text: Text) {
+  (sequence, Sharing { passes, overlap }) = entry
+  text.add("stage {stage + 1}:")
+  for from_end in reverse 0..@packing.length {
+    text.add(words.checkpoints[@packing.checkpoint(sequence, from_end)])
+  }
+
+  text.add(": run {passes} times, overlap {overlap}\n")
 }
