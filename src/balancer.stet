@@ -59,13 +59,15 @@ pub type Balancer {
   // No trial is ever left half done.
   claim @passes.by_stage.is_settled() and @passes.by_runner.is_settled()
 
-pub fn Balancer.new(plan: Plan, packing: Packing, take draw: Draw) -> Balancer {
+// It counts the sequences that end at a checkpoint that it `owns`, which all that go through the
+// plan's forks have to.
+pub fn Balancer.new(plan: Plan, packing: Packing, take draw: Draw, owns: [Bool]) -> Balancer {
   // A swap adds at most two courses' worth of sequences.
   room = 2 * plan.longest_course()
   var passes = Passes { by_stage: Counts.new(room), by_runner: Counts.new(room) }
-  repeats = Repeats.new(plan)
+  repeats = Repeats.new(plan, owns)
   for team in 0..plan.teams {
-    count_team(edit passes.by_stage, plan, packing, draw, team, _ => true)
+    count_team(edit passes.by_stage, plan, packing, draw, team, s => owns[packing.checkpoint(s, 0)])
     if repeats.are_possible() {
       count_team(edit passes.by_runner, plan, packing, draw, team, s => repeats.has(packing, s))
       passes.other_repeats += passes.by_runner.pairs

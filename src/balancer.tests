@@ -12,7 +12,8 @@ test "a swap is kept unless it raises the overlap, and a rejected one changes no
   length = 2 + Int(seed) % 5
   packing = Packing.new(relay.names.size, length)
   var rng = random.new(seed)
-  var balancer = Balancer.new(relay, packing, Draw.deal(relay, edit rng))
+  owns = List.filled(relay.names.size, true)
+  var balancer = Balancer.new(relay, packing, Draw.deal(relay, edit rng), owns)
   for _ in 0..30 {
     team = rng.below(relay.teams)
     fork = rng.below(relay.forks.size)
@@ -28,7 +29,7 @@ test "a swap is kept unless it raises the overlap, and a rejected one changes no
     expect balancer.draw == if kept { swapped } else { draw_before }
     if not kept { expect balancer.passes == counts_before }
 
-    var fresh = Balancer.new(relay, packing, balancer.draw)
+    var fresh = Balancer.new(relay, packing, balancer.draw, owns)
     if balancer.watched is some(watched) { fresh.watch(watched) }
     expect balancer.all_counts() == fresh.all_counts()
     expect balancer.overlap() == plain.overlap(relay, balancer.draw, length)

@@ -23,6 +23,24 @@ pub fn Draw.deal(plan: Plan, edit rng: random.Rng) -> Draw {
   Draw { picks, row_size }
 }
 
+// Returns the draw for just some of the visits.
+pub fn Draw.only(self, teams: Size, visits: [Int]) -> Draw {
+  var picks = List.filled(teams * visits.size, Pick(0))
+  for team in 0..teams {
+    row = @row(team)
+    for n, visit in visits { picks[team * visits.size + n] = row[visit] }
+  }
+
+  Draw { picks, row_size: visits.size }
+}
+
+// Copies back a draw that came from `only`.
+pub fn Draw.set_only(edit self, teams: Size, visits: [Int], part: Draw) {
+  for team in 0..teams {
+    for n, pick in part.row(team) { @picks[team * @row_size + visits[n]] = pick }
+  }
+}
+
 pub inline fn Draw.row(self, team: Int) -> [Pick] {
   @picks[team * @row_size..(team + 1) * @row_size]
 }

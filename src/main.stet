@@ -1,9 +1,6 @@
 import cli
 import io
-import random
 import system
-import ./balancer { Balancer }
-import ./draw { Draw }
 import ./plan { PlanError }
 import ./report { Report }
 import ./search
@@ -41,12 +38,9 @@ fn main() -> u8 {
     return report_error(2, "with {relay.names.size} checkpoints, --length can be at most {longest}")
   }
 
-  var rng = random.new(options.seed)
-  var balancing = Balancer.new(relay, packing, Draw.deal(relay, edit rng))
-  search.run(edit balancing, relay, packing, options.rounds, rng)
-
-  results = Report.new(relay, balancing.draw, packing)
-  if results.overlap() != balancing.overlap() { panic("the table disagrees with a fresh count") }
+  outcome = search.run(relay, packing, options.rounds, options.seed)
+  results = Report.new(relay, outcome.draw, packing)
+  if results.overlap() != outcome.overlap { panic("the table disagrees with a fresh count") }
   io.with_stdout(add => results.write(add)) catch e {
     return report_error(3, "the output is incomplete: {e}")
   }

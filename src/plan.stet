@@ -34,6 +34,29 @@ pub inline fn Plan.branch(self, visit: Int, branch: Int) -> [Checkpoint] {
   @forks[@visits[visit].fork].branches[branch]
 }
 
+// Returns a plan with other stages, which visit just these forks. It numbers the forks and the
+// visits afresh, in the same order.
+pub fn Plan.with_stages(self, take stages: List<List<Step>>, forks: [Int]) -> Plan {
+  var plan = Plan { teams: @teams, names: @names }
+  plan.forks = forks.map(fork => Fork { ..@forks[fork], visits: [] })
+  for stage, edit steps in stages {
+    for at, edit step in steps {
+      :visit(visit) = step else continue
+      fork = forks.partition_point(other => other < @visits[visit].fork)
+      step = :visit(plan.add_visit(Visit { fork, stage, step: at }))
+    }
+  }
+
+  plan.stages = stages
+  plan
+}
+
+fn Plan.add_visit(edit self, visit: Visit) -> Int {
+  @forks[visit.fork].visits.push(@visits.size)
+  @visits.push(visit)
+  @visits.size - 1
+}
+
 pub fn Plan.longest_course(self) -> Int {
   longest_branches = @forks.map(fork => fork.branches.map(branch => branch.size).max() else 0)
   var longest = 0
@@ -163,9 +186,7 @@ fn Reader.read_stage(edit self, names: [Str]) {
           fail @error("fork {name} needs a checkpoint on each side")
         }
 
-        steps.push(:visit(@plan.visits.size))
-        @plan.forks[fork].visits.push(@plan.visits.size)
-        @plan.visits.push(Visit { fork, stage: @plan.stages.size, step })
+        steps.push(:visit(@plan.add_visit(Visit { fork, stage: @plan.stages.size, step })))
       }
     }
   }

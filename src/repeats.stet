@@ -5,11 +5,13 @@ import ./sequences { Packing }
 pub type Repeats {
   // For each checkpoint, whether a runner might come to it twice.
   at_checkpoint: List<Bool>,
+  owns: List<Bool>,
   // For each fork, whether a runner might repeat a sequence that goes through it.
   pub readonly at_fork: List<Bool>,
 }
 
-pub fn Repeats.new(plan: Plan) -> Repeats {
+// It leaves out the sequences that end at a checkpoint that the caller doesn't own.
+pub fn Repeats.new(plan: Plan, owns: [Bool]) -> Repeats {
   var at_checkpoint = List.filled(plan.names.size, false)
   for steps in plan.stages {
     var seen = Set<Checkpoint>()
@@ -39,7 +41,7 @@ pub fn Repeats.new(plan: Plan) -> Repeats {
     })
   })
 
-  Repeats { at_checkpoint, at_fork }
+  Repeats { at_checkpoint, owns, at_fork }
 }
 
 pub fn Repeats.are_possible(self) -> Bool { @at_checkpoint.has(true) }
@@ -50,5 +52,5 @@ pub inline fn Repeats.has(self, packing: Packing, sequence: u64) -> Bool {
     if not @at_checkpoint[packing.checkpoint(sequence, at)] { return false }
   }
 
-  true
+  @owns[packing.checkpoint(sequence, 0)]
 }

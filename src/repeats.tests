@@ -1,5 +1,5 @@
 fn repeats_of(rest: Str) -> Repeats {
-  Repeats.new(plan.parse("teams 1\ncheckpoints S F a b c\n{rest}"))
+  Repeats.new(plan.parse("teams 1\ncheckpoints S F a b c\n{rest}"), [true; 5])
 }
 
 fn are_possible(rest: Str) -> Bool { repeats_of(rest).are_possible() }

@@ -51,3 +51,40 @@ fn random_branch(edit rng: random.Rng, from: Str, to: Str) -> List<Text> {
     if path.chunks_by(name => name[..]).size == path.size { return branch }
   }
 }
+
+// A plan that's more like a real one. Its forks mostly have checkpoints of their own, and lie far
+// enough apart that it often splits into parts. Some stages leave a fork out, or run it as loops.
+pub fn spread_out(seed: Int) -> Text {
+  var rng = random.new(seed), forks = "", count = 0
+  var stages = List.filled(rng.between(2, 4), List<Text>.filled(1, "S"))
+  for fork in 0..rng.between(1, 4) {
+    branch_count = rng.between(2, stages.size)
+    is_loop = rng.below(4) == 0
+    branches = List.filled_by(branch_count, _ => {
+      size = rng.between(Int(is_loop), 2)
+      if size == 0 { "-" } else { new_names(edit count, size).join(" ") }
+    })
+
+    forks.add("fork X{fork}: {branches.join(" | ")}\n")
+    lead_in = new_names(edit count, rng.between(1, 3))
+    after = if is_loop {
+      lead_in[lead_in.size - 1]
+    } else {
+      ["F", "S", "e{fork}"][min(rng.below(9), 2)]
+    }
+
+    for edit steps in stages { steps.extend(lead_in) }
+    for stage in rng.sample(List.filled_by(stages.size, n => n), branch_count) {
+      for _ in 0..1 + Int(is_loop) { stages[stage].extend(["X{fork}", after]) }
+    }
+  }
+
+  declared = List.filled_by(count, n => "{n}").join(" ")
+  routes = stages.map(steps => "stage {steps.join(" ")} Z\n").join("")
+  "teams {rng.between(1, 5)}\ncheckpoints S F Z e0 e1 e2 e3 {declared}\n{forks}{routes}"
+}
+
+fn new_names(edit count: Int, size: Int) -> List<Text> {
+  count += size
+  List.filled_by(size, n => "{count - size + n}")
+}

@@ -1,96 +1,130 @@
 // Runs the rounds of the search, in which every team has a turn.
+//
+// The dice are rolled a batch ahead, while each part of the plan works through the last batch. All
+// of those run side by side, and the result is that of trying each swap in order.
+import parallel
 import random { Rng }
 import ./balancer { Balancer }
 import ./dice { Dice, Sides }
+import ./draw { Draw }
+import ./parts
 import ./plan { Plan }
-import ./screen { Screen }
 import ./sequences { Packing }
-import ./turn { Cursor, Trial, Turn, Turns, spare_rolls }
-import ./variants { TooLarge }
+import ./turn { Turns, spare_rolls }
+import ./worker { Worker }
 
-// A step of making a screen takes much less time than a trial in the table, so a screen is given
-// one for each trial. This limit keeps its memory to some tens of megabytes.
-const max_screen_steps = 1 << 20
-
-const rolls_per_batch = 1 << 17
-
-pub fn run(edit balancer: Balancer, plan: Plan, packing: Packing, rounds: Size, rng: Rng) {
-  tested claim balancer.overlap() <= (old balancer).overlap()
-
-  trials = rounds.saturating_mul(plan.teams * plan.visits.size)
-  if trials == 0 { return }
-  sides = dice_for(plan) else return run_one_by_one(edit balancer, plan, rounds, rng)
-  steps = min(trials, max_screen_steps)
-  var screen: Screen? = Screen.new(plan, packing, balancer.draw, steps) catch TooLarge {} { none }
-  var dice = Dice.new(rng, sides, min(trials, rolls_per_batch))
-  turn = Turn.new(plan, screen)
-  var rolls = List.filled(dice.batch_size + spare_rolls, u8(0)), round = 0, team = 0
-  while round < rounds {
-    dice.roll(edit rolls[..dice.batch_size])
-    var done = 0
-    while done < dice.sets_per_batch and round < rounds {
-      end_team = min(team + dice.sets_per_batch - done, plan.teams)
-      turns = Turns { first_team: team, end_team, rolls: rolls[done * sides.size..] }
-      take_turns(edit balancer, edit screen, turn, turns)
-      done += end_team - team
-      (round, team) = if end_team == plan.teams { (round + 1, 0) } else { (round, end_team) }
-    }
-  }
+// These change how long a search takes, and never what it finds.
+pub data Tuning {
+  rolls_per_batch: Size where it > 0 = 1 << 17,
+  max_parts: Size where it > 0 = 8,
+  // A search with fewer trials isn't worth any preparation.
+  min_trials: Size = 1 << 12,
+  // A step of making a screen takes much less time than a trial in the table, so a screen is given
+  // one for each trial, within these limits. The upper one is some tens of megabytes.
+  min_screen_steps: Size = 0,
+  max_screen_steps: Size = 1 << 20,
 }
 
-// Returns a die for each trial of a turn, unless a fork has too many visits for one.
-fn dice_for(plan: Plan) -> List<Sides>? {
-  var sides = List<Sides>()
+// The overlap is the tables' running total.
+pub data Outcome { draw: Draw, overlap: Int }
+
+pub fn run(
+  plan: Plan,
+  packing: Packing,
+  rounds: Size,
+  seed: Int,
+  tuning: Tuning = Tuning {},
+) -> Outcome {
+  var rng = random.new(seed)
+  dealt = Draw.deal(plan, edit rng)
+  trials = rounds.saturating_mul(plan.teams * plan.visits.size)
+  if trials <= tuning.min_trials or plan.forks.any(fork => fork.visits.size - 1 > dice.max_sides) {
+    return run_one_by_one(plan, packing, dealt, rounds, edit rng)
+  }
+
+  var sides = List<Sides>(), roll_starts = List<Size>()
   for fork in plan.forks {
-    if fork.visits.size - 1 > dice.max_sides { return none }
+    roll_starts.push(sides.size)
     sides.grow_by(fork.visits.size, Sides(fork.visits.size - 1))
   }
 
-  sides
+  pieces = parts.split(plan, packing.length, tuning.max_parts)
+  var jobs = parallel.map(pieces, part => {
+    own_trials = trials / sides.size * part.visits.size
+    steps = min(max(own_trials, tuning.min_screen_steps), tuning.max_screen_steps)
+    Job.work(Worker.new(part, packing, dealt.only(plan.teams, part.visits), roll_starts, steps))
+  })
+
+  run_batches(edit jobs, Dice.new(rng, sides, min(trials, tuning.rolls_per_batch)), plan, rounds)
+
+  var draw = dealt, overlap = 0
+  for n, part in pieces {
+    :work(worker) = jobs[n] else panic("the workers come first")
+    draw.set_only(plan.teams, part.visits, worker.balancer.draw)
+    overlap += worker.balancer.overlap()
+  }
+
+  Outcome { draw, overlap }
 }
 
-fn take_turns(edit balancer: Balancer, edit screen: Screen?, turn: Turn, turns: Turns) {
-  if edit screen is some(found) {
-    var start = Cursor { team: turns.first_team, trial: 0 }
-    while turn.scan(found, turns, start) is some(Cursor { team, trial }) {
-      Trial { fork, visit, .. } = turn.trials[trial]
-      other = turn.partner(trial, turn.rolls_of(turns, team)[trial])
-      is_worth_trying = turn.has_panel(trial) or found.is_worth_trying(team, visit, other)
-      if is_worth_trying and try_swap(edit balancer, team, fork, visit, other) {
-        found.swap(team, visit, other)
-      }
+type Job = work(Worker) | roll(Dice, List<u8>)
 
-      start = Cursor { team, trial: trial + 1 }
+fn run_batches(edit jobs: List<Job>, take dice: Dice, plan: Plan, rounds: Size) {
+  (batch_size, turns_per_batch) = (dice.batch_size, dice.sets_per_batch)
+  var rolls = List.filled(batch_size + spare_rolls, u8(0)), round = 0, team = 0
+  dice.roll(edit rolls[..batch_size])
+  jobs.push(:roll(dice, rolls))
+  while round < rounds {
+    // A batch may end in the middle of a round, or hold many rounds.
+    var batch = List<Turns>(), done = 0
+    while done < turns_per_batch and round < rounds {
+      end_team = min(team + turns_per_batch - done, plan.teams)
+      rolls_per_turn = plan.visits.size
+      batch.push(Turns {
+        first_team: team,
+        end_team,
+        rolls: rolls[done * rolls_per_turn..],
+        rolls_per_turn,
+      })
+
+      done += end_team - team
+      (round, team) = if end_team == plan.teams { (round + 1, 0) } else { (round, end_team) }
     }
-  } else {
-    for team in turns.first_team..turns.end_team {
-      rolls = turn.rolls_of(turns, team)
-      for n, trial in turn.trials {
-        _ = try_swap(edit balancer, team, trial.fork, trial.visit, turn.partner(n, rolls[n]))
-      }
-    }
+
+    is_last = round == rounds
+    jobs.parallel_each((_, edit job) => match edit job {
+      :work(worker) => for turns in batch { worker.take_turns(turns) }
+      :roll(roller, next) => if not is_last { roller.roll(edit next[..batch_size]) }
+    })
+
+    if edit jobs[jobs.size - 1] is :roll(_, next) { swap(edit rolls, edit next) }
   }
 }
 
-fn run_one_by_one(edit balancer: Balancer, plan: Plan, rounds: Size, start: Rng) {
-  var rng = copy start
+fn run_one_by_one(
+  plan: Plan,
+  packing: Packing,
+  take dealt: Draw,
+  rounds: Size,
+  edit rng: Rng,
+) -> Outcome {
+  var balancer = Balancer.new(plan, packing, dealt, List.filled(plan.names.size, true))
   for _ in 0..rounds {
     for team in 0..plan.teams {
       for index, fork in plan.forks {
         for n, first in fork.visits {
           other = rng.below(fork.visits.size - 1)
-          second = fork.visits[other + Int(other >= n)]
-          _ = try_swap(edit balancer, team, index, first, second)
+          _ = worker.try_swap(
+            edit balancer,
+            team,
+            index,
+            first,
+            fork.visits[other + Int(other >= n)],
+          )
         }
       }
     }
   }
-}
 
-// Returns whether the draw changed.
-inline fn try_swap(edit balancer: Balancer, team: Int, fork: Int, first: Int, second: Int) -> Bool {
-  row = balancer.draw.row(team)
-  if row[first] == row[second] { return false }
-  balancer.prepare(team, fork)
-  balancer.try_swap(team, first, second)
+  Outcome { draw: balancer.draw, overlap: balancer.overlap() }
 }

@@ -19,26 +19,34 @@ fn expect_scan_is_exact(text: Str, length: Size, seed: Int) -> Int {
     return 0
   }
 
-  turn = Turn.new(relay, screen)
+  var roll_starts = List<Size>(), rolls_per_turn: Size = 0
+  for fork in relay.forks {
+    roll_starts.push(rolls_per_turn)
+    rolls_per_turn += fork.visits.size
+  }
+
+  turn = Turn.new(relay, screen, roll_starts)
+  for trial in turn.trials.repeat(relay.teams) {
+    rolls.push(u8(rng.below(relay.forks[trial.fork].visits.size - 1)))
+  }
+
+  rolls.extend(rng.bytes(spare_rolls))
+  turns = Turns { first_team: 0, end_team: relay.teams, rolls, rolls_per_turn }
   before = plain.overlap(relay, dealt, length)
   var expected = List<Cursor>()
   for team in 0..relay.teams {
     for n, trial in turn.trials {
-      roll = rng.below(relay.forks[trial.fork].visits.size - 1)
-      rolls.push(u8(roll))
       var swapped = copy dealt
-      swapped.swap(team, trial.visit, turn.partner(n, roll))
+      swapped.swap(team, trial.visit, turn.partner(turns, team, n))
       if swapped != dealt and plain.overlap(relay, swapped, length) <= before {
         expected.push(Cursor { team, trial: n })
       }
     }
   }
 
-  rolls.extend(rng.bytes(spare_rolls))
-  turns = Turns { first_team: 0, end_team: relay.teams, rolls }
   var found = List<Cursor>(), start = Cursor { team: 0, trial: 0 }
   while turn.scan(screen, turns, start) is some(next) {
-    other = turn.partner(next.trial, turn.rolls_of(turns, next.team)[next.trial])
+    other = turn.partner(turns, next.team, next.trial)
     if turn.has_panel(next.trial)
         or screen.is_worth_trying(next.team, turn.trials[next.trial].visit, other) {
       found.push(next)

@@ -1,0 +1,42 @@
+import random
+import ./audit
+import ./draw { Draw }
+import ./plain
+import ./samples
+
+test "each sequence is counted in full by just one part" (seed: u32) {
+  relay = plan.parse(each(samples.sample(seed).text, samples.spread_out(seed)))
+  length = 2 + Int(seed) % 4
+  var rng = random.new(seed)
+  dealt = Draw.deal(relay, edit rng)
+  parts = split(relay, length, each(2, 8))
+  expect parts.flat_map(part => part.visits).sorted() == List.filled_by(relay.visits.size, n => n)
+  for stage in 0..relay.stages.size {
+    var found = Map<List<Checkpoint>, audit.Sharing>()
+    for part in parts {
+      courses = plain.courses(part.plan, dealt.only(relay.teams, part.visits), stage)
+      for sequence, sharing in audit.count_sharing(courses, length) {
+        if not part.owns[sequence[length - 1]] { continue }
+        expect not found.has(sequence)
+        found[sequence] = sharing
+      }
+    }
+
+    expect found == audit.count_sharing(plain.courses(relay, dealt, stage), length)
+  }
+}
+
+fn forks_by_part(route: Str, length: Size, max_parts: Size) -> List<List<Int>> {
+  forks = "fork X: a | b\nfork Y: c | -\nfork Z: d | e\n"
+  text = "teams 1\ncheckpoints S F M N P Q a b c d e\n{forks}" + "stage {route}\n".repeat(2)
+  split(plan.parse(text), length, max_parts).map(part => part.forks)
+}
+
+test forks_by_part {
+  "S X M N Y P Z F", 2, 8     => [[0], [1], [2]]
+  "S X M N Y P Z F", 2, 2     => [[0, 2], [1]]
+  "S X M N Y P Z F", 3, 8     => [[0], [1, 2]]
+  "S X M N Y P Z F", 4, 8     => [[0, 1, 2]]
+  "S X M N Y P Q Z F a", 2, 8 => [[0], [1], [2]]
+  "S X M N Y P Q Z a", 2, 8   => [[0, 2], [1]]
+}
