@@ -1,9 +1,9 @@
 // Keeps a draw's overlap up to date while swaps are tried on it.
-import ./counts { Counts, Key }
-import ./draw { Draw }
-import ./plan { Checkpoint, Plan }
+import ./counts { Counts }
+import ./draw { Draw, Pick }
+import ./plan { Checkpoint, Plan, Visit }
 import ./repeats { Repeats }
-import ./sequences { Packing, Surroundings }
+import ./sequences { Found, Packing, Paths, Surroundings }
 
 // The passes of each sequence. Any two on one stage are an overlap, unless one runner made both.
 type Passes {
@@ -16,7 +16,7 @@ type Passes {
 
 fn Passes.overlap(self) -> Int { @by_stage.pairs - @by_runner.pairs - @other_repeats }
 
-fn Passes.keep(edit self) {
+inline fn Passes.keep(edit self) {
   @by_stage.keep()
   @by_runner.keep()
 }
@@ -26,30 +26,10 @@ fn Passes.roll_back(edit self) {
   @by_runner.roll_back()
 }
 
-// A runner's change from one branch to another.
-type Change { stage: u32, around: Surroundings, from: [Checkpoint], to: [Checkpoint] }
-
-// Updates the counts of the affected sequences that `is_counted` accepts.
-inline fn count_change(
-  edit counts: Counts,
-  packing: Packing,
-  change: Change,
-  is_counted: fn(u64) -> Bool,
-) {
-  claim counts.rolls_back_like(old counts)
-
-  packing.each_through(change.around, change.from, sequence => {
-    if is_counted(sequence) { counts.remove(Key { group: change.stage, sequence }) }
-  })
-
-  packing.each_through(change.around, change.to, sequence => {
-    if is_counted(sequence) { counts.add(Key { group: change.stage, sequence }) }
-  })
-}
-
 pub type Balancer {
   plan: read Plan,
   packing: Packing,
+  paths: Paths,
   repeats: Repeats,
   pub readonly draw: Draw,
   passes: Passes,
@@ -65,36 +45,36 @@ pub fn Balancer.new(plan: Plan, packing: Packing, take draw: Draw, owns: [Bool])
   // A swap adds at most two courses' worth of sequences.
   room = 2 * plan.longest_course()
   var passes = Passes { by_stage: Counts.new(room), by_runner: Counts.new(room) }
-  repeats = Repeats.new(plan, owns)
+  var course = List<Checkpoint>(), sequences = List<u64>(), repeatable = List<u64>()
+  repeats = Repeats.new(plan, packing, owns)
+  may_repeat = repeats.are_possible()
   for team in 0..plan.teams {
-    count_team(edit passes.by_stage, plan, packing, draw, team, s => owns[packing.checkpoint(s, 0)])
-    if repeats.are_possible() {
-      count_team(edit passes.by_runner, plan, packing, draw, team, s => repeats.has(packing, s))
-      passes.other_repeats += passes.by_runner.pairs
-      passes.by_runner.clear()
+    for stage in 0..plan.stages.size {
+      draw.find_course(plan, team, stage, edit course)
+      packing.find_in_course(course, edit sequences)
+      if may_repeat {
+        repeats.find_among(sequences, edit repeatable)
+        passes.other_repeats += equal_pairs(edit repeatable)
+      }
+
+      sequences.retain(sequence => owns[packing.checkpoint(sequence, 0)])
+      passes.by_stage.exchange(u32(stage), [], sequences)
+      passes.by_stage.keep()
     }
   }
 
-  Balancer { plan, packing, repeats, draw, passes }
+  Balancer { plan, packing, paths: Paths.new(plan, packing), repeats, draw, passes }
 }
 
-inline fn count_team(
-  edit counts: Counts,
-  plan: Plan,
-  packing: Packing,
-  draw: Draw,
-  team: Int,
-  is_counted: fn(u64) -> Bool,
-) {
-  claim if (old counts).is_settled() { counts.is_settled() }
-
-  for stage in 0..plan.stages.size {
-    packing.each_in_course(draw.course(plan, team, stage), sequence => {
-      if is_counted(sequence) { counts.add(Key { group: u32(stage), sequence }) }
-    })
-
-    counts.keep()
+fn equal_pairs(edit sequences: [u64]) -> Int {
+  sequences.sort()
+  var pairs = 0, earlier = 0
+  for at in 1..sequences.size {
+    earlier = if sequences[at] == sequences[at - 1] { earlier + 1 } else { 0 }
+    pairs += earlier
   }
+
+  pairs
 }
 
 pub fn Balancer.overlap(self) -> Int { @passes.overlap() }
@@ -115,14 +95,28 @@ fn Balancer.watch(edit self, team: Int) {
 
   all_repeats = @passes.other_repeats + @passes.by_runner.pairs
   @passes.by_runner.clear()
-  count_team(edit @passes.by_runner, @plan, @packing, @draw, team, s => @repeats.has(@packing, s))
+  var course = List<Checkpoint>(), sequences = List<u64>(), repeatable = List<u64>()
+  for stage in 0..@plan.stages.size {
+    @draw.find_course(@plan, team, stage, edit course)
+    @packing.find_in_course(course, edit sequences)
+    @repeats.find_among(sequences, edit repeatable)
+    @passes.by_runner.exchange(u32(stage), [], repeatable)
+    @passes.by_runner.keep()
+  }
+
   @passes.other_repeats = all_repeats - @passes.by_runner.pairs
   @watched = team
 }
 
 // Exchanges a team's branches at two visits to one fork. If that raises the overlap, it puts
 // everything back and returns false.
-pub fn Balancer.try_swap(edit self, team: Int, first: Int, second: Int) -> Bool {
+pub fn Balancer.try_swap(
+  edit self,
+  team: Int,
+  first: Int,
+  second: Int,
+  edit scratch: Scratch,
+) -> Bool {
   require @plan.visits[first].fork == @plan.visits[second].fork
   require @is_prepared(team, @plan.visits[first].fork)
 
@@ -131,26 +125,17 @@ pub fn Balancer.try_swap(edit self, team: Int, first: Int, second: Int) -> Bool 
   tested claim @overlap() <= (old self).overlap()
 
   overlap_before = @overlap()
-  a = @plan.branch(first, @draw.row(team)[first])
-  b = @plan.branch(second, @draw.row(team)[second])
+  (a, b) = (@draw.row(team)[first], @draw.row(team)[second])
 
   // The two visits may be close enough to share sequences. So the first changes while the second
   // still has its old branch, and the second changes once the first has its new one.
-  around_first = @packing.surroundings(@plan, @draw.row(team), first)
+  around_first = @paths.surroundings(@draw.row(team), first)
   @draw.swap(team, first, second)
-  around_second = @packing.surroundings(@plan, @draw.row(team), second)
-  changes = [
-    Change { stage: u32(@plan.visits[first].stage), around: around_first, from: a, to: b },
-    Change { stage: u32(@plan.visits[second].stage), around: around_second, from: b, to: a },
-  ]
-
-  for change in changes {
-    count_change(edit @passes.by_stage, @packing, change, _ => true)
-    if @repeats.at_fork[@plan.visits[first].fork] {
-      count_change(edit @passes.by_runner, @packing, change, s => @repeats.has(@packing, s))
-    }
-  }
-
+  around_second = @paths.surroundings(@draw.row(team), second)
+  at_first = Change { visit: first, around: around_first, from: a, to: b }
+  at_second = Change { visit: second, around: around_second, from: b, to: a }
+  @passes.count_change(@plan, @paths, @repeats, at_first, edit scratch)
+  @passes.count_change(@plan, @paths, @repeats, at_second, edit scratch)
   if @passes.overlap() <= overlap_before {
     @passes.keep()
     return true
@@ -159,4 +144,47 @@ pub fn Balancer.try_swap(edit self, team: Int, first: Int, second: Int) -> Bool 
   @passes.roll_back()
   @draw.swap(team, first, second)
   false
+}
+
+// Room for the sequences that a trial affects.
+pub type Scratch {
+  removed: Found,
+  added: Found,
+  own_removed: List<u64> = [],
+  own_added: List<u64> = [],
+}
+
+pub fn Scratch.new(plan: Plan) -> Scratch {
+  Scratch { removed: Found.new(plan), added: Found.new(plan) }
+}
+
+// A runner's change from one branch to another.
+type Change { visit: Int, around: Surroundings, from: Pick, to: Pick }
+
+inline fn Passes.count_change(
+  edit self,
+  plan: Plan,
+  paths: Paths,
+  repeats: Repeats,
+  change: Change,
+  edit scratch: Scratch,
+) {
+  tested claim @rolls_back_like(old self)
+
+  Visit { fork, stage, .. } = plan.visits[change.visit]
+  scratch.removed.find(paths, change.visit, change.from, change.around)
+  scratch.added.find(paths, change.visit, change.to, change.around)
+  (removed, added) = (scratch.removed.sequences(), scratch.added.sequences())
+  @by_stage.exchange(u32(stage), removed, added)
+  if repeats.at_fork[fork] {
+    repeats.find_among(removed, edit scratch.own_removed)
+    repeats.find_among(added, edit scratch.own_added)
+    @by_runner.exchange(u32(stage), scratch.own_removed, scratch.own_added)
+  }
+}
+
+spec fn Passes.rolls_back_like(self, other: Passes) -> Bool {
+  @by_stage.rolls_back_like(other.by_stage)
+    and @by_runner.rolls_back_like(other.by_runner)
+    and @other_repeats == other.other_repeats
 }

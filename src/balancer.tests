@@ -1,4 +1,5 @@
 import random
+import ./counts { Key }
 import ./plain
 import ./samples
 
@@ -11,7 +12,7 @@ test "a swap is kept unless it raises the overlap, and a rejected one changes no
   if relay.forks.is_empty() { return }
   length = 2 + Int(seed) % 5
   packing = Packing.new(relay.names.size, length)
-  var rng = random.new(seed)
+  var rng = random.new(seed), scratch = Scratch.new(relay)
   owns = List.filled(relay.names.size, true)
   var balancer = Balancer.new(relay, packing, Draw.deal(relay, edit rng), owns)
   for _ in 0..30 {
@@ -23,7 +24,7 @@ test "a swap is kept unless it raises the overlap, and a rejected one changes no
     var swapped = copy draw_before
     swapped.swap(team, visits[0], visits[1])
 
-    kept = balancer.try_swap(team, visits[0], visits[1])
+    kept = balancer.try_swap(team, visits[0], visits[1], edit scratch)
     expect kept
       == (plain.overlap(relay, swapped, length) <= plain.overlap(relay, draw_before, length))
     expect balancer.draw == if kept { swapped } else { draw_before }

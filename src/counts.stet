@@ -62,8 +62,17 @@ pub fn Counts.new(room: Size) -> Counts {
   counts
 }
 
+// Takes one from the count of each sequence in `removed`, none of which may be zero, and then adds
+// one for each in `added`.
+pub fn Counts.exchange(edit self, group: u32, removed: [u64], added: [u64]) {
+  claim @rolls_back_like(old self)
+
+  for sequence in removed { @remove(Key { group, sequence }) }
+  for sequence in added { @add(Key { group, sequence }) }
+}
+
 // Adds one to the key's count.
-pub inline fn Counts.add(edit self, key: Key) {
+inline fn Counts.add(edit self, key: Key) {
   claim @rolls_back_like(old self)
 
   if @size == @slots.size - 1 { panic("the table was given too little room") }
@@ -75,7 +84,7 @@ pub inline fn Counts.add(edit self, key: Key) {
 }
 
 // Takes one from the key's count, which mustn't be zero.
-pub inline fn Counts.remove(edit self, key: Key) {
+inline fn Counts.remove(edit self, key: Key) {
   claim @rolls_back_like(old self)
 
   at = find_slot(@slots, key)
@@ -100,7 +109,7 @@ pub fn Counts.clear(edit self) {
 }
 
 // Makes the changes so far permanent.
-pub fn Counts.keep(edit self) {
+pub inline fn Counts.keep(edit self) {
   claim @is_settled() and @pairs == old @pairs
 
   @journal.clear()

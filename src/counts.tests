@@ -2,6 +2,10 @@ import random
 
 fn Counts.count_of(self, key: Key) -> Int { @slots[find_slot(@slots, key)].count }
 
+fn Counts.add_key(edit self, key: Key) { @exchange(key.group, [], [key.sequence]) }
+
+fn Counts.remove_key(edit self, key: Key) { @exchange(key.group, [key.sequence], []) }
+
 fn expect_same(counts: Counts, model: [Key]) {
   distinct = Set.of(model)
   var pairs = 0
@@ -25,10 +29,10 @@ test "it agrees with a plain list" (seed: u32) {
     (counts_before, model_before) = (counts, model)
     for _ in 0..rng.between(1, 8) {
       if model.size == limit or (model.size > 0 and rng.below(3) == 0) {
-        counts.remove(model.swap_remove(rng.below(model.size)))
+        counts.remove_key(model.swap_remove(rng.below(model.size)))
       } else {
         key = Key { group: u32(rng.below(3)), sequence: u64(rng.below(12)) }
-        counts.add(key)
+        counts.add_key(key)
         model.push(key)
       }
 
@@ -53,7 +57,7 @@ test "it has all the room that was asked for" {
   for _ in 0..3 {
     for _ in 0..room {
       model.push(Key { group: 0, sequence: u64(model.size) })
-      counts.add(model[model.size - 1])
+      counts.add_key(model[model.size - 1])
     }
 
     expect_same(counts, model)
@@ -74,8 +78,8 @@ test "closing a gap hides no key, however four keys crowd around the table's end
     keys = List.filled_by(4, n => choices[(pattern >> (2 * n)) & 3][n])
     for removed in 0..4 {
       var counts = Counts.new(4), model = copy keys
-      for key in keys { counts.add(key) }
-      counts.remove(model.remove(removed))
+      for key in keys { counts.add_key(key) }
+      counts.remove_key(model.remove(removed))
       expect counts.slots.size == initial_slots
       expect_same(counts, model)
     }
@@ -86,9 +90,9 @@ test "keys that come and go leave the table as good as new" {
   var counts = Counts.new(4)
   for n in 0..10_000 {
     key = Key { group: 7, sequence: u64(n) }
-    counts.add(key)
+    counts.add_key(key)
     counts.keep()
-    counts.remove(key)
+    counts.remove_key(key)
     counts.keep()
   }
 
@@ -98,7 +102,19 @@ test "keys that come and go leave the table as good as new" {
 test "the key of all zeros isn't mistaken for an empty slot" {
   var counts = Counts.new(4)
   key = Key { group: 0, sequence: 0 }
-  counts.add(key)
-  counts.add(key)
+  counts.add_key(key)
+  counts.add_key(key)
   expect_same(counts, [key, key])
+}
+
+test "a list of keys is counted as they would be one at a time" (numbers: List<u8>, cut: u8) {
+  sequences = numbers.first_items(20).map(n => u64(n % 6))
+  kept = min(Int(cut) % 8, sequences.size)
+  var counts = Counts.new(20)
+  counts.exchange(7, [], sequences)
+  expect_same(counts, sequences.map(sequence => Key { group: 7, sequence }))
+  counts.exchange(7, sequences[kept..], [1, 2, 1])
+  expect_same(counts, (sequences[..kept] + [1, 2, 1]).map(sequence => Key { group: 7, sequence }))
+  counts.roll_back()
+  expect counts == Counts.new(20)
 }

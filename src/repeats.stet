@@ -3,6 +3,7 @@ import ./plan { Checkpoint, Plan }
 import ./sequences { Packing }
 
 pub type Repeats {
+  packing: Packing,
   // For each checkpoint, whether a runner might come to it twice.
   at_checkpoint: List<Bool>,
   owns: List<Bool>,
@@ -11,7 +12,7 @@ pub type Repeats {
 }
 
 // It leaves out the sequences that end at a checkpoint that the caller doesn't own.
-pub fn Repeats.new(plan: Plan, owns: [Bool]) -> Repeats {
+pub fn Repeats.new(plan: Plan, packing: Packing, owns: [Bool]) -> Repeats {
   var at_checkpoint = List.filled(plan.names.size, false)
   for steps in plan.stages {
     var seen = Set<Checkpoint>()
@@ -41,16 +42,24 @@ pub fn Repeats.new(plan: Plan, owns: [Bool]) -> Repeats {
     })
   })
 
-  Repeats { at_checkpoint, owns, at_fork }
+  Repeats { packing, at_checkpoint, owns, at_fork }
 }
 
 pub fn Repeats.are_possible(self) -> Bool { @at_checkpoint.has(true) }
 
-// A runner can only repeat a sequence by coming to each of its checkpoints twice.
-pub inline fn Repeats.has(self, packing: Packing, sequence: u64) -> Bool {
-  for at in 0..packing.length {
-    if not @at_checkpoint[packing.checkpoint(sequence, at)] { return false }
+// Replaces `found` with the sequences that might be repeated, out of some that follow each other
+// along a course. A runner can only repeat one by coming to each of its checkpoints twice.
+pub fn Repeats.find_among(self, sequences: [u64], edit found: List<u64>) {
+  found.clear()
+  first = sequences.first() else return
+  var streak = 0
+  for from_end in reverse 1..@packing.length {
+    streak = if @at_checkpoint[@packing.checkpoint(first, from_end)] { streak + 1 } else { 0 }
   }
 
-  @owns[packing.checkpoint(sequence, 0)]
+  for sequence in sequences {
+    last = @packing.checkpoint(sequence, 0)
+    streak = if @at_checkpoint[last] { streak + 1 } else { 0 }
+    if streak >= @packing.length and @owns[last] { found.push(sequence) }
+  }
 }

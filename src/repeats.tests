@@ -1,5 +1,5 @@
 fn repeats_of(rest: Str) -> Repeats {
-  Repeats.new(plan.parse("teams 1\ncheckpoints S F a b c\n{rest}"), [true; 5])
+  Repeats.new(plan.parse("teams 1\ncheckpoints S F a b c\n{rest}"), Packing.new(5, 2), [true; 5])
 }
 
 fn are_possible(rest: Str) -> Bool { repeats_of(rest).are_possible() }
@@ -12,10 +12,17 @@ test are_possible {
   "fork X: a b | c\nstage S X F a b\nstage S X F" => true
 }
 
-test "a finish at the start repeats no sequence" {
-  repeats = repeats_of("stage S a b S")
-  packing = Packing.new(5, 2)
-  packing.each_in_course([0, 2, 3, 0], sequence => { expect not repeats.has(packing, sequence) })
+// S is checkpoint 0, and a and b are 2 and 3. A checkpoint takes one octal digit.
+fn might_repeat(stage: Str, course: [Checkpoint]) -> List<u64> {
+  var sequences = List<u64>(), found = List<u64>()
+  Packing.new(5, 2).find_in_course(course, edit sequences)
+  repeats_of(stage).find_among(sequences, edit found)
+  found
+}
+
+test might_repeat {
+  "stage S a b S", [0, 2, 3, 0]           => []
+  "stage a b S a b F", [2, 3, 0, 2, 3, 1] => [2 * 8 + 3, 2 * 8 + 3]
 }
 
 test "a butterfly's loops may repeat, but not the fork that leads to it" {

@@ -4,7 +4,7 @@
 // of those run side by side, and the result is that of trying each swap in order.
 import parallel
 import random { Rng }
-import ./balancer { Balancer }
+import ./balancer { Balancer, Scratch }
 import ./dice { Dice, Sides }
 import ./draw { Draw }
 import ./parts
@@ -109,6 +109,7 @@ fn run_one_by_one(
   edit rng: Rng,
 ) -> Outcome {
   var balancer = Balancer.new(plan, packing, dealt, List.filled(plan.names.size, true))
+  var scratch = Scratch.new(plan)
   for _ in 0..rounds {
     for team in 0..plan.teams {
       for index, fork in plan.forks {
@@ -116,6 +117,7 @@ fn run_one_by_one(
           other = rng.below(fork.visits.size - 1)
           _ = worker.try_swap(
             edit balancer,
+            edit scratch,
             team,
             index,
             first,

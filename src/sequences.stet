@@ -3,7 +3,7 @@
 // Each checkpoint has a field of its own in the word, so two different sequences never get the same
 // one.
 import ./draw { Pick }
-import ./plan { Checkpoint, Plan }
+import ./plan { Checkpoint, Plan, Step }
 
 const word_bits = 64
 
@@ -33,75 +33,135 @@ pub inline fn Packing.checkpoint(self, sequence: u64, from_end: Int) -> Checkpoi
   Checkpoint((sequence >> (from_end * @width)) & ((u64(1) << @width) - 1))
 }
 
+pub inline fn Packing.each_in_course(self, course: [Checkpoint], found: fn(u64)) {
+  var window: u64 = 0
+  for at, checkpoint in course {
+    window = @followed_by(window, checkpoint)
+    if at + 1 >= @length { found(window) }
+  }
+}
+
+// Replaces `found` with a course's sequences.
+pub fn Packing.find_in_course(self, course: [Checkpoint], edit found: List<u64>) {
+  found.clear()
+  @each_in_course(course, sequence => found.push(sequence))
+}
+
 // Up to `length - 1` checkpoints on one side of a branch. The nearest is in the lowest field.
-type Side { packed: u64 = 0, size: Int = 0 }
+type Side { packed: u64 = 0, size: SideSize = 0 }
+type SideSize = Int where 0 <= it < word_bits
+
+fn Packing.side(self, nearest_first: [Checkpoint]) -> Side {
+  var side = Side {}
+  for checkpoint in nearest_first.first_items(@length - 1) {
+    side = @joined(side, Side { packed: u64(checkpoint), size: 1 })
+  }
+
+  side
+}
+
+inline fn Packing.joined(self, near: Side, far: Side) -> Side {
+  packed = (near.packed | (far.packed <<% (near.size * @width))) & (@mask >> @width)
+  Side { packed, size: min(near.size + far.size, @length - 1) }
+}
+
+// The checkpoints next to a visit that no fork changes, and whether a sequence reaches past them to
+// another visit.
+type Gap { side: Side, is_crossed: Bool }
+
+type Stop { before: Gap, after: Gap, first_branch: Size }
+
+// Its sides are what it gives a visit that's behind it, and one that's ahead.
+type Branch { checkpoints: List<Checkpoint>, start: Side, end: Side }
+
+// What's around each of a plan's visits, packed ahead of time.
+pub type Paths { packing: Packing, stops: List<Stop>, branches: List<Branch> }
+
+pub fn Paths.new(plan: Plan, packing: Packing) -> Paths {
+  var branches = List<Branch>(), first_branches = List<Size>()
+  for fork in plan.forks {
+    first_branches.push(branches.size)
+    for checkpoints in fork.branches {
+      (start, end) = (packing.side(checkpoints), packing.side(checkpoints.reversed()))
+      branches.push(Branch { checkpoints, start, end })
+    }
+  }
+
+  stops = plan.visits.map(visit => {
+    steps = plan.stages[visit.stage]
+    Stop {
+      before: packing.gap(steps[..visit.step].last_items(packing.length - 1).reversed()),
+      after: packing.gap(steps[visit.step + 1..].first_items(packing.length - 1)),
+      first_branch: first_branches[visit.fork],
+    }
+  })
+
+  Paths { packing, stops, branches }
+}
+
+fn Packing.gap(self, nearest_first: [Step]) -> Gap {
+  var checkpoints = List<Checkpoint>()
+  for step in nearest_first {
+    :checkpoint(checkpoint) = step else break
+    checkpoints.push(checkpoint)
+  }
+
+  Gap { side: @side(checkpoints), is_crossed: checkpoints.size < nearest_first.size }
+}
+
+inline fn Paths.branch(self, visit: Int, pick: Pick) -> read Branch {
+  @branches[@stops[visit].first_branch + pick]
+}
 
 // All that a sequence can reach beyond a branch, while still depending on that branch.
 pub type Surroundings { before: Side, after: Side }
 
-pub inline fn Packing.each_in_course(self, course: [Checkpoint], found: fn(u64)) {
-  @each_through(Surroundings { before: Side {}, after: Side {} }, course, found)
-}
-
-// Finds each sequence that includes some of the branch, or that crosses it if it's a direct leg.
-pub inline fn Packing.each_through(
-  self,
-  around: Surroundings,
-  branch: [Checkpoint],
-  found: fn(u64),
-) {
-  var window = around.before.packed, size = around.before.size
-  for checkpoint in branch {
-    window = @followed_by(window, checkpoint)
-    size += 1
-    if size >= @length { found(window) }
-  }
-
-  var after = around.after.packed
-  field = (u64(1) << @width) - 1
-  for _ in 0..around.after.size {
-    window = ((window <<% @width) | (after & field)) & @mask
-    after >>= @width
-    size += 1
-    if size >= @length { found(window) }
-  }
-}
-
 // Looks outward from a visit, along the course that a team's row of picks gives. It doesn't read
 // the visit's own pick.
-pub fn Packing.surroundings(self, plan: Plan, row: [Pick], visit: Int) -> Surroundings {
-  place = plan.visits[visit]
-  steps = plan.stages[place.stage]
-  var before = Side {}, after = Side {}
-  for step in reverse steps[..place.step] {
-    match step {
-      :checkpoint(checkpoint) => @extend(edit before, checkpoint)
-      :visit(other) => for checkpoint in reverse plan.branch(other, row[other]) {
-        @extend(edit before, checkpoint)
-      }
-    }
-
-    if @is_full(before) { break }
+pub inline fn Paths.surroundings(self, row: [Pick], visit: Int) -> Surroundings {
+  full = @packing.length - 1
+  var before = @stops[visit].before.side, at = visit
+  while @stops[at].before.is_crossed and before.size < full {
+    at -= 1
+    before = @packing.joined(before, @branch(at, row[at]).end)
+    before = @packing.joined(before, @stops[at].before.side)
   }
 
-  for step in steps[place.step + 1..] {
-    match step {
-      :checkpoint(checkpoint) => @extend(edit after, checkpoint)
-      :visit(other) => for checkpoint in plan.branch(other, row[other]) {
-        @extend(edit after, checkpoint)
-      }
-    }
-
-    if @is_full(after) { break }
+  var after = @stops[visit].after.side
+  at = visit
+  while @stops[at].after.is_crossed and after.size < full {
+    at += 1
+    after = @packing.joined(after, @branch(at, row[at]).start)
+    after = @packing.joined(after, @stops[at].after.side)
   }
 
   Surroundings { before, after }
 }
 
-inline fn Packing.is_full(self, side: Side) -> Bool { side.size == @length - 1 }
+// The sequences through one branch. It has room for as many as a course has checkpoints.
+pub type Found { room: List<u64>, start: Size = 0, end: Size = 0 } where start <= end <= room.size
 
-inline fn Packing.extend(self, edit side: Side, checkpoint: Checkpoint) {
-  if @is_full(side) { return }
-  side.packed |= u64(checkpoint) << (side.size * @width)
-  side.size += 1
+pub fn Found.new(plan: Plan) -> Found { Found { room: List.filled(plan.longest_course(), 0) } }
+
+pub inline fn Found.sequences(self) -> [u64] { @room[@start..@end] }
+
+// Finds each sequence that includes some of a branch, or that crosses it if it's a direct leg.
+pub inline fn Found.find(edit self, paths: Paths, visit: Int, pick: Pick, around: Surroundings) {
+  (packing, checkpoints) = (paths.packing, paths.branch(visit, pick).checkpoints[..])
+  end = checkpoints.size + around.after.size
+  edit windows = @room[..end]
+  var window = around.before.packed, after = around.after.packed
+  for at, checkpoint in checkpoints {
+    window = packing.followed_by(window, checkpoint)
+    windows[at] = window
+  }
+
+  for edit next in windows[checkpoints.size..] {
+    window = packing.followed_by(window, packing.checkpoint(after, 0))
+    after >>= packing.width
+    next = window
+  }
+
+  // Near the start of a course, the first few are too short.
+  (@start, @end) = (min(packing.length - 1 - around.before.size, end), end)
 }

@@ -30,10 +30,11 @@ test "the sequences through a branch are those of the whole course that touch it
   var rng = random.new(seed)
   dealt = Draw.deal(relay, edit rng)
   row = dealt.row(0)
+  paths = Paths.new(relay, packing)
   for visit, place in relay.visits {
     branch = relay.branch(visit, row[visit])
-    var found = List<u64>()
-    packing.each_through(packing.surroundings(relay, row, visit), branch, word => found.push(word))
+    var found = Found.new(relay)
+    found.find(paths, visit, row[visit], paths.surroundings(row, visit))
 
     start = relay.stages[place.stage][..place.step].sum(step => {
       if step is :visit(other) { relay.branch(other, row[other]).size } else { 1 }
@@ -44,6 +45,6 @@ test "the sequences through a branch are those of the whole course that touch it
       if at + length > start and at < start + branch.size { expected.push(word) }
     }
 
-    expect found == expected
+    expect found.sequences() == expected
   }
 }

@@ -1,5 +1,5 @@
 // Takes the teams' turns at the forks of one part of a plan.
-import ./balancer { Balancer }
+import ./balancer { Balancer, Scratch }
 import ./draw { Draw }
 import ./parts { Part }
 import ./screen { Screen }
@@ -7,7 +7,7 @@ import ./sequences { Packing }
 import ./turn { Cursor, Trial, Turn, Turns }
 import ./variants { TooLarge }
 
-pub type Worker { pub readonly balancer: Balancer, screen: Screen?, turn: Turn }
+pub type Worker { pub readonly balancer: Balancer, scratch: Scratch, screen: Screen?, turn: Turn }
 
 // Each fork of the whole plan has its rolls at one of `roll_starts`.
 pub fn Worker.new(
@@ -19,7 +19,12 @@ pub fn Worker.new(
 ) -> Worker {
   screen: Screen? = Screen.new(part.plan, packing, draw, screen_steps) catch TooLarge {} { none }
   turn = Turn.new(part.plan, screen, part.forks.map(fork => roll_starts[fork]))
-  Worker { balancer: Balancer.new(part.plan, packing, draw, part.owns), screen, turn }
+  Worker {
+    balancer: Balancer.new(part.plan, packing, draw, part.owns),
+    scratch: Scratch.new(part.plan),
+    screen,
+    turn,
+  }
 }
 
 pub fn Worker.take_turns(edit self, turns: Turns) {
@@ -31,7 +36,7 @@ pub fn Worker.take_turns(edit self, turns: Turns) {
       Trial { fork, visit, .. } = @turn.trials[trial]
       other = @turn.partner(turns, team, trial)
       is_worth_trying = @turn.has_panel(trial) or screen.is_worth_trying(team, visit, other)
-      if is_worth_trying and try_swap(edit @balancer, team, fork, visit, other) {
+      if is_worth_trying and try_swap(edit @balancer, edit @scratch, team, fork, visit, other) {
         screen.swap(team, visit, other)
       }
 
@@ -40,7 +45,14 @@ pub fn Worker.take_turns(edit self, turns: Turns) {
   } else {
     for team in turns.first_team..turns.end_team {
       for n, trial in @turn.trials {
-        _ = try_swap(edit @balancer, team, trial.fork, trial.visit, @turn.partner(turns, team, n))
+        _ = try_swap(
+          edit @balancer,
+          edit @scratch,
+          team,
+          trial.fork,
+          trial.visit,
+          @turn.partner(turns, team, n),
+        )
       }
     }
   }
@@ -49,6 +61,7 @@ pub fn Worker.take_turns(edit self, turns: Turns) {
 // Returns whether the draw changed.
 pub inline fn try_swap(
   edit balancer: Balancer,
+  edit scratch: Scratch,
   team: Int,
   fork: Int,
   first: Int,
@@ -57,5 +70,5 @@ pub inline fn try_swap(
   row = balancer.draw.row(team)
   if row[first] == row[second] { return false }
   balancer.prepare(team, fork)
-  balancer.try_swap(team, first, second)
+  balancer.try_swap(team, first, second, edit scratch)
 }
