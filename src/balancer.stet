@@ -27,7 +27,7 @@ fn Passes.roll_back(edit self) {
 }
 
 pub type Balancer {
-  plan: read Plan,
+  plan: Plan,
   packing: Packing,
   paths: Paths,
   repeats: Repeats,
@@ -79,14 +79,29 @@ fn equal_pairs(edit sequences: [u64]) -> Int {
 
 pub fn Balancer.overlap(self) -> Int { @passes.overlap() }
 
+// Tries a swap unless it would change nothing, and returns whether it changed the draw.
+pub inline fn Balancer.try_changing(
+  edit self,
+  team: Int,
+  first: Int,
+  second: Int,
+  edit scratch: Scratch,
+) -> Bool {
+  tested claim @overlap() <= (old self).overlap()
+
+  if @draw.row(team)[first] == @draw.row(team)[second] { return false }
+  @prepare(team, @plan.visits[first].fork)
+  @try_swap(team, first, second, edit scratch)
+}
+
 // Gets ready to try a team's swaps at a fork.
-pub inline fn Balancer.prepare(edit self, team: Int, fork: Int) {
+inline fn Balancer.prepare(edit self, team: Int, fork: Int) {
   tested claim @overlap() == (old self).overlap()
 
   if not @is_prepared(team, fork) { @watch(team) }
 }
 
-pub inline fn Balancer.is_prepared(self, team: Int, fork: Int) -> Bool {
+inline fn Balancer.is_prepared(self, team: Int, fork: Int) -> Bool {
   not @repeats.at_fork[fork] or @watched == team
 }
 
@@ -110,13 +125,7 @@ fn Balancer.watch(edit self, team: Int) {
 
 // Exchanges a team's branches at two visits to one fork. If that raises the overlap, it puts
 // everything back and returns false.
-pub fn Balancer.try_swap(
-  edit self,
-  team: Int,
-  first: Int,
-  second: Int,
-  edit scratch: Scratch,
-) -> Bool {
+fn Balancer.try_swap(edit self, team: Int, first: Int, second: Int, edit scratch: Scratch) -> Bool {
   require @plan.visits[first].fork == @plan.visits[second].fork
   require @is_prepared(team, @plan.visits[first].fork)
 

@@ -1,7 +1,7 @@
 // Screens out the swaps that would raise the overlap, before the table has to try them.
 //
 // Soon after the search starts, over 9 swaps in 10 are rejected. The screen sees that from a few
-// prices, which it updates whenever the table keeps a swap.
+// prices, which it updates for each swap that it lets through.
 import ./draw { Draw }
 import ./panel { lanes }
 import ./plan { Plan, Step }
@@ -104,7 +104,7 @@ inline fn Screen.cost(self, team: Int, first: Int, second: Int) -> Int {
   cost
 }
 
-// Follows a swap that the table has kept.
+// Makes a swap that the table is going to keep.
 pub fn Screen.swap(edit self, team: Int, first: Int, second: Int) {
   (a, b) = (@pick(team, first), @pick(team, second))
   @set_pick(team, first, b)

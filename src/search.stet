@@ -74,7 +74,7 @@ fn run_batches(edit jobs: List<Job>, take dice: Dice, plan: Plan, rounds: Size) 
   var rolls = List.filled(batch_size + spare_rolls, u8(0)), round = 0, team = 0
   dice.roll(edit rolls[..batch_size])
   jobs.push(:roll(dice, rolls))
-  while round < rounds {
+  loop {
     // A batch may end in the middle of a round, or hold many rounds.
     var batch = List<Turns>(), done = 0
     while done < turns_per_batch and round < rounds {
@@ -93,10 +93,11 @@ fn run_batches(edit jobs: List<Job>, take dice: Dice, plan: Plan, rounds: Size) 
 
     is_last = round == rounds
     jobs.parallel_each((_, edit job) => match edit job {
-      :work(worker) => for turns in batch { worker.take_turns(turns) }
+      :work(worker) => worker.take_turns(batch)
       :roll(roller, next) => if not is_last { roller.roll(edit next[..batch_size]) }
     })
 
+    if batch.is_empty() { return }
     if edit jobs[jobs.size - 1] is :roll(_, next) { swap(edit rolls, edit next) }
   }
 }
@@ -112,17 +113,11 @@ fn run_one_by_one(
   var scratch = Scratch.new(plan)
   for _ in 0..rounds {
     for team in 0..plan.teams {
-      for index, fork in plan.forks {
+      for fork in plan.forks {
         for n, first in fork.visits {
           other = rng.below(fork.visits.size - 1)
-          _ = worker.try_swap(
-            edit balancer,
-            edit scratch,
-            team,
-            index,
-            first,
-            fork.visits[other + Int(other >= n)],
-          )
+          second = fork.visits[other + Int(other >= n)]
+          _ = balancer.try_changing(team, first, second, edit scratch)
         }
       }
     }

@@ -11,7 +11,6 @@ import ./screen { Screen }
 pub const spare_rolls = panel.lanes
 
 pub data Trial {
-  fork: Size,
   number: Size,  // among the visits to its fork
   visit: Size,
   roll: Size,  // its position among a turn's rolls
@@ -31,7 +30,7 @@ pub fn Turn.new(plan: Plan, screen: Screen?, roll_starts: [Size]) -> Turn {
     turn.add_to_lot(places, roll_starts[index])
     for number, visit in fork.visits {
       roll = roll_starts[index] + number
-      turn.trials.push(Trial { fork: index, number, visit, roll, lot: turn.lots.size - 1 })
+      turn.trials.push(Trial { number, visit, roll, lot: turn.lots.size - 1 })
     }
   }
 

@@ -27,7 +27,8 @@ fn expect_scan_is_exact(text: Str, length: Size, seed: Int) -> Int {
 
   turn = Turn.new(relay, screen, roll_starts)
   for trial in turn.trials.repeat(relay.teams) {
-    rolls.push(u8(rng.below(relay.forks[trial.fork].visits.size - 1)))
+    fork = relay.visits[trial.visit].fork
+    rolls.push(u8(rng.below(relay.forks[fork].visits.size - 1)))
   }
 
   rolls.extend(rng.bytes(spare_rolls))

@@ -1,74 +1,93 @@
 // Takes the teams' turns at the forks of one part of a plan.
+//
+// The screen works a batch ahead of the table, so that they can use a core each. It lists the swaps
+// that are worth trying, and the table then tries those in the same order.
+import parallel
 import ./balancer { Balancer, Scratch }
 import ./draw { Draw }
 import ./parts { Part }
 import ./screen { Screen }
 import ./sequences { Packing }
-import ./turn { Cursor, Trial, Turn, Turns }
+import ./turn { Cursor, Turn, Turns }
 import ./variants { TooLarge }
 
-pub type Worker { pub readonly balancer: Balancer, scratch: Scratch, screen: Screen?, turn: Turn }
+// A team's swap of its picks at two visits.
+type Swap { team: u32, first: u32, second: u32 }
+
+pub type Worker {
+  pub readonly balancer: Balancer,
+  scratch: Scratch,
+  screen: Screen?,
+  turn: Turn,
+  // The swaps that the table has yet to try, and a list for the next ones.
+  waiting: List<Swap> = [],
+  spare: List<Swap> = [],
+}
 
 // Each fork of the whole plan has its rolls at one of `roll_starts`.
 pub fn Worker.new(
   part: Part,
   packing: Packing,
-  take draw: Draw,
+  draw: Draw,
   roll_starts: [Size],
   screen_steps: Int,
 ) -> Worker {
-  screen: Screen? = Screen.new(part.plan, packing, draw, screen_steps) catch TooLarge {} { none }
+  var screen: Screen? = none
+  (balancer, _) = parallel.both_complete(
+    () => Balancer.new(part.plan, packing, draw, part.owns),
+    () => {
+      screen = Screen.new(part.plan, packing, draw, screen_steps) catch TooLarge {} { none }
+    },
+  )
+
   turn = Turn.new(part.plan, screen, part.forks.map(fork => roll_starts[fork]))
-  Worker {
-    balancer: Balancer.new(part.plan, packing, draw, part.owns),
-    scratch: Scratch.new(part.plan),
-    screen,
-    turn,
-  }
+  Worker { balancer, scratch: Scratch.new(part.plan), screen, turn }
 }
 
-pub fn Worker.take_turns(edit self, turns: Turns) {
+// The table may not have tried this batch's swaps until the next call, so end with an empty one.
+pub fn Worker.take_turns(edit self, batch: [Turns]) {
   tested claim @balancer.overlap() <= (old self).balancer.overlap()
 
   if edit @screen is some(screen) {
+    _ = parallel.both_complete(
+      () => list_swaps(edit screen, @turn, batch, edit @spare),
+      () => try_listed(edit @balancer, edit @scratch, @waiting),
+    )
+
+    swap(edit @waiting, edit @spare)
+  } else {
+    for turns in batch { try_all(edit @balancer, edit @scratch, @turn, turns) }
+  }
+}
+
+fn list_swaps(edit screen: Screen, turn: Turn, batch: [Turns], edit swaps: List<Swap>) {
+  swaps.clear()
+  for turns in batch {
     var start = Cursor { team: turns.first_team, trial: 0 }
-    while @turn.scan(screen, turns, start) is some(Cursor { team, trial }) {
-      Trial { fork, visit, .. } = @turn.trials[trial]
-      other = @turn.partner(turns, team, trial)
-      is_worth_trying = @turn.has_panel(trial) or screen.is_worth_trying(team, visit, other)
-      if is_worth_trying and try_swap(edit @balancer, edit @scratch, team, fork, visit, other) {
-        screen.swap(team, visit, other)
+    while turn.scan(screen, turns, start) is some(Cursor { team, trial }) {
+      (first, second) = (turn.trials[trial].visit, turn.partner(turns, team, trial))
+      if turn.has_panel(trial) or screen.is_worth_trying(team, first, second) {
+        screen.swap(team, first, second)
+        swaps.push(Swap { team: u32(team), first: u32(first), second: u32(second) })
       }
 
       start = Cursor { team, trial: trial + 1 }
     }
-  } else {
-    for team in turns.first_team..turns.end_team {
-      for n, trial in @turn.trials {
-        _ = try_swap(
-          edit @balancer,
-          edit @scratch,
-          team,
-          trial.fork,
-          trial.visit,
-          @turn.partner(turns, team, n),
-        )
-      }
+  }
+}
+
+fn try_listed(edit balancer: Balancer, edit scratch: Scratch, swaps: [Swap]) {
+  for listed in swaps {
+    if not balancer.try_changing(listed.team, listed.first, listed.second, edit scratch) {
+      panic("the table disagrees with the screen")
     }
   }
 }
 
-// Returns whether the draw changed.
-pub inline fn try_swap(
-  edit balancer: Balancer,
-  edit scratch: Scratch,
-  team: Int,
-  fork: Int,
-  first: Int,
-  second: Int,
-) -> Bool {
-  row = balancer.draw.row(team)
-  if row[first] == row[second] { return false }
-  balancer.prepare(team, fork)
-  balancer.try_swap(team, first, second, edit scratch)
+fn try_all(edit balancer: Balancer, edit scratch: Scratch, turn: Turn, turns: Turns) {
+  for team in turns.first_team..turns.end_team {
+    for n, trial in turn.trials {
+      _ = balancer.try_changing(team, trial.visit, turn.partner(turns, team, n), edit scratch)
+    }
+  }
 }
