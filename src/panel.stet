@@ -1,6 +1,5 @@
 // Prices several of a team's trials at once, with a lane of a vector for each stage.
-import ./prices { Cell, Place, Slice, max_cell }
-import ./variants { Bit, Variant }
+import ./prices { Cell, Place, Slice, View, max_cell }
 
 pub const lanes = 8
 
@@ -10,25 +9,19 @@ const max_states = 8
 // A sum of this many cells, and the differences between such sums, fit in an i32.
 const max_views = 8
 
-// The lanes work on this many bits of each variant.
-const near_bits = 32
-
 // A station has at most 3 visits, so there are fewer trials than this.
 const max_trials = 32
 
-type Row = [u32; lanes]
-type Shift = u32 where it < near_bits
-type Offset = u32 where it < 1 << 30
-type State = u32 where it < max_states
+// A number for each stage, which is worked out from a team's variants ahead of time. A panel's
+// first has the states. Each of the rest has the rows of one view, counted in pairs of cells. A
+// stage with no such view has 0, where the cells begin with a row of zeros.
+pub type Lookup = [u16; lanes]
 
-// One view for each stage. A stage that has none reads the zeros at the start of the cells.
-type Views {
-  first: [Offset; lanes] = [0; lanes],
-  below_shift: [Shift; lanes] = [0; lanes],
-  below_mask: [Offset; lanes] = [0; lanes],
-  above_shift: [Shift; lanes] = [0; lanes],
-  above_mask: [Offset; lanes] = [0; lanes],
-}
+// With this many cells, no lookup can point outside them.
+pub const min_cells = 2 * (1 << 16) + max_states
+
+type Row = [u32; lanes]
+type State = u32 where it < max_states
 
 // Where a pick is: its stage, plus 8 times its position in the station's state.
 type Position = u32 where it < max_trials
@@ -41,15 +34,17 @@ type Block {
   fork_start: [Position; lanes] = [0; lanes],  // the first trial at its fork
 }
 
+type LookupCount = Int where 1 <= it <= 1 + max_views
+
 // The trials at one fork, or at several that have no stage in common.
 pub type Panel {
-  near_shift: [Bit; lanes] = [0; lanes],
-  state_shift: [Shift; lanes] = [0; lanes],
-  state_mask: [State; lanes] = [0; lanes],
-  views: List<Views> where it.size <= max_views = [],
+  // For each stage, how to work out its lane of each lookup.
+  pub readonly recipes: List<List<View>> = List.filled(lanes, []),
+  pub readonly lookup_count: LookupCount = 1,
   blocks: List<Block> = [],
   positions: [Position; max_trials] = [0; max_trials],
   size: Position = 0,
+  all_trials: u32 = 0,  // a bit for each
   // There's one fork, and its nth visit is on the nth stage.
   is_simple: Bool = true,
 }
@@ -59,10 +54,10 @@ pub fn Panel.new() -> Panel { Panel {} }
 pub fn Panel.has_room_for(self, fork: [Place]) -> Bool {
   fork.all(place => {
     place.stage < lanes
-      and @state_mask[place.stage] == 0
+      and @recipes[place.stage].is_empty()
       and 1 << place.station.width() <= max_states
       and place.views.size <= max_views
-      and place.bits_read().width() <= near_bits
+      and place.views.all(view => view.last_row() + max_states < min_cells)
   })
 }
 
@@ -71,7 +66,8 @@ pub fn Panel.add(edit self, fork: [Place]) {
 
   fork_start = @size
   for number, place in fork {
-    @set_stage(place)
+    @recipes[place.stage] = recipes(place)
+    @lookup_count = max(@lookup_count, 1 + place.views.size)
     position = Position(place.stage + lanes * (place.field.low - place.station.low))
     @blocks.grow_to(@size / lanes + 1, Block {})
     edit block = @blocks[@size / lanes]
@@ -81,55 +77,49 @@ pub fn Panel.add(edit self, fork: [Place]) {
     (block.number[lane], block.fork_start[lane]) = (Position(number), fork_start)
     @positions[@size] = position
     @is_simple = @is_simple and fork_start == 0 and position == @size
+    @all_trials |= u32(1) << @size
     @size += 1
   }
 }
 
-fn Panel.set_stage(edit self, place: Place) {
-  (stage, near) = (place.stage, place.bits_read().low)
-  @near_shift[stage] = near
-  @state_shift[stage] = Shift(place.station.low - near)
-  @state_mask[stage] = State(place.station.mask() >> place.station.low)
-  @views.grow_to(place.views.size, Views {})
-  for n, view in place.views {
-    edit views = @views[n]
-    views.first[stage] = Offset(view.first)
-    (views.below_shift[stage], views.below_mask[stage]) = narrowed(view.below, near)
-    (views.above_shift[stage], views.above_mask[stage]) = narrowed(view.above, near)
+fn recipes(place: Place) -> List<View> {
+  state = Slice { shift: place.station.low, mask: place.station.mask() >> place.station.low }
+  var all = [View { first: 0, below: state, above: Slice { shift: 0, mask: 0 } }].list()
+  for view in place.views {
+    all.push(View { first: view.first / 2, below: halved(view.below), above: halved(view.above) })
   }
+
+  all
 }
 
-fn narrowed(slice: Slice, near: Int) -> (Shift, Offset) {
-  if slice.mask == 0 { (0, 0) } else { (Shift(slice.shift - near), Offset(slice.mask)) }
-}
+fn halved(slice: Slice) -> Slice { Slice { shift: slice.shift + 1, mask: slice.mask / 2 } }
 
 // Returns a bit for each trial that would change the draw without raising the overlap. The rolls
 // are read in whole blocks, and what the spare lanes make of the extra ones is dropped.
 pub inline fn Panel.worth_trying(
   self,
   cells: [Cell],
-  variants: [Variant; lanes],
+  lookups: [Lookup],
   rolls: [u8],
-  start: Size,
+  start: u32,
 ) -> u32 {
-  require cells.size >= max_states
+  require cells.size >= min_cells, lookups.size == @lookup_count
 
-  var near = [u32(0); lanes], states = [u32(0); lanes]
-  for k in 0..lanes { near[k] = u32.wrap(variants[k] >> @near_shift[k]) }
-  for k in 0..lanes { states[k] = (near[k] >> @state_shift[k]) & @state_mask[k] }
+  var states = [u32(0); lanes]
+  for k in 0..lanes { states[k] = lookups[0][k] }
 
-  prices = @prices(cells, near)
+  prices = prices_of(cells, lookups[1..])
   var worth: u32 = 0
   if @is_simple {
-    worth = judge(prices, simple_swaps(states, rolls[start..start + lanes]))
+    worth = judge(prices, simple_swaps(states, rolls[start..Int(start) + lanes]))
   } else {
     for n, block in @blocks {
-      worth |= judge(prices, @swaps(block, states, rolls[start + n * lanes..][..lanes]))
+      worth |= judge(prices, @swaps(block, states, rolls[Int(start) + n * lanes..][..lanes]))
         << (n * lanes)
     }
   }
 
-  worth & ((u32(1) << @size) - 1)
+  worth & @all_trials
 }
 
 type Price = i32 where -max_views * max_cell <= it <= max_views * max_cell
@@ -139,25 +129,19 @@ type Rise = i32 where -2 * max_views * max_cell <= it <= 2 * max_views * max_cel
 type Pair = [Price; 2 * max_states]
 type Prices = [Pair; lanes / 2]
 
-inline fn Panel.prices(self, cells: [Cell], near: Row) -> Prices {
-  require cells.size >= max_states
+inline fn prices_of(cells: [Cell], views: [Lookup]) -> Prices {
+  require cells.size >= min_cells, views.size <= max_views
 
   var sums: Prices = [[0; 2 * max_states]; lanes / 2]
-  for n, views in @views {
-    invariant every pair in 0..lanes / 2 { is_sum_of(sums[pair], n) }
-
-    var rows = [u32(0); lanes]
-    for k in 0..lanes {
-      below = (near[k] >> views.below_shift[k]) & views.below_mask[k]
-      above = (near[k] >> views.above_shift[k]) & views.above_mask[k]
-      rows[k] = views.first[k] + (below | above)
-    }
+  for n in 0..views.size {
+    invariant is_sum_of(sums[0], n) and is_sum_of(sums[1], n)
+    invariant is_sum_of(sums[2], n) and is_sum_of(sums[3], n)
 
     sums = [
-      plus_rows(sums[0], cells, rows[0], rows[1]),
-      plus_rows(sums[1], cells, rows[2], rows[3]),
-      plus_rows(sums[2], cells, rows[4], rows[5]),
-      plus_rows(sums[3], cells, rows[6], rows[7]),
+      plus_rows(sums[0], cells, views[n][0], views[n][1]),
+      plus_rows(sums[1], cells, views[n][2], views[n][3]),
+      plus_rows(sums[2], cells, views[n][4], views[n][5]),
+      plus_rows(sums[3], cells, views[n][6], views[n][7]),
     ]
   }
 
@@ -168,16 +152,14 @@ spec fn is_sum_of(sums: [Price], cells: Int) -> Bool {
   every k in 0..sums.size { -cells * max_cell <= sums[k] <= cells * max_cell }
 }
 
-inline fn plus_rows(sums: Pair, cells: [Cell], even: u32, odd: u32) -> Pair {
-  require cells.size >= max_states
+inline fn plus_rows(sums: Pair, cells: [Cell], even: u16, odd: u16) -> Pair {
+  require cells.size >= min_cells
   proved require is_sum_of(sums, max_views - 1)
   claim every k in 0..2 * max_states { -max_cell <= Int(result[k]) - sums[k] <= max_cell }
 
-  last_row = cells.size - max_states
-  if even > last_row or odd > last_row { panic("a view's rows are among the cells") }
   var both: [Cell; 2 * max_states] = [0; 2 * max_states], total: Pair = [0; 2 * max_states]
-  for k in 0..max_states { both[k] = cells[Int(even) + k] }
-  for k in 0..max_states { both[max_states + k] = cells[Int(odd) + k] }
+  for k in 0..max_states { both[k] = cells[2 * Int(even) + k] }
+  for k in 0..max_states { both[max_states + k] = cells[2 * Int(odd) + k] }
   for k in 0..2 * max_states { total[k] = sums[k] + both[k] }
   total
 }

@@ -31,6 +31,13 @@ pub inline fn View.row(self, variant: Variant) -> Int {
   @first + Int(below | above)
 }
 
+pub fn View.last_row(self) -> Int { @row(~u64(0)) }
+
+// The bits of a variant that choose its row.
+pub fn View.bits(self) -> u64 {
+  (@below.mask << @below.shift) | (@above.mask << @above.shift)
+}
+
 // Each runner with a certain value in some span adds `weight` to a cell.
 pub data Effect { cell: u32, weight: i32 }
 
@@ -48,19 +55,6 @@ pub data Place {
   first_cell: Size,  // where the stage's cells begin
   views: List<View>,
   sources: List<Source>,
-}
-
-// Returns the bits of a variant that finding its prices works on, shifts included.
-pub fn Place.bits_read(self) -> Span {
-  var low = @station.low, high = @station.high
-  for view in @views {
-    for slice in [view.below, view.above] {
-      if slice.mask == 0 { continue }
-      (low, high) = (min(low, slice.shift), max(high, slice.shift + slice.mask.bit_width()))
-    }
-  }
-
-  Span { low, high }
 }
 
 pub type Prices {

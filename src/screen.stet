@@ -3,38 +3,44 @@
 // Soon after the search starts, over 9 swaps in 10 are rejected. The screen sees that from a few
 // prices, which it updates for each swap that it lets through.
 import ./draw { Draw }
-import ./panel { lanes }
+import ./panel { min_cells }
 import ./plan { Plan, Step }
-import ./prices { Cell, Place, Prices, View }
+import ./prices { Cell, Place, Prices, View, min_row_bits }
 import ./sequences { Packing }
 import ./variants { Budget, Variant }
 
 pub type Screen {
   // Stages with the same route share one of these, but each has its own cells.
-  routes: List<Prices> = [],
+  routes: List<Prices>,
   pub readonly places: List<Place> = [],
-  // They begin with a row of zeros, for the lanes of a panel that have no stage.
-  pub readonly cells: List<Cell> where it.size >= lanes = List.filled(lanes, 0),
-  // A variant for each team and stage. The stages are in bands of 8, which each have a row for
-  // every team, and the first band is the one that panels read.
-  pub readonly variants: List<[Variant; lanes]>,
-  teams: Size,
+  // A panel needs them to begin with a row of zeros. Those that are never used take no memory.
+  pub readonly cells: List<Cell> where it.size >= min_cells,
+  // Each team has a row, with a variant for each stage.
+  variants: List<Variant>,
+  stage_count: Size,
 }
 
 pub fn Screen.new(plan: Plan, packing: Packing, draw: Draw, max_steps: Int) -> Screen {
-  var budget = Budget { left: max_steps }
-  variants = List.filled(plan.stages.size.ceil_div(lanes) * plan.teams, [Variant(0); lanes])
-  var screen = Screen { variants, teams: plan.teams }
-  var known = Map<List<Step>, Int>()
+  var budget = Budget { left: max_steps }, routes = List<Prices>(), known = Map<List<Step>, Int>()
+  var stages = List<(Int, Int, Int)>(), cell_count = 1 << min_row_bits
   for stage, steps in plan.stages {
     if not steps.any(step => step is :visit(_)) { continue }
-    route = known.get_or_insert(by_fork(plan, steps), screen.routes.size)
-    if route == screen.routes.size {
-      screen.routes.push(Prices.new(plan, packing, stage, edit budget))
-    }
+    route = known.get_or_insert(by_fork(plan, steps), routes.size)
+    if route == routes.size { routes.push(Prices.new(plan, packing, stage, edit budget)) }
+    budget.spend_on_cells(routes[route].cells.size)
+    stages.push((stage, route, cell_count))
+    cell_count += routes[route].cells.size
+  }
 
-    budget.spend_on_cells(screen.routes[route].cells.size)
-    screen.add_stage(plan, draw, stage, route)
+  var screen = Screen {
+    routes,
+    cells: List.filled(max(cell_count, min_cells), 0),
+    variants: List.filled(plan.teams * plan.stages.size, 0),
+    stage_count: plan.stages.size,
+  }
+
+  for (stage, route, first_cell) in stages {
+    screen.add_stage(plan, draw, stage, route, first_cell)
   }
 
   screen
@@ -45,10 +51,9 @@ fn by_fork(plan: Plan, steps: [Step]) -> List<Step> {
   steps.map(step => if step is :visit(visit) { :visit(plan.visits[visit].fork) } else { step })
 }
 
-fn Screen.add_stage(edit self, plan: Plan, draw: Draw, stage: Size, route: Size) {
+fn Screen.add_stage(edit self, plan: Plan, draw: Draw, stage: Size, route: Size, first_cell: Size) {
   prices = @routes[route]
-  first_cell = @cells.size
-  @cells.extend(prices.cells)
+  @cells[first_cell..first_cell + prices.cells.size].copy_from(prices.cells)
 
   var runners = List.filled(prices.run_count(), i32(0))
   for team in 0..plan.teams {
@@ -78,8 +83,8 @@ fn Screen.add_stage(edit self, plan: Plan, draw: Draw, stage: Size, route: Size)
   }
 }
 
-inline fn Screen.variant(self, team: Size, stage: Size) -> edit Variant {
-  @variants[stage / lanes * @teams + team][stage % lanes]
+pub inline fn Screen.variant(self, team: Size, stage: Size) -> edit Variant {
+  @variants[team * @stage_count + stage]
 }
 
 // Whether a swap would change the draw without raising the overlap.

@@ -2,10 +2,12 @@
 //
 // In a turn, a team tries swapping each of its visits with another to the same fork. A die chooses
 // the other.
-import ./panel { Panel }
+import hint
+import ./panel { Lookup, Panel }
 import ./plan { Plan }
-import ./prices { Place }
+import ./prices { Place, View }
 import ./screen { Screen }
+import ./variants { Variant }
 
 // A scan may read this far past the last turn's rolls.
 pub const spare_rolls = panel.lanes
@@ -18,9 +20,20 @@ pub data Trial {
 }
 
 // Neighboring trials that are screened together, or else one by one if they have no panel.
-type Lot { first: Size, first_roll: Size, panel: Panel? }
+type Lot { first: Size, first_roll: u32, panel: Panel?, first_lookup: u32 = 0 }
 
-pub type Turn { pub readonly trials: List<Trial> = [], lots: List<Lot> = [] }
+// How to work out a stage's lane of one of a team's lookups.
+type Recipe { lookup: Size, view: View }
+
+pub type Turn {
+  pub readonly trials: List<Trial> = [],
+  lots: List<Lot> = [],
+  // Each team has a row, with the lookups of all the panels.
+  lookups: List<Lookup> = [],
+  row_size: Size = 0,
+  // For each visit, the recipes that read its pick.
+  recipes: List<List<Recipe>> = [],
+}
 
 // Each fork has its rolls at one of `roll_starts`. Other parts' rolls may be between them.
 pub fn Turn.new(plan: Plan, screen: Screen?, roll_starts: [Size]) -> Turn {
@@ -34,19 +47,59 @@ pub fn Turn.new(plan: Plan, screen: Screen?, roll_starts: [Size]) -> Turn {
     }
   }
 
+  if screen is some(found) { turn.add_lookups(plan, found) }
   turn
+}
+
+fn Turn.add_lookups(edit self, plan: Plan, screen: Screen) {
+  var by_stage = List.filled(max(plan.stages.size, panel.lanes), List<Recipe>())
+  for edit lot in @lots {
+    found = lot.panel else continue
+    for stage, views in found.recipes {
+      for n, view in views { by_stage[stage].push(Recipe { lookup: @row_size + n, view }) }
+    }
+
+    count = found.lookup_count
+    lot.first_lookup = u32(@row_size)
+    @row_size += count
+  }
+
+  @lookups = List.filled(plan.teams * @row_size, [0; panel.lanes])
+  for team in 0..plan.teams {
+    edit row = @lookups.chunk(team, @row_size)
+    for stage in 0..plan.stages.size {
+      follow(edit row, by_stage[stage], stage, screen.variant(team, stage))
+    }
+  }
+
+  @recipes = screen.places.map(place => {
+    by_stage[place.stage].filter(recipe => recipe.view.bits() & place.field.mask() != 0)
+  })
+}
+
+// Brings the lookups up to date, after the screen has changed a team's pick at a visit.
+pub inline fn Turn.follow(edit self, screen: Screen, team: Size, visit: Size) {
+  stage = screen.places[visit].stage
+  follow(edit @lookups.chunk(team, @row_size), @recipes[visit], stage, screen.variant(team, stage))
+}
+
+inline fn follow(edit row: [Lookup], recipes: [Recipe], stage: Size, variant: Variant) {
+  for recipe in recipes { row[recipe.lookup][stage] = u16(recipe.view.row(variant)) }
 }
 
 fn Turn.add_to_lot(edit self, places: List<Place>?, first_roll: Size) {
   first = @trials.size
   if places is not some(fork) or not Panel.new().has_room_for(fork) {
-    return @lots.push(Lot { first, first_roll, panel: none })
+    return @lots.push(Lot { first, first_roll: u32(first_roll), panel: none })
   }
 
   joins_last = @trials.last()?.roll == first_roll - 1
     and @lots.last()?.panel is some(last)
     and last.has_room_for(fork)
-  if not joins_last { @lots.push(Lot { first, first_roll, panel: Panel.new() }) }
+  if not joins_last {
+    @lots.push(Lot { first, first_roll: u32(first_roll), panel: Panel.new() })
+  }
+
   if edit @lots[@lots.size - 1].panel is some(panel) { panel.add(fork) }
 }
 
@@ -70,29 +123,30 @@ pub data Cursor { team: Size, trial: Size }
 
 // Returns the first trial, from `start` on, that its panel lets through or that has no panel.
 pub simd fn Turn.scan(self, screen: Screen, turns: Turns, start: Cursor) -> Cursor? {
-  (cells, lots) = (screen.cells[..], @lots[..])
-  var team = start.team, lot = lots.size, pending = ~u32(0)
+  (cells, lots) = (screen.cells[..panel.min_cells], @lots[..])
+  var ahead = lots[lots.size..]
   if @trials.get(start.trial) is some(trial) {
-    lot = trial.lot
-    if lots[lot].panel is none { return start }
-    pending = pending <<% (start.trial - lots[lot].first)
+    ahead = lots[trial.lot..]
+    if ahead[0].panel is none { return start }
   }
 
-  var turn_start = turns.start_of(team)
-  for variants in screen.variants[team..turns.end_team] {
-    while lot < lots.size {
-      first = lots[lot].first
-      panel = lots[lot].panel else return Cursor { team, trial: first }
-      worth = panel.worth_trying(cells, variants, turns.rolls, turn_start + lots[lot].first_roll)
-        & pending
-      if worth != 0 {
-        return Cursor { team, trial: first + worth.trailing_zeros() }
-      }
+  var rolls = turns.rolls[turns.start_of(start.team)..]
+  var lookups = @lookups[start.team * @row_size..]
+  for team in start.team..turns.end_team {
+    for lot in ahead {
+      found = lot.panel else return Cursor { team, trial: lot.first }
+      own = lookups[lot.first_lookup..Int(lot.first_lookup) + found.lookup_count]
+      var worth = found.worth_trying(cells, own, rolls, lot.first_roll)
+      if worth == 0 { continue }
 
-      (lot, pending) = (lot + 1, ~u32(0))
+      hint.cold_path()
+      if team == start.team { worth &= ~u32(0) <<% max(start.trial - lot.first, 0) }
+      if worth != 0 {
+        return Cursor { team, trial: lot.first + worth.trailing_zeros() }
+      }
     }
 
-    (team, lot, turn_start) = (team + 1, 0, turn_start + turns.rolls_per_turn)
+    (ahead, rolls, lookups) = (lots, rolls[turns.rolls_per_turn..], lookups[@row_size..])
   }
 
   none

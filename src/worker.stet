@@ -32,15 +32,14 @@ pub fn Worker.new(
   roll_starts: [Size],
   screen_steps: Int,
 ) -> Worker {
-  var screen: Screen? = none
-  (balancer, _) = parallel.both_complete(
+  (balancer, (screen, turn)) = parallel.both_complete(
     () => Balancer.new(part.plan, packing, draw, part.owns),
     () => {
-      screen = Screen.new(part.plan, packing, draw, screen_steps) catch TooLarge {} { none }
+      made: Screen? = Screen.new(part.plan, packing, draw, screen_steps) catch TooLarge {} { none }
+      (made, Turn.new(part.plan, made, part.forks.map(fork => roll_starts[fork])))
     },
   )
 
-  turn = Turn.new(part.plan, screen, part.forks.map(fork => roll_starts[fork]))
   Worker { balancer, scratch: Scratch.new(part.plan), screen, turn }
 }
 
@@ -50,7 +49,7 @@ pub fn Worker.take_turns(edit self, batch: [Turns]) {
 
   if edit @screen is some(screen) {
     _ = parallel.both_complete(
-      () => list_swaps(edit screen, @turn, batch, edit @spare),
+      () => list_swaps(edit screen, edit @turn, batch, edit @spare),
       () => try_listed(edit @balancer, edit @scratch, @waiting),
     )
 
@@ -60,7 +59,7 @@ pub fn Worker.take_turns(edit self, batch: [Turns]) {
   }
 }
 
-fn list_swaps(edit screen: Screen, turn: Turn, batch: [Turns], edit swaps: List<Swap>) {
+fn list_swaps(edit screen: Screen, edit turn: Turn, batch: [Turns], edit swaps: List<Swap>) {
   swaps.clear()
   for turns in batch {
     var start = Cursor { team: turns.first_team, trial: 0 }
@@ -68,6 +67,8 @@ fn list_swaps(edit screen: Screen, turn: Turn, batch: [Turns], edit swaps: List<
       (first, second) = (turn.trials[trial].visit, turn.partner(turns, team, trial))
       if turn.has_panel(trial) or screen.is_worth_trying(team, first, second) {
         screen.swap(team, first, second)
+        turn.follow(screen, team, first)
+        turn.follow(screen, team, second)
         swaps.push(Swap { team: u32(team), first: u32(first), second: u32(second) })
       }
 
