@@ -83,7 +83,7 @@ pub fn Panel.add(edit self, fork: [Place]) {
 }
 
 fn recipes(place: Place) -> List<View> {
-  state = Slice { shift: place.station.low, mask: place.station.mask() >> place.station.low }
+  state = Slice.of_span(place.station)
   var all = [View { first: 0, below: state, above: Slice { shift: 0, mask: 0 } }].list()
   for view in place.views {
     all.push(View { first: view.first / 2, below: halved(view.below), above: halved(view.above) })

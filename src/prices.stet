@@ -7,6 +7,7 @@
 // A price depends on the runner's picks at the stations nearby. It's kept as the sum of a few
 // views, each of which depends on just one span of the variant, and has a row of cells for each
 // value of that span. A row has a cell for each state.
+import hint
 import ./plan { Plan }
 import ./sequences { Packing }
 import ./variants { Bit, Budget, Condition, Layout, Span, TooLarge, Variant, Window }
@@ -18,33 +19,34 @@ pub type Cell = i32 where -max_cell <= it <= max_cell
 // Every row has at least this many cells, so that it can be read as one vector.
 pub const min_row_bits = 3
 
-// Bits of a variant, moved down to where they belong in the position of a row.
-pub data Slice { shift: Bit, mask: u64 }
+// Some bits of a variant, moved down to where they belong in a position.
+pub data Slice { shift: Bit, mask: u32 }
+
+pub fn Slice.of_span(span: Span) -> Slice {
+  Slice { shift: span.low, mask: u32(span.mask() >> span.low) }
+}
+
+pub inline fn Slice.of(self, variant: Variant) -> Int { Int((variant >> @shift) & @mask) }
+
+pub fn Slice.bits(self) -> u64 { u64(@mask) << @shift }
 
 // The rows are numbered by the bits below the station's own, and then by those above it.
-pub data View { first: Int, below: Slice, above: Slice }
+pub data View { first: u32, below: Slice, above: Slice }
 
 // Returns the position of the first cell in a variant's row.
 pub inline fn View.row(self, variant: Variant) -> Int {
-  below = (variant >> @below.shift) & @below.mask
-  above = (variant >> @above.shift) & @above.mask
-  @first + Int(below | above)
+  Int(@first) + @below.of(variant) + @above.of(variant)
 }
 
 pub fn View.last_row(self) -> Int { @row(~u64(0)) }
 
-// The bits of a variant that choose its row.
-pub fn View.bits(self) -> u64 {
-  (@below.mask << @below.shift) | (@above.mask << @above.shift)
-}
-
 // Each runner with a certain value in some span adds `weight` to a cell.
-pub data Effect { cell: u32, weight: i32 }
+pub data Effect { cell: u32, weight: Cell }
 
 // The effects of each value of a span are a run, and these runs are numbered from `first_run`.
-pub data Source { span: Span, first_run: Int }
+pub data Source { value: Slice, first_run: u32 }
 
-pub inline fn Source.run(self, variant: Variant) -> Int { @first_run + @span.get(variant) }
+pub inline fn Source.run(self, variant: Variant) -> Int { Int(@first_run) + @value.of(variant) }
 
 // Where a visit's pick is, and which cells depend on it.
 pub data Place {
@@ -72,6 +74,15 @@ pub fn Prices.run_count(self) -> Int { @run_starts.size - 1 }
 
 pub inline fn Prices.run(self, run: Int) -> [Effect] {
   @effects[@run_starts[run]..@run_starts[run + 1]]
+}
+
+// Moves a runner from one variant to another, which differ only in these sources.
+pub fn Prices.change(self, edit cells: [Cell], sources: [Source], from: Variant, to: Variant) {
+  hint.no_inline()
+  for source in sources {
+    for effect in @run(source.run(from)) { cells[effect.cell] -= effect.weight }
+    for effect in @run(source.run(to)) { cells[effect.cell] += effect.weight }
+  }
 }
 
 // All the windows of one sequence, and the stations that decide whether any of them is run.
@@ -181,14 +192,14 @@ fn Prices.add_view(edit self, span: Span, left_out: Span, own: Span, edit budget
   row_bits = max(own.width(), min_row_bits)
   (below, above) = (left_out.low - span.low, span.high - left_out.high)
   size = budget.spend_on_table(row_bits + below + above)
-  first = @cells.size
+  first = u32(@cells.size)
   @cells.grow_by(size, 0)
   View {
     first,
-    below: Slice { shift: span.low - row_bits, mask: ((u64(1) << below) - 1) << row_bits },
+    below: Slice { shift: span.low - row_bits, mask: u32(((1 << below) - 1) << row_bits) },
     above: Slice {
       shift: left_out.high - row_bits - below,
-      mask: ((u64(1) << above) - 1) << (row_bits + below),
+      mask: u32(((1 << above) - 1) << (row_bits + below)),
     },
   }
 }
@@ -287,5 +298,8 @@ fn Prices.add_effects(edit self, groups: [Group], uses: [Use], edit budget: Budg
   }
 
   @run_starts.grow_to(run_count + 1, u32(@effects.size))
-  @sources = first_runs.map((span, first_run) => Source { span, first_run })
+  @sources = first_runs.map((span, first_run) => Source {
+    value: Slice.of_span(span),
+    first_run: u32(first_run),
+  })
 }

@@ -58,7 +58,7 @@ fn Screen.add_stage(edit self, plan: Plan, draw: Draw, stage: Size, route: Size,
   var runners = List.filled(prices.run_count(), i32(0))
   for team in 0..plan.teams {
     variant = prices.layout.variant(plan, stage, draw.row(team))
-    @variant(team, stage) = variant
+    @variants[team * @stage_count + stage] = variant
     for source in prices.sources { runners[source.run(variant)] += 1 }
   }
 
@@ -77,13 +77,13 @@ fn Screen.add_stage(edit self, plan: Plan, draw: Draw, stage: Size, route: Size,
       station: prices.layout.stations[n].span,
       route,
       first_cell,
-      views: prices.views[n].map(view => View { ..view, first: first_cell + view.first }),
-      sources: prices.sources.filter(source => source.span.covers(field)),
+      views: prices.views[n].map(view => View { ..view, first: u32(first_cell + view.first) }),
+      sources: prices.sources.filter(source => source.value.bits() & field.mask() != 0),
     })
   }
 }
 
-pub inline fn Screen.variant(self, team: Size, stage: Size) -> edit Variant {
+pub inline fn Screen.variant(self, team: Size, stage: Size) -> Variant {
   @variants[team * @stage_count + stage]
 }
 
@@ -118,16 +118,10 @@ pub fn Screen.swap(edit self, team: Int, first: Int, second: Int) {
 
 inline fn Screen.set_pick(edit self, team: Size, visit: Size, pick: Int) {
   place = @places[visit]
-  prices = @routes[place.route]
-  from = @variant(team, place.stage)
-  to = place.field.set(from, pick)
-  edit cells = @cells[place.first_cell..]
-  for source in place.sources {
-    for effect in prices.run(source.run(from)) { cells[effect.cell] -= effect.weight }
-    for effect in prices.run(source.run(to)) { cells[effect.cell] += effect.weight }
-  }
-
-  @variant(team, @places[visit].stage) = to
+  edit variant = @variants[team * @stage_count + place.stage]
+  changed = place.field.set(variant, pick)
+  @routes[place.route].change(edit @cells[place.first_cell..], place.sources, variant, changed)
+  variant = changed
 }
 
 // Finds the one or two runners whose variants a swap changes.

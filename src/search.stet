@@ -20,7 +20,7 @@ pub data Tuning {
   // A search with fewer trials isn't worth any preparation.
   min_trials: Size = 1 << 12,
   // A step of making a screen takes much less time than a trial in the table, so a screen is given
-  // one for each trial, within these limits. The upper one is some tens of megabytes.
+  // four for each trial, within these limits. The upper one is some tens of megabytes.
   min_screen_steps: Size = 0,
   max_screen_steps: Size = 1 << 20,
 }
@@ -50,8 +50,8 @@ pub fn run(
 
   pieces = parts.split(plan, packing.length, tuning.max_parts)
   var jobs = parallel.map(pieces, part => {
-    own_trials = trials / sides.size * part.visits.size
-    steps = min(max(own_trials, tuning.min_screen_steps), tuning.max_screen_steps)
+    own_trials = min(trials / sides.size * part.visits.size, tuning.max_screen_steps)
+    steps = min(max(4 * own_trials, tuning.min_screen_steps), tuning.max_screen_steps)
     Job.work(Worker.new(part, packing, dealt.only(plan.teams, part.visits), roll_starts, steps))
   })
 

@@ -73,7 +73,9 @@ fn Turn.add_lookups(edit self, plan: Plan, screen: Screen) {
   }
 
   @recipes = screen.places.map(place => {
-    by_stage[place.stage].filter(recipe => recipe.view.bits() & place.field.mask() != 0)
+    by_stage[place.stage].filter(recipe => {
+      (recipe.view.below.bits() | recipe.view.above.bits()) & place.field.mask() != 0
+    })
   })
 }
 
