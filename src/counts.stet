@@ -6,7 +6,7 @@
 const initial_slots = 16
 
 // The table is kept this sparse so that most searches end at their first slot.
-const slots_per_key = 4
+const slots_per_key = 3
 
 // A sequence of checkpoints, packed into one word, and the group that it's counted in, such as a
 // stage.

@@ -61,9 +61,8 @@ pub fn Panel.has_room_for(self, fork: [Place]) -> Bool {
   })
 }
 
+// Adds a fork that it has room for.
 pub fn Panel.add(edit self, fork: [Place]) {
-  require @has_room_for(fork)
-
   fork_start = @size
   for number, place in fork {
     @recipes[place.stage] = recipes(place)

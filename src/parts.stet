@@ -3,6 +3,7 @@
 // A sequence belongs to the part that has its last checkpoint. A fork is in the same part as the
 // last checkpoint of every sequence through it, so a swap changes no other part's counts.
 import graph { UnionFind }
+import ./draw { Draw }
 import ./plan { Checkpoint, Plan, Step }
 
 pub data Part {
@@ -14,6 +15,8 @@ pub data Part {
   // For each checkpoint, whether the sequences that end there are this part's.
   owns: List<Bool>,
 }
+
+pub fn Part.draw(self, whole: Draw) -> Draw { whole.only(@plan.teams, @visits) }
 
 pub fn split(plan: Plan, length: Size, max_parts: Size) -> List<Part> {
   require length >= 2, max_parts > 0

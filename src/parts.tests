@@ -1,6 +1,5 @@
 import random
 import ./audit
-import ./draw { Draw }
 import ./plain
 import ./samples
 
@@ -14,7 +13,7 @@ test "each sequence is counted in full by just one part" (seed: u32) {
   for stage in 0..relay.stages.size {
     var found = Map<List<Checkpoint>, audit.Sharing>()
     for part in parts {
-      courses = plain.courses(part.plan, dealt.only(relay.teams, part.visits), stage)
+      courses = plain.courses(part.plan, part.draw(dealt), stage)
       for sequence, sharing in audit.count_sharing(courses, length) {
         if not part.owns[sequence[length - 1]] { continue }
         expect not found.has(sequence)

@@ -9,11 +9,15 @@ import ./prices { Cell, Place, Prices, View, min_row_bits }
 import ./sequences { Packing }
 import ./variants { Budget, Variant }
 
+// A list of zeros that's a megabyte long gets fresh pages, so it only takes memory where it's used.
+// A shorter one is cleared, and takes more.
+const lazy_cells = 2 * min_cells
+
 pub type Screen {
   // Stages with the same route share one of these, but each has its own cells.
   routes: List<Prices>,
   pub readonly places: List<Place> = [],
-  // A panel needs them to begin with a row of zeros. Those that are never used take no memory.
+  // A panel needs them to begin with a row of zeros.
   pub readonly cells: List<Cell> where it.size >= min_cells,
   // Each team has a row, with a variant for each stage.
   variants: List<Variant>,
@@ -34,7 +38,7 @@ pub fn Screen.new(plan: Plan, packing: Packing, draw: Draw, max_steps: Int) -> S
 
   var screen = Screen {
     routes,
-    cells: List.filled(max(cell_count, min_cells), 0),
+    cells: List.filled(max(cell_count, lazy_cells), 0),
     variants: List.filled(plan.teams * plan.stages.size, 0),
     stage_count: plan.stages.size,
   }

@@ -52,7 +52,7 @@ pub fn run(
   var jobs = parallel.map(pieces, part => {
     own_trials = min(trials / sides.size * part.visits.size, tuning.max_screen_steps)
     steps = min(max(4 * own_trials, tuning.min_screen_steps), tuning.max_screen_steps)
-    Job.work(Worker.new(part, packing, dealt.only(plan.teams, part.visits), roll_starts, steps))
+    Job.work(Worker.new(part, packing, dealt, roll_starts, steps))
   })
 
   run_batches(edit jobs, Dice.new(rng, sides, min(trials, tuning.rolls_per_batch)), plan, rounds)

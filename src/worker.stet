@@ -28,19 +28,23 @@ pub type Worker {
 pub fn Worker.new(
   part: Part,
   packing: Packing,
-  draw: Draw,
+  whole_draw: Draw,
   roll_starts: [Size],
   screen_steps: Int,
 ) -> Worker {
   (balancer, (screen, turn)) = parallel.both_complete(
-    () => Balancer.new(part.plan, packing, draw, part.owns),
+    () => Balancer.new(part.plan, packing, part.draw(whole_draw), part.owns),
     () => {
-      made: Screen? = Screen.new(part.plan, packing, draw, screen_steps) catch TooLarge {} { none }
+      made = screen_for(part, packing, whole_draw, screen_steps)
       (made, Turn.new(part.plan, made, part.forks.map(fork => roll_starts[fork])))
     },
   )
 
   Worker { balancer, scratch: Scratch.new(part.plan), screen, turn }
+}
+
+fn screen_for(part: Part, packing: Packing, whole_draw: Draw, steps: Int) -> Screen? {
+  Screen.new(part.plan, packing, part.draw(whole_draw), steps) catch TooLarge {} { none }
 }
 
 // The table may not have tried this batch's swaps until the next call, so end with an empty one.
