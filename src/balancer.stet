@@ -44,7 +44,10 @@ pub type Balancer {
 pub fn Balancer.new(plan: Plan, packing: Packing, take draw: Draw, owns: [Bool]) -> Balancer {
   // A swap adds at most two courses' worth of sequences.
   room = 2 * plan.longest_course()
-  var passes = Passes { by_stage: Counts.new(room), by_runner: Counts.new(room) }
+
+  // Spare slots make collisions rare, which is worth some kilobytes if there are many teams.
+  spare = min(plan.teams, 2048)
+  var passes = Passes { by_stage: Counts.new(room + spare), by_runner: Counts.new(room) }
   var course = List<Checkpoint>(), sequences = List<u64>(), repeatable = List<u64>()
   repeats = Repeats.new(plan, packing, owns)
   may_repeat = repeats.are_possible()
@@ -58,8 +61,7 @@ pub fn Balancer.new(plan: Plan, packing: Packing, take draw: Draw, owns: [Bool])
       }
 
       sequences.retain(sequence => owns[packing.checkpoint(sequence, 0)])
-      passes.by_stage.exchange(u32(stage), [], sequences)
-      passes.by_stage.keep()
+      passes.by_stage.exchange_and_keep(u32(stage), [], sequences)
     }
   }
 
@@ -115,8 +117,7 @@ fn Balancer.watch(edit self, team: Int) {
     @draw.find_course(@plan, team, stage, edit course)
     @packing.find_in_course(course, edit sequences)
     @repeats.find_among(sequences, edit repeatable)
-    @passes.by_runner.exchange(u32(stage), [], repeatable)
-    @passes.by_runner.keep()
+    @passes.by_runner.exchange_and_keep(u32(stage), [], repeatable)
   }
 
   @passes.other_repeats = all_repeats - @passes.by_runner.pairs
@@ -134,17 +135,9 @@ fn Balancer.try_swap(edit self, team: Int, first: Int, second: Int, edit scratch
   tested claim @overlap() <= (old self).overlap()
 
   overlap_before = @overlap()
-  (a, b) = (@draw.row(team)[first], @draw.row(team)[second])
-
-  // The two visits may be close enough to share sequences. So the first changes while the second
-  // still has its old branch, and the second changes once the first has its new one.
-  around_first = @paths.surroundings(@draw.row(team), first)
-  @draw.swap(team, first, second)
-  around_second = @paths.surroundings(@draw.row(team), second)
-  at_first = Change { visit: first, around: around_first, from: a, to: b }
-  at_second = Change { visit: second, around: around_second, from: b, to: a }
-  @passes.count_change(@plan, @paths, @repeats, at_first, edit scratch)
-  @passes.count_change(@plan, @paths, @repeats, at_second, edit scratch)
+  (at_first, at_second) = swap_picks(edit @draw, @paths, team, first, second)
+  @passes.count_change(@plan, @paths, @repeats, at_first, :undoable, edit scratch)
+  @passes.count_change(@plan, @paths, @repeats, at_second, :undoable, edit scratch)
   if @passes.overlap() <= overlap_before {
     @passes.keep()
     return true
@@ -153,6 +146,20 @@ fn Balancer.try_swap(edit self, team: Int, first: Int, second: Int, edit scratch
   @passes.roll_back()
   @draw.swap(team, first, second)
   false
+}
+
+// Makes a swap that a screen has passed. It needs no journal, since it would be a bug in the screen
+// if the table found that it raised the overlap.
+pub fn Balancer.make_swap(edit self, team: Int, first: Int, second: Int, edit scratch: Scratch) {
+  require @plan.visits[first].fork == @plan.visits[second].fork
+  tested claim @overlap() <= (old self).overlap()
+
+  @prepare(team, @plan.visits[first].fork)
+  overlap_before = @overlap()
+  (at_first, at_second) = swap_picks(edit @draw, @paths, team, first, second)
+  @passes.count_change(@plan, @paths, @repeats, at_first, :kept, edit scratch)
+  @passes.count_change(@plan, @paths, @repeats, at_second, :kept, edit scratch)
+  if @overlap() > overlap_before { panic("the table disagrees with the screen") }
 }
 
 // Room for the sequences that a trial affects.
@@ -170,25 +177,65 @@ pub fn Scratch.new(plan: Plan) -> Scratch {
 // A runner's change from one branch to another.
 type Change { visit: Int, around: Surroundings, from: Pick, to: Pick }
 
+// The two visits may be close enough to share sequences. So the first changes while the second
+// still has its old branch, and the second changes once the first has its new one.
+inline fn swap_picks(
+  edit draw: Draw,
+  paths: Paths,
+  team: Int,
+  first: Int,
+  second: Int,
+) -> (Change, Change) {
+  (a, b) = (draw.row(team)[first], draw.row(team)[second])
+  at_first = Change {
+    visit: first,
+    around: paths.surroundings(draw.row(team), first),
+    from: a,
+    to: b,
+  }
+
+  draw.swap(team, first, second)
+  (
+    at_first,
+    Change { visit: second, around: paths.surroundings(draw.row(team), second), from: b, to: a },
+  )
+}
+
+type Mode = undoable | kept
+
 inline fn Passes.count_change(
   edit self,
   plan: Plan,
   paths: Paths,
   repeats: Repeats,
   change: Change,
+  mode: Mode,
   edit scratch: Scratch,
 ) {
-  tested claim @rolls_back_like(old self)
+  tested claim if mode is :undoable { @rolls_back_like(old self) }
 
   Visit { fork, stage, .. } = plan.visits[change.visit]
-  scratch.removed.find(paths, change.visit, change.from, change.around)
-  scratch.added.find(paths, change.visit, change.to, change.around)
-  (removed, added) = (scratch.removed.sequences(), scratch.added.sequences())
-  @by_stage.exchange(u32(stage), removed, added)
+  fixed = paths.fixed(change.visit)
+  (removed, added) = if fixed.is_empty() {
+    scratch.removed.find(paths, change.visit, change.from, change.around)
+    scratch.added.find(paths, change.visit, change.to, change.around)
+    (scratch.removed.sequences(), scratch.added.sequences())
+  } else {
+    (fixed[change.from][..], fixed[change.to][..])
+  }
+
+  exchange(edit @by_stage, mode, u32(stage), removed, added)
   if repeats.at_fork[fork] {
     repeats.find_among(removed, edit scratch.own_removed)
     repeats.find_among(added, edit scratch.own_added)
-    @by_runner.exchange(u32(stage), scratch.own_removed, scratch.own_added)
+    exchange(edit @by_runner, mode, u32(stage), scratch.own_removed, scratch.own_added)
+  }
+}
+
+inline fn exchange(edit counts: Counts, mode: Mode, stage: u32, removed: [u64], added: [u64]) {
+  match mode {
+    :undoable => counts.exchange(stage, removed, added)
+    :kept => counts.exchange_and_keep(stage, removed, added)
   }
 }
 

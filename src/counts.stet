@@ -2,6 +2,7 @@
 //
 // A search adds and removes keys millions of times, and deletion markers would soon fill the table.
 // So when a count falls to zero, the keys behind it are moved back to close the gap.
+import hint
 
 const initial_slots = 16
 
@@ -69,6 +70,44 @@ pub fn Counts.exchange(edit self, group: u32, removed: [u64], added: [u64]) {
 
   for sequence in removed { @remove(Key { group, sequence }) }
   for sequence in added { @add(Key { group, sequence }) }
+}
+
+// Does an `exchange` and then a `keep`. It's quicker, since most of it needs no journal.
+pub fn Counts.exchange_and_keep(edit self, group: u32, removed: [u64], added: [u64]) {
+  claim @is_settled()
+
+  (taken, broken) = step_counts(edit @slots, group, removed, -1)
+  (given, made) = step_counts(edit @slots, group, added, 1)
+  @pairs += made - broken
+  if taken < removed.size or given < added.size {
+    @exchange(group, removed[taken..], added[given..])
+  }
+
+  @keep()
+}
+
+// Moves counts up or down by one, and stops at the first key that would enter or leave the table.
+// Returns how many it moved, and the pairs that it made or broke.
+inline fn step_counts(edit slots: [Slot], group: u32, sequences: [u64], step: Int) -> (Size, Int) {
+  require slots.size > 0, step == 1 or step == -1
+
+  var pairs = 0
+  for n, sequence in sequences {
+    key = Key { group, sequence }
+    var at = home_slot(key, slots.size - 1)
+    if slots[at].key() != key {
+      hint.cold_path()
+      at = find_slot(slots, key)
+    }
+
+    edit count = slots[at].count
+    others = Int(count) + min(step, 0)
+    if others <= 0 { return (n, pairs) }
+    count = u32(Int(count) + step)
+    pairs += others
+  }
+
+  (sequences.size, pairs)
 }
 
 // Adds one to the key's count.

@@ -117,4 +117,9 @@ test "a list of keys is counted as they would be one at a time" (numbers: List<u
   expect_same(counts, (sequences[..kept] + [1, 2, 1]).map(sequence => Key { group: 7, sequence }))
   counts.roll_back()
   expect counts == Counts.new(20)
+
+  counts.exchange_and_keep(7, [], sequences)
+  counts.exchange_and_keep(7, sequences[kept..], [1, 2, 1])
+  counts.roll_back()
+  expect_same(counts, (sequences[..kept] + [1, 2, 1]).map(sequence => Key { group: 7, sequence }))
 }

@@ -149,8 +149,11 @@ fn Prices.add_views(
   })
 
   for span, numbers in members {
-    if span != own { views.push(@add_view(span, own, own, edit budget)) }
-    (view, numbered_by) = if span == own {
+    // Sharing the first view saves reading a row, but each count goes in a cell of all its rows. A
+    // station that depends on no other has so many ties, and so updates, that it doesn't pay.
+    shares_first = span == own and not spans.is_empty()
+    if not shares_first { views.push(@add_view(span, own, own, edit budget)) }
+    (view, numbered_by) = if shares_first {
       (views[0], first_span.mask())
     } else {
       (views[views.size - 1], span.mask() & ~own.mask())

@@ -54,7 +54,7 @@ fn prices_of(teams: Int, length: Size) -> Prices {
 fn view_counts(length: Size) -> List<Int> { prices_of(9, length).views.map(views => views.size) }
 
 test view_counts {
-  2 => [1, 1, 1]
+  2 => [2, 2, 2]
   3 => [2, 3, 2]
   5 => [2, 2, 2]
 }

@@ -69,7 +69,16 @@ inline fn Packing.joined(self, near: Side, far: Side) -> Side {
 // another visit.
 type Gap { side: Side, is_crossed: Bool }
 
-type Stop { before: Gap, after: Gap, first_branch: Size }
+type Stop {
+  before: Gap,
+  after: Gap,
+  first_branch: Size,
+  // If no other visit is in reach, these may have the sequences through each branch.
+  fixed: List<List<u64>> = [],
+}
+
+// This many sequences are listed ahead of time, at most.
+const max_fixed = 1 << 16
 
 // Its sides are what it gives a visit that's behind it, and one that's ahead.
 type Branch { checkpoints: List<Checkpoint>, start: Side, end: Side }
@@ -96,7 +105,21 @@ pub fn Paths.new(plan: Plan, packing: Packing) -> Paths {
     }
   })
 
-  Paths { packing, stops, branches }
+  var paths = Paths { packing, stops, branches }, found = Found.new(plan), room = max_fixed
+  for visit in 0..plan.visits.size {
+    Stop { before, after, .. } = paths.stops[visit]
+    if before.is_crossed or after.is_crossed { continue }
+    choices = plan.forks[plan.visits[visit].fork].branches
+    room -= choices.sum(branch => branch.size + packing.length)
+    if room < 0 { break }
+    around = Surroundings { before: before.side, after: after.side }
+    paths.stops[visit].fixed = List.filled_by(choices.size, pick => {
+      found.find(paths, visit, Pick(pick), around)
+      found.sequences().list()
+    })
+  }
+
+  paths
 }
 
 fn Packing.gap(self, nearest_first: [Step]) -> Gap {
@@ -112,6 +135,9 @@ fn Packing.gap(self, nearest_first: [Step]) -> Gap {
 inline fn Paths.branch(self, visit: Int, pick: Pick) -> read Branch {
   @branches[@stops[visit].first_branch + pick]
 }
+
+// Returns the sequences through each of a visit's branches, or nothing if they have to be found.
+pub inline fn Paths.fixed(self, visit: Int) -> [List<u64>] { @stops[visit].fixed }
 
 // All that a sequence can reach beyond a branch, while still depending on that branch.
 pub type Surroundings { before: Side, after: Side }

@@ -46,5 +46,6 @@ test "the sequences through a branch are those of the whole course that touch it
     }
 
     expect found.sequences() == expected
+    if paths.fixed(visit).get(row[visit]) is some(listed) { expect listed == expected }
   }
 }

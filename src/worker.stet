@@ -1,7 +1,7 @@
 // Takes the teams' turns at the forks of one part of a plan.
 //
 // The screen works a batch ahead of the table, so that they can use a core each. It lists the swaps
-// that are worth trying, and the table then tries those in the same order.
+// that don't raise the overlap, and the table then makes those in the same order.
 import parallel
 import ./balancer { Balancer, Scratch }
 import ./draw { Draw }
@@ -19,7 +19,7 @@ pub type Worker {
   scratch: Scratch,
   screen: Screen?,
   turn: Turn,
-  // The swaps that the table has yet to try, and a list for the next ones.
+  // The swaps that the table has yet to make, and a list for the next ones.
   waiting: List<Swap> = [],
   spare: List<Swap> = [],
 }
@@ -47,14 +47,14 @@ fn screen_for(part: Part, packing: Packing, whole_draw: Draw, steps: Int) -> Scr
   Screen.new(part.plan, packing, part.draw(whole_draw), steps) catch TooLarge {} { none }
 }
 
-// The table may not have tried this batch's swaps until the next call, so end with an empty one.
+// The table may not have made this batch's swaps until the next call, so end with an empty one.
 pub fn Worker.take_turns(edit self, batch: [Turns]) {
   tested claim @balancer.overlap() <= (old self).balancer.overlap()
 
   if edit @screen is some(screen) {
     _ = parallel.both_complete(
       () => list_swaps(edit screen, edit @turn, batch, edit @spare),
-      () => try_listed(edit @balancer, edit @scratch, @waiting),
+      () => make_listed(edit @balancer, edit @scratch, @waiting),
     )
 
     swap(edit @waiting, edit @spare)
@@ -81,11 +81,9 @@ fn list_swaps(edit screen: Screen, edit turn: Turn, batch: [Turns], edit swaps: 
   }
 }
 
-fn try_listed(edit balancer: Balancer, edit scratch: Scratch, swaps: [Swap]) {
+fn make_listed(edit balancer: Balancer, edit scratch: Scratch, swaps: [Swap]) {
   for listed in swaps {
-    if not balancer.try_changing(listed.team, listed.first, listed.second, edit scratch) {
-      panic("the table disagrees with the screen")
-    }
+    balancer.make_swap(listed.team, listed.first, listed.second, edit scratch)
   }
 }
 
