@@ -89,7 +89,7 @@ pub inline fn Balancer.try_changing(
   second: Int,
   edit scratch: Scratch,
 ) -> Bool {
-  tested claim @overlap() <= (old self).overlap()
+  claim @overlap() <= (old self).overlap()
 
   if @draw.row(team)[first] == @draw.row(team)[second] { return false }
   @prepare(team, @plan.visits[first].fork)
@@ -98,7 +98,7 @@ pub inline fn Balancer.try_changing(
 
 // Gets ready to try a team's swaps at a fork.
 inline fn Balancer.prepare(edit self, team: Int, fork: Int) {
-  tested claim @overlap() == (old self).overlap()
+  claim @overlap() == (old self).overlap()
 
   if not @is_prepared(team, fork) { @watch(team) }
 }
@@ -108,7 +108,7 @@ inline fn Balancer.is_prepared(self, team: Int, fork: Int) -> Bool {
 }
 
 fn Balancer.watch(edit self, team: Int) {
-  tested claim @overlap() == (old self).overlap()
+  claim @overlap() == (old self).overlap()
 
   all_repeats = @passes.other_repeats + @passes.by_runner.pairs
   @passes.by_runner.clear()
@@ -131,8 +131,8 @@ fn Balancer.try_swap(edit self, team: Int, first: Int, second: Int, edit scratch
   require @is_prepared(team, @plan.visits[first].fork)
 
   // A rejected swap leaves every count, and every team's picks, as they were.
-  tested claim result or identical(self, old self)
-  tested claim @overlap() <= (old self).overlap()
+  claim result or identical(self, old self)
+  claim @overlap() <= (old self).overlap()
 
   overlap_before = @overlap()
   (at_first, at_second) = swap_picks(edit @draw, @paths, team, first, second)
@@ -152,7 +152,7 @@ fn Balancer.try_swap(edit self, team: Int, first: Int, second: Int, edit scratch
 // if the table found that it raised the overlap.
 pub fn Balancer.make_swap(edit self, team: Int, first: Int, second: Int, edit scratch: Scratch) {
   require @plan.visits[first].fork == @plan.visits[second].fork
-  tested claim @overlap() <= (old self).overlap()
+  claim @overlap() <= (old self).overlap()
 
   @prepare(team, @plan.visits[first].fork)
   overlap_before = @overlap()
@@ -212,7 +212,7 @@ inline fn Passes.count_change(
   mode: Mode,
   edit scratch: Scratch,
 ) {
-  tested claim if mode is :undoable { @rolls_back_like(old self) }
+  claim if mode is :undoable { @rolls_back_like(old self) }
 
   Visit { fork, stage, .. } = plan.visits[change.visit]
   fixed = paths.fixed(change.visit)

@@ -36,3 +36,22 @@ test "a swap is kept unless it raises the overlap, and a rejected one changes no
     expect balancer.overlap() == plain.overlap(relay, balancer.draw, length)
   }
 }
+
+test "making a swap that doesn't raise the overlap leaves the counts that trying it would" (
+  seed: u32,
+) {
+  relay = plan.parse(each(samples.sample(seed).text, samples.spread_out(seed)))
+  if relay.forks.is_empty() { return }
+  packing = Packing.new(relay.names.size, 2 + Int(seed) % 5)
+  var rng = random.new(seed), scratch = Scratch.new(relay)
+  owns = List.filled(relay.names.size, true)
+  var tried = Balancer.new(relay, packing, Draw.deal(relay, edit rng), owns), made = copy tried
+  for _ in 0..30 {
+    team = rng.below(relay.teams)
+    visits = rng.sample(relay.forks[rng.below(relay.forks.size)].visits, 2)
+    if not tried.try_changing(team, visits[0], visits[1], edit scratch) { continue }
+    made.make_swap(team, visits[0], visits[1], edit scratch)
+    expect made.draw == tried.draw and made.overlap() == tried.overlap()
+    expect made.passes.by_stage.to_map() == tried.passes.by_stage.to_map()
+  }
+}
