@@ -2,7 +2,6 @@
 //
 // A search adds and removes keys millions of times, and deletion markers would soon fill the table.
 // So when a count falls to zero, the keys behind it are moved back to close the gap.
-import hint
 
 const initial_slots = 16
 
@@ -93,13 +92,10 @@ inline fn step_counts(edit slots: [Slot], group: u32, sequences: [u64], step: In
 
   var pairs = 0
   for n, sequence in sequences {
+    // Most keys are in their first slot. If that's empty and matches, the count is rightly zero.
     key = Key { group, sequence }
     var at = home_slot(key, slots.size - 1)
-    if slots[at].key() != key {
-      hint.cold_path()
-      at = find_slot(slots, key)
-    }
-
+    if slots[at].key() != key { at = find_slot(slots, key) }
     edit count = slots[at].count
     others = Int(count) + min(step, 0)
     if others <= 0 { return (n, pairs) }

@@ -7,7 +7,6 @@
 // A price depends on the runner's picks at the stations nearby. It's kept as the sum of a few
 // views, each of which depends on just one span of the variant, and has a row of cells for each
 // value of that span. A row has a cell for each state.
-import hint
 import ./plan { Plan }
 import ./sequences { Packing }
 import ./variants { Bit, Budget, Condition, Layout, Span, TooLarge, Variant, Window }
@@ -78,7 +77,6 @@ pub inline fn Prices.run(self, run: Int) -> [Effect] {
 
 // Moves a runner from one variant to another, which differ only in these sources.
 pub fn Prices.change(self, edit cells: [Cell], sources: [Source], from: Variant, to: Variant) {
-  hint.no_inline()
   for source in sources {
     for effect in @run(source.run(from)) { cells[effect.cell] -= effect.weight }
     for effect in @run(source.run(to)) { cells[effect.cell] += effect.weight }

@@ -2,7 +2,6 @@
 //
 // In a turn, a team tries swapping each of its visits with another to the same fork. A die chooses
 // the other.
-import hint
 import ./panel { Lookup, Panel }
 import ./plan { Plan }
 import ./prices { Place, View }
@@ -141,7 +140,6 @@ pub simd fn Turn.scan(self, screen: Screen, turns: Turns, start: Cursor) -> Curs
       var worth = found.worth_trying(cells, own, rolls, lot.first_roll)
       if worth == 0 { continue }
 
-      hint.cold_path()
       if team == start.team { worth &= ~u32(0) <<% max(start.trial - lot.first, 0) }
       if worth != 0 {
         return Cursor { team, trial: lot.first + worth.trailing_zeros() }
