@@ -6,6 +6,9 @@
   alike, since a plan has no distances or times. That includes those that no fork can change.
 - **Is a swap that changes nothing worth keeping?** The spec asks for swaps that reduce sharing. One
   that leaves the overlap equal is kept too, because it can open the way to one that lowers it.
+- **Does every trial have to go through the hash table?** The spec says that each trial updates only
+  the affected counts. Here, most rejected trials update none, because a screen works out their cost
+  from sums of the counts. Every swap that's kept still updates the table, and is checked against it.
 
 ## Rules that must always hold
 1. Every team runs exactly the same collection of legs, counting repeats.
@@ -14,6 +17,8 @@
 4. Balancing never makes the overlap worse.
 5. A count that falls to zero leaves nothing behind in the table, and hides no other count.
 6. A plan whose forks can't be shared out fairly is refused, and no course is printed.
+7. The output depends only on the plan and the options. It's that of trying each swap in order,
+   however many cores there are, and whether or not there's a screen.
 
 ## Other rules
 - A leg has a direction, and can't go from a checkpoint to itself.

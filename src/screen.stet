@@ -1,4 +1,4 @@
-// Screens out the swaps that would raise the overlap, before the table has to try them.
+// Screens out the swaps that would raise the overlap, so that the table never sees them.
 //
 // Soon after the search starts, over 9 swaps in 10 are rejected. The screen sees that from a few
 // prices, which it updates for each swap that it lets through.
@@ -113,7 +113,7 @@ inline fn Screen.cost(self, team: Int, first: Int, second: Int) -> Int {
   cost
 }
 
-// Makes a swap that the table is going to keep.
+// Makes a swap that the table is going to make too.
 pub fn Screen.swap(edit self, team: Int, first: Int, second: Int) {
   (a, b) = (@pick(team, first), @pick(team, second))
   @set_pick(team, first, b)
