@@ -22,6 +22,8 @@ inline fn Passes.keep(edit self) {
 }
 
 fn Passes.roll_back(edit self) {
+  proved require @by_stage.can_roll_back() and @by_runner.can_roll_back()
+
   @by_stage.roll_back()
   @by_runner.roll_back()
 }

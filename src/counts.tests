@@ -1,7 +1,5 @@
 import random
 
-fn Counts.count_of(self, key: Key) -> Int { @slots[find_slot(@slots, key)].count }
-
 fn Counts.add_key(edit self, key: Key) { @exchange(key.group, [], [key.sequence]) }
 
 fn Counts.remove_key(edit self, key: Key) { @exchange(key.group, [key.sequence], []) }
