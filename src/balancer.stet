@@ -83,6 +83,9 @@ fn equal_pairs(edit sequences: [u64]) -> Int {
 
 pub fn Balancer.overlap(self) -> Int { @passes.overlap() }
 
+// Returns the table, which has the passes of each sequence on each stage.
+pub fn Balancer.into_table(take self) -> Counts { take @passes.by_stage }
+
 // Tries a swap unless it would change nothing, and returns whether it changed the draw.
 pub inline fn Balancer.try_changing(
   edit self,

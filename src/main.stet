@@ -40,7 +40,7 @@ fn main() -> u8 {
 
   outcome = search.run(relay, packing, options.rounds, options.seed)
   results = Report.new(relay, outcome.draw, packing)
-  if results.overlap() != outcome.overlap { panic("the table disagrees with a fresh count") }
+  if not outcome.agrees_with(results) { panic("the table disagrees with a fresh count") }
   io.with_stdout(add => results.write(add)) catch e {
     return report_error(3, "the output is incomplete: {e}")
   }

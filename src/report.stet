@@ -12,19 +12,24 @@ const job_size = 1 << 13
 // This many jobs' text is made before any of it is written.
 const jobs_per_write = 8
 
-// A stage's sequences that have any overlap, with the largest first.
-type Shared = List<(u64, Sharing)>
+// Every sequence that's run on a stage, with the largest overlap first.
+pub type Counted = List<(u64, Sharing)>
 
 // The overlaps are counted from the very draw that's printed.
-pub type Report { plan: read Plan, draw: read Draw, packing: Packing, stages: List<Shared> }
+pub type Report {
+  plan: read Plan,
+  draw: read Draw,
+  packing: Packing,
+  pub readonly stages: List<Counted>,
+}
 
 pub fn Report.new(plan: Plan, draw: Draw, packing: Packing) -> Report {
   if not teams_run_same_legs(plan, draw) { panic("the teams run different legs") }
 
-  var stages = List.filled(plan.stages.size, Shared())
+  var stages = List.filled(plan.stages.size, Counted())
   stages_per_job = job_size.ceil_div(plan.teams * plan.longest_course())
   stages.parallel_chunks(stages_per_job, (first, edit chunk) => {
-    for n, edit shared in chunk { shared = count_shared(plan, draw, packing, first + n) }
+    for n, edit counted in chunk { counted = count_stage(plan, draw, packing, first + n) }
   })
 
   Report { plan, draw, packing, stages }
@@ -47,21 +52,20 @@ fn teams_run_same_legs(plan: Plan, draw: Draw) -> Bool {
   not verdicts.has(false)
 }
 
-fn count_shared(plan: Plan, draw: Draw, packing: Packing, stage: Int) -> Shared {
+fn count_stage(plan: Plan, draw: Draw, packing: Packing, stage: Int) -> Counted {
   var counts = Tally.new(packing), course = List<Checkpoint>()
   for team in 0..plan.teams {
     draw.find_course(plan, team, stage, edit course)
     counts.add(course)
   }
 
-  var shared = counts.sequences()
-  shared.retain(((_, sharing)) => sharing.overlap > 0)
-  shared.sort_by_int(((_, sharing)) => -sharing.overlap)
-  shared
+  var counted = counts.sequences()
+  counted.sort_by_int(((_, sharing)) => -sharing.overlap)
+  counted
 }
 
 pub fn Report.overlap(self) -> Int {
-  @stages.sum(shared => shared.sum(((_, sharing)) => sharing.overlap))
+  @stages.sum(counted => counted.sum(((_, sharing)) => sharing.overlap))
 }
 
 pub fn Report.write<E>(self, add: fn([u8]) fails E) {
@@ -72,7 +76,8 @@ pub fn Report.write<E>(self, add: fn([u8]) fails E) {
   })
 
   add("\nShared sequences of {@packing.length} checkpoints\n")
-  for stage, shared in @stages {
+  for stage, counted in @stages {
+    shared = counted[..counted.count(((_, sharing)) => sharing.overlap > 0)]
     write_jobs(shared.size, job_size / 8, add, (n, edit text) => {
       @spell_shared(words, stage, shared[n], edit text)
     })

@@ -5,10 +5,12 @@
 import parallel
 import random { Rng }
 import ./balancer { Balancer, Scratch }
+import ./counts { Counts, Key }
 import ./dice { Dice, Sides }
 import ./draw { Draw }
 import ./parts
 import ./plan { Plan }
+import ./report { Report }
 import ./sequences { Packing }
 import ./turn { Turns, spare_rolls }
 import ./worker { Worker }
@@ -25,8 +27,21 @@ pub data Tuning {
   max_screen_steps: Size = 1 << 20,
 }
 
-// The overlap is the tables' running total.
-pub data Outcome { draw: Draw, overlap: Int }
+// There's a table for each part of the plan, and the overlap is their running total.
+pub data Outcome { draw: Draw, overlap: Int, tables: List<Counts> }
+
+// Whether the tables have the fresh count's total, each of its counts, and no other count.
+pub fn Outcome.agrees_with(self, fresh: Report) -> Bool {
+  for stage, counted in fresh.stages {
+    for (sequence, sharing) in counted {
+      key = Key { group: u32(stage), sequence }
+      if @tables.sum(table => table.count_of(key)) != sharing.passes { return false }
+    }
+  }
+
+  @tables.sum(table => table.size) == fresh.stages.sum(counted => counted.size)
+    and @overlap == fresh.overlap()
+}
 
 pub fn run(
   plan: Plan,
@@ -57,14 +72,15 @@ pub fn run(
 
   run_batches(edit jobs, Dice.new(rng, sides, min(trials, tuning.rolls_per_batch)), plan, rounds)
 
-  var draw = dealt, overlap = 0
-  for n, part in pieces {
-    :work(worker) = jobs[n] else panic("the workers come first")
-    draw.set_only(plan.teams, part.visits, worker.balancer.draw)
-    overlap += worker.balancer.overlap()
+  var outcome = Outcome { draw: dealt, overlap: 0, tables: [] }
+  for n, job in take jobs {
+    :work(worker) = take job else continue
+    outcome.draw.set_only(plan.teams, pieces[n].visits, worker.balancer.draw)
+    outcome.overlap += worker.balancer.overlap()
+    outcome.tables.push(worker.into_balancer().into_table())
   }
 
-  Outcome { draw, overlap }
+  outcome
 }
 
 type Job = work(Worker) | roll(Dice, List<u8>)
@@ -123,5 +139,5 @@ fn run_one_by_one(
     }
   }
 
-  Outcome { draw: balancer.draw, overlap: balancer.overlap() }
+  Outcome { draw: balancer.draw, overlap: balancer.overlap(), tables: [balancer.into_table()] }
 }

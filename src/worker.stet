@@ -43,6 +43,8 @@ pub fn Worker.new(
   Worker { balancer, scratch: Scratch.new(part.plan), screen, turn }
 }
 
+pub fn Worker.into_balancer(take self) -> Balancer { take @balancer }
+
 fn screen_for(part: Part, packing: Packing, whole_draw: Draw, steps: Int) -> Screen? {
   Screen.new(part.plan, packing, part.draw(whole_draw), steps) catch TooLarge {} { none }
 }
