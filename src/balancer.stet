@@ -81,7 +81,16 @@ fn equal_pairs(edit sequences: [u64]) -> Int {
   pairs
 }
 
-pub fn Balancer.overlap(self) -> Int { @passes.overlap() }
+pub fn Balancer.overlap(self) -> Int {
+  claim result == @total()
+
+  @passes.overlap()
+}
+
+// The running total of the overlap, in arithmetic that can't overflow.
+pub spec fn Balancer.total(self) -> Int {
+  @passes.by_stage.pairs - @passes.by_runner.pairs - @passes.other_repeats
+}
 
 // Returns the table, which has the passes of each sequence on each stage.
 pub fn Balancer.into_table(take self) -> Counts { take @passes.by_stage }
@@ -94,7 +103,7 @@ pub inline fn Balancer.try_changing(
   second: Int,
   edit scratch: Scratch,
 ) -> Bool {
-  claim @overlap() <= (old self).overlap()
+  claim @total() <= (old self).total()
 
   if @draw.row(team)[first] == @draw.row(team)[second] { return false }
   @prepare(team, @plan.visits[first].fork)
@@ -103,7 +112,7 @@ pub inline fn Balancer.try_changing(
 
 // Gets ready to try a team's swaps at a fork.
 inline fn Balancer.prepare(edit self, team: Int, fork: Int) {
-  claim @overlap() == (old self).overlap()
+  claim @total() == (old self).total()
 
   if not @is_prepared(team, fork) { @watch(team) }
 }
@@ -113,7 +122,7 @@ inline fn Balancer.is_prepared(self, team: Int, fork: Int) -> Bool {
 }
 
 fn Balancer.watch(edit self, team: Int) {
-  claim @overlap() == (old self).overlap()
+  claim @total() == (old self).total()
 
   all_repeats = @passes.other_repeats + @passes.by_runner.pairs
   @passes.by_runner.clear()
@@ -137,7 +146,7 @@ fn Balancer.try_swap(edit self, team: Int, first: Int, second: Int, edit scratch
 
   // A rejected swap leaves every count, and every team's picks, as they were.
   claim result or identical(self, old self)
-  claim @overlap() <= (old self).overlap()
+  claim @total() <= (old self).total()
 
   overlap_before = @overlap()
   (at_first, at_second) = swap_picks(edit @draw, @paths, team, first, second)
@@ -157,7 +166,7 @@ fn Balancer.try_swap(edit self, team: Int, first: Int, second: Int, edit scratch
 // if the table found that it raised the overlap.
 pub fn Balancer.make_swap(edit self, team: Int, first: Int, second: Int, edit scratch: Scratch) {
   require @plan.visits[first].fork == @plan.visits[second].fork
-  claim @overlap() <= (old self).overlap()
+  claim @total() <= (old self).total()
 
   @prepare(team, @plan.visits[first].fork)
   overlap_before = @overlap()

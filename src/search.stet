@@ -8,7 +8,7 @@ import ./balancer { Balancer, Scratch }
 import ./counts { Counts, Key }
 import ./dice { Dice, Sides }
 import ./draw { Draw }
-import ./parts
+import ./parts { Part }
 import ./plan { Plan }
 import ./report { Report }
 import ./sequences { Packing }
@@ -27,8 +27,14 @@ pub data Tuning {
   max_screen_steps: Size = 1 << 20,
 }
 
-// There's a table for each part of the plan, and the overlap is their running total.
-pub data Outcome { draw: Draw, overlap: Int, tables: List<Counts> }
+pub data Outcome {
+  draw: Draw,
+  // There's one for each part of the plan.
+  tables: List<Counts>,
+  // The tables' running total, before the first swap and after the last.
+  dealt_overlap: Int,
+  overlap: Int,
+}
 
 // Whether the tables have the fresh count's total, each of its counts, and no other count.
 pub fn Outcome.agrees_with(self, fresh: Report) -> Bool {
@@ -50,6 +56,8 @@ pub fn run(
   seed: Int,
   tuning: Tuning = Tuning {},
 ) -> Outcome {
+  claim result.overlap <= result.dealt_overlap
+
   var rng = random.new(seed)
   dealt = Draw.deal(plan, edit rng)
   trials = rounds.saturating_mul(plan.teams * plan.visits.size)
@@ -70,27 +78,47 @@ pub fn run(
     Job.work(Worker.new(part, packing, dealt, roll_starts, steps))
   })
 
+  dealt_overlap = jobs.sum(job => job.overlap())
   run_batches(edit jobs, Dice.new(rng, sides, min(trials, tuning.rolls_per_batch)), plan, rounds)
 
-  var outcome = Outcome { draw: dealt, overlap: 0, tables: [] }
-  for n, job in take jobs {
-    :work(worker) = take job else continue
-    outcome.draw.set_only(plan.teams, pieces[n].visits, worker.balancer.draw)
-    outcome.overlap += worker.balancer.overlap()
-    outcome.tables.push(worker.into_balancer().into_table())
-  }
-
+  var outcome = Outcome { draw: dealt, tables: [], dealt_overlap, overlap: 0 }
+  outcome.add_parts(plan, pieces, jobs)
   outcome
+}
+
+fn Outcome.add_parts(edit self, plan: Plan, pieces: [Part], take jobs: List<Job>) {
+  claim @overlap == old @overlap + total_of(old jobs) and @dealt_overlap == old @dealt_overlap
+
+  for n, job in take jobs {
+    invariant @overlap == old @overlap + total_of((old jobs)[..n])
+
+    :work(worker) = take job else continue
+    @draw.set_only(plan.teams, pieces[n].visits, worker.balancer.draw)
+    @overlap += worker.balancer.overlap()
+    @tables.push(worker.into_balancer().into_table())
+  }
 }
 
 type Job = work(Worker) | roll(Dice, List<u8>)
 
+fn Job.overlap(self) -> Int {
+  if self is :work(worker) { worker.balancer.overlap() } else { 0 }
+}
+
+spec fn total_of(jobs: [Job]) -> Int {
+  jobs.sum(job => if job is :work(worker) { worker.balancer.total() } else { 0 })
+}
+
 fn run_batches(edit jobs: List<Job>, take dice: Dice, plan: Plan, rounds: Size) {
+  claim total_of(jobs) <= total_of(old jobs)
+
   (batch_size, turns_per_batch) = (dice.batch_size, dice.sets_per_batch)
   var rolls = List.filled(batch_size + spare_rolls, u8(0)), round = 0, team = 0
   dice.roll(edit rolls[..batch_size])
   jobs.push(:roll(dice, rolls))
   loop {
+    invariant total_of(jobs) <= total_of(old jobs)
+
     // A batch may end in the middle of a round, or hold many rounds.
     var batch = List<Turns>(), done = 0
     while done < turns_per_batch and round < rounds {
@@ -108,9 +136,13 @@ fn run_batches(edit jobs: List<Job>, take dice: Dice, plan: Plan, rounds: Size) 
     }
 
     is_last = round == rounds
-    jobs.parallel_each((_, edit job) => match edit job {
-      :work(worker) => worker.take_turns(batch)
-      :roll(roller, next) => if not is_last { roller.roll(edit next[..batch_size]) }
+    jobs.parallel_each((_, edit job) => {
+      invariant total_of(jobs) <= total_of(old jobs)
+
+      match edit job {
+        :work(worker) => worker.take_turns(batch)
+        :roll(roller, next) => if not is_last { roller.roll(edit next[..batch_size]) }
+      }
     })
 
     if batch.is_empty() { return }
@@ -125,8 +157,11 @@ fn run_one_by_one(
   rounds: Size,
   edit rng: Rng,
 ) -> Outcome {
+  claim result.overlap <= result.dealt_overlap
+
   var balancer = Balancer.new(plan, packing, dealt, List.filled(plan.names.size, true))
   var scratch = Scratch.new(plan)
+  dealt_overlap = balancer.overlap()
   for _ in 0..rounds {
     for team in 0..plan.teams {
       for fork in plan.forks {
@@ -139,5 +174,6 @@ fn run_one_by_one(
     }
   }
 
-  Outcome { draw: balancer.draw, overlap: balancer.overlap(), tables: [balancer.into_table()] }
+  (draw, overlap) = (balancer.draw, balancer.overlap())
+  Outcome { draw, tables: [balancer.into_table()], dealt_overlap, overlap }
 }

@@ -1,10 +1,12 @@
 import ./plain
 import ./samples
 
-// Runs a search, and expects its tables to end with the counts of the draw that it returns.
+// Runs a search, and expects its tables to start with the overlap of the deal, and to end with the
+// counts of the draw that it returns.
 fn found(relay: Plan, length: Size, rounds: Size, seed: Int, tuning: Tuning) -> (Draw, Int) {
   packing = Packing.new(relay.names.size, length)
   outcome = run(relay, packing, rounds, seed, tuning)
+  expect outcome.dealt_overlap == plain.overlap(relay, plain.search(relay, length, 0, seed), length)
   expect outcome.agrees_with(Report.new(relay, outcome.draw, packing))
   (outcome.draw, outcome.overlap)
 }

@@ -51,7 +51,7 @@ fn screen_for(part: Part, packing: Packing, whole_draw: Draw, steps: Int) -> Scr
 
 // The table may not have made this batch's swaps until the next call, so end with an empty one.
 pub fn Worker.take_turns(edit self, batch: [Turns]) {
-  claim @balancer.overlap() <= (old self).balancer.overlap()
+  claim @balancer.total() <= (old self).balancer.total()
 
   if edit @screen is some(screen) {
     _ = parallel.both_complete(
