@@ -2,6 +2,8 @@
 //
 // Each checkpoint has a field of its own in the word, so two different sequences never get the same
 // one.
+part proofs/sequences
+
 import ./draw { Pick }
 import ./plan { Checkpoint, Plan, Step }
 
@@ -11,11 +13,37 @@ type Width = Int where 1 <= it <= 32
 type Length = Int where 2 <= it <= word_bits
 
 pub type Packing { width: Width, pub readonly length: Length, mask: u64 }
+  claim @length * @width <= word_bits and @mask == ~u64(0) >> (word_bits - @length * @width)
+
+// Checkpoints below this fit in a field.
+pub spec fn Packing.limit(self) -> Int { 1 << @width }
+
+pub spec fn Packing.fits(self, checkpoints: [Checkpoint]) -> Bool {
+  every checkpoint in checkpoints { checkpoint < @limit() }
+}
+
+// A packed sequence has no bits beyond its fields.
+pub spec fn Packing.is_packed(self, word: u64) -> Bool { word & @mask == word }
+
+pub spec fn Packing.unpacked(self, word: u64) -> [Checkpoint] {
+  range_list(0, @length).map(at => @field(word, @length - 1 - at))
+}
+
+pub spec fn Packing.field(self, word: u64, from_end: Int) -> Checkpoint {
+  if 0 <= from_end < @length { u32.wrap(bits_at(word, from_end * @width, @width)) } else { 0 }
+}
+
+spec fn bits_at(word: u64, shift: Int, width: Width) -> u64 {
+  if 0 <= shift < word_bits { (word >> shift) & ((u64(1) << width) - 1) } else { 0 }
+}
 
 pub data TooLong { longest: Int }
 
 pub fn Packing.new(checkpoint_count: Size, length: Size) -> Packing {
   require checkpoint_count >= 2, length >= 2
+  claim if succeeds {
+    result.length == length and checkpoint_count <= result.limit()
+  }
 
   width = Width(u32(checkpoint_count - 1).bit_width())
   longest = word_bits / width
@@ -30,21 +58,31 @@ pub inline fn Packing.followed_by(self, sequence: u64, checkpoint: Checkpoint) -
 
 // Returns one of a sequence's checkpoints, counting back from its last.
 pub inline fn Packing.checkpoint(self, sequence: u64, from_end: Int) -> Checkpoint {
-  Checkpoint((sequence >> (from_end * @width)) & ((u64(1) << @width) - 1))
-}
+  claim if 0 <= from_end < @length { result == @field(sequence, from_end) }
 
-pub inline fn Packing.each_in_course(self, course: [Checkpoint], found: fn(u64)) {
-  var window: u64 = 0
-  for at, checkpoint in course {
-    window = @followed_by(window, checkpoint)
-    if at + 1 >= @length { found(window) }
-  }
+  Checkpoint((sequence >> (from_end * @width)) & ((u64(1) << @width) - 1))
 }
 
 // Replaces `found` with a course's sequences.
 pub fn Packing.find_in_course(self, course: [Checkpoint], edit found: List<u64>) {
+  claim if @fits(course) { @are_sequences_of(course, found) }
+
   found.clear()
-  @each_in_course(course, sequence => found.push(sequence))
+  var window: u64 = 0
+  for at, checkpoint in course {
+    invariant if @fits(course) { @ends_with(window, course[..at]) }
+    invariant if @fits(course) { @are_sequences_of(course[..at], found) }
+
+    proof if @fits(course) { follows(self, window, course[..at], checkpoint) }
+    window = @followed_by(window, checkpoint)
+    if at + 1 >= @length { found.push(window) }
+  }
+}
+
+pub spec fn Packing.are_sequences_of(self, course: [Checkpoint], words: [u64]) -> Bool {
+  words.size == max(course.size - @length + 1, 0) and every at, word in words {
+    @is_packed(word) and @unpacked(word) == course[at..at + @length]
+  }
 }
 
 // Up to `length - 1` checkpoints on one side of a branch. The nearest is in the lowest field.
@@ -190,4 +228,17 @@ pub inline fn Found.find(edit self, paths: Paths, visit: Int, pick: Pick, around
 
   // Near the start of a course, the first few are too short.
   (@start, @end) = (min(packing.length - 1 - around.before.size, end), end)
+}
+
+// Two different words never stand for the same sequence.
+pub proof fn unpacks_one_way(packing: Packing, a: u64, b: u64) {
+  require packing.is_packed(a), packing.is_packed(b)
+  require packing.unpacked(a) == packing.unpacked(b)
+  claim a == b
+
+  prove every k in 0..packing.length { packing.field(a, k) == packing.field(b, k) } by {
+    prove packing.unpacked(a)[packing.length - 1 - k] == packing.field(a, k)
+  }
+
+  low_fields_match(packing, a, b, packing.length)
 }

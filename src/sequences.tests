@@ -4,7 +4,7 @@ import ./samples
 
 fn Packing.in_course(self, course: [Checkpoint]) -> List<u64> {
   var found = List<u64>()
-  @each_in_course(course, sequence => found.push(sequence))
+  @find_in_course(course, edit found)
   found
 }
 

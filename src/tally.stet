@@ -13,13 +13,19 @@ type Entry {
 }
 
 // Counts the sequences in one stage's courses.
-pub type Tally { packing: Packing, entries: Map<u64, Entry> = Map(), runners: Int = 0 }
+pub type Tally {
+  packing: Packing,
+  entries: Map<u64, Entry> = Map(),
+  runners: Int = 0,
+  found: List<u64> = [],
+}
 
 pub fn Tally.new(packing: Packing) -> Tally { Tally { packing } }
 
 pub fn Tally.add(edit self, course: [Checkpoint]) {
-  (packing, runner) = (@packing, @runners)
-  packing.each_in_course(course, sequence => {
+  runner = @runners
+  @packing.find_in_course(course, edit @found)
+  for sequence in @found {
     edit entry = @entries.get_or_insert(sequence, Entry {})
     if entry.runner != runner {
       (entry.runner, entry.rival_passes) = (runner, entry.sharing.passes)
@@ -27,7 +33,7 @@ pub fn Tally.add(edit self, course: [Checkpoint]) {
 
     entry.sharing.passes += 1
     entry.sharing.overlap += entry.rival_passes
-  })
+  }
 
   @runners += 1
 }

@@ -14,7 +14,7 @@ test "a variant's windows are just the sequences of its course" (seed: u32) {
     found = windows.filter(window => window.given.holds(variant)).map(window => window.sequence)
 
     var expected = List<u64>()
-    packing.each_in_course(dealt.course(relay, 0, stage), sequence => expected.push(sequence))
+    packing.find_in_course(dealt.course(relay, 0, stage), edit expected)
     expect found.sorted() == expected.sorted()
   }
 }
