@@ -74,22 +74,24 @@ spec fn sharing_of(found: Map<List<Checkpoint>, Sharing>, sequence: List<Checkpo
 }
 
 // Pairs each runner's passes of a sequence with those of every earlier team's runner.
-spec fn rival_pairs(courses: [Course], sequence: [Checkpoint]) -> Int {
+pub spec fn rival_pairs(courses: [Course], sequence: [Checkpoint]) -> Int {
+  claim result >= 0
+
   last = courses.last() else return 0
   earlier = courses[..courses.size - 1]
   rival_pairs(earlier, sequence) + all_passes(earlier, sequence) * passes(last, sequence)
 }
 
-spec fn all_passes(courses: [Course], sequence: [Checkpoint]) -> Int {
+pub spec fn all_passes(courses: [Course], sequence: [Checkpoint]) -> Int {
   courses.sum(course => passes(course, sequence))
 }
 
-spec fn passes(course: [Checkpoint], sequence: [Checkpoint]) -> Int {
+pub spec fn passes(course: [Checkpoint], sequence: [Checkpoint]) -> Int {
   passes_before(course, sequence, max(course.size - sequence.size + 1, 0))
 }
 
 // Counts the places before `end` where the sequence starts in the course.
-spec fn passes_before(course: [Checkpoint], sequence: [Checkpoint], end: Int) -> Int {
+pub spec fn passes_before(course: [Checkpoint], sequence: [Checkpoint], end: Int) -> Int {
   range_list(0, end).count(start => {
     0 <= start <= course.size - sequence.size and course[start..start + sequence.size] == sequence
   })

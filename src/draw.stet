@@ -1,6 +1,6 @@
 // Which branch each team takes at each visit to a fork.
 import random
-import ./plan { Checkpoint, Plan }
+import ./plan { Checkpoint, Plan, Step }
 
 // A position in `Fork.branches`.
 pub type Pick = u32
@@ -41,7 +41,14 @@ pub fn Draw.set_only(edit self, teams: Size, visits: [Int], part: Draw) {
   }
 }
 
+pub spec fn Draw.picks_of(self, team: Int) -> [Pick] {
+  start = team * @row_size
+  if 0 <= start <= @picks.size - @row_size { @picks[start..start + @row_size] } else { [] }
+}
+
 pub inline fn Draw.row(self, team: Int) -> [Pick] {
+  claim result == @picks_of(team)
+
   @picks[team * @row_size..(team + 1) * @row_size]
 }
 
@@ -50,11 +57,39 @@ pub inline fn Draw.swap(edit self, team: Int, first: Int, second: Int) {
   @picks.swap(team * @row_size + first, team * @row_size + second)
 }
 
+pub spec fn Draw.course_of(self, plan: Plan, team: Int, stage: Int) -> [Checkpoint] {
+  if 0 <= stage < plan.stages.size {
+    passed_on(plan, @picks_of(team), plan.stages[stage])
+  } else {
+    []
+  }
+}
+
+// A stage has a course for each team.
+pub spec fn Draw.courses_on(self, plan: Plan, stage: Int) -> [List<Checkpoint>] {
+  range_list(0, plan.teams).map(team => @course_of(plan, team, stage))
+}
+
+pub spec fn passed_on(plan: Plan, row: [Pick], steps: [Step]) -> [Checkpoint] {
+  steps.flat_map(step => passed_at(plan, row, step))
+}
+
+pub spec fn passed_at(plan: Plan, row: [Pick], step: Step) -> [Checkpoint] {
+  match step {
+    :checkpoint(checkpoint) => [checkpoint]
+    :visit(visit) => plan.branch_of(plan.fork_of(visit), row.get(visit) else 0)
+  }
+}
+
 // Replaces `course` with the checkpoints that a team's runner passes on a stage.
 pub fn Draw.find_course(self, plan: Plan, team: Int, stage: Int, edit course: List<Checkpoint>) {
+  claim course == @course_of(plan, team, stage)
+
   row = @row(team)
   course.clear()
-  for step in plan.stages[stage] {
+  for at, step in plan.stages[stage] {
+    invariant course == passed_on(plan, row, plan.stages[stage][..at])
+
     match step {
       :checkpoint(checkpoint) => course.push(checkpoint)
       :visit(visit) => for checkpoint in plan.branch(visit, row[visit]) { course.push(checkpoint) }
@@ -66,4 +101,9 @@ pub fn Draw.course(self, plan: Plan, team: Int, stage: Int) -> List<Checkpoint> 
   var course = List<Checkpoint>()
   @find_course(plan, team, stage, edit course)
   course
+}
+
+pub proof fn course_stays_below(plan: Plan, row: [Pick], steps: [Step], limit: Int) {
+  require plan.stays_below(limit), plan.stages.has(steps)
+  claim every checkpoint in passed_on(plan, row, steps) { checkpoint < limit }
 }

@@ -29,6 +29,31 @@ pub type Plan {
   pub readonly visits: List<Visit> = [],
 }
 
+// Every checkpoint on a stage or a branch is below this number.
+pub spec fn Plan.stays_below(self, limit: Int) -> Bool {
+  (every steps in @stages { steps_stay_below(steps, limit) }) and every fork in @forks {
+    every branch in fork.branches {
+      every checkpoint in branch { checkpoint < limit }
+    }
+  }
+}
+
+spec fn steps_stay_below(steps: [Step], limit: Int) -> Bool {
+  every step in steps {
+    if step is :checkpoint(checkpoint) { checkpoint < limit }
+  }
+}
+
+pub spec fn Plan.fork_of(self, visit: Int) -> Int { @visits.get(visit)?.fork else -1 }
+
+pub spec fn Plan.branch_of(self, fork: Int, pick: Int) -> [Checkpoint] {
+  if @forks.get(fork) is some(found) and found.branches.get(pick) is some(branch) {
+    branch
+  } else {
+    []
+  }
+}
+
 // Returns the checkpoints on one branch of the fork that a visit is to.
 pub inline fn Plan.branch(self, visit: Int, branch: Int) -> [Checkpoint] {
   @forks[@visits[visit].fork].branches[branch]
@@ -83,9 +108,19 @@ type Reader {
   line: Int = 0,
 }
 
+spec fn Reader.is_consistent(self) -> Bool {
+  @plan.stays_below(@plan.names.size) and every _, meaning in @meanings {
+    if meaning is :checkpoint(checkpoint) { checkpoint < @plan.names.size }
+  }
+}
+
 pub fn parse(text: Str) -> Plan {
+  claim if succeeds { result.stays_below(result.names.size) }
+
   var reader = Reader {}
   for line in text.trim_prefix("\u{feff}").lines() {
+    invariant reader.is_consistent()
+
     reader.line += 1
     (content, _) = line.cut('#')
     reader.read_line(content)
@@ -123,6 +158,9 @@ fn Plan.passes_per_team(self) -> Int {
 }
 
 fn Reader.read_line(edit self, line: Str) {
+  proved require @is_consistent()
+  claim if succeeds { @is_consistent() }
+
   words = line.words().list()
   keyword = words.first() else return
   match keyword {
@@ -144,7 +182,12 @@ fn Reader.read_teams(edit self, words: [Str]) {
 }
 
 fn Reader.read_checkpoints(edit self, names: [Str]) {
+  proved require @is_consistent()
+  claim if succeeds { @is_consistent() }
+
   for name in names {
+    invariant @is_consistent()
+
     checkpoint = Checkpoint.of(@plan.names.size) else fail @error("there are too many checkpoints")
     @declare(name, :checkpoint(checkpoint))
     @plan.names.push(name)
@@ -152,6 +195,9 @@ fn Reader.read_checkpoints(edit self, names: [Str]) {
 }
 
 fn Reader.read_fork(edit self, text: Str) {
+  proved require @is_consistent()
+  claim if succeeds { @is_consistent() }
+
   (name, some(list)) = text.cut(':') else fail @error("expected fork NAME: BRANCH | BRANCH")
   @declare(name.trim(), :fork(@plan.forks.size))
   branches = list.split('|').map(branch => @read_branch(branch.words().list()))
@@ -161,6 +207,11 @@ fn Reader.read_fork(edit self, text: Str) {
 }
 
 fn Reader.read_branch(self, names: [Str]) -> List<Checkpoint> {
+  proved require @is_consistent()
+  claim if succeeds {
+    every checkpoint in result { checkpoint < @plan.names.size }
+  }
+
   if names.is_empty() { fail @error("a branch is empty: write - for a direct leg") }
   if names is ["-"] { return [] }
   names.map(name => match @meaning_of(name) {
@@ -170,9 +221,14 @@ fn Reader.read_branch(self, names: [Str]) -> List<Checkpoint> {
 }
 
 fn Reader.read_stage(edit self, names: [Str]) {
+  proved require @is_consistent()
+  claim if succeeds { @is_consistent() }
+
   if names.size < 2 { fail @error("a stage needs at least a start and a finish") }
   var steps = List<Step>()
   for step, name in names {
+    invariant @is_consistent() and steps_stay_below(steps, @plan.names.size)
+
     match @meaning_of(name) {
       :checkpoint(checkpoint) => {
         if steps.last() == :checkpoint(checkpoint) {

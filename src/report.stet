@@ -1,10 +1,10 @@
 // What the command prints. Teams, stages and branches are numbered from 1.
 import parallel
 import ./audit { Sharing }
-import ./draw { Draw }
+import ./draw { Draw, course_stays_below }
 import ./plan { Checkpoint, Plan }
 import ./sequences { Packing }
-import ./tally { Tally }
+import ./tally { Tally, is_count_of }
 
 // The work is shared among the cores in jobs of about this many checkpoints.
 const job_size = 1 << 13
@@ -22,8 +22,20 @@ pub type Report {
   packing: Packing,
   pub readonly stages: List<Counted>,
 }
+  claim @stages.size == @plan.stages.size
+  claim every stage, counted in @stages {
+    is_count_of(counted, @draw.courses_on(@plan, stage), @packing) and is_in_order(counted)
+  }
+
+spec fn is_in_order(counted: [(u64, Sharing)]) -> Bool {
+  every j in 0..counted.size {
+    every i in 0..j { counted[i].1.overlap >= counted[j].1.overlap }
+  }
+}
 
 pub fn Report.new(plan: Plan, draw: Draw, packing: Packing) -> Report {
+  proved require plan.stays_below(packing.limit())
+
   if not teams_run_same_legs(plan, draw) { panic("the teams run different legs") }
 
   var stages = List.filled(plan.stages.size, Counted())
@@ -53,14 +65,26 @@ fn teams_run_same_legs(plan: Plan, draw: Draw) -> Bool {
 }
 
 fn count_stage(plan: Plan, draw: Draw, packing: Packing, stage: Int) -> Counted {
+  proved require plan.stays_below(packing.limit())
+  claim is_count_of(result, draw.courses_on(plan, stage), packing) and is_in_order(result)
+
   var counts = Tally.new(packing), course = List<Checkpoint>()
   for team in 0..plan.teams {
+    invariant counts.packing == packing and counts.courses == draw.courses_on(plan, stage)[..team]
+
     draw.find_course(plan, team, stage, edit course)
+    proof course_stays_below(plan, draw.picks_of(team), plan.stages[stage], packing.limit())
     counts.add(course)
   }
 
-  var counted = counts.sequences()
-  counted.sort_by_int(((_, sharing)) => -sharing.overlap)
+  largest_first(counts.sequences())
+}
+
+fn largest_first(take counted: Counted) -> Counted {
+  proved require every entry in counted { entry.1.overlap >= 0 }
+  claim is_permutation(result, old counted) and is_in_order(result)
+
+  counted.sort_by_int(entry => -entry.1.overlap)
   counted
 }
 

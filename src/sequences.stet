@@ -242,3 +242,16 @@ pub proof fn unpacks_one_way(packing: Packing, a: u64, b: u64) {
 
   low_fields_match(packing, a, b, packing.length)
 }
+
+pub spec fn Packing.packed(self, passed: [Checkpoint]) -> u64 {
+  last = passed.last() else return 0
+  @followed_by(@packed(passed[..passed.size - 1]), last)
+}
+
+pub proof fn unpacks_packed(packing: Packing, sequence: [Checkpoint]) {
+  require packing.fits(sequence), sequence.size == packing.length
+  claim packing.is_packed(packing.packed(sequence))
+  claim packing.unpacked(packing.packed(sequence)) == sequence
+
+  packs(packing, sequence)
+}

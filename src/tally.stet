@@ -1,7 +1,9 @@
 // Judges finished courses from scratch, one at a time. It has the answers of the plain versions in
 // audit.stet, and shares no table with the search, so that a mistake in one shows up as a
 // disagreement with the other.
-import ./audit { Sharing }
+part proofs/tally
+
+import ./audit { Course, Sharing, all_passes, passes, passes_before, rival_pairs }
 import ./plan { Checkpoint }
 import ./sequences { Packing }
 
@@ -14,19 +16,70 @@ type Entry {
 
 // Counts the sequences in one stage's courses.
 pub type Tally {
-  packing: Packing,
+  pub readonly packing: Packing,
+  pub readonly courses: ProofOnly<List<Course>> = proof_only([]),
   entries: Map<u64, Entry> = Map(),
   runners: Int = 0,
   found: List<u64> = [],
 }
+  claim every course in @courses { @packing.fits(course) }
+  claim every word, entry in @entries { @packing.is_packed(word) and entry.runner < @runners }
+  claim @runners >= 0
+  claim every word: u64 {
+    if @packing.is_packed(word) {
+      is_sharing_of(entry_of(@entries, word).sharing, @courses, @packing.unpacked(word))
+    }
+  }
 
-pub fn Tally.new(packing: Packing) -> Tally { Tally { packing } }
+spec fn entry_of(entries: Map<u64, Entry>, word: u64) -> Entry { entries.get(word) else Entry {} }
+
+pub spec fn is_sharing_of(sharing: Sharing, courses: [Course], sequence: [Checkpoint]) -> Bool {
+  sharing.passes == all_passes(courses, sequence)
+    and sharing.overlap == rival_pairs(courses, sequence)
+}
+
+// Each sequence that's run is listed just once, with its passes and its pairs of rivals.
+pub spec fn is_count_of(listed: [(u64, Sharing)], courses: [Course], packing: Packing) -> Bool {
+  (every entry in listed { is_sharing_of(entry.1, courses, packing.unpacked(entry.0)) })
+    and every sequence: List<Checkpoint> {
+      if sequence.size == packing.length and all_passes(courses, sequence) > 0 {
+        listed.count(entry => packing.unpacked(entry.0) == sequence) == 1
+      }
+    }
+}
+
+pub fn Tally.new(packing: Packing) -> Tally {
+  claim result.packing == packing and result.courses.is_empty()
+
+  Tally { packing }
+}
 
 pub fn Tally.add(edit self, course: [Checkpoint]) {
-  runner = @runners
+  proved require @packing.fits(course)
+  claim @packing == old @packing and @courses == old @courses + [course]
+
   @packing.find_in_course(course, edit @found)
-  for sequence in @found {
-    edit entry = @entries.get_or_insert(sequence, Entry {})
+  add_runner(edit @entries, @runners, @found)
+  prove every word: u64 {
+    if @packing.is_packed(word) {
+      @found.count_of(word) == passes(course, @packing.unpacked(word))
+    }
+  } by {
+    counts_passes(@packing, course, @found, word, @found.size)
+  }
+
+  @runners += 1
+  @courses = proof_only(@courses + [course])
+}
+
+inline fn add_runner(edit entries: Map<u64, Entry>, runner: Int, words: [u64]) {
+  proved require runner >= 0 and every _, entry in entries { entry.runner < runner }
+  claim has_added(entries, old entries, runner, words)
+
+  for n, word in words {
+    invariant has_added(entries, old entries, runner, words[..n])
+
+    edit entry = entries.get_or_insert(word, Entry {})
     if entry.runner != runner {
       (entry.runner, entry.rival_passes) = (runner, entry.sharing.passes)
     }
@@ -34,13 +87,22 @@ pub fn Tally.add(edit self, course: [Checkpoint]) {
     entry.sharing.passes += 1
     entry.sharing.overlap += entry.rival_passes
   }
-
-  @runners += 1
 }
 
 // They're in the order that they first appeared.
 pub fn Tally.sequences(self) -> List<(u64, Sharing)> {
-  @entries.map((sequence, entry) => (sequence, entry.sharing))
+  claim is_count_of(result, @courses, @packing)
+
+  listed = @entries.map((word, entry) => (word, entry.sharing))
+  prove every sequence: List<Checkpoint> {
+    if sequence.size == @packing.length and all_passes(@courses, sequence) > 0 {
+      listed.count(entry => @packing.unpacked(entry.0) == sequence) == 1
+    }
+  } by {
+    lists_once(self, listed, sequence)
+  }
+
+  listed
 }
 
 // Whether these teams all run the same legs as team 0, counting repeats. `each_course` finds each

@@ -1,11 +1,11 @@
 type Small = Checkpoint where it < 4
-type Course = List<Small>
+type SmallCourse = List<Small>
 
-fn widened(courses: [Course]) -> List<audit.Course> {
+fn widened(courses: [SmallCourse]) -> List<Course> {
   courses.map(course => course.map(checkpoint => Checkpoint(checkpoint)))
 }
 
-test "a tally is the plain count, in the same order" (courses: List<Course>) {
+test "a tally is the plain count, in the same order" (courses: List<SmallCourse>) {
   length = each(2, 3, 5)
   packing = Packing.new(4, length)
   var tally = Tally.new(packing)
@@ -17,7 +17,7 @@ test "a tally is the plain count, in the same order" (courses: List<Course>) {
   expect found == audit.count_sharing(widened(courses), length).into_list()
 }
 
-fn teams_run_same_legs(stages: [List<audit.Course>], teams: Size) -> Bool {
+fn teams_run_same_legs(stages: [List<Course>], teams: Size) -> Bool {
   is_same = run_same_legs(1, teams, (team, found) => {
     for courses in stages { found(courses[team]) }
   })
@@ -26,7 +26,7 @@ fn teams_run_same_legs(stages: [List<audit.Course>], teams: Size) -> Bool {
   is_same
 }
 
-test "the check of the legs is the plain one" (a: Course, b: Course, c: Course) {
+test "the check of the legs is the plain one" (a: SmallCourse, b: SmallCourse, c: SmallCourse) {
   [x, y, z] = widened([a, b, c]) else return
   expect teams_run_same_legs([[x, y, x], [y, x, y]], 3)
   _ = teams_run_same_legs([[x, y, x], [y, x, z]], 3)

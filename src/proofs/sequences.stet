@@ -19,6 +19,17 @@ proof fn follows(packing: Packing, word: u64, passed: [Checkpoint], next: Checkp
   }
 }
 
+proof fn packs(packing: Packing, passed: [Checkpoint]) {
+  require packing.fits(passed)
+  claim packing.ends_with(packing.packed(passed), passed)
+
+  if passed.last() is some(last) {
+    earlier = passed[..passed.size - 1]
+    packs(packing, earlier)
+    follows(packing, packing.packed(earlier), earlier, last)
+  }
+}
+
 proof fn fills_lowest_field(word: u64, next: Checkpoint, width: Width, bits: Int) {
   require width <= bits <= word_bits, next < 1 << width
   claim bits_at(((word <<% width) | u64(next)) & (~u64(0) >> (word_bits - bits)), 0, width)
