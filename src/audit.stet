@@ -4,6 +4,9 @@ import ./plan { Checkpoint }
 
 pub type Course = List<Checkpoint>
 
+// It goes from the first checkpoint to the second.
+pub type Leg = (Checkpoint, Checkpoint)
+
 // How often a sequence is run on one stage, and how many pairs of those passes are by rivals.
 pub data Sharing { passes: Int, overlap: Int }
 
@@ -113,10 +116,10 @@ pub fn teams_run_same_legs(stages: [List<Course>], teams: Size) -> Bool {
   true
 }
 
-fn sorted_legs(stages: [List<Course>], team: Size) -> List<(Checkpoint, Checkpoint)> {
+fn sorted_legs(stages: [List<Course>], team: Size) -> List<Leg> {
   claim is_permutation(result, team_legs(stages, team))
 
-  var legs = List<(Checkpoint, Checkpoint)>()
+  var legs = List<Leg>()
   for stage, courses in stages {
     invariant legs == team_legs(stages[..stage], team)
 
@@ -127,10 +130,10 @@ fn sorted_legs(stages: [List<Course>], team: Size) -> List<(Checkpoint, Checkpoi
   legs.sorted()
 }
 
-spec fn team_legs(stages: [List<Course>], team: Int) -> [(Checkpoint, Checkpoint)] {
+spec fn team_legs(stages: [List<Course>], team: Int) -> [Leg] {
   stages.flat_map(courses => if courses.get(team) is some(course) { legs_of(course) } else { [] })
 }
 
-spec fn legs_of(course: [Checkpoint]) -> [(Checkpoint, Checkpoint)] {
+pub spec fn legs_of(course: [Checkpoint]) -> [Leg] {
   range_list(0, course.size - 1).map(at => (course[at], course[at + 1]))
 }

@@ -1,5 +1,6 @@
 // Which branch each team takes at each visit to a fork.
 import random
+import ./audit { Leg, legs_of }
 import ./plan { Checkpoint, Plan, Step }
 
 // A position in `Fork.branches`.
@@ -101,6 +102,44 @@ pub fn Draw.course(self, plan: Plan, team: Int, stage: Int) -> List<Checkpoint> 
   var course = List<Checkpoint>()
   @find_course(plan, team, stage, edit course)
   course
+}
+
+// The legs that a team runs, over all of its stages.
+pub spec fn Draw.legs_of(self, plan: Plan, team: Int) -> [Leg] {
+  legs_on(plan, @picks_of(team), plan.stages)
+}
+
+spec fn legs_on(plan: Plan, row: [Pick], stages: [List<Step>]) -> [Leg] {
+  stages.flat_map(steps => legs_of(passed_on(plan, row, steps)))
+}
+
+pub spec fn Draw.has_equal_legs(self, plan: Plan) -> Bool {
+  every team in 0..plan.teams { is_permutation(@legs_of(plan, team), @legs_of(plan, 0)) }
+}
+
+// Replaces `legs` with a team's. It uses `course` as scratch space.
+pub fn Draw.find_legs(
+  self,
+  plan: Plan,
+  team: Int,
+  edit course: List<Checkpoint>,
+  edit legs: List<Leg>,
+) {
+  claim legs == @legs_of(plan, team)
+
+  legs.clear()
+  for stage in 0..plan.stages.size {
+    invariant legs == legs_on(plan, @picks_of(team), plan.stages[..stage])
+
+    @find_course(plan, team, stage, edit course)
+    add_legs(course, edit legs)
+  }
+}
+
+inline fn add_legs(course: [Checkpoint], edit legs: List<Leg>) {
+  claim legs == old legs + legs_of(course)
+
+  for at in 1..course.size { legs.push((course[at - 1], course[at])) }
 }
 
 pub proof fn course_stays_below(plan: Plan, row: [Pick], steps: [Step], limit: Int) {

@@ -1,10 +1,10 @@
 // What the command prints. Teams, stages and branches are numbered from 1.
 import parallel
-import ./audit { Sharing }
+import ./audit { Leg, Sharing }
 import ./draw { Draw, course_stays_below }
 import ./plan { Checkpoint, Plan }
 import ./sequences { Packing }
-import ./tally { Tally, is_count_of }
+import ./tally { LegCount, Tally, is_count_of }
 
 // The work is shared among the cores in jobs of about this many checkpoints.
 const job_size = 1 << 13
@@ -22,6 +22,7 @@ pub type Report {
   packing: Packing,
   pub readonly stages: List<Counted>,
 }
+  claim @draw.has_equal_legs(@plan)
   claim @stages.size == @plan.stages.size
   claim every stage, counted in @stages {
     is_count_of(counted, @draw.courses_on(@plan, stage), @packing) and is_in_order(counted)
@@ -50,18 +51,36 @@ pub fn Report.new(plan: Plan, draw: Draw, packing: Packing) -> Report {
 fn teams_per_job(plan: Plan) -> Size { job_size.ceil_div(plan.stages.size * plan.longest_course()) }
 
 fn teams_run_same_legs(plan: Plan, draw: Draw) -> Bool {
+  claim result == draw.has_equal_legs(plan)
+
   size = teams_per_job(plan)
   verdicts = parallel.filled_by(plan.teams.ceil_div(size), job => {
-    var course = List<Checkpoint>()
-    tally.run_same_legs(job * size, min(job * size + size, plan.teams), (team, found) => {
-      for stage in 0..plan.stages.size {
-        draw.find_course(plan, team, stage, edit course)
-        found(course)
-      }
-    })
+    run_first_teams_legs(plan, draw, job * size, min(job * size + size, plan.teams))
   })
 
+  prove every team in 0..plan.teams {
+    if verdicts[team / size] {
+      is_permutation(draw.legs_of(plan, team), draw.legs_of(plan, 0))
+    }
+  }
+
   not verdicts.has(false)
+}
+
+fn run_first_teams_legs(plan: Plan, draw: Draw, first: Size, end: Size) -> Bool {
+  claim result == every team in first..end {
+    is_permutation(draw.legs_of(plan, team), draw.legs_of(plan, 0))
+  }
+
+  var course = List<Checkpoint>(), legs = List<Leg>()
+  draw.find_legs(plan, 0, edit course, edit legs)
+  var wanted = LegCount.new(legs)
+  for team in first..end {
+    draw.find_legs(plan, team, edit course, edit legs)
+    if not wanted.matches(legs) { return false }
+  }
+
+  true
 }
 
 fn count_stage(plan: Plan, draw: Draw, packing: Packing, stage: Int) -> Counted {

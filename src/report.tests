@@ -13,3 +13,19 @@ test "a report that's made in pieces is the plain one" {
   Report.new(relay, dealt, Packing.new(relay.names.size, 3)).write(piece => text.extend(piece))
   expect text.utf8() == plain.report(relay, dealt, 3)
 }
+
+test "a team with other legs is noticed, whichever job it's in" {
+  route = "S X " + "M N ".repeat(400) + "Y F"
+  forks = "checkpoints S M N F a b c d\nfork X: a | b\nfork Y: c | d\n"
+  relay = plan.parse("teams 12\n{forks}" + "stage {route}\n".repeat(2))
+  expect relay.teams > teams_per_job(relay)
+
+  var rng = random.new(1)
+  var dealt = Draw.deal(relay, edit rng)
+  expect teams_run_same_legs(relay, dealt)
+
+  // Swapping between two forks makes the team run one branch of each twice.
+  team = each(0..12)
+  dealt.swap(team, 0, if dealt.row(team)[0] == dealt.row(team)[1] { 3 } else { 1 })
+  expect not teams_run_same_legs(relay, dealt)
+}

@@ -3,7 +3,7 @@
 // disagreement with the other.
 part proofs/tally
 
-import ./audit { Course, Sharing, all_passes, passes, passes_before, rival_pairs }
+import ./audit { Course, Leg, Sharing, all_passes, passes, passes_before, rival_pairs }
 import ./plan { Checkpoint }
 import ./sequences { Packing }
 
@@ -105,38 +105,45 @@ pub fn Tally.sequences(self) -> List<(u64, Sharing)> {
   listed
 }
 
-// Whether these teams all run the same legs as team 0, counting repeats. `each_course` finds each
-// of a team's courses.
-pub inline fn run_same_legs(
-  first: Size,
-  end: Size,
-  each_course: fn(Size, fn([Checkpoint])),
-) -> Bool {
-  var numbers = Map<u64, Int>(), expected = List<Int>()
-  each_course(0, course => {
-    for at in 1..course.size {
-      number = numbers.get_or_insert(leg(course[at - 1], course[at]), expected.size)
-      expected.grow_to(number + 1, 0)
-      expected[number] += 1
-    }
-  })
+type Times { wanted: Int = 0, run: Int = 0 }
 
-  // Any other leg is counted in one more place at the end.
-  other = expected.size
-  expected.push(0)
-  var times = copy expected
-  for team in first..end {
-    times.fill(0)
-    each_course(team, course => {
-      for at in 1..course.size {
-        times[numbers.get(leg(course[at - 1], course[at])) else other] += 1
-      }
-    })
+// One team's legs, to compare other teams' with.
+pub type LegCount { pub readonly legs: ProofOnly<List<Leg>>, times: Map<Leg, Times> }
+  claim every leg: Leg { times_of(@times, leg).wanted == @legs.count_of(leg) }
 
-    if times != expected { return false }
+spec fn times_of(times: Map<Leg, Times>, leg: Leg) -> Times { times.get(leg) else Times {} }
+
+pub fn LegCount.new(legs: [Leg]) -> LegCount {
+  claim result.legs == legs
+
+  var times = Map<Leg, Times>()
+  for n, leg in legs {
+    invariant every other: Leg { times_of(times, other).wanted == legs[..n].count_of(other) }
+
+    times.get_or_insert(leg, Times {}).wanted += 1
   }
 
-  true
+  LegCount { legs: proof_only(legs), times }
 }
 
-inline fn leg(from: Checkpoint, to: Checkpoint) -> u64 { (u64(from) << 32) | u64(to) }
+// Whether these are the same legs, in any order but counting repeats.
+pub fn LegCount.matches(edit self, legs: [Leg]) -> Bool {
+  claim result == is_permutation(legs, @legs) and @legs == old @legs
+
+  for _, edit times in @times { times.run = 0 }
+  for n, leg in legs {
+    invariant every other: Leg {
+      times_of(@times, other).wanted == @legs.count_of(other)
+        and times_of(@times, other).run == legs[..n].count_of(other)
+    }
+
+    edit times = @times.get(leg) else return false
+    times.run += 1
+  }
+
+  prove every leg, times in @times {
+    times.run == legs.count_of(leg) and times.wanted == @legs.count_of(leg)
+  }
+
+  @times.all((_, times) => times.run == times.wanted)
+}

@@ -17,11 +17,14 @@ test "a tally is the plain count, in the same order" (courses: List<SmallCourse>
   expect found == audit.count_sharing(widened(courses), length).into_list()
 }
 
-fn teams_run_same_legs(stages: [List<Course>], teams: Size) -> Bool {
-  is_same = run_same_legs(1, teams, (team, found) => {
-    for courses in stages { found(courses[team]) }
-  })
+fn legs_along(course: Course) -> List<Leg> {
+  List.filled_by(max(course.size - 1, 0), at => (course[at], course[at + 1]))
+}
 
+fn teams_run_same_legs(stages: [List<Course>], teams: Size) -> Bool {
+  legs = List.filled_by(teams, team => stages.flat_map(courses => legs_along(courses[team])))
+  var wanted = LegCount.new(legs[0]), is_same = true
+  for own in legs { is_same = wanted.matches(own) and is_same }
   expect is_same == audit.teams_run_same_legs(stages, teams)
   is_same
 }
