@@ -3,6 +3,7 @@
 // A fork's branches are shared out among the places where the stages visit it. The reader makes
 // sure that every such share gives a team the same legs: each branch is run equally often, and
 // always between the same two checkpoints.
+part proofs/plan
 
 // The table's counts have 32 bits, so a relay can't have more passes of a checkpoint than this.
 const max_passes = 0xffff_ffff
@@ -54,6 +55,58 @@ pub spec fn Plan.branch_of(self, fork: Int, pick: Int) -> [Checkpoint] {
   }
 }
 
+// Each fork's branches can be run equally often, and always between the same two checkpoints.
+pub spec fn Plan.is_fair(self) -> Bool {
+  @lists_visits()
+    and @stages.flat_map(steps => visits_among(steps)) == range_list(0, @visits.size)
+    and (every steps in @stages { @has_same_ends(steps) })
+    and every fork in @forks { shares_evenly(fork) }
+}
+
+pub spec fn shares_evenly(fork: Fork) -> Bool {
+  fork.branches.size > 0 and fork.visits.size > 0 and fork.visits.size % fork.branches.size == 0
+}
+
+// Each visit is listed by its own fork, and by no other.
+pub spec fn Plan.lists_visits(self) -> Bool {
+  (every visit in @visits { 0 <= visit.fork < @forks.size })
+    and every index, fork in @forks { fork.visits == visits_to(@visits, index) }
+}
+
+pub spec fn visits_to(visits: [Visit], fork: Int) -> [Int] {
+  range_list(0, visits.size).filter(visit => visits.get(visit)?.fork == fork)
+}
+
+pub spec fn visits_among(steps: [Step]) -> [Int] {
+  steps.flat_map(step => if step is :visit(visit) { [visit] } else { [] })
+}
+
+pub spec fn Plan.has_same_ends(self, steps: [Step]) -> Bool {
+  every at, step in steps {
+    if step is :visit(visit) {
+      (from, to) = @fork_ends(@fork_of(visit))
+      0 < at < steps.size - 1
+        and steps[at - 1] == :checkpoint(from)
+        and steps[at + 1] == :checkpoint(to)
+    }
+  }
+}
+
+// The checkpoints around a fork's first visit.
+pub spec fn Plan.fork_ends(self, fork: Int) -> (Checkpoint, Checkpoint) {
+  @ends_of(@forks.get(fork)?.visits.first() else -1)
+}
+
+pub spec fn Plan.ends_of(self, visit: Int) -> (Checkpoint, Checkpoint) {
+  place = @visits.get(visit) else return (0, 0)
+  steps = @stages.get(place.stage) else return (0, 0)
+  (checkpoint_at(steps, place.step - 1), checkpoint_at(steps, place.step + 1))
+}
+
+spec fn checkpoint_at(steps: [Step], at: Int) -> Checkpoint {
+  if 0 <= at < steps.size and steps[at] is :checkpoint(checkpoint) { checkpoint } else { 0 }
+}
+
 // Returns the checkpoints on one branch of the fork that a visit is to.
 pub inline fn Plan.branch(self, visit: Int, branch: Int) -> [Checkpoint] {
   @forks[@visits[visit].fork].branches[branch]
@@ -77,6 +130,18 @@ pub fn Plan.with_stages(self, take stages: List<List<Step>>, forks: [Int]) -> Pl
 }
 
 fn Plan.add_visit(edit self, visit: Visit) -> Int {
+  claim result == old @visits.size and @visits == old @visits + [visit]
+  claim @forks.size == old @forks.size
+  claim every n, fork in @forks { fork.branches == (old @forks)[n].branches }
+  claim if (old self).lists_visits() { @lists_visits() }
+
+  prove every fork: Int {
+    visits_to(@visits + [visit], fork)
+      == visits_to(@visits, fork) + if visit.fork == fork { [@visits.size] } else { [] }
+  } by {
+    lists_one_more(@visits, visit, fork)
+  }
+
   @forks[visit.fork].visits.push(@visits.size)
   @visits.push(visit)
   @visits.size - 1
@@ -108,14 +173,8 @@ type Reader {
   line: Int = 0,
 }
 
-spec fn Reader.is_consistent(self) -> Bool {
-  @plan.stays_below(@plan.names.size) and every _, meaning in @meanings {
-    if meaning is :checkpoint(checkpoint) { checkpoint < @plan.names.size }
-  }
-}
-
 pub fn parse(text: Str) -> Plan {
-  claim if succeeds { result.stays_below(result.names.size) }
+  claim if succeeds { result.is_fair() and result.stays_below(result.names.size) }
 
   var reader = Reader {}
   for line in text.trim_prefix("\u{feff}").lines() {
@@ -135,11 +194,14 @@ pub fn parse(text: Str) -> Plan {
   }
 
   for index, fork in reader.plan.forks {
+    invariant every n in 0..index { reader.plan.can_share(reader.plan.forks[n]) }
+
     if reader.plan.unfairness(fork) is some(message) {
       fail PlanError { line: reader.fork_lines[index], message }
     }
   }
 
+  proof becomes_fair(reader.plan)
   most_teams = max_passes / reader.plan.passes_per_team()
   if reader.plan.teams > most_teams {
     fail PlanError { line: none, message: "these stages allow at most {most_teams} teams" }
@@ -227,7 +289,7 @@ fn Reader.read_stage(edit self, names: [Str]) {
   if names.size < 2 { fail @error("a stage needs at least a start and a finish") }
   var steps = List<Step>()
   for step, name in names {
-    invariant @is_consistent() and steps_stay_below(steps, @plan.names.size)
+    invariant steps.size == step and @is_reading(steps, names.size)
 
     match @meaning_of(name) {
       :checkpoint(checkpoint) => {
@@ -270,6 +332,8 @@ fn is_name(word: Str) -> Bool {
 
 // Says why the fork's branches can't be shared out among its visits, if they can't.
 fn Plan.unfairness(self, fork: Fork) -> Text? {
+  claim if result is none { @can_share(fork) }
+
   first = fork.visits.first() else return "no stage visits fork {fork.name}"
   if fork.visits.size % fork.branches.size != 0 {
     visits = fork.visits.size.with_noun("visit", "visits")
@@ -297,6 +361,8 @@ fn Plan.unfairness(self, fork: Fork) -> Text? {
 
 // Returns the checkpoints just before and just after a visit.
 pub fn Plan.ends(self, visit: Int) -> (Checkpoint, Checkpoint) {
+  claim result == @ends_of(visit)
+
   place = @visits[visit]
   steps = @stages[place.stage]
   (:checkpoint(from), :checkpoint(to)) = (steps[place.step - 1], steps[place.step + 1])
