@@ -1,7 +1,9 @@
 // Which branch each team takes at each visit to a fork.
+part proofs/draw
+
 import random
 import ./audit { Leg, legs_of }
-import ./plan { Checkpoint, Plan, Step }
+import ./plan { Checkpoint, Fork, Plan, Step, shares_evenly, visits_among }
 
 // A position in `Fork.branches`.
 pub type Pick = u32
@@ -9,19 +11,107 @@ pub type Pick = u32
 // Each team has a row of picks, with one for each of the plan's visits.
 pub type Draw { picks: List<Pick>, row_size: Size }
 
-// Deals each fork's branches to each team in a random order.
-pub fn Draw.deal(plan: Plan, edit rng: random.Rng) -> Draw {
-  row_size = plan.visits.size
-  var picks = List.filled(plan.teams * row_size, Pick(0))
-  for fork in plan.forks {
-    var deck = List.filled_by(fork.visits.size, n => Pick(n % fork.branches.size))
-    for team in 0..plan.teams {
-      rng.shuffle(edit deck)
-      for n, visit in fork.visits { picks[team * row_size + visit] = deck[n] }
+// Every team takes each branch of a fork equally often, and takes no branch that isn't there.
+pub spec fn Draw.is_fair(self, plan: Plan) -> Bool {
+  @row_size == plan.visits.size
+    and @picks.size == plan.teams * @row_size
+    and every team in 0..plan.teams { has_shares(plan, @picks_of(team), plan.forks.size) }
+}
+
+spec fn has_shares(plan: Plan, row: [Pick], forks: Int) -> Bool {
+  every choice: Choice {
+    if 0 <= choice.0 < min(forks, plan.forks.size) {
+      choices(plan, row).count_of(choice) == share(plan.forks[choice.0], choice.1)
     }
   }
+}
 
-  Draw { picks, row_size }
+spec fn share(fork: Fork, pick: Pick) -> Int {
+  if pick < fork.branches.size { fork.visits.size / fork.branches.size } else { 0 }
+}
+
+// A fork, and the branch that's taken at one visit to it.
+type Choice = (Int, Pick)
+
+spec fn choices(plan: Plan, row: [Pick]) -> [Choice] {
+  range_list(0, plan.visits.size).map(visit => choice_at(plan, row, visit))
+}
+
+spec fn choice_at(plan: Plan, row: [Pick], visit: Int) -> Choice {
+  (plan.fork_of(visit), row.get(visit) else 0)
+}
+
+// Deals each fork's branches to each team in a random order.
+pub fn Draw.deal(plan: Plan, edit rng: random.Rng) -> Draw {
+  proved require plan.is_fair()
+  claim result.is_fair(plan)
+
+  row_size = plan.visits.size
+  var draw = Draw { picks: List.filled(plan.teams * row_size, Pick(0)), row_size }
+  for fork in 0..plan.forks.size {
+    invariant draw.row_size == row_size and draw.picks.size == plan.teams * row_size
+    invariant every team in 0..plan.teams { has_shares(plan, draw.picks_of(team), fork) }
+
+    draw.deal_fork(plan, fork, edit rng)
+  }
+
+  draw
+}
+
+fn Draw.deal_fork(edit self, plan: Plan, fork: Size, edit rng: random.Rng) {
+  proved require plan.lists_visits() and fork < plan.forks.size and shares_evenly(plan.forks[fork])
+  proved require @row_size == plan.visits.size
+  proved require every team in 0..plan.teams { has_shares(plan, @picks_of(team), fork) }
+  claim @row_size == old @row_size and @picks.size == old @picks.size
+  claim every team in 0..plan.teams { has_shares(plan, @picks_of(team), fork + 1) }
+
+  visits = plan.forks[fork].visits[..]
+  var deck = new_deck(plan.forks[fork])
+  for team in 0..plan.teams {
+    invariant @row_size == old @row_size and @picks.size == old @picks.size
+    invariant is_deck(deck, plan.forks[fork])
+    invariant every other in 0..plan.teams {
+      has_shares(plan, @picks_of(other), fork + Int(other < team))
+    }
+
+    rng.shuffle(edit deck)
+    spec before = @picks_of(team)
+    @set_picks(team, visits, deck)
+    proof deals_shares(plan, fork, deck, before, @picks_of(team))
+  }
+}
+
+fn new_deck(fork: Fork) -> List<Pick> {
+  proved require shares_evenly(fork)
+  claim is_deck(result, fork)
+
+  deck = List.filled_by(fork.visits.size, n => Pick(n % fork.branches.size))
+  prove every pick: Pick { deck.count_of(pick) == share(fork, pick) } by {
+    counts_in_turn(deck, fork.branches.size, pick)
+  }
+
+  deck
+}
+
+inline fn Draw.set_picks(edit self, team: Int, visits: [Int], picks: [Pick]) {
+  claim @row_size == old @row_size and @picks.size == old @picks.size
+  claim @picks_of(team).size == @row_size
+  claim is_patched(@picks_of(team), (old self).picks_of(team), visits, picks)
+  claim every other: Int {
+    other == team or @picks_of(other) == (old self).picks_of(other)
+  }
+
+  patch(edit @picks[team * @row_size..(team + 1) * @row_size], visits, picks)
+}
+
+inline fn patch(edit row: [Pick], visits: [Int], picks: [Pick]) {
+  claim is_patched(row, old row, visits, picks)
+
+  for n, visit in visits {
+    invariant is_patched(row, old row, visits[..n], picks)
+
+    row[visit] = picks[n]
+  }
 }
 
 // Returns the draw for just some of the visits.
@@ -145,4 +235,15 @@ inline fn add_legs(course: [Checkpoint], edit legs: List<Leg>) {
 pub proof fn course_stays_below(plan: Plan, row: [Pick], steps: [Step], limit: Int) {
   require plan.stays_below(limit), plan.stages.has(steps)
   claim every checkpoint in passed_on(plan, row, steps) { checkpoint < limit }
+}
+
+pub proof fn fair_draw_has_equal_legs(plan: Plan, draw: Draw) {
+  require plan.is_fair(), draw.is_fair(plan)
+  claim draw.has_equal_legs(plan)
+
+  prove every team in 0..plan.teams {
+    is_permutation(draw.legs_of(plan, team), draw.legs_of(plan, 0))
+  } by {
+    equal_shares_give_equal_legs(plan, draw.picks_of(team), draw.picks_of(0))
+  }
 }

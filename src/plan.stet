@@ -77,6 +77,10 @@ pub spec fn visits_to(visits: [Visit], fork: Int) -> [Int] {
   range_list(0, visits.size).filter(visit => visits.get(visit)?.fork == fork)
 }
 
+pub spec fn Plan.visits_to_any(self, forks: [Int]) -> [Int] {
+  range_list(0, @visits.size).filter(visit => forks.has(@fork_of(visit)))
+}
+
 pub spec fn visits_among(steps: [Step]) -> [Int] {
   steps.flat_map(step => if step is :visit(visit) { [visit] } else { [] })
 }

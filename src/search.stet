@@ -56,6 +56,7 @@ pub fn run(
   seed: Int,
   tuning: Tuning = Tuning {},
 ) -> Outcome {
+  proved require plan.is_fair()
   claim result.overlap <= result.dealt_overlap
 
   var rng = random.new(seed)

@@ -1,0 +1,202 @@
+// Why a deal gives every team its share of each branch, and why those give it the same legs.
+part of draw
+
+spec fn is_deck(deck: [Pick], fork: Fork) -> Bool {
+  deck.size == fork.visits.size and every pick: Pick { deck.count_of(pick) == share(fork, pick) }
+}
+
+proof fn counts_in_turn(deck: [Pick], branches: Int, pick: Pick) {
+  require branches > 0, every n in 0..deck.size { deck[n] == n % branches }
+  claim deck.count_of(pick)
+    == if pick < branches { deck.size / branches + Int(pick < deck.size % branches) } else { 0 }
+
+  if deck.size > 0 { counts_in_turn(deck[..deck.size - 1], branches, pick) }
+}
+
+spec fn is_rising(visits: [Int]) -> Bool {
+  every j in 0..visits.size {
+    every i in 0..j { visits[i] < visits[j] }
+  }
+}
+
+// The row has these picks at these visits, and is otherwise as it was.
+spec fn is_patched(row: [Pick], before: [Pick], visits: [Int], picks: [Pick]) -> Bool {
+  row.size == before.size
+    and (every visit in 0..row.size { visits.has(visit) or row[visit] == before[visit] })
+    and if is_rising(visits) {
+      every n, visit in visits { row.get(visit) == picks.get(n) }
+    }
+}
+
+spec fn choices_at(plan: Plan, visits: [Int], picks: [Pick]) -> [Choice] {
+  range_list(0, visits.size).map(n => (plan.fork_of(visits[n]), picks.get(n) else 0))
+}
+
+// Patching all of some forks' visits replaces the choices at those forks, and leaves the others.
+proof fn patches_choices(
+  plan: Plan,
+  forks: [Int],
+  visits: [Int],
+  picks: [Pick],
+  before: [Pick],
+  row: [Pick],
+  choice: Choice,
+) {
+  require visits == plan.visits_to_any(forks), is_patched(row, before, visits, picks)
+  claim choices(plan, row).count_of(choice)
+    == if forks.has(choice.0) {
+      choices_at(plan, visits, picks).count_of(choice)
+    } else {
+      choices(plan, before).count_of(choice)
+    }
+
+  all = range_list(0, plan.visits.size)
+  prove is_rising(visits)
+  prove choices(plan, row).count_of(choice) == all.count(v => choice_at(plan, row, v) == choice)
+  if forks.has(choice.0) {
+    prove choices_at(plan, visits, picks) == visits.map(v => choice_at(plan, row, v))
+    prove all.count(v => choice_at(plan, row, v) == choice)
+      == visits.count(v => choice_at(plan, row, v) == choice)
+  } else {
+    count_same(
+      all,
+      v => choice_at(plan, row, v) == choice,
+      v => choice_at(plan, before, v) == choice,
+    )
+  }
+}
+
+proof fn deals_shares(plan: Plan, fork: Size, deck: [Pick], before: [Pick], row: [Pick]) {
+  require plan.lists_visits(), fork < plan.forks.size, is_deck(deck, plan.forks[fork])
+  require has_shares(plan, before, fork), is_patched(row, before, plan.forks[fork].visits, deck)
+  claim has_shares(plan, row, fork + 1)
+
+  visits = plan.forks[fork].visits
+  prove visits == plan.visits_to_any([fork])
+  prove choices_at(plan, visits, deck) == deck.map(pick => (fork, pick))
+  prove every choice: Choice {
+    choices(plan, row).count_of(choice)
+      == if choice.0 == fork {
+        deck.count_of(choice.1)
+      } else {
+        choices(plan, before).count_of(choice)
+      }
+  } by {
+    patches_choices(plan, [fork], visits, deck, before, row, choice)
+  }
+}
+
+// How often a choice runs a leg, from the checkpoint before its fork to the one after.
+spec fn times_chosen(plan: Plan, choice: Choice, leg: Leg) -> Int {
+  (from, to) = plan.fork_ends(choice.0)
+  legs_of([from] + plan.branch_of(choice.0, choice.1) + [to]).count_of(leg)
+}
+
+spec fn times_on_branches(plan: Plan, row: [Pick], visits: [Int], leg: Leg) -> Int {
+  visits.sum(visit => times_chosen(plan, choice_at(plan, row, visit), leg))
+}
+
+// How often a leg is run apart from the forks.
+spec fn times_fixed(plan: Plan, row: [Pick], steps: [Step], leg: Leg) -> Int {
+  legs_of(passed_on(plan, row, steps)).count_of(leg)
+    - times_on_branches(plan, row, visits_among(steps), leg)
+}
+
+proof fn splits_legs(earlier: [Checkpoint], at: Checkpoint, later: [Checkpoint]) {
+  claim legs_of(earlier + [at] + later) == legs_of(earlier + [at]) + legs_of([at] + later)
+}
+
+// Going on from a checkpoint adds the legs that start there.
+proof fn goes_on(plan: Plan, row: [Pick], steps: [Step], from: Checkpoint, more: [Step]) {
+  require steps.size > 0, steps[steps.size - 1] == :checkpoint(from)
+  claim legs_of(passed_on(plan, row, steps + more))
+    == legs_of(passed_on(plan, row, steps)) + legs_of([from] + passed_on(plan, row, more))
+
+  earlier = passed_on(plan, row, steps[..steps.size - 1])
+  prove passed_on(plan, row, steps) == earlier + [from]
+  prove passed_on(plan, row, steps + more) == earlier + [from] + passed_on(plan, row, more)
+  splits_legs(earlier, from, passed_on(plan, row, more))
+}
+
+proof fn adds_leg(
+  plan: Plan,
+  row: [Pick],
+  steps: [Step],
+  from: Checkpoint,
+  to: Checkpoint,
+  leg: Leg,
+) {
+  require steps.size > 0, steps[steps.size - 1] == :checkpoint(from)
+  claim times_fixed(plan, row, steps + [:checkpoint(to)], leg)
+    == times_fixed(plan, row, steps, leg) + legs_of([from, to]).count_of(leg)
+
+  goes_on(plan, row, steps, from, [:checkpoint(to)])
+  prove [from] + passed_on(plan, row, [:checkpoint(to)]) == [from, to]
+  prove visits_among(steps + [:checkpoint(to)]) == visits_among(steps)
+}
+
+proof fn adds_visit(plan: Plan, row: [Pick], steps: [Step], visit: Int, more: [Step], leg: Leg) {
+  require steps.size > 0,
+    steps[steps.size - 1] == :checkpoint(plan.fork_ends(plan.fork_of(visit)).0)
+  require more == [:visit(visit), :checkpoint(plan.fork_ends(plan.fork_of(visit)).1)]
+  claim times_fixed(plan, row, steps + more, leg) == times_fixed(plan, row, steps, leg)
+
+  (from, to) = plan.fork_ends(plan.fork_of(visit))
+  goes_on(plan, row, steps, from, more)
+  prove [from] + passed_on(plan, row, more) == [from] + passed_at(plan, row, :visit(visit)) + [to]
+  prove visits_among(steps + more) == visits_among(steps) + [visit]
+}
+
+// No pick changes the legs that a stage has apart from its forks.
+proof fn stage_is_fixed(plan: Plan, a: [Pick], b: [Pick], steps: [Step], leg: Leg) {
+  require plan.has_same_ends(steps)
+  claim times_fixed(plan, a, steps, leg) == times_fixed(plan, b, steps, leg)
+  decreases steps.size
+
+  if steps.size < 2 {
+    prove passed_on(plan, a, steps) == passed_on(plan, b, steps) and visits_among(steps) == []
+    return
+  }
+
+  if steps[steps.size - 2] is :visit(visit) {
+    (earlier, more) = (steps[..steps.size - 2], steps[steps.size - 2..])
+    prove steps == earlier + more
+    stage_is_fixed(plan, a, b, earlier, leg)
+    adds_visit(plan, a, earlier, visit, more, leg)
+    adds_visit(plan, b, earlier, visit, more, leg)
+  }
+
+  if steps[steps.size - 2] is :checkpoint(from) and steps[steps.size - 1] is :checkpoint(to) {
+    earlier = steps[..steps.size - 1]
+    prove steps == earlier + [:checkpoint(to)]
+    stage_is_fixed(plan, a, b, earlier, leg)
+    adds_leg(plan, a, earlier, from, to, leg)
+    adds_leg(plan, b, earlier, from, to, leg)
+  }
+}
+
+proof fn stages_are_fixed(plan: Plan, a: [Pick], b: [Pick], stages: [List<Step>], leg: Leg) {
+  require every steps in stages { plan.has_same_ends(steps) }
+
+  spec visits = stages.flat_map(steps => visits_among(steps))
+  claim legs_on(plan, a, stages).count_of(leg) - times_on_branches(plan, a, visits, leg)
+    == legs_on(plan, b, stages).count_of(leg) - times_on_branches(plan, b, visits, leg)
+
+  if stages.last() is some(last) {
+    stages_are_fixed(plan, a, b, stages[..stages.size - 1], leg)
+    stage_is_fixed(plan, a, b, last, leg)
+  }
+}
+
+proof fn equal_shares_give_equal_legs(plan: Plan, a: [Pick], b: [Pick]) {
+  require plan.is_fair(), has_shares(plan, a, plan.forks.size), has_shares(plan, b, plan.forks.size)
+  claim is_permutation(legs_on(plan, a, plan.stages), legs_on(plan, b, plan.stages))
+
+  prove is_permutation(choices(plan, a), choices(plan, b))
+  prove every leg: Leg {
+    legs_on(plan, a, plan.stages).count_of(leg) == legs_on(plan, b, plan.stages).count_of(leg)
+  } by {
+    stages_are_fixed(plan, a, b, plan.stages, leg)
+    permutation_sum(choices(plan, a), choices(plan, b), choice => times_chosen(plan, choice, leg))
+  }
+}
