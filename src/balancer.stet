@@ -1,6 +1,6 @@
 // Keeps a draw's overlap up to date while swaps are tried on it.
 import ./counts { Counts }
-import ./draw { Draw, Pick }
+import ./draw { Draw, Pick, swap_rearranges }
 import ./plan { Checkpoint, Plan, Visit }
 import ./repeats { Repeats }
 import ./sequences { Found, Packing, Paths, Surroundings }
@@ -29,10 +29,11 @@ fn Passes.roll_back(edit self) {
 }
 
 pub type Balancer {
-  plan: Plan,
+  pub readonly plan: Plan,
   packing: Packing,
   paths: Paths,
   repeats: Repeats,
+  pub readonly dealt: ProofOnly<Draw>,
   pub readonly draw: Draw,
   passes: Passes,
   // The team whose passes are in `by_runner`.
@@ -40,10 +41,14 @@ pub type Balancer {
 }
   // No trial is ever left half done.
   claim @passes.by_stage.is_settled() and @passes.by_runner.is_settled()
+  // No team gains or loses a branch.
+  claim @draw.rearranges(@dealt, @plan)
 
 // It counts the sequences that end at a checkpoint that it `owns`, which all that go through the
 // plan's forks have to.
 pub fn Balancer.new(plan: Plan, packing: Packing, take draw: Draw, owns: [Bool]) -> Balancer {
+  claim result.plan == plan and result.dealt == old draw
+
   // A swap adds at most two courses' worth of sequences.
   room = 2 * plan.longest_course()
 
@@ -67,7 +72,8 @@ pub fn Balancer.new(plan: Plan, packing: Packing, take draw: Draw, owns: [Bool])
     }
   }
 
-  Balancer { plan, packing, paths: Paths.new(plan, packing), repeats, draw, passes }
+  paths = Paths.new(plan, packing)
+  Balancer { plan, packing, paths, repeats, dealt: proof_only(draw), draw, passes }
 }
 
 fn equal_pairs(edit sequences: [u64]) -> Int {
@@ -150,6 +156,7 @@ fn Balancer.try_swap(edit self, team: Int, first: Int, second: Int, edit scratch
 
   overlap_before = @overlap()
   (at_first, at_second) = swap_picks(edit @draw, @paths, team, first, second)
+  proof swap_rearranges(@plan, @dealt, old @draw, @draw, team, first, second)
   @passes.count_change(@plan, @paths, @repeats, at_first, :undoable, edit scratch)
   @passes.count_change(@plan, @paths, @repeats, at_second, :undoable, edit scratch)
   if @passes.overlap() <= overlap_before {
@@ -171,6 +178,7 @@ pub fn Balancer.make_swap(edit self, team: Int, first: Int, second: Int, edit sc
   @prepare(team, @plan.visits[first].fork)
   overlap_before = @overlap()
   (at_first, at_second) = swap_picks(edit @draw, @paths, team, first, second)
+  proof swap_rearranges(@plan, @dealt, old @draw, @draw, team, first, second)
   @passes.count_change(@plan, @paths, @repeats, at_first, :kept, edit scratch)
   @passes.count_change(@plan, @paths, @repeats, at_second, :kept, edit scratch)
   if @overlap() > overlap_before { panic("the table disagrees with the screen") }
@@ -200,6 +208,8 @@ inline fn swap_picks(
   first: Int,
   second: Int,
 ) -> (Change, Change) {
+  claim draw.is_swap_of(old draw, team, first, second)
+
   (a, b) = (draw.row(team)[first], draw.row(team)[second])
   at_first = Change {
     visit: first,

@@ -3,6 +3,7 @@ part proofs/draw
 
 import random
 import ./audit { Leg, legs_of }
+import ./parts { Part }
 import ./plan { Checkpoint, Fork, Plan, Step, shares_evenly, visits_among }
 
 // A position in `Fork.branches`.
@@ -114,21 +115,60 @@ inline fn patch(edit row: [Pick], visits: [Int], picks: [Pick]) {
   }
 }
 
+// Each team takes the same branches in both draws, though maybe at other visits to their forks.
+pub spec fn Draw.rearranges(self, other: Draw, plan: Plan) -> Bool {
+  @row_size == other.row_size and @picks.size == other.picks.size and every team in 0..plan.teams {
+    is_permutation(choices(plan, @picks_of(team)), choices(plan, other.picks_of(team)))
+  }
+}
+
 // Returns the draw for just some of the visits.
 pub fn Draw.only(self, teams: Size, visits: [Int]) -> Draw {
-  var picks = List.filled(teams * visits.size, Pick(0))
+  claim result.is_cut_from(self, teams, visits)
+
+  var part = Draw { picks: List.filled(teams * visits.size, Pick(0)), row_size: visits.size }
   for team in 0..teams {
-    row = @row(team)
-    for n, visit in visits { picks[team * visits.size + n] = row[visit] }
+    invariant part.row_size == visits.size and part.picks.size == teams * visits.size
+    invariant part.is_cut_from(self, team, visits)
+
+    part.gather(team, @row(team), visits)
   }
 
-  Draw { picks, row_size: visits.size }
+  part
+}
+
+pub spec fn Draw.is_cut_from(self, whole: Draw, teams: Int, visits: [Int]) -> Bool {
+  every team in 0..teams {
+    every n, visit in visits { @picks_of(team).get(n) == whole.picks_of(team).get(visit) }
+  }
+}
+
+inline fn Draw.gather(edit self, team: Int, row: [Pick], visits: [Int]) {
+  claim @row_size == old @row_size and @picks.size == old @picks.size
+  claim every n, visit in visits { @picks_of(team).get(n) == row.get(visit) }
+  claim every other: Int {
+    other == team or @picks_of(other) == (old self).picks_of(other)
+  }
+
+  edit own = @picks[team * @row_size..(team + 1) * @row_size]
+  for n, visit in visits { own[n] = row[visit] }
 }
 
 // Copies back a draw that came from `only`.
 pub fn Draw.set_only(edit self, teams: Size, visits: [Int], part: Draw) {
+  claim @is_patch_of(old self, teams, visits, part)
+
   for team in 0..teams {
-    for n, pick in part.row(team) { @picks[team * @row_size + visits[n]] = pick }
+    invariant @is_patch_of(old self, team, visits, part)
+    invariant every later in team..teams { @picks_of(later) == (old self).picks_of(later) }
+
+    @set_picks(team, visits, part.row(team))
+  }
+}
+
+pub spec fn Draw.is_patch_of(self, before: Draw, teams: Int, visits: [Int], part: Draw) -> Bool {
+  @row_size == before.row_size and @picks.size == before.picks.size and every team in 0..teams {
+    is_patched(@picks_of(team), before.picks_of(team), visits, part.picks_of(team))
   }
 }
 
@@ -145,7 +185,19 @@ pub inline fn Draw.row(self, team: Int) -> [Pick] {
 
 // Exchanges a team's branches at two visits. They have to be visits to the same fork.
 pub inline fn Draw.swap(edit self, team: Int, first: Int, second: Int) {
-  @picks.swap(team * @row_size + first, team * @row_size + second)
+  claim @is_swap_of(old self, team, first, second)
+
+  @picks[team * @row_size..(team + 1) * @row_size].swap(first, second)
+}
+
+pub spec fn Draw.is_swap_of(self, before: Draw, team: Int, first: Int, second: Int) -> Bool {
+  row = before.picks_of(team)
+  @row_size == before.row_size
+    and @picks.size == before.picks.size
+    and 0 <= first < row.size
+    and 0 <= second < row.size
+    and @picks_of(team) == row.with_item_at(first, row[second]).with_item_at(second, row[first])
+    and every other: Int { other == team or @picks_of(other) == before.picks_of(other) }
 }
 
 pub spec fn Draw.course_of(self, plan: Plan, team: Int, stage: Int) -> [Checkpoint] {
@@ -245,5 +297,53 @@ pub proof fn fair_draw_has_equal_legs(plan: Plan, draw: Draw) {
     is_permutation(draw.legs_of(plan, team), draw.legs_of(plan, 0))
   } by {
     equal_shares_give_equal_legs(plan, draw.picks_of(team), draw.picks_of(0))
+  }
+}
+
+pub proof fn swap_rearranges(
+  plan: Plan,
+  dealt: Draw,
+  before: Draw,
+  after: Draw,
+  team: Int,
+  first: Int,
+  second: Int,
+) {
+  require before.rearranges(dealt, plan), after.is_swap_of(before, team, first, second)
+  require 0 <= first < plan.visits.size, 0 <= second < plan.visits.size
+  require plan.fork_of(first) == plan.fork_of(second)
+  claim after.rearranges(dealt, plan)
+
+  was = choices(plan, before.picks_of(team))
+  prove choices(plan, after.picks_of(team))
+    == was.with_item_at(first, was[second]).with_item_at(second, was[first])
+  prove is_permutation(choices(plan, after.picks_of(team)), was)
+}
+
+// A part's draw was cut from the deal and rearranged, and now it's copied back into `before`.
+pub proof fn put_back_is_fair(
+  plan: Plan,
+  part: Part,
+  dealt: Draw,
+  cut: Draw,
+  balanced: Draw,
+  before: Draw,
+  after: Draw,
+) {
+  require part.is_part_of(plan), dealt.is_fair(plan), before.is_fair(plan)
+  require cut.is_cut_from(dealt, plan.teams, part.visits), balanced.rearranges(cut, part.plan)
+  require after.is_patch_of(before, plan.teams, part.visits, balanced)
+  claim after.is_fair(plan)
+
+  prove every team in 0..plan.teams { has_shares(plan, after.picks_of(team), plan.forks.size) } by {
+    puts_shares_back(
+      plan,
+      part,
+      dealt.picks_of(team),
+      cut.picks_of(team),
+      balanced.picks_of(team),
+      before.picks_of(team),
+      after.picks_of(team),
+    )
   }
 }

@@ -16,10 +16,17 @@ pub data Part {
   owns: List<Bool>,
 }
 
+// It has every visit to each of its forks.
+pub spec fn Part.is_part_of(self, whole: Plan) -> Bool {
+  @visits == whole.visits_to_any(@forks) and @plan.renumbers(whole, @forks, @visits)
+}
+
 pub fn Part.draw(self, whole: Draw) -> Draw { whole.only(@plan.teams, @visits) }
 
 pub fn split(plan: Plan, length: Size, max_parts: Size) -> List<Part> {
   require length >= 2, max_parts > 0
+  proved require plan.lists_visits()
+  claim every part in result { part.is_part_of(plan) }
 
   // The first part also takes the checkpoints that no fork affects.
   labels = linked(plan, length).labels(plan.forks.size + plan.names.size)
@@ -65,6 +72,9 @@ fn linked(plan: Plan, length: Size) -> UnionFind {
 }
 
 fn cut_out(plan: Plan, length: Size, has_fork: [Bool], owns: [Bool]) -> Part {
+  proved require plan.lists_visits()
+  claim result.is_part_of(plan)
+
   stages = plan.stages.map(steps => {
     var kept = List<Step>(), lead_in = 0
     for step in reverse steps {
@@ -80,9 +90,29 @@ fn cut_out(plan: Plan, length: Size, has_fork: [Bool], owns: [Bool]) -> Part {
     kept.reversed()
   })
 
-  forks = List.filled_by(plan.forks.size, fork => fork).filter(fork => has_fork[fork])
-  visits = List
-    .filled_by(plan.visits.size, visit => visit)
-    .filter(visit => has_fork[plan.visits[visit].fork])
-  Part { plan: plan.with_stages(stages, forks), forks, visits, owns }
+  (forks, visits) = chosen_forks(plan, has_fork)
+  Part { plan: plan.with_stages(stages, forks, visits), forks, visits, owns }
+}
+
+// Returns the numbers of some of a plan's forks, and of their visits.
+fn chosen_forks(plan: Plan, has_fork: [Bool]) -> (List<Int>, List<Int>) {
+  proved require plan.lists_visits()
+  claim result.1 == plan.visits_to_any(result.0)
+
+  var forks = List<Int>(), visits = List<Int>()
+  for fork in 0..plan.forks.size {
+    invariant every other: Int {
+      forks.has(other) == (0 <= other < fork and has_fork.get(other) == true)
+    }
+
+    if has_fork[fork] { forks.push(fork) }
+  }
+
+  for n, visit in plan.visits {
+    invariant visits == range_list(0, n).filter(earlier => forks.has(plan.fork_of(earlier)))
+
+    if has_fork[visit.fork] { visits.push(n) }
+  }
+
+  (forks, visits)
 }

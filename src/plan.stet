@@ -116,21 +116,55 @@ pub inline fn Plan.branch(self, visit: Int, branch: Int) -> [Checkpoint] {
   @forks[@visits[visit].fork].branches[branch]
 }
 
-// Returns a plan with other stages, which visit just these forks. It numbers the forks and the
-// visits afresh, in the same order.
-pub fn Plan.with_stages(self, take stages: List<List<Step>>, forks: [Int]) -> Plan {
+// Returns a plan with other stages, which have just these forks and visits. It numbers those
+// afresh, in the same order.
+pub fn Plan.with_stages(self, take stages: List<List<Step>>, forks: [Int], visits: [Int]) -> Plan {
+  proved require every visit in visits { forks.has(@fork_of(visit)) }
+  claim result.renumbers(self, forks, visits)
+
+  (fork_numbers, visit_numbers) = (positions(forks, @forks.size), positions(visits, @visits.size))
   var plan = Plan { teams: @teams, names: @names }
   plan.forks = forks.map(fork => Fork { ..@forks[fork], visits: [] })
-  for stage, edit steps in stages {
+  for n, visit in visits {
+    invariant plan.renumbers(self, forks, visits[..n])
+
+    _ = plan.add_visit(Visit { ..@visits[visit], fork: fork_numbers[@visits[visit].fork] })
+  }
+
+  for edit steps in stages {
+    invariant plan.renumbers(self, forks, visits)
+
     for at, edit step in steps {
+      invariant plan.renumbers(self, forks, visits)
+
       :visit(visit) = step else continue
-      fork = forks.partition_point(other => other < @visits[visit].fork)
-      step = :visit(plan.add_visit(Visit { fork, stage, step: at }))
+      step = :visit(visit_numbers[visit])
+      plan.visits[visit_numbers[visit]].step = at
     }
   }
 
   plan.stages = stages
   plan
+}
+
+// Its forks and visits have these numbers in the whole plan, where each visit is to the same fork.
+pub spec fn Plan.renumbers(self, whole: Plan, forks: [Int], visits: [Int]) -> Bool {
+  @teams == whole.teams and @visits.size == visits.size and every n, visit in visits {
+    0 <= @fork_of(n) < forks.size and forks[@fork_of(n)] == whole.fork_of(visit)
+  }
+}
+
+// Returns where each number below `end` is among the chosen ones, or -1 if it isn't.
+fn positions(chosen: [Int], end: Size) -> List<Int> {
+  claim every number in chosen {
+    0 <= number < result.size
+      and 0 <= result[number] < chosen.size
+      and chosen[result[number]] == number
+  }
+
+  var found = List.filled(end, -1)
+  for n, number in chosen { found[number] = n }
+  found
 }
 
 fn Plan.add_visit(edit self, visit: Visit) -> Int {

@@ -2,12 +2,11 @@
 //
 // The dice are rolled a batch ahead, while each part of the plan works through the last batch. All
 // of those run side by side, and the result is that of trying each swap in order.
-import parallel
 import random { Rng }
 import ./balancer { Balancer, Scratch }
 import ./counts { Counts, Key }
 import ./dice { Dice, Sides }
-import ./draw { Draw }
+import ./draw { Draw, fair_draw_has_equal_legs, put_back_is_fair }
 import ./parts { Part }
 import ./plan { Plan }
 import ./report { Report }
@@ -58,6 +57,8 @@ pub fn run(
 ) -> Outcome {
   proved require plan.is_fair()
   claim result.overlap <= result.dealt_overlap
+  claim result.draw.is_fair(plan)
+  claim result.draw.has_equal_legs(plan) by { fair_draw_has_equal_legs(plan, result.draw) }
 
   var rng = random.new(seed)
   dealt = Draw.deal(plan, edit rng)
@@ -73,10 +74,15 @@ pub fn run(
   }
 
   pieces = parts.split(plan, packing.length, tuning.max_parts)
-  var jobs = parallel.map(pieces, part => {
-    own_trials = min(trials / sides.size * part.visits.size, tuning.max_screen_steps)
+
+  // The prover can't yet follow `parallel.map` for a type that holds a Balancer.
+  var jobs = pieces.map(_ => Job.unassigned)
+  jobs.parallel_each((n, edit job) => {
+    invariant jobs.size == pieces.size and every k in 0..n { jobs[k].is_for(pieces, k, dealt) }
+
+    own_trials = min(trials / sides.size * pieces[n].visits.size, tuning.max_screen_steps)
     steps = min(max(4 * own_trials, tuning.min_screen_steps), tuning.max_screen_steps)
-    Job.work(Worker.new(part, packing, dealt, roll_starts, steps))
+    job = :work(Worker.new(pieces[n], packing, dealt, roll_starts, steps))
   })
 
   dealt_overlap = jobs.sum(job => job.overlap())
@@ -88,22 +94,56 @@ pub fn run(
 }
 
 fn Outcome.add_parts(edit self, plan: Plan, pieces: [Part], take jobs: List<Job>) {
+  proved require @draw.is_fair(plan) and every part in pieces { part.is_part_of(plan) }
+  proved require every n, job in jobs { job.is_for(pieces, n, @draw) }
+  claim @draw.is_fair(plan)
   claim @overlap == old @overlap + total_of(old jobs) and @dealt_overlap == old @dealt_overlap
 
   for n, job in take jobs {
     invariant @overlap == old @overlap + total_of((old jobs)[..n])
+    invariant @draw.is_fair(plan)
 
     :work(worker) = take job else continue
+    spec before = @draw
     @draw.set_only(plan.teams, pieces[n].visits, worker.balancer.draw)
+    proof put_back_is_fair(
+      plan,
+      pieces[n],
+      old @draw,
+      worker.balancer.dealt,
+      worker.balancer.draw,
+      before,
+      @draw,
+    )
     @overlap += worker.balancer.overlap()
     @tables.push(worker.into_balancer().into_table())
   }
 }
 
-type Job = work(Worker) | roll(Dice, List<u8>)
+type Job = unassigned | work(Worker) | roll(Dice, List<u8>)
 
 fn Job.overlap(self) -> Int {
   if self is :work(worker) { worker.balancer.overlap() } else { 0 }
+}
+
+// A worker is in the same position among the jobs as its part is among the pieces.
+spec fn Job.is_for(self, pieces: [Part], n: Int, dealt: Draw) -> Bool {
+  if self is :work(worker) {
+    pieces.get(n) is some(part) and worker.works_on(part, dealt)
+  } else {
+    true
+  }
+}
+
+// Every worker is still in its place, with the same task, and their total hasn't risen.
+spec fn carry_on(jobs: [Job], earlier: [Job]) -> Bool {
+  total_of(jobs) <= total_of(earlier) and every n, job in jobs {
+    if job is :work(worker) {
+      earlier.get(n) is some(:work(was))
+        and worker.balancer.plan == was.balancer.plan
+        and worker.balancer.dealt == was.balancer.dealt
+    }
+  }
 }
 
 spec fn total_of(jobs: [Job]) -> Int {
@@ -111,14 +151,14 @@ spec fn total_of(jobs: [Job]) -> Int {
 }
 
 fn run_batches(edit jobs: List<Job>, take dice: Dice, plan: Plan, rounds: Size) {
-  claim total_of(jobs) <= total_of(old jobs)
+  claim carry_on(jobs, old jobs)
 
   (batch_size, turns_per_batch) = (dice.batch_size, dice.sets_per_batch)
   var rolls = List.filled(batch_size + spare_rolls, u8(0)), round = 0, team = 0
   dice.roll(edit rolls[..batch_size])
   jobs.push(:roll(dice, rolls))
   loop {
-    invariant total_of(jobs) <= total_of(old jobs)
+    invariant carry_on(jobs, old jobs)
 
     // A batch may end in the middle of a round, or hold many rounds.
     var batch = List<Turns>(), done = 0
@@ -138,9 +178,10 @@ fn run_batches(edit jobs: List<Job>, take dice: Dice, plan: Plan, rounds: Size) 
 
     is_last = round == rounds
     jobs.parallel_each((_, edit job) => {
-      invariant total_of(jobs) <= total_of(old jobs)
+      invariant carry_on(jobs, old jobs)
 
       match edit job {
+        :unassigned => panic("every part has a worker")
         :work(worker) => worker.take_turns(batch)
         :roll(roller, next) => if not is_last { roller.roll(edit next[..batch_size]) }
       }
@@ -158,7 +199,8 @@ fn run_one_by_one(
   rounds: Size,
   edit rng: Rng,
 ) -> Outcome {
-  claim result.overlap <= result.dealt_overlap
+  proved require dealt.is_fair(plan)
+  claim result.overlap <= result.dealt_overlap and result.draw.is_fair(plan)
 
   var balancer = Balancer.new(plan, packing, dealt, List.filled(plan.names.size, true))
   var scratch = Scratch.new(plan)

@@ -32,6 +32,8 @@ pub fn Worker.new(
   roll_starts: [Size],
   screen_steps: Int,
 ) -> Worker {
+  claim result.works_on(part, whole_draw)
+
   (balancer, (screen, turn)) = parallel.both_complete(
     () => Balancer.new(part.plan, packing, part.draw(whole_draw), part.owns),
     () => {
@@ -43,6 +45,11 @@ pub fn Worker.new(
   Worker { balancer, scratch: Scratch.new(part.plan), screen, turn }
 }
 
+pub spec fn Worker.works_on(self, part: Part, whole_draw: Draw) -> Bool {
+  @balancer.plan == part.plan
+    and @balancer.dealt.is_cut_from(whole_draw, part.plan.teams, part.visits)
+}
+
 pub fn Worker.into_balancer(take self) -> Balancer { take @balancer }
 
 fn screen_for(part: Part, packing: Packing, whole_draw: Draw, steps: Int) -> Screen? {
@@ -52,6 +59,7 @@ fn screen_for(part: Part, packing: Packing, whole_draw: Draw, steps: Int) -> Scr
 // The table may not have made this batch's swaps until the next call, so end with an empty one.
 pub fn Worker.take_turns(edit self, batch: [Turns]) {
   claim @balancer.total() <= (old self).balancer.total()
+  claim @balancer.plan == old @balancer.plan and @balancer.dealt == old @balancer.dealt
 
   if edit @screen is some(screen) {
     _ = parallel.both_complete(

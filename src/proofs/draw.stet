@@ -86,6 +86,48 @@ proof fn deals_shares(plan: Plan, fork: Size, deck: [Pick], before: [Pick], row:
   }
 }
 
+proof fn puts_shares_back(
+  plan: Plan,
+  part: Part,
+  dealt: [Pick],
+  cut: [Pick],
+  balanced: [Pick],
+  before: [Pick],
+  after: [Pick],
+) {
+  require part.is_part_of(plan)
+  require has_shares(plan, dealt, plan.forks.size), has_shares(plan, before, plan.forks.size)
+  require every n, visit in part.visits { cut.get(n) == dealt.get(visit) }
+  require is_permutation(choices(part.plan, balanced), choices(part.plan, cut))
+  require is_patched(after, before, part.visits, balanced)
+  claim has_shares(plan, after, plan.forks.size)
+
+  renumbers_choices(plan, part, balanced)
+  renumbers_choices(plan, part, cut)
+  permutation_map(
+    choices(part.plan, balanced),
+    choices(part.plan, cut),
+    choice => in_whole(part, choice),
+  )
+  prove every choice: Choice {
+    choices(plan, after).count_of(choice)
+      == choices(plan, if part.forks.has(choice.0) { dealt } else { before }).count_of(choice)
+  } by {
+    patches_choices(plan, part.forks, part.visits, cut, dealt, dealt, choice)
+    patches_choices(plan, part.forks, part.visits, balanced, before, after, choice)
+  }
+}
+
+spec fn in_whole(part: Part, choice: Choice) -> Choice {
+  (part.forks.get(choice.0) else -1, choice.1)
+}
+
+proof fn renumbers_choices(plan: Plan, part: Part, row: [Pick]) {
+  require part.is_part_of(plan)
+  claim choices(part.plan, row).map(choice => in_whole(part, choice))
+    == choices_at(plan, part.visits, row)
+}
+
 // How often a choice runs a leg, from the checkpoint before its fork to the one after.
 spec fn times_chosen(plan: Plan, choice: Choice, leg: Leg) -> Int {
   (from, to) = plan.fork_ends(choice.0)
