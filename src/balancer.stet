@@ -152,6 +152,7 @@ fn Balancer.try_swap(edit self, team: Int, first: Int, second: Int, edit scratch
 
   // A rejected swap leaves every count, and every team's picks, as they were.
   claim result or identical(self, old self)
+  claim if result { @draw.is_swap_of(old @draw, team, first, second) }
   claim @total() <= (old self).total()
 
   overlap_before = @overlap()
@@ -169,10 +170,28 @@ fn Balancer.try_swap(edit self, team: Int, first: Int, second: Int, edit scratch
   false
 }
 
+// Returns how much a swap would raise the overlap, and leaves every count of the stages as it was.
+pub fn Balancer.cost(edit self, team: Int, first: Int, second: Int, edit scratch: Scratch) -> Int {
+  require @plan.visits[first].fork == @plan.visits[second].fork
+  claim @total() == (old self).total() and @draw == old @draw
+  claim identical(@passes.by_stage, old @passes.by_stage)
+
+  @prepare(team, @plan.visits[first].fork)
+  overlap_before = @overlap()
+  (at_first, at_second) = swap_picks(edit @draw, @paths, team, first, second)
+  @passes.count_change(@plan, @paths, @repeats, at_first, :undoable, edit scratch)
+  @passes.count_change(@plan, @paths, @repeats, at_second, :undoable, edit scratch)
+  rise = @passes.overlap() - overlap_before
+  @passes.roll_back()
+  @draw.swap(team, first, second)
+  rise
+}
+
 // Makes a swap that a screen has passed. It needs no journal, since it would be a bug in the screen
 // if the table found that it raised the overlap.
 pub fn Balancer.make_swap(edit self, team: Int, first: Int, second: Int, edit scratch: Scratch) {
   require @plan.visits[first].fork == @plan.visits[second].fork
+  claim @draw.is_swap_of(old @draw, team, first, second)
   claim @total() <= (old self).total()
 
   @prepare(team, @plan.visits[first].fork)

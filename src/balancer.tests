@@ -24,9 +24,12 @@ test "a swap is kept unless it raises the overlap, and a rejected one changes no
     var swapped = copy draw_before
     swapped.swap(team, visits[0], visits[1])
 
+    rise = plain.overlap(relay, swapped, length) - plain.overlap(relay, draw_before, length)
+    expect balancer.cost(team, visits[0], visits[1], edit scratch) == rise
+    expect balancer.passes == counts_before
+
     kept = balancer.try_swap(team, visits[0], visits[1], edit scratch)
-    expect kept
-      == (plain.overlap(relay, swapped, length) <= plain.overlap(relay, draw_before, length))
+    expect kept == (rise <= 0)
     expect balancer.draw == if kept { swapped } else { draw_before }
     if not kept { expect balancer.passes == counts_before }
 

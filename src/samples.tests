@@ -84,6 +84,29 @@ pub fn spread_out(seed: Int) -> Text {
   "teams {rng.between(1, 5)}\ncheckpoints S F Z e0 e1 e2 e3 {declared}\n{forks}{routes}"
 }
 
+// A relay with as many stages and branches as a real one, which fills a panel or overflows it.
+// Every stage has the same route, and some have a butterfly.
+pub fn full_size(seed: Int) -> Text {
+  var rng = random.new(seed), forks = "", count = 0, route = List<Text>.filled(1, "S")
+  stages = rng.between(5, 9)
+  for fork in 0..rng.between(2, 3) {
+    laps = [1, 1, 2, 3][rng.below(4)]
+    branches = List.filled_by(if laps == 1 { stages } else { laps }, _ => {
+      new_names(edit count, rng.between(1, 3)).join(" ")
+    })
+
+    forks.add("fork X{fork}: {branches.join(" | ")}\n")
+    hub = route[route.size - 1]
+    for _ in 1..laps { route.extend(["X{fork}", hub]) }
+    route.push("X{fork}")
+    route.extend(if laps == 1 { new_names(edit count, rng.between(1, 2)) } else { [hub] })
+  }
+
+  declared = List.filled_by(count, n => "{n}").join(" ")
+  "teams {rng.between(10, 30)}\ncheckpoints S F {declared}\n{forks}"
+    + "stage {route.join(" ")} F\n".repeat(stages)
+}
+
 fn new_names(edit count: Int, size: Int) -> List<Text> {
   count += size
   List.filled_by(size, n => "{count - size + n}")

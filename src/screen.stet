@@ -101,7 +101,7 @@ inline fn Screen.pick(self, team: Size, visit: Size) -> Int {
 }
 
 // Returns how much the overlap would rise if a team's picks at two visits were swapped.
-inline fn Screen.cost(self, team: Int, first: Int, second: Int) -> Int {
+pub inline fn Screen.cost(self, team: Int, first: Int, second: Int) -> Int {
   var cost = 0
   @each_change(team, first, second, (place, from, to) => {
     for view in place.views {

@@ -24,6 +24,9 @@ pub data Tuning {
   // four for each trial, within these limits. The upper one is some tens of megabytes.
   min_screen_steps: Size = 0,
   max_screen_steps: Size = 1 << 20,
+  // The table checks this share of a screen's trials. It's a prime, so that each of a turn's trials
+  // comes up.
+  trials_per_check: Size where it > 0 = 8191,
 }
 
 pub data Outcome {
@@ -82,7 +85,7 @@ pub fn run(
 
     own_trials = min(trials / sides.size * pieces[n].visits.size, tuning.max_screen_steps)
     steps = min(max(4 * own_trials, tuning.min_screen_steps), tuning.max_screen_steps)
-    job = :work(Worker.new(pieces[n], packing, dealt, roll_starts, steps))
+    job = :work(Worker.new(pieces[n], packing, dealt, roll_starts, steps, tuning.trials_per_check))
   })
 
   dealt_overlap = jobs.sum(job => job.overlap())

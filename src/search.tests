@@ -19,6 +19,7 @@ test "batches, parts and screens find just what the plain search does" (seed: u3
     max_parts: 3,
     min_trials: 0,
     min_screen_steps: each(0, 50_000),
+    trials_per_check: each(1, 8191),
   }
 
   draw = plain.search(relay, length, rounds, seed)
@@ -29,9 +30,25 @@ test "batches, parts and screens find just what the plain search does" (seed: u3
 test "a long search in batches finds what one in order does" (seed: u32) {
   relay = plan.parse(each(samples.sample(seed).text, samples.spread_out(seed)))
   length = 2 + Int(seed) % 5
-  tuning = Tuning { rolls_per_batch: 1, min_trials: 0, min_screen_steps: 50_000 }
+  tuning = Tuning {
+    rolls_per_batch: 1,
+    min_trials: 0,
+    min_screen_steps: 50_000,
+    trials_per_check: 7,
+  }
+
   expect found(relay, length, 70, seed, tuning)
     == found(relay, length, 70, seed, Tuning { min_trials: 1 << 30 })
+}
+
+// The search panics if the table prices any trial differently.
+test "the screen is right about every trial of a full-size relay" (seed: u32) {
+  set_time_limit(120s)
+  relay = plan.parse(samples.full_size(seed))
+  packing = Packing.new(relay.names.size, 2 + Int(seed) % 4)
+  tuning = Tuning { min_trials: 0, min_screen_steps: 1 << 20, trials_per_check: 1 }
+  outcome = run(relay, packing, 3, seed, tuning)
+  expect outcome.agrees_with(Report.new(relay, outcome.draw, packing))
 }
 
 test "a fork may have more visits than a die has sides" {
