@@ -1,3 +1,4 @@
+import ./draw { Pick }
 import ./plain
 import ./samples
 
@@ -79,4 +80,78 @@ test "a wrong count is noticed, even if the total is right" {
   wrong.tables[0].exchange_and_keep(0, removed, added)
   expect wrong.tables[0].pairs == right.tables[0].pairs
   expect not wrong.agrees_with(fresh)
+}
+
+// Returns each way that swaps can arrange a team's picks, as the swaps that lead to it.
+fn arrangements(relay: Plan, dealt: Draw, team: Int) -> List<List<(Int, Int)>> {
+  var known = Set<List<Pick>>(), ways = List.filled(1, List<(Int, Int)>()), next = 0
+  known.add(dealt.row(team))
+  while next < ways.size {
+    for fork in relay.forks {
+      for n in 1..fork.visits.size {
+        swaps = ways[next] + [(fork.visits[n - 1], fork.visits[n])]
+        row = swapped(dealt, team, swaps).row(team).list()
+        if not known.has(row) { ways.push(swaps) }
+        known.add(row)
+      }
+    }
+
+    next += 1
+  }
+
+  ways
+}
+
+fn swapped(take dealt: Draw, team: Int, swaps: [(Int, Int)]) -> Draw {
+  for (first, second) in swaps { dealt.swap(team, first, second) }
+  dealt
+}
+
+// Tries every arrangement for this team and each later one.
+fn lowest_overlap(relay: Plan, dealt: Draw, length: Size, team: Int) -> Int {
+  if team == relay.teams { return plain.overlap(relay, dealt, length) }
+  overlaps = arrangements(relay, dealt, team).map(swaps => {
+    lowest_overlap(relay, swapped(dealt, team, swaps), length, team + 1)
+  })
+
+  overlaps.min() else panic("the deal is one arrangement")
+}
+
+fn can_be_improved(relay: Plan, dealt: Draw, length: Size) -> Bool {
+  now = plain.overlap(relay, dealt, length)
+  for team in 0..relay.teams {
+    for fork in relay.forks {
+      for n, first in fork.visits {
+        for second in fork.visits[..n] {
+          after = plain.overlap(relay, swapped(dealt, team, [(first, second)]), length)
+          if after < now { return true }
+        }
+      }
+    }
+  }
+
+  false
+}
+
+// A search may stop where only several swaps together would help. On plan 388, five seeds in six
+// do. The plans are fixed, since some other one could need more seeds.
+test "on small relays, it leaves no swap that helps, and one of ten seeds finds the best draw" {
+  var relays = 0, at_first_try = 0
+  for number in 0..1000 {
+    text = if number % 2 == 0 { samples.sample(number).text } else { samples.spread_out(number) }
+    (relay, length) = (plan.parse(text), 2 + number % 3)
+    if relay.teams < 2 or relay.visits.size < 2 or relay.teams * relay.visits.size > 16 { continue }
+    dealt = plain.search(relay, length, 0, 1)
+    if arrangements(relay, dealt, 0).size.pow(relay.teams) > 1000 { continue }
+
+    packing = Packing.new(relay.names.size, length)
+    outcomes = List.filled_by(10, n => run(relay, packing, 200, n + 1))
+    lowest = lowest_overlap(relay, dealt, length, 0)
+    for outcome in outcomes { expect not can_be_improved(relay, outcome.draw, length) }
+    expect outcomes.map(outcome => outcome.overlap).min() == lowest
+    relays += 1
+    at_first_try += Int(outcomes[0].overlap == lowest)
+  }
+
+  expect relays >= 150 and 100 * at_first_try >= 95 * relays
 }
