@@ -1,7 +1,7 @@
 // What the command prints. Teams, stages and branches are numbered from 1.
 import parallel
 import ./audit { Leg, Sharing }
-import ./draw { Draw, course_stays_below }
+import ./draw { Draw, course_stays_below, passed_on }
 import ./plan { Checkpoint, Plan }
 import ./sequences { Packing }
 import ./tally { LegCount, Tally, is_count_of }
@@ -120,13 +120,20 @@ pub fn Report.write<E>(self, add: fn([u8]) fails E) {
 
   add("\nShared sequences of {@packing.length} checkpoints\n")
   for stage, counted in @stages {
-    shared = counted[..counted.count(((_, sharing)) => sharing.overlap > 0)]
+    shared = overlapping(counted)
     write_jobs(shared.size, job_size / 8, add, (n, edit text) => {
       @spell_shared(words, stage, shared[n], edit text)
     })
   }
 
   add("\nTotal overlap: {@overlap()}\n")
+}
+
+fn overlapping(counted: [(u64, Sharing)]) -> [(u64, Sharing)] {
+  proved require is_in_order(counted)
+  claim result == counted.filter(entry => entry.1.overlap > 0)
+
+  counted[..counted.find_where(entry => entry.1.overlap <= 0) else counted.size]
 }
 
 // Writes the text of each item in order.
@@ -157,17 +164,42 @@ type Words {
   labels: List<List<Text>>,
 }
 
-fn Words.new(plan: Plan) -> Words {
-  checkpoints = plan.names.map(name => " {name}")
-  branches = plan.forks.map(fork => {
-    fork.branches.map(branch => branch.map(checkpoint => checkpoints[checkpoint]).join(""))
-  })
+spec fn Words.spells(self, plan: Plan) -> Bool {
+  @checkpoints.size == plan.names.size
+    and (every checkpoint, word in @checkpoints { word.bytes == name_of(plan, checkpoint) })
+    and every fork, words in @branches {
+      every pick, word in words { word.bytes == names_of(plan, plan.branch_of(fork, pick)) }
+    }
+}
 
+spec fn names_of(plan: Plan, checkpoints: [Checkpoint]) -> [u8] {
+  checkpoints.flat_map(checkpoint => name_of(plan, checkpoint))
+}
+
+spec fn name_of(plan: Plan, checkpoint: Int) -> [u8] {
+  if plan.names.get(checkpoint) is some(name) { [' '] + name.bytes } else { [] }
+}
+
+fn Words.new(plan: Plan) -> Words {
+  claim result.spells(plan)
+
+  checkpoints = plan.names.map(name => " {name}")
+  branches = plan.forks.map(fork => fork.branches.map(branch => spell_branch(plan, branch)))
   labels = plan.forks.map(fork => List.filled_by(fork.branches.size, n => "{fork.name}.{n + 1}"))
   Words { checkpoints, branches, labels }
 }
 
+fn spell_branch(plan: Plan, branch: [Checkpoint]) -> Text {
+  claim result.bytes == names_of(plan, branch)
+
+  var text = ""
+  for checkpoint in branch { text.add(" {plan.names[checkpoint]}") }
+  text
+}
+
 fn Report.spell_course(self, words: Words, team: Int, stage: Int, edit text: Text) {
+  proved require words.spells(@plan)
+
   (steps, row) = (@plan.stages[stage][..], @draw.row(team))
   text.add("team {team + 1} stage {stage + 1} [")
   start = text.size
@@ -178,22 +210,43 @@ fn Report.spell_course(self, words: Words, team: Int, stage: Int, edit text: Tex
   }
 
   text.add("]:")
-  for step in steps {
+  @name_course(words, team, stage, edit text)
+  text.push('\n')
+}
+
+inline fn Report.name_course(self, words: Words, team: Int, stage: Int, edit text: Text) {
+  proved require words.spells(@plan)
+
+  // This is the course that the report counts.
+  claim text.bytes == old text.bytes + names_of(@plan, @draw.course_of(@plan, team, stage))
+
+  (steps, row) = (@plan.stages[stage][..], @draw.row(team))
+  for at, step in steps {
+    invariant text.bytes == old text.bytes + names_of(@plan, passed_on(@plan, row, steps[..at]))
+
     match step {
       :checkpoint(checkpoint) => text.add(words.checkpoints[checkpoint])
       :visit(visit) => text.add(words.branches[@plan.visits[visit].fork][row[visit]])
     }
   }
-
-  text.push('\n')
 }
 
 fn Report.spell_shared(self, words: Words, stage: Int, entry: (u64, Sharing), edit text: Text) {
+  proved require words.spells(@plan)
+
   (sequence, Sharing { passes, overlap }) = entry
   text.add("stage {stage + 1}:")
-  for from_end in reverse 0..@packing.length {
-    text.add(words.checkpoints[@packing.checkpoint(sequence, from_end)])
-  }
-
+  @name_sequence(words, sequence, edit text)
   text.add(": run {passes} times, overlap {overlap}\n")
+}
+
+inline fn Report.name_sequence(self, words: Words, sequence: u64, edit text: Text) {
+  proved require words.spells(@plan)
+  claim text.bytes == old text.bytes + names_of(@plan, @packing.unpacked(sequence))
+
+  for at in 0..@packing.length {
+    invariant text.bytes == old text.bytes + names_of(@plan, @packing.unpacked(sequence)[..at])
+
+    text.add(words.checkpoints[@packing.checkpoint(sequence, @packing.length - 1 - at)])
+  }
 }
