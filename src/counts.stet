@@ -142,7 +142,6 @@ pub fn Counts.exchange(edit self, group: u32, removed: [u64], added: [u64]) {
   }
 
   for n, sequence in removed {
-    invariant @rolls_back_like(old self)
     invariant every key: Key {
       @held(key) == (old self).held(key) - times_in(group, removed[..n], key)
     }
@@ -152,7 +151,6 @@ pub fn Counts.exchange(edit self, group: u32, removed: [u64], added: [u64]) {
 
   spec lowered = self
   for n, sequence in added {
-    invariant @rolls_back_like(old self)
     invariant every key: Key {
       @held(key) == lowered.held(key) + times_in(group, added[..n], key)
     }
@@ -192,22 +190,15 @@ inline fn step_counts(edit slots: [Slot], group: u32, sequences: [u64], step: In
 
   var pairs = 0
   for n, sequence in sequences {
-    invariant is_sound(slots, keys_in(old slots), pairs_in(old slots) + step * pairs)
-    invariant every key: Key {
-      count_in(slots, key) == count_in(old slots, key) + step * times_in(group, sequences[..n], key)
-    }
-
     // Most keys are in their first slot. If that's empty and matches, the count is rightly zero.
     key = Key { group, sequence }
     var at = home_slot(key, slots.size - 1)
     if slots[at].key() != key { at = find_slot(slots, key) }
-    spec before = slots
     edit count = slots[at].count
     others = Int(count) + min(step, 0)
     if others <= 0 { return (n, pairs) }
     count = u32(Int(count) + step)
     pairs += others
-    proof puts_key(before, at, slots[at])
   }
 
   (sequences.size, pairs)
@@ -222,7 +213,6 @@ inline fn Counts.add(edit self, key: Key) {
   at = find_slot(@slots, key)
   count = @slots[at].count
   slot = Slot { sequence: key.sequence, group: key.group, count: count + 1 }
-  proof puts_key(@slots, at, slot)
   write(edit @slots, edit @journal, at, slot)
   @pairs += count
   @size += Int(count == 0)
@@ -332,7 +322,6 @@ inline fn find_slot(slots: [Slot], key: Key) -> Int {
     at = next_slot(at, mask)
   }
 
-  proof counts_at_place(slots, at, key)
   at
 }
 
@@ -348,8 +337,10 @@ inline fn close_gap(edit slots: [Slot], edit journal: List<Undo>, emptied: Int) 
   mask = slots.size - 1
   var gap = emptied, at = next_slot(emptied, mask)
   while slots[at].count != 0 {
-    invariant 0 <= gap < slots.size and 0 <= at < slots.size
+    // No key that has been passed needs the gap.
     invariant is_closing(slots, gap, at)
+
+    // The other keys only move.
     invariant is_permutation(
       slots.with_item_at(gap, empty),
       (old slots).with_item_at(emptied, empty),
@@ -369,7 +360,6 @@ inline fn close_gap(edit slots: [Slot], edit journal: List<Undo>, emptied: Int) 
     at = next_slot(at, mask)
   }
 
-  proof closes_gap(slots, gap, at)
   write(edit slots, edit journal, gap, empty)
 }
 

@@ -49,12 +49,7 @@ pub fn Draw.deal(plan: Plan, edit rng: random.Rng) -> Draw {
 
   row_size = plan.visits.size
   var draw = Draw { picks: List.filled(plan.teams * row_size, Pick(0)), row_size }
-  for fork in 0..plan.forks.size {
-    invariant draw.row_size == row_size and draw.picks.size == plan.teams * row_size
-    invariant every team in 0..plan.teams { has_shares(plan, draw.picks_of(team), fork) }
-
-    draw.deal_fork(plan, fork, edit rng)
-  }
+  for fork in 0..plan.forks.size { draw.deal_fork(plan, fork, edit rng) }
 
   draw
 }
@@ -69,8 +64,9 @@ fn Draw.deal_fork(edit self, plan: Plan, fork: Size, edit rng: random.Rng) {
   visits = plan.forks[fork].visits[..]
   var deck = new_deck(plan.forks[fork])
   for team in 0..plan.teams {
-    invariant @row_size == old @row_size and @picks.size == old @picks.size
     invariant is_deck(deck, plan.forks[fork])
+
+    // The earlier teams have their shares of this fork too.
     invariant every other in 0..plan.teams {
       has_shares(plan, @picks_of(other), fork + Int(other < team))
     }
@@ -108,11 +104,7 @@ inline fn Draw.set_picks(edit self, team: Int, visits: [Int], picks: [Pick]) {
 inline fn patch(edit row: [Pick], visits: [Int], picks: [Pick]) {
   claim is_patched(row, old row, visits, picks)
 
-  for n, visit in visits {
-    invariant is_patched(row, old row, visits[..n], picks)
-
-    row[visit] = picks[n]
-  }
+  for n, visit in visits { row[visit] = picks[n] }
 }
 
 // Each team takes the same branches in both draws, though maybe at other visits to their forks.
@@ -127,12 +119,7 @@ pub fn Draw.only(self, teams: Size, visits: [Int]) -> Draw {
   claim result.is_cut_from(self, teams, visits)
 
   var part = Draw { picks: List.filled(teams * visits.size, Pick(0)), row_size: visits.size }
-  for team in 0..teams {
-    invariant part.row_size == visits.size and part.picks.size == teams * visits.size
-    invariant part.is_cut_from(self, team, visits)
-
-    part.gather(team, @row(team), visits)
-  }
+  for team in 0..teams { part.gather(team, @row(team), visits) }
 
   part
 }
@@ -159,7 +146,6 @@ pub fn Draw.set_only(edit self, teams: Size, visits: [Int], part: Draw) {
   claim @is_patch_of(old self, teams, visits, part)
 
   for team in 0..teams {
-    invariant @is_patch_of(old self, team, visits, part)
     invariant every later in team..teams { @picks_of(later) == (old self).picks_of(later) }
 
     @set_picks(team, visits, part.row(team))
@@ -230,9 +216,7 @@ pub fn Draw.find_course(self, plan: Plan, team: Int, stage: Int, edit course: Li
 
   row = @row(team)
   course.clear()
-  for at, step in plan.stages[stage] {
-    invariant course == passed_on(plan, row, plan.stages[stage][..at])
-
+  for step in plan.stages[stage] {
     match step {
       :checkpoint(checkpoint) => course.push(checkpoint)
       :visit(visit) => for checkpoint in plan.branch(visit, row[visit]) { course.push(checkpoint) }
@@ -271,8 +255,6 @@ pub fn Draw.find_legs(
 
   legs.clear()
   for stage in 0..plan.stages.size {
-    invariant legs == legs_on(plan, @picks_of(team), plan.stages[..stage])
-
     @find_course(plan, team, stage, edit course)
     add_legs(course, edit legs)
   }
@@ -282,11 +264,6 @@ inline fn add_legs(course: [Checkpoint], edit legs: List<Leg>) {
   claim legs == old legs + legs_of(course)
 
   for at in 1..course.size { legs.push((course[at - 1], course[at])) }
-}
-
-pub proof fn course_stays_below(plan: Plan, row: [Pick], steps: [Step], limit: Int) {
-  require plan.stays_below(limit), plan.stages.has(steps)
-  claim every checkpoint in passed_on(plan, row, steps) { checkpoint < limit }
 }
 
 pub proof fn fair_draw_has_equal_legs(plan: Plan, draw: Draw) {
@@ -317,7 +294,6 @@ pub proof fn swap_rearranges(
   was = choices(plan, before.picks_of(team))
   prove choices(plan, after.picks_of(team))
     == was.with_item_at(first, was[second]).with_item_at(second, was[first])
-  prove is_permutation(choices(plan, after.picks_of(team)), was)
 }
 
 // A part's draw was cut from the deal and rearranged, and now it's copied back into `before`.

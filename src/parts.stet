@@ -109,8 +109,6 @@ fn chosen_forks(plan: Plan, has_fork: [Bool]) -> (List<Int>, List<Int>) {
   }
 
   for n, visit in plan.visits {
-    invariant visits == range_list(0, n).filter(earlier => forks.has(plan.fork_of(earlier)))
-
     if has_fork[visit.fork] { visits.push(n) }
   }
 

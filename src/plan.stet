@@ -132,11 +132,7 @@ pub fn Plan.with_stages(self, take stages: List<List<Step>>, forks: [Int], visit
   }
 
   for edit steps in stages {
-    invariant plan.renumbers(self, forks, visits)
-
     for at, edit step in steps {
-      invariant plan.renumbers(self, forks, visits)
-
       :visit(visit) = step else continue
       step = :visit(visit_numbers[visit])
       plan.visits[visit_numbers[visit]].step = at
@@ -216,8 +212,6 @@ pub fn parse(text: Str) -> Plan {
 
   var reader = Reader {}
   for line in text.trim_prefix("\u{feff}").lines() {
-    invariant reader.is_consistent()
-
     reader.line += 1
     (content, _) = line.cut('#')
     reader.read_line(content)
@@ -232,8 +226,6 @@ pub fn parse(text: Str) -> Plan {
   }
 
   for index, fork in reader.plan.forks {
-    invariant every n in 0..index { reader.plan.can_share(reader.plan.forks[n]) }
-
     if reader.plan.unfairness(fork) is some(message) {
       fail PlanError { line: reader.fork_lines[index], message }
     }

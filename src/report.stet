@@ -1,7 +1,7 @@
 // What the command prints. Teams, stages and branches are numbered from 1.
 import parallel
 import ./audit { Leg, Sharing }
-import ./draw { Draw, course_stays_below, passed_on }
+import ./draw { Draw, passed_on }
 import ./plan { Checkpoint, Plan }
 import ./sequences { Packing }
 import ./tally { LegCount, Tally, is_count_of }
@@ -92,7 +92,6 @@ fn count_stage(plan: Plan, draw: Draw, packing: Packing, stage: Int) -> Counted 
     invariant counts.packing == packing and counts.courses == draw.courses_on(plan, stage)[..team]
 
     draw.find_course(plan, team, stage, edit course)
-    proof course_stays_below(plan, draw.picks_of(team), plan.stages[stage], packing.limit())
     counts.add(course)
   }
 

@@ -103,9 +103,6 @@ fn Outcome.add_parts(edit self, plan: Plan, pieces: [Part], take jobs: List<Job>
   claim @overlap == old @overlap + total_of(old jobs) and @dealt_overlap == old @dealt_overlap
 
   for n, job in take jobs {
-    invariant @overlap == old @overlap + total_of((old jobs)[..n])
-    invariant @draw.is_fair(plan)
-
     :work(worker) = take job else continue
     spec before = @draw
     @draw.set_only(plan.teams, pieces[n].visits, worker.balancer.draw)
@@ -180,14 +177,10 @@ fn run_batches(edit jobs: List<Job>, take dice: Dice, plan: Plan, rounds: Size) 
     }
 
     is_last = round == rounds
-    jobs.parallel_each((_, edit job) => {
-      invariant carry_on(jobs, old jobs)
-
-      match edit job {
-        :unassigned => panic("every part has a worker")
-        :work(worker) => worker.take_turns(batch)
-        :roll(roller, next) => if not is_last { roller.roll(edit next[..batch_size]) }
-      }
+    jobs.parallel_each((_, edit job) => match edit job {
+      :unassigned => panic("every part has a worker")
+      :work(worker) => worker.take_turns(batch)
+      :roll(roller, next) => if not is_last { roller.roll(edit next[..batch_size]) }
     })
 
     if batch.is_empty() { return }

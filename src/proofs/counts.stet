@@ -20,13 +20,6 @@ proof fn counts_none(slots: [Slot], key: Key) {
   claim count_in(slots, key) == 0
 }
 
-proof fn counts_at_place(slots: [Slot], at: Int, key: Key) {
-  require has_no_key_twice(slots), is_place_for(slots, at, key)
-  claim count_in(slots, key) == slots[at].count
-
-  counts_none(slots.with_item_at(at, empty), key)
-}
-
 proof fn puts_key(slots: [Slot], at: Int, slot: Slot) {
   require is_table(slots), slot.count != 0, is_place_for(slots, at, slot.key())
   claim is_table(slots.with_item_at(at, slot))
@@ -67,9 +60,4 @@ proof fn stays_behind_gap(slots: [Slot], gap: Int, at: Int) {
   require is_closing(slots, gap, at)
   require not is_between(home(slots[at].key(), slots.size), gap, at)
   claim is_closing(slots, gap, after(at, slots.size))
-}
-
-proof fn closes_gap(slots: [Slot], gap: Int, at: Int) {
-  require is_closing(slots, gap, at), slots[at].count == 0
-  claim is_table(slots.with_item_at(gap, empty))
 }

@@ -144,20 +144,11 @@ spec fn times_fixed(plan: Plan, row: [Pick], steps: [Step], leg: Leg) -> Int {
     - times_on_branches(plan, row, visits_among(steps), leg)
 }
 
-proof fn splits_legs(earlier: [Checkpoint], at: Checkpoint, later: [Checkpoint]) {
-  claim legs_of(earlier + [at] + later) == legs_of(earlier + [at]) + legs_of([at] + later)
-}
-
 // Going on from a checkpoint adds the legs that start there.
 proof fn goes_on(plan: Plan, row: [Pick], steps: [Step], from: Checkpoint, more: [Step]) {
   require steps.size > 0, steps[steps.size - 1] == :checkpoint(from)
   claim legs_of(passed_on(plan, row, steps + more))
     == legs_of(passed_on(plan, row, steps)) + legs_of([from] + passed_on(plan, row, more))
-
-  earlier = passed_on(plan, row, steps[..steps.size - 1])
-  prove passed_on(plan, row, steps) == earlier + [from]
-  prove passed_on(plan, row, steps + more) == earlier + [from] + passed_on(plan, row, more)
-  splits_legs(earlier, from, passed_on(plan, row, more))
 }
 
 proof fn adds_leg(
@@ -173,7 +164,6 @@ proof fn adds_leg(
     == times_fixed(plan, row, steps, leg) + legs_of([from, to]).count_of(leg)
 
   goes_on(plan, row, steps, from, [:checkpoint(to)])
-  prove [from] + passed_on(plan, row, [:checkpoint(to)]) == [from, to]
   prove visits_among(steps + [:checkpoint(to)]) == visits_among(steps)
 }
 
@@ -195,14 +185,10 @@ proof fn stage_is_fixed(plan: Plan, a: [Pick], b: [Pick], steps: [Step], leg: Le
   claim times_fixed(plan, a, steps, leg) == times_fixed(plan, b, steps, leg)
   decreases steps.size
 
-  if steps.size < 2 {
-    prove passed_on(plan, a, steps) == passed_on(plan, b, steps) and visits_among(steps) == []
-    return
-  }
+  if steps.size < 2 { return }
 
   if steps[steps.size - 2] is :visit(visit) {
     (earlier, more) = (steps[..steps.size - 2], steps[steps.size - 2..])
-    prove steps == earlier + more
     stage_is_fixed(plan, a, b, earlier, leg)
     adds_visit(plan, a, earlier, visit, more, leg)
     adds_visit(plan, b, earlier, visit, more, leg)
@@ -210,7 +196,6 @@ proof fn stage_is_fixed(plan: Plan, a: [Pick], b: [Pick], steps: [Step], leg: Le
 
   if steps[steps.size - 2] is :checkpoint(from) and steps[steps.size - 1] is :checkpoint(to) {
     earlier = steps[..steps.size - 1]
-    prove steps == earlier + [:checkpoint(to)]
     stage_is_fixed(plan, a, b, earlier, leg)
     adds_leg(plan, a, earlier, from, to, leg)
     adds_leg(plan, b, earlier, from, to, leg)

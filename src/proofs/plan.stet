@@ -39,9 +39,7 @@ proof fn lists_one_more(visits: [Visit], visit: Visit, fork: Int) {
     == visits_to(visits, fork) + if visit.fork == fork { [visits.size] } else { [] }
 
   (longer, earlier) = (visits + [visit], range_list(0, visits.size))
-  prove range_list(0, longer.size) == earlier + [visits.size]
   filter_same(earlier, n => longer.get(n)?.fork == fork, n => visits.get(n)?.fork == fork)
-  filter_join(earlier, [visits.size], n => longer.get(n)?.fork == fork)
 }
 
 spec fn Plan.can_share(self, fork: Fork) -> Bool {
@@ -55,7 +53,5 @@ proof fn becomes_fair(plan: Plan) {
 
   prove every visit in 0..plan.visits.size {
     plan.ends_of(visit) == plan.fork_ends(plan.fork_of(visit))
-  } by {
-    prove plan.forks[plan.fork_of(visit)].visits.has(visit)
   }
 }

@@ -56,7 +56,6 @@ proof fn low_fields_match(packing: Packing, a: u64, b: u64, fields: Int) {
 
   if fields > 0 {
     low_fields_match(packing, a, b, fields - 1)
-    prove packing.field(a, fields - 1) == packing.field(b, fields - 1)
     one_more_field(a, b, (fields - 1) * packing.width, packing.width)
   }
 }
