@@ -8,7 +8,8 @@
   that leaves the overlap equal is kept too, because it can open the way to one that lowers it.
 - **Does every trial have to go through the hash table?** The spec says that each trial updates only
   the affected counts. Here, most rejected trials update none, because a screen works out their cost
-  from sums of the counts. Every swap that's kept still updates the table, and is checked against it.
+  from sums of the counts. Every swap that's kept still updates the table, and a few of the rejected
+  ones are tried there too.
 
 ## Rules that must always hold
 1. Every team runs exactly the same collection of legs, counting repeats.

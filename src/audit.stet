@@ -1,5 +1,6 @@
-// The plain versions of the fresh count and the check of the legs, with their proofs. The program
-// runs the faster ones in tally.stet, which the tests compare with these.
+// Says what a sequence's passes, its overlap and a course's legs are, for the claims about the
+// report. It also has plain versions of the fresh count and the check of the legs, which only the
+// tests run.
 import ./plan { Checkpoint }
 
 pub type Course = List<Checkpoint>

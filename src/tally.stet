@@ -1,6 +1,5 @@
-// Judges finished courses from scratch, one at a time. It has the answers of the plain versions in
-// audit.stet, and shares no table with the search, so that a mistake in one shows up as a
-// disagreement with the other.
+// Judges finished courses from scratch, one at a time. It shares no table with the search, so that
+// a mistake in one shows up as a disagreement with the other.
 part proofs/tally
 
 import ./audit { Course, Leg, Sharing, all_passes, passes, passes_before, rival_pairs }
