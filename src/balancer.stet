@@ -109,6 +109,10 @@ pub inline fn Balancer.try_changing(
   second: Int,
   edit scratch: Scratch,
 ) -> Bool {
+  // Getting ready may refill `by_runner` for this team, but a rejected swap changes nothing else.
+  claim result or identical(@passes.by_stage, old @passes.by_stage)
+  claim result or (@draw == old @draw and @total() == (old self).total())
+  claim if result { @draw.is_swap_of(old @draw, team, first, second) }
   claim @total() <= (old self).total()
 
   if @draw.row(team)[first] == @draw.row(team)[second] { return false }
