@@ -1,6 +1,15 @@
 # Notes
 
 ## Open questions
+- **What should happen if a course is shorter than `--length`?** Here, it has no sequences, and so no
+  overlap. The search then crowds rivals onto such courses, and can report 0 for a draw that's easier
+  to follow than a random one. The program could instead refuse that length, warn of it, or count a
+  short course as one sequence. REVIEWS.md has an example.
+- **Should rivals be kept off identical courses?** Here, only sequences count. Two rivals can get the
+  same whole course even if there are enough for everyone to have their own, and the report doesn't
+  point it out.
+- **Should the search go on once no single swap helps?** Here, it never keeps a swap that raises the
+  overlap, and never deals again. So the planner has to try several seeds to get the best draw.
 - **What is an overlap?** The spec doesn't define it. Here, it's one pair of rivals who run the same
   sequence of checkpoints, in the same direction, on the same stage. Every such sequence counts
   alike, since a plan has no distances or times. That includes those that no fork can change.
@@ -25,7 +34,6 @@
 - A leg has a direction, and can't go from a checkpoint to itself.
 - If a runner passes a sequence twice, each pass overlaps with each of a rival's. A runner never
   overlaps with themselves.
-- A course that's shorter than `--length` has no sequences, and so no overlap.
 - Shared sequences are listed by stage, with the largest overlap first. Ties are in the order that
   they first appear in the courses.
 - A stage starts and ends with a checkpoint. Forks can't be adjacent or nested, and a fork that no
