@@ -166,6 +166,41 @@ test "a missing file and a wrong option exit with 2" with scenarios {
   })
 }
 
+const uneven_plan = """
+  teams 20
+  checkpoints S F M 31 32 33 41 42 43
+  fork A: 31 | 32 33
+  fork B: 41 | 42 43
+  stage S A M B F
+  stage S A M B F
+  """
+
+const club_plan: [u8] = embed "../examples/club.txt"
+
+fn too_short(stage: Int, size: Int) -> CommandResult {
+  reason = "stage {stage} can be as short as {size} checkpoints"
+  CommandResult { exit_code: 2, stderr: "forks: {reason}, so --length can be at most {size}\n" }
+}
+
+test "a length above the shortest forked course is refused" with scenarios {
+  direct = "teams 4\ncheckpoints S F 31\nfork X: 31 | -\nstage S X F\nstage S X F"
+  butterflies = """
+    teams 3
+    checkpoints S F 31 32 33 34 35 36 37 38 40
+    fork L: 31 | 32 33 34
+    stage S F
+    stage S 35 36 40 L 40 L 40 F
+    stage S 40 L 40 L 40 F
+    stage S 40 L 40 L 40 F
+    """
+  with_tool(() => {
+    expect run_command("--length 7", input: uneven_plan) == too_short(1, 5)
+    expect run_command("--rounds 0", input: direct) == too_short(1, 2)
+    expect run_command("--length 8", input: butterflies) == too_short(3, 7)
+    expect run_command("--length {each(40, 65)}", input: club_plan) == too_short(1, 5)
+  })
+}
+
 test "a reader that goes away ends the tool with 141" with scenarios {
   with_tool(() => {
     process = start_command("plan")
