@@ -199,6 +199,15 @@ pub spec fn Draw.courses_on(self, plan: Plan, stage: Int) -> [List<Checkpoint>] 
   range_list(0, plan.teams).map(team => @course_of(plan, team, stage))
 }
 
+// Every course on a stage that has a fork has at least this many checkpoints.
+pub spec fn Draw.forked_courses_reach(self, plan: Plan, length: Int) -> Bool {
+  every stage, steps in plan.stages {
+    if steps.any(step => step is :visit(_)) {
+      every team in 0..plan.teams { @course_of(plan, team, stage).size >= length }
+    }
+  }
+}
+
 pub spec fn passed_on(plan: Plan, row: [Pick], steps: [Step]) -> [Checkpoint] {
   steps.flat_map(step => passed_at(plan, row, step))
 }

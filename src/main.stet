@@ -19,6 +19,9 @@ data Options {
 
 Options is cli.Cli { file as "PLAN" }
 
+// A course with no sequence would be free to share, so the search would crowd rivals onto it.
+claim before Report.new(relay, draw, packing) { draw.forked_courses_reach(relay, packing.length) }
+
 fn report_error(exit_code: u8, message: Str) -> u8 {
   io.report(exit_code, "forks: {system.unquoted_line(message)}")
 }
