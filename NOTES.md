@@ -1,10 +1,6 @@
 # Notes
 
 ## Open questions
-- **What should happen if a course is shorter than `--length`?** Here, it has no sequences, and so no
-  overlap. The search then crowds rivals onto such courses, and can report 0 for a draw that's easier
-  to follow than a random one. The program could instead refuse that length, warn of it, or count a
-  short course as one sequence. REVIEWS.md has an example.
 - **Should rivals be kept off identical courses?** Here, only sequences count. Two rivals can get the
   same whole course even if there are enough for everyone to have their own, and the report doesn't
   point it out.
@@ -29,6 +25,7 @@
 6. A plan whose forks can't be shared out fairly is refused, and no course is printed.
 7. The output depends only on the plan and the options. It's that of trying each swap in order,
    however many cores there are, and whether or not there's a screen.
+8. A length that's accepted gives every course on a forked stage at least one sequence.
 
 ## Other rules
 - A leg has a direction, and can't go from a checkpoint to itself.
@@ -42,4 +39,7 @@
   character. Checkpoints may be declared on several lines.
 - A sequence has to fit in 64 bits, so `--length` can be up to 8 with 256 checkpoints, and up to 4
   with 65,536. A longer one is refused, with the most that would fit.
+- A length above the shortest course of a stage that has a fork is refused too, even the default. That
+  course has the stage's own checkpoints, repeats included, and the shortest branch at every visit.
+  The message gives the lowest limit. In a tie it names a stage and not the 64 bits, and the first stage.
 - Counts have 32 bits, so a relay in which checkpoints are passed 2^32 times or more is refused.

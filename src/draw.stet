@@ -27,6 +27,12 @@ spec fn has_shares(plan: Plan, row: [Pick], forks: Int) -> Bool {
   }
 }
 
+pub spec fn takes_real_branches(plan: Plan, row: [Pick]) -> Bool {
+  every visit, place in plan.visits {
+    plan.forks.get(place.fork) is some(fork) and (row.get(visit) else 0) < fork.branches.size
+  }
+}
+
 spec fn share(fork: Fork, pick: Pick) -> Int {
   if pick < fork.branches.size { fork.visits.size / fork.branches.size } else { 0 }
 }
@@ -283,6 +289,18 @@ pub proof fn fair_draw_has_equal_legs(plan: Plan, draw: Draw) {
     is_permutation(draw.legs_of(plan, team), draw.legs_of(plan, 0))
   } by {
     equal_shares_give_equal_legs(plan, draw.picks_of(team), draw.picks_of(0))
+  }
+}
+
+pub proof fn fair_draw_takes_real_branches(plan: Plan, draw: Draw, team: Int) {
+  require plan.lists_visits(), draw.is_fair(plan), 0 <= team < plan.teams
+  claim takes_real_branches(plan, draw.picks_of(team))
+
+  row = draw.picks_of(team)
+  prove every visit in 0..plan.visits.size {
+    choices(plan, row).count_of(choice_at(plan, row, visit)) > 0
+  } by {
+    prove choices(plan, row)[visit] == choice_at(plan, row, visit)
   }
 }
 

@@ -1,13 +1,14 @@
 import cli
 import io
 import system
+import ./length { ShortStage }
 import ./plan { PlanError }
 import ./report { Report }
 import ./search
-import ./sequences { Packing, TooLong }
+import ./sequences { TooLong }
 
-// A sequence is packed into 64 bits. A plan with more checkpoints allows fewer in a sequence.
-type Length = Int where 2 <= it <= 64
+// The upper limit depends on the plan.
+type Length = Size where it >= 2
 
 // Assigns the forks of an orienteering relay, so that it's hard to follow a rival.
 data Options {
@@ -37,11 +38,19 @@ fn main() -> u8 {
     return report_error(1, if line is some(number) { "line {number}: {message}" } else { message })
   }
 
-  packing = Packing.new(relay.names.size, options.length) catch TooLong { longest } {
-    return report_error(2, "with {relay.names.size} checkpoints, --length can be at most {longest}")
+  packing = length.packing_for(relay, options.length) catch e {
+    (reason, longest) = match e {
+      TooLong(limit) => ("with {relay.names.size} checkpoints,", limit.longest)
+      ShortStage(short) => {
+        ("stage {short.stage + 1} can be as short as {short.size} checkpoints, so", short.size)
+      }
+    }
+
+    return report_error(2, "{reason} --length can be at most {longest}")
   }
 
   outcome = search.run(relay, packing, options.rounds, options.seed)
+  proof length.fair_draw_reaches(relay, outcome.draw, packing.length)
   results = Report.new(relay, outcome.draw, packing)
   if not outcome.agrees_with(results) { panic("the table disagrees with a fresh count") }
   io.with_stdout(add => results.write(add)) catch e {

@@ -46,7 +46,7 @@ fn sequences_of(course: [Text], length: Int) -> List<Text> {
 test "the reported overlaps equal a fresh count from the printed courses" (seed: u32)
     with scenarios {
   sample = samples.sample(seed)
-  length = 2 + Int(seed) % 4
+  length = sample.allowed(2 + Int(seed) % 4)
   with_tool(() => {
     output = run_command("--seed {seed} --length {length}", input: sample.text).stdout
     var expected = List<Text>(), total = 0
@@ -75,9 +75,9 @@ test "the reported overlaps equal a fresh count from the printed courses" (seed:
 }
 
 test "the output is that of the plain version" (seed: u32) with scenarios {
-  text = samples.sample(seed).text
-  relay = plan.parse(text)
-  (length, rounds) = (2 + Int(seed) % 5, Int(seed) % 4)
+  sample = samples.sample(seed)
+  (text, relay) = (sample.text, plan.parse(sample.text))
+  (length, rounds) = (sample.allowed(2 + Int(seed) % 5), Int(seed) % 4)
   expected = plain.report(relay, plain.search(relay, length, rounds, seed), length)
   with_tool(() => {
     result = run_command("--seed {seed} --length {length} --rounds {rounds}", input: text)
@@ -159,10 +159,7 @@ test "a missing file and a wrong option exit with 2" with scenarios {
     expect run_command("x")
       == CommandResult { exit_code: 2, stderr: "forks: \"x\": no such file or folder\n" }
     expect run_command(each("plan --seed x", "plan --length 1", "plan --rounds -1")).exit_code == 2
-    expect run_command("plan --length 22") == CommandResult {
-      exit_code: 2,
-      stderr: "forks: with 5 checkpoints, --length can be at most 21\n",
-    }
+    expect run_command("plan --length 22") == too_short(1, 3)
   })
 }
 
@@ -198,6 +195,38 @@ test "a length above the shortest forked course is refused" with scenarios {
     expect run_command("--rounds 0", input: direct) == too_short(1, 2)
     expect run_command("--length 8", input: butterflies) == too_short(3, 7)
     expect run_command("--length {each(40, 65)}", input: club_plan) == too_short(1, 5)
+  })
+}
+
+// A word has room for 21 of a sample's checkpoints.
+const too_long = CommandResult {
+  exit_code: 2,
+  stderr: "forks: with 7 checkpoints, --length can be at most 21\n",
+}
+
+test "the longest length that's accepted is the lower of the two limits" (seed: u32)
+    with scenarios {
+  sample = samples.sample(seed)
+  longest = sample.allowed(21)
+  refusal = if sample.shortest.find(longest) is some(stage) {
+    too_short(stage + 1, longest)
+  } else {
+    too_long
+  }
+
+  with_tool(() => {
+    expect run_command("--rounds 0 --length {longest}", input: sample.text).exit_code == 0
+    expect run_command("--length {each(longest + 1, 1000)}", input: sample.text) == refusal
+  })
+}
+
+test "the word's limit is named only if it's below the course's" with scenarios {
+  heading = "teams 2\ncheckpoints S F G M N a b\nfork X: a | b\n"
+  route = "stage S X " + "M N ".repeat(9)
+  with_tool(() => {
+    option = "--length {each(22, 23, 99)}"
+    expect run_command(option, input: heading + "{route} F\n".repeat(2)) == too_short(1, 21)
+    expect run_command(option, input: heading + "{route} G F\n".repeat(2)) == too_long
   })
 }
 

@@ -1,8 +1,20 @@
 // Random plans for the tests.
 import random
 
-// A plan's text, and the legs that it asks of every team, sorted.
-pub data Sample { text: Text, teams: Int, stages: Int, legs: List<Text> }
+pub data Sample {
+  text: Text,
+  teams: Int,
+  stages: Int,
+  // The legs that it asks of every team, sorted.
+  legs: List<Text>,
+  // For each stage that has a fork, its size if every visit takes the shortest branch.
+  shortest: List<Int?>,
+}
+
+// Returns this length, or else the longest that the plan's courses allow.
+pub fn Sample.allowed(self, length: Int) -> Int {
+  min(length, @shortest.filter_map(size => size).min() else length)
+}
 
 const names: List<Text> = ["a", "b", "c", "d", "e"]
 
@@ -13,11 +25,13 @@ pub fn sample(seed: Int) -> Sample {
   teams = rng.between(1, 5)
   var text = "teams {teams}\ncheckpoints S F {names.join(" ")}\n"
   var stages = List.filled(rng.between(1, 3), List<Text>.filled(1, "S"))
+  var fewest = Map<Text, Int>()
   for fork in 0..rng.between(0, 3) {
     (from, to) = (names[rng.below(names.size)], names[rng.below(names.size)])
     branches = List.filled_by(rng.between(2, 3), _ => random_branch(edit rng, from, to))
     spelled = branches.map(branch => if branch.is_empty() { "-" } else { branch.join(" ") })
     text.add("fork X{fork}: {spelled.join(" | ")}\n")
+    fewest["X{fork}"] = branches.map(branch => branch.size).sorted()[0]
     for branch in branches.repeat(rng.between(1, 2)) {
       edit steps = stages[rng.below(stages.size)]
       go_to(edit steps, from, edit legs)
@@ -31,7 +45,13 @@ pub fn sample(seed: Int) -> Sample {
     text.add("stage {steps.join(" ")}\n")
   }
 
-  Sample { text, teams, stages: stages.size, legs: legs.sorted() }
+  var shortest = List<Int?>()
+  for steps in stages {
+    size = steps.sum(name => fewest.get(name) else 1)
+    shortest.push(if steps.any(name => fewest.has(name)) { size } else { none })
+  }
+
+  Sample { text, teams, stages: stages.size, legs: legs.sorted(), shortest }
 }
 
 pub fn legs_of(course: [Text]) -> List<Text> {
