@@ -18,7 +18,8 @@
 
 ## Rules that must always hold
 1. Every team runs exactly the same collection of legs, counting repeats.
-2. The reported overlap equals a fresh count from the printed courses.
+2. The reported overlap, and the pairs on identical courses, equal a fresh count from the printed
+   courses.
 3. A swap that is tried and rejected leaves every count as it was.
 4. Balancing never makes the overlap worse.
 5. A count that falls to zero leaves nothing behind in the table, and hides no other count.

@@ -86,6 +86,13 @@ pub spec fn rival_pairs(courses: [Course], sequence: [Checkpoint]) -> Int {
   rival_pairs(earlier, sequence) + all_passes(earlier, sequence) * passes(last, sequence)
 }
 
+// The pairs of rivals whose courses have the same checkpoints in the same order.
+pub spec fn identical_pairs(courses: [Course]) -> Int {
+  last = courses.last() else return 0
+  earlier = courses[..courses.size - 1]
+  identical_pairs(earlier) + earlier.count_of(last)
+}
+
 pub spec fn all_passes(courses: [Course], sequence: [Checkpoint]) -> Int {
   courses.sum(course => passes(course, sequence))
 }

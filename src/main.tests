@@ -70,7 +70,24 @@ test "the reported overlaps equal a fresh count from the printed courses" (seed:
 
     listed = output.lines().filter(line => line.starts_with("stage ")).map(line => "{line}")
     expect listed.sorted() == expected.sorted()
-    expect output.ends_with("\nTotal overlap: {total}\n")
+    expect output.lines().last_items(2)[0] == "Total overlap: {total}"
+  })
+}
+
+test "the reported identical pairs equal a fresh count from the printed courses" (seed: u32)
+    with scenarios {
+  sample = samples.sample(seed)
+  with_tool(() => {
+    output = run_command("--seed {seed} --rounds {each(0, 3)}", input: sample.text).stdout
+    var expected = "\nPairs on identical courses, by stage:"
+    for stage in 1..=sample.stages {
+      runners = List.filled_by(sample.teams, team => printed_course(output, team + 1, stage))
+      var pairs = 0
+      for team, course in runners { pairs += runners[..team].count(rival => rival == course) }
+      expected.add(" {pairs}")
+    }
+
+    expect output.ends_with("{expected}\n")
   })
 }
 
@@ -86,8 +103,9 @@ test "the output is that of the plain version" (seed: u32) with scenarios {
 }
 
 fn total_overlap(arguments: Str, input: Str) -> Int {
-  (_, total) = run_command(arguments, input: input).stdout.trim().cut_last(' ')
-  total?.to_int() else panic("the last word is the total")
+  output = run_command(arguments, input: input).stdout
+  total = output.lines().last_items(2)[0].strip_prefix("Total overlap: ")
+  total?.to_int() else panic("the total is on the last line but one")
 }
 
 test "more rounds never make the overlap worse" (seed: u32) with scenarios {
@@ -131,6 +149,7 @@ test "a small relay, from a file or from standard input" with scenarios {
     Shared sequences of 3 checkpoints
 
     Total overlap: 0
+    Pairs on identical courses, by stage: 0 0
 
     """
   with_tool(() => {
@@ -173,6 +192,47 @@ const uneven_plan = """
   """
 
 const club_plan: [u8] = embed "../examples/club.txt"
+
+const far_forks_plan: [u8] = embed "../examples/far-forks.txt"
+const golden = embed "golden/"
+
+fn golden_result(name: Str) -> CommandResult {
+  (_, output) = golden.first_where(file => file.0 == name) else panic("there's no such file")
+  CommandResult { stdout: output.utf8_lossy() }
+}
+
+test "with no rounds, it prints the deal and counts its identical courses" with scenarios {
+  equal_branches = """
+    teams 4
+    checkpoints S F M 31 41 42
+    fork A: 31 | 31
+    fork B: 41 | 42
+    stage S A M B F
+    stage S A M B F
+    stage S F
+    """
+  with_tool(() => {
+    expect run_command("--length 5 --rounds 0", input: uneven_plan) == golden_result("uneven.txt")
+    expect run_command("--rounds 0", input: equal_branches) == golden_result("equal-branches.txt")
+    expect run_command("--rounds 0", input: club_plan) == golden_result("club.txt")
+    expect run_command("--rounds 0", input: far_forks_plan) == golden_result("far-forks.txt")
+  })
+}
+
+// A.1 B.2 and A.2 B.1 are both S M N M F.
+test "courses are identical even if different forks supply their checkpoints" with scenarios {
+  text = "teams 9\ncheckpoints S F M N\nfork A: M N | -\nfork B: N M | -\n"
+    + "stage S A M B F\n".repeat(2)
+  with_tool(() => {
+    output = run_command("--rounds 0", input: text).stdout
+    expect output.contains("stage 1 [A.1 B.2]: S M N M F")
+    expect output.contains("stage 1 [A.2 B.1]: S M N M F")
+    sizes = List.filled_by(9, team => printed_course(output, team + 1, 1).size)
+    runners = [3, 5, 7].map(size => sizes.count(other => other == size))
+    pairs = runners.sum(count => count * (count - 1) / 2)
+    expect output.ends_with("by stage: {pairs} {pairs}\n")
+  })
+}
 
 fn too_short(stage: Int, size: Int) -> CommandResult {
   reason = "stage {stage} can be as short as {size} checkpoints"

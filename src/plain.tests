@@ -19,6 +19,16 @@ pub fn overlap(relay: Plan, dealt: Draw, length: Size) -> Int {
   total
 }
 
+// It has a number for each stage.
+pub fn identical_pairs(relay: Plan, dealt: Draw) -> List<Int> {
+  List.filled_by(relay.stages.size, stage => {
+    runners = courses(relay, dealt, stage)
+    var pairs = 0
+    for team, course in runners { pairs += runners[..team].count(rival => rival == course) }
+    pairs
+  })
+}
+
 pub fn search(relay: Plan, length: Size, rounds: Size, seed: Int) -> Draw {
   var rng = random.new(seed)
   var dealt = Draw.deal(relay, edit rng)
@@ -62,7 +72,9 @@ pub fn report(relay: Plan, dealt: Draw, length: Size) -> Text {
     }
   }
 
-  text + "\nTotal overlap: {overlap(relay, dealt, length)}\n"
+  text.add("\nTotal overlap: {overlap(relay, dealt, length)}\n")
+  by_stage = identical_pairs(relay, dealt).map(pairs => "{pairs}").join(" ")
+  text + "Pairs on identical courses, by stage: {by_stage}\n"
 }
 
 fn variant(relay: Plan, dealt: Draw, team: Int, stage: Int) -> Text {

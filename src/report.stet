@@ -1,10 +1,10 @@
 // What the command prints. Teams, stages and branches are numbered from 1.
 import parallel
-import ./audit { Leg, Sharing }
+import ./audit { Leg, Sharing, identical_pairs }
 import ./draw { Draw, passed_on }
 import ./plan { Checkpoint, Plan }
 import ./sequences { Packing }
-import ./tally { LegCount, Tally, is_count_of }
+import ./tally { CourseCount, LegCount, Tally, is_count_of }
 
 // The work is shared among the cores in jobs of about this many checkpoints.
 const job_size = 1 << 13
@@ -21,11 +21,17 @@ pub type Report {
   draw: read Draw,
   packing: Packing,
   pub readonly stages: List<Counted>,
+  // For each stage, the pairs of rivals on identical courses.
+  pub readonly identical: List<Int>,
 }
   claim @draw.has_equal_legs(@plan)
   claim @stages.size == @plan.stages.size
   claim every stage, counted in @stages {
     is_count_of(counted, @draw.courses_on(@plan, stage), @packing) and is_in_order(counted)
+  }
+  claim @identical.size == @plan.stages.size
+  claim every stage, pairs in @identical {
+    pairs == identical_pairs(@draw.courses_on(@plan, stage))
   }
 
 spec fn is_in_order(counted: [(u64, Sharing)]) -> Bool {
@@ -45,7 +51,12 @@ pub fn Report.new(plan: Plan, draw: Draw, packing: Packing) -> Report {
     for n, edit counted in chunk { counted = count_stage(plan, draw, packing, first + n) }
   })
 
-  Report { plan, draw, packing, stages }
+  var identical = List.filled(plan.stages.size, 0)
+  identical.parallel_chunks(stages_per_job, (first, edit chunk) => {
+    for n, edit pairs in chunk { pairs = count_identical(plan, draw, first + n) }
+  })
+
+  Report { plan, draw, packing, stages, identical }
 }
 
 fn teams_per_job(plan: Plan) -> Size { job_size.ceil_div(plan.stages.size * plan.longest_course()) }
@@ -98,6 +109,20 @@ fn count_stage(plan: Plan, draw: Draw, packing: Packing, stage: Int) -> Counted 
   largest_first(counts.sequences())
 }
 
+fn count_identical(plan: Plan, draw: Draw, stage: Int) -> Int {
+  claim result == identical_pairs(draw.courses_on(plan, stage))
+
+  var counts = CourseCount.new(), course = List<Checkpoint>()
+  for team in 0..plan.teams {
+    invariant counts.courses == draw.courses_on(plan, stage)[..team]
+
+    draw.find_course(plan, team, stage, edit course)
+    counts.add(course)
+  }
+
+  counts.pairs
+}
+
 fn largest_first(take counted: Counted) -> Counted {
   proved require every entry in counted { entry.1.overlap >= 0 }
   claim is_permutation(result, old counted) and is_in_order(result)
@@ -126,6 +151,8 @@ pub fn Report.write<E>(self, add: fn([u8]) fails E) {
   }
 
   add("\nTotal overlap: {@overlap()}\n")
+  by_stage = @identical.map(pairs => "{pairs}").join(" ")
+  add("Pairs on identical courses, by stage: {by_stage}\n")
 }
 
 fn overlapping(counted: [(u64, Sharing)]) -> [(u64, Sharing)] {

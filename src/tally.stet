@@ -2,7 +2,9 @@
 // a mistake in one shows up as a disagreement with the other.
 part proofs/tally
 
-import ./audit { Course, Leg, Sharing, all_passes, passes, passes_before, rival_pairs }
+import ./audit {
+  Course, Leg, Sharing, all_passes, identical_pairs, passes, passes_before, rival_pairs,
+}
 import ./plan { Checkpoint }
 import ./sequences { Packing }
 
@@ -102,6 +104,30 @@ pub fn Tally.sequences(self) -> List<(u64, Sharing)> {
   }
 
   listed
+}
+
+// Counts the pairs of rivals on identical courses, on one stage.
+pub type CourseCount {
+  pub readonly courses: ProofOnly<List<Course>> = proof_only([]),
+  runners: Map<Course, Int> = Map(),
+  pub readonly pairs: Int = 0,
+}
+  claim every course: Course { (@runners.get(course) else 0) == @courses.count_of(course) }
+  claim @pairs == identical_pairs(@courses)
+
+pub fn CourseCount.new() -> CourseCount {
+  claim result.courses.is_empty()
+
+  CourseCount {}
+}
+
+pub fn CourseCount.add(edit self, course: [Checkpoint]) {
+  claim @courses == old @courses + [course]
+
+  edit rivals = @runners.get_or_insert(course, 0)
+  @pairs += rivals
+  rivals += 1
+  @courses = proof_only(@courses + [course])
 }
 
 type Times { wanted: Int = 0, run: Int = 0 }

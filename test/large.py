@@ -32,10 +32,13 @@ def checked_overlap(*options):
 
     legs = [Counter() for _ in range(TEAMS)]
     passes, overlaps = Counter(), Counter()
+    runners, identical = Counter(), [0] * STAGES
     for words in courses:
         team, stage = int(words[1]), int(words[3])
         course = " ".join(words).split(": ")[1].split()
         legs[team - 1].update(zip(course, course[1:]))
+        identical[stage - 1] += runners[stage, tuple(course)]
+        runners[stage, tuple(course)] += 1
         starts = range(len(course) - LENGTH + 1)
         keys = [f"stage {stage}: {' '.join(course[at:at + LENGTH])}" for at in starts]
         for key in keys:
@@ -46,7 +49,8 @@ def checked_overlap(*options):
     expected = [f"{key}: run {passes[key]} times, overlap {n}" for key, n in overlaps.items() if n]
     assert sorted(line for line in lines if line.startswith("stage ")) == sorted(expected)
     total = sum(overlaps.values())
-    assert lines[-1] == f"Total overlap: {total}"
+    assert lines[-2] == f"Total overlap: {total}"
+    assert lines[-1] == "Pairs on identical courses, by stage: " + " ".join(map(str, identical))
     return total
 
 

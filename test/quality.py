@@ -36,7 +36,7 @@ def lower_bound(teams, stages, owners, length):
 
 def overlap(plan, *options):
     output = subprocess.check_output([os.environ["PROGRAM"], *map(str, options)], input=plan, text=True)
-    return int(output.split()[-1])
+    return int(output.splitlines()[-2].split()[-1])
 
 
 # Teams, stages, forks, branch size, gap and --length. The last number is the percentage of the

@@ -5,7 +5,8 @@ example="$(dirname "$0")/../examples/club.txt"
 
 "$PROGRAM" "$example" > out
 test "$(grep -c '^team ' out)" = 18
-test "$(tail -n 1 out)" = 'Total overlap: 45'
+test "$(tail -n 2 out)" = 'Total overlap: 45
+Pairs on identical courses, by stage: 0 0 0'
 
 # The same seed gives the same draw, and another gives another.
 "$PROGRAM" < "$example" | cmp - out
