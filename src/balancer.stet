@@ -8,7 +8,8 @@ import ./sequences { Found, Packing, Paths, Surroundings }
 // The passes of each sequence. Any two on one stage are an overlap, unless one runner made both.
 type Passes {
   by_stage: Counts,
-  // These are the passes of just one team, and of just the sequences that a runner might repeat.
+  // These are the passes of just one or two teams, and of just the sequences that a runner might
+  // repeat. Each runner has a group.
   by_runner: Counts,
   // The pairs of passes that one runner made both of, in all the other teams.
   other_repeats: Int = 0,
@@ -36,7 +37,7 @@ pub type Balancer {
   pub readonly dealt: ProofOnly<Draw>,
   pub readonly draw: Draw,
   passes: Passes,
-  // The team whose passes are in `by_runner`.
+  // The team whose passes are first in `by_runner`.
   watched: Int? = none,
 }
   // No trial is ever left half done.
@@ -49,8 +50,8 @@ pub type Balancer {
 pub fn Balancer.new(plan: Plan, packing: Packing, take draw: Draw, owns: [Bool]) -> Balancer {
   claim result.plan == plan and result.dealt == old draw
 
-  // A swap adds at most two courses' worth of sequences.
-  room = 2 * plan.longest_course()
+  // A swap adds at most two courses' worth of sequences, and a trade is two swaps.
+  room = 4 * plan.longest_course()
 
   // Spare slots make collisions rare, which is worth some kilobytes if there are many teams.
   spare = min(plan.teams, 2048)
@@ -124,28 +125,35 @@ pub inline fn Balancer.try_changing(
 inline fn Balancer.prepare(edit self, team: Int, fork: Int) {
   claim @total() == (old self).total()
 
-  if not @is_prepared(team, fork) { @watch(team) }
+  if not @is_prepared(team, fork) { @watch([team]) }
 }
 
 inline fn Balancer.is_prepared(self, team: Int, fork: Int) -> Bool {
   not @repeats.at_fork[fork] or @watched == team
 }
 
-fn Balancer.watch(edit self, team: Int) {
+fn Balancer.watch(edit self, teams: [Int]) {
   claim @total() == (old self).total()
 
   all_repeats = @passes.other_repeats + @passes.by_runner.pairs
   @passes.by_runner.clear()
   var course = List<Checkpoint>(), sequences = List<u64>(), repeatable = List<u64>()
-  for stage in 0..@plan.stages.size {
-    @draw.find_course(@plan, team, stage, edit course)
-    @packing.find_in_course(course, edit sequences)
-    @repeats.find_among(sequences, edit repeatable)
-    @passes.by_runner.exchange_and_keep(u32(stage), [], repeatable)
+  for seat, team in teams {
+    for stage in 0..@plan.stages.size {
+      @draw.find_course(@plan, team, stage, edit course)
+      @packing.find_in_course(course, edit sequences)
+      @repeats.find_among(sequences, edit repeatable)
+      @passes.by_runner.exchange_and_keep(runner_group(@plan, seat, stage), [], repeatable)
+    }
   }
 
   @passes.other_repeats = all_repeats - @passes.by_runner.pairs
-  @watched = team
+  @watched = teams.first()
+}
+
+// A team's seat is its position among those that are watched.
+inline fn runner_group(plan: Plan, seat: Int, stage: Int) -> u32 {
+  u32(seat * plan.stages.size + stage)
 }
 
 // Exchanges a team's branches at two visits to one fork. If that raises the overlap, it puts
@@ -207,6 +215,42 @@ pub fn Balancer.make_swap(edit self, team: Int, first: Int, second: Int, edit sc
   if @overlap() > overlap_before { panic("the table disagrees with the screen") }
 }
 
+// Makes two teams' swaps at the same two visits, if together they leave the overlap just as it is.
+// Otherwise it puts everything back and returns false.
+pub fn Balancer.try_trade(
+  edit self,
+  team: Int,
+  rival: Int,
+  first: Int,
+  second: Int,
+  edit scratch: Scratch,
+) -> Bool {
+  require team != rival, @plan.visits[first].fork == @plan.visits[second].fork
+  claim result or (identical(@passes.by_stage, old @passes.by_stage) and @draw == old @draw)
+  claim @total() == (old self).total()
+
+  if @repeats.at_fork[@plan.visits[first].fork] { @watch([team, rival]) }
+  overlap_before = @overlap()
+  (own_first, own_second) = swap_picks(edit @draw, @paths, team, first, second)
+  proof swap_rearranges(@plan, @dealt, old @draw, @draw, team, first, second)
+  spec halfway = @draw
+  (at_first, at_second) = swap_picks(edit @draw, @paths, rival, first, second)
+  proof swap_rearranges(@plan, @dealt, halfway, @draw, rival, first, second)
+  @passes.count_change(@plan, @paths, @repeats, own_first, :undoable, edit scratch)
+  @passes.count_change(@plan, @paths, @repeats, own_second, :undoable, edit scratch)
+  @passes.count_change(@plan, @paths, @repeats, at_first, :undoable, edit scratch, seat: 1)
+  @passes.count_change(@plan, @paths, @repeats, at_second, :undoable, edit scratch, seat: 1)
+  if @passes.overlap() == overlap_before {
+    @passes.keep()
+    return true
+  }
+
+  @passes.roll_back()
+  @draw.swap(rival, first, second)
+  @draw.swap(team, first, second)
+  false
+}
+
 // Room for the sequences that a trial affects.
 pub type Scratch {
   removed: Found,
@@ -258,6 +302,7 @@ inline fn Passes.count_change(
   change: Change,
   mode: Mode,
   edit scratch: Scratch,
+  seat: Int = 0,
 ) {
   claim if mode is :undoable { @rolls_back_like(old self) }
 
@@ -275,14 +320,15 @@ inline fn Passes.count_change(
   if repeats.at_fork[fork] {
     repeats.find_among(removed, edit scratch.own_removed)
     repeats.find_among(added, edit scratch.own_added)
-    exchange(edit @by_runner, mode, u32(stage), scratch.own_removed, scratch.own_added)
+    runner = runner_group(plan, seat, stage)
+    exchange(edit @by_runner, mode, runner, scratch.own_removed, scratch.own_added)
   }
 }
 
-inline fn exchange(edit counts: Counts, mode: Mode, stage: u32, removed: [u64], added: [u64]) {
+inline fn exchange(edit counts: Counts, mode: Mode, group: u32, removed: [u64], added: [u64]) {
   match mode {
-    :undoable => counts.exchange(stage, removed, added)
-    :kept => counts.exchange_and_keep(stage, removed, added)
+    :undoable => counts.exchange(group, removed, added)
+    :kept => counts.exchange_and_keep(group, removed, added)
   }
 }
 

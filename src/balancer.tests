@@ -34,7 +34,7 @@ test "a swap is kept unless it raises the overlap, and a rejected one changes no
     if not kept { expect balancer.passes == counts_before }
 
     var fresh = Balancer.new(relay, packing, balancer.draw, owns)
-    if balancer.watched is some(watched) { fresh.watch(watched) }
+    if balancer.watched is some(watched) { fresh.watch([watched]) }
     expect balancer.all_counts() == fresh.all_counts()
     expect balancer.overlap() == plain.overlap(relay, balancer.draw, length)
   }
@@ -56,5 +56,34 @@ test "making a swap that doesn't raise the overlap leaves the counts that trying
     made.make_swap(team, visits[0], visits[1], edit scratch)
     expect made.draw == tried.draw and made.overlap() == tried.overlap()
     expect made.passes.by_stage.to_map() == tried.passes.by_stage.to_map()
+  }
+}
+
+// Single swaps come between the trades, since they watch other teams.
+test "a trade is kept just if it leaves the overlap equal, and a rejected one changes nothing" (
+  seed: u32,
+) {
+  relay = plan.parse(each(samples.sample(seed).text, samples.spread_out(seed)))
+  if relay.forks.is_empty() or relay.teams < 2 { return }
+  length = 2 + Int(seed) % 5
+  packing = Packing.new(relay.names.size, length)
+  var rng = random.new(seed), scratch = Scratch.new(relay)
+  owns = List.filled(relay.names.size, true)
+  var balancer = Balancer.new(relay, packing, Draw.deal(relay, edit rng), owns)
+  for _ in 0..20 {
+    teams = rng.sample(List.filled_by(relay.teams, team => team), 2)
+    visits = rng.sample(relay.forks[rng.below(relay.forks.size)].visits, 2)
+    _ = balancer.try_changing(teams[rng.below(2)], visits[0], visits[1], edit scratch)
+    before = copy balancer.draw
+    var traded = copy before
+    for team in teams { traded.swap(team, visits[0], visits[1]) }
+
+    kept = balancer.try_trade(teams[0], teams[1], visits[0], visits[1], edit scratch)
+    expect kept == (plain.overlap(relay, traded, length) == plain.overlap(relay, before, length))
+    expect balancer.draw == if kept { traded } else { before }
+    expect balancer.overlap() == plain.overlap(relay, balancer.draw, length)
+
+    fresh = Balancer.new(relay, packing, balancer.draw, owns)
+    expect balancer.passes.by_stage.to_map() == fresh.passes.by_stage.to_map()
   }
 }
