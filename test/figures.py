@@ -1,0 +1,35 @@
+#!/usr/bin/env python3
+"""Checks the figures that README.md gives for the default options, seed by seed."""
+import os
+import subprocess
+import sys
+from concurrent.futures import ThreadPoolExecutor
+from pathlib import Path
+
+sys.dont_write_bytecode = True
+from plans import relay
+
+EXAMPLES = Path(__file__).parent.parent / "examples"
+
+
+def results(plan, seeds):
+    """Returns the total overlap and the pairs on identical courses, for each seed from 1."""
+    def result(seed):
+        command = [os.environ["PROGRAM"], "--seed", str(seed)]
+        *_, total, identical = subprocess.check_output(command, input=plan, text=True).splitlines()
+        return int(total.split(": ")[1]), sum(map(int, identical.split(": ")[1].split()))
+
+    with ThreadPoolExecutor(4) as pool:
+        return list(pool.map(result, range(1, seeds + 1)))
+
+
+# No draw has less overlap than these, in which each fork is shared out evenly.
+far_forks = (EXAMPLES / "far-forks.txt").read_text()
+found = results(far_forks.replace("teams 27", "teams 20"), 20)
+assert found == [(1938, 0)] * 20, found
+
+found = results(far_forks, 20)
+assert all(overlap == 3645 and pairs <= 4 for overlap, pairs in found), found
+
+found = results(relay(1, 400, 4, 5), 20)
+assert all(pairs == 0 for _, pairs in found), found
