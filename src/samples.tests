@@ -127,6 +127,22 @@ pub fn full_size(seed: Int) -> Text {
     + "stage {route.join(" ")} F\n".repeat(stages)
 }
 
+// A plan whose forks are too far apart for a sequence of 3 to reach from one to the next. So the
+// overlap doesn't depend on how they're combined. There are at least two courses for each team.
+pub fn roomy(seed: Int) -> Text {
+  var rng = random.new(seed), forks = "", count = 0, route = "S"
+  (stages, fork_count) = (rng.between(2, 4), rng.between(3, 5))
+  for fork in 0..fork_count {
+    branches = List.filled_by(stages, _ => new_names(edit count, rng.between(1, 2)).join(" "))
+    forks.add("fork X{fork}: {branches.join(" | ")}\n")
+    route.add(" X{fork} {new_names(edit count, 2).join(" ")}")
+  }
+
+  teams = rng.between(2, min(stages.pow(fork_count) / 2, 40))
+  declared = List.filled_by(count, n => "{n}").join(" ")
+  "teams {teams}\ncheckpoints S {declared}\n{forks}" + "stage {route}\n".repeat(stages)
+}
+
 fn new_names(edit count: Int, size: Int) -> List<Text> {
   count += size
   List.filled_by(size, n => "{count - size + n}")

@@ -155,3 +155,10 @@ test "on small relays, it leaves no swap that helps, and one of ten seeds finds 
 
   expect relays >= 150 and 100 * at_first_try >= 95 * relays
 }
+
+test "no rivals get identical courses if there's room to part them for free" (seed: u32) {
+  set_time_limit(120s)
+  relay = plan.parse(samples.roomy(seed))
+  outcome = run(relay, Packing.new(relay.names.size, 3), 20, seed)
+  expect plain.identical_pairs(relay, outcome.draw) == List.filled(relay.stages.size, 0)
+}
