@@ -1,9 +1,6 @@
 # Notes
 
 ## Open questions
-- **Should rivals be kept off identical courses?** Here, only sequences count. Two rivals can get the
-  same whole course even if there are enough for everyone to have their own, and the report doesn't
-  point it out.
 - **Should the search go on once no single swap helps?** Here, it never keeps a swap that raises the
   overlap, and never deals again. So the planner has to try several seeds to get the best draw.
 - **What is an overlap?** The spec doesn't define it. Here, it's one pair of rivals who run the same
@@ -27,11 +24,15 @@
 7. The output depends only on the plan and the options. It's that of trying each swap in order,
    however many cores there are, and whether or not there's a screen.
 8. A length that's accepted gives every course on a forked stage at least one sequence.
+9. Parting rivals never raises the overlap, and every team still runs the same legs.
 
 ## Other rules
 - A leg has a direction, and can't go from a checkpoint to itself.
 - If a runner passes a sequence twice, each pass overlaps with each of a rival's. A runner never
   overlaps with themselves.
+- Overlap comes first. Between draws with equal overlap, the one with fewer pairs on identical courses,
+  over all stages, is preferred.
+- More rounds never give a higher overlap. They may give more identical pairs.
 - Shared sequences are listed by stage, with the largest overlap first. Ties are in the order that
   they first appear in the courses.
 - A stage starts and ends with a checkpoint. Forks can't be adjacent or nested, and a fork that no

@@ -31,7 +31,7 @@ fn Passes.roll_back(edit self) {
 
 pub type Balancer {
   pub readonly plan: Plan,
-  packing: Packing,
+  pub readonly packing: Packing,
   paths: Paths,
   repeats: Repeats,
   pub readonly dealt: ProofOnly<Draw>,
@@ -101,6 +101,9 @@ pub spec fn Balancer.total(self) -> Int {
 
 // Returns the table, which has the passes of each sequence on each stage.
 pub fn Balancer.into_table(take self) -> Counts { take @passes.by_stage }
+
+// Whether these tables add up to its own.
+pub fn Balancer.has_counts_of(self, tables: [Counts]) -> Bool { @passes.by_stage.is_sum_of(tables) }
 
 // Tries a swap unless it would change nothing, and returns whether it changed the draw.
 pub inline fn Balancer.try_changing(
@@ -199,8 +202,8 @@ pub fn Balancer.cost(edit self, team: Int, first: Int, second: Int, edit scratch
   rise
 }
 
-// Makes a swap that a screen has passed. It needs no journal, since it would be a bug in the screen
-// if the table found that it raised the overlap.
+// Makes a swap that a screen or `cost` has passed. It needs no journal, since it would be a bug if
+// the table found that it raised the overlap.
 pub fn Balancer.make_swap(edit self, team: Int, first: Int, second: Int, edit scratch: Scratch) {
   require @plan.visits[first].fork == @plan.visits[second].fork
   claim @draw.is_swap_of(old @draw, team, first, second)

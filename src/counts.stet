@@ -285,6 +285,13 @@ pub fn Counts.to_map(self) -> Map<Key, u32> {
   Map.of(@slots.filter(slot => slot.count != 0), slot => (slot.key(), slot.count))
 }
 
+// Whether some tables that share no key have each of its counts, and no other.
+pub fn Counts.is_sum_of(self, tables: [Counts]) -> Bool {
+  tables.sum(table => table.size) == @size and @slots.all(slot => {
+    slot.count == 0 or tables.sum(table => table.count_of(slot.key())) == slot.count
+  })
+}
+
 fn Counts.grow(edit self) {
   claim identical(self, Counts { ..old self, slots: @slots })
   claim every key: Key { @held(key) == (old self).held(key) }

@@ -50,6 +50,72 @@ pub fn search(relay: Plan, length: Size, rounds: Size, seed: Int) -> Draw {
   dealt
 }
 
+// The limit on the trials is the one for relays of under 128 runners.
+pub fn parted(relay: Plan, take dealt: Draw, length: Size, rounds: Size, seed: Int) -> Draw {
+  var rng = random.stream(seed, 1), trials_left = rounds * (2000 / (length * length) + 1)
+  for _ in 0..rounds {
+    var crowded = List<(Int, Int)>()
+    for stage in 0..relay.stages.size {
+      for team in 0..relay.teams {
+        is_forked = not visits_on(relay, stage).is_empty()
+        if is_forked and is_crowded(relay, dealt, team, stage) { crowded.push((team, stage)) }
+      }
+    }
+
+    for _ in 0..min(16 * crowded.size, trials_left) {
+      trials_left -= 1
+      (team, stage) = crowded[rng.below(crowded.size)]
+      if not is_crowded(relay, dealt, team, stage) { continue }
+      own = visits_on(relay, stage)
+      first = own[rng.below(own.size)]
+      others = relay.forks[relay.visits[first].fork].visits
+      second = others[rng.below(others.size)]
+      dealt = moved(relay, dealt, length, team, (first, second), edit rng)
+    }
+  }
+
+  dealt
+}
+
+fn moved(
+  relay: Plan,
+  dealt: Draw,
+  length: Size,
+  team: Int,
+  visits: (Int, Int),
+  edit rng: random.Rng,
+) -> Draw {
+  (first, second) = visits
+  (a, b) = (dealt.row(team)[first], dealt.row(team)[second])
+  if a == b { return dealt }
+
+  var changed = copy dealt
+  changed.swap(team, first, second)
+  if is_free_move(relay, dealt, changed, length) { return changed }
+
+  start = rng.below(relay.teams)
+  rival = List
+      .filled_by(relay.teams, n => (start + n) % relay.teams)
+      .first_where(other => (dealt.row(other)[first], dealt.row(other)[second]) == (b, a))
+    else return dealt
+  changed.swap(rival, first, second)
+  if is_free_move(relay, dealt, changed, length) { changed } else { dealt }
+}
+
+fn is_free_move(relay: Plan, before: Draw, after: Draw, length: Size) -> Bool {
+  identical_pairs(relay, after).sum() <= identical_pairs(relay, before).sum()
+    and overlap(relay, after, length) == overlap(relay, before, length)
+}
+
+fn is_crowded(relay: Plan, dealt: Draw, team: Int, stage: Int) -> Bool {
+  runners = courses(relay, dealt, stage)
+  runners.count(course => course == runners[team]) > 1
+}
+
+fn visits_on(relay: Plan, stage: Int) -> List<Int> {
+  List.filled_by(relay.visits.size, n => n).filter(n => relay.visits[n].stage == stage)
+}
+
 pub fn report(relay: Plan, dealt: Draw, length: Size) -> Text {
   var text = "Courses\n"
   for team in 0..relay.teams {

@@ -1,12 +1,15 @@
-// Runs the rounds of the search, in which every team has a turn.
+// Searches for the draw with the lowest overlap, and then parts the rivals on identical courses.
 //
-// The dice are rolled a batch ahead, while each part of the plan works through the last batch. All
-// of those run side by side, and the result is that of trying each swap in order.
+// The search runs in rounds, in which every team has a turn. The dice are rolled a batch ahead,
+// while each part of the plan works through the last batch. All of those run side by side, and the
+// result is that of trying each swap in order.
 import random { Rng }
 import ./balancer { Balancer, Scratch }
 import ./counts { Counts, Key }
+import ./crowds { Crowds }
 import ./dice { Dice, Sides }
 import ./draw { Draw, fair_draw_has_equal_legs, put_back_is_fair }
+import ./parting
 import ./parts { Part }
 import ./plan { Plan }
 import ./report { Report }
@@ -31,7 +34,7 @@ pub data Tuning {
 
 pub data Outcome {
   draw: Draw,
-  // There's one for each part of the plan.
+  // There's one for the whole plan, or one for each part of it.
   tables: List<Counts>,
   // The tables' running total, before the first swap and after the last.
   dealt_overlap: Int,
@@ -51,7 +54,38 @@ pub fn Outcome.agrees_with(self, fresh: Report) -> Bool {
     and @overlap == fresh.overlap()
 }
 
-pub fn run(
+pub fn run(plan: Plan, packing: Packing, rounds: Size, seed: Int) -> Outcome {
+  proved require plan.is_fair()
+  claim result.overlap <= result.dealt_overlap
+  claim result.draw.is_fair(plan)
+  claim result.draw.has_equal_legs(plan) by { fair_draw_has_equal_legs(plan, result.draw) }
+
+  var outcome = run_rounds(plan, packing, rounds, seed)
+  if rounds > 0 { outcome.part_rivals(plan, packing, rounds, seed) }
+  outcome
+}
+
+fn Outcome.part_rivals(edit self, plan: Plan, packing: Packing, rounds: Size, seed: Int) {
+  proved require @draw.is_fair(plan)
+  claim @draw.is_fair(plan)
+  claim @overlap <= old @overlap and @dealt_overlap == old @dealt_overlap
+
+  var crowds = Crowds.new(plan, @draw)
+  if crowds.pairs() == 0 { return }
+
+  // A course runs through all of the parts, so one table takes over from theirs.
+  var balancer = Balancer.new(plan, packing, @draw, List.filled(plan.names.size, true))
+  if balancer.overlap() != @overlap or not balancer.has_counts_of(@tables) {
+    panic("the search's tables disagree with a recount")
+  }
+
+  var rng = random.stream(seed, 1)
+  parting.run(edit balancer, edit crowds, rounds, edit rng)
+  (@draw, @overlap) = (balancer.draw, balancer.overlap())
+  @tables = [balancer.into_table()]
+}
+
+fn run_rounds(
   plan: Plan,
   packing: Packing,
   rounds: Size,
@@ -59,9 +93,7 @@ pub fn run(
   tuning: Tuning = Tuning {},
 ) -> Outcome {
   proved require plan.is_fair()
-  claim result.overlap <= result.dealt_overlap
-  claim result.draw.is_fair(plan)
-  claim result.draw.has_equal_legs(plan) by { fair_draw_has_equal_legs(plan, result.draw) }
+  claim result.overlap <= result.dealt_overlap and result.draw.is_fair(plan)
 
   var rng = random.new(seed)
   dealt = Draw.deal(plan, edit rng)

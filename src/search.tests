@@ -6,7 +6,7 @@ import ./samples
 // counts of the draw that it returns.
 fn found(relay: Plan, length: Size, rounds: Size, seed: Int, tuning: Tuning) -> (Draw, Int) {
   packing = Packing.new(relay.names.size, length)
-  outcome = run(relay, packing, rounds, seed, tuning)
+  outcome = run_rounds(relay, packing, rounds, seed, tuning)
   expect outcome.dealt_overlap == plain.overlap(relay, plain.search(relay, length, 0, seed), length)
   expect outcome.agrees_with(Report.new(relay, outcome.draw, packing))
   (outcome.draw, outcome.overlap)
@@ -48,7 +48,7 @@ test "the screen is right about every trial of a full-size relay" (seed: u32) {
   relay = plan.parse(samples.full_size(seed))
   packing = Packing.new(relay.names.size, 2 + Int(seed) % 4)
   tuning = Tuning { min_trials: 0, min_screen_steps: 1 << 20, trials_per_check: 1 }
-  outcome = run(relay, packing, 3, seed, tuning)
+  outcome = run_rounds(relay, packing, 3, seed, tuning)
   expect outcome.agrees_with(Report.new(relay, outcome.draw, packing))
 }
 
@@ -80,6 +80,7 @@ test "a wrong count is noticed, even if the total is right" {
   wrong.tables[0].exchange_and_keep(0, removed, added)
   expect wrong.tables[0].pairs == right.tables[0].pairs
   expect not wrong.agrees_with(fresh)
+  expect right.tables[0].is_sum_of(right.tables) and not right.tables[0].is_sum_of(wrong.tables)
 }
 
 // Returns each way that swaps can arrange a team's picks, as the swaps that lead to it.
@@ -145,7 +146,7 @@ test "on small relays, it leaves no swap that helps, and one of ten seeds finds 
     if arrangements(relay, dealt, 0).size.pow(relay.teams) > 1000 { continue }
 
     packing = Packing.new(relay.names.size, length)
-    outcomes = List.filled_by(10, n => run(relay, packing, 200, n + 1))
+    outcomes = List.filled_by(10, n => run_rounds(relay, packing, 200, n + 1))
     lowest = lowest_overlap(relay, dealt, length, 0)
     for outcome in outcomes { expect not can_be_improved(relay, outcome.draw, length) }
     expect outcomes.map(outcome => outcome.overlap).min() == lowest
@@ -161,4 +162,21 @@ test "no rivals get identical courses if there's room to part them for free" (se
   relay = plan.parse(samples.roomy(seed))
   outcome = run(relay, Packing.new(relay.names.size, 3), 20, seed)
   expect plain.identical_pairs(relay, outcome.draw) == List.filled(relay.stages.size, 0)
+}
+
+test "parting keeps the overlap, adds no identical pair, and finds what the plain version does" (
+  seed: u32,
+) {
+  relay = plan.parse(each(samples.sample(seed).text, samples.spread_out(seed)))
+  (length, rounds) = (2 + Int(seed) % 4, 1 + Int(seed) % 3)
+  packing = Packing.new(relay.names.size, length)
+  before = run_rounds(relay, packing, each(0, 5), seed, Tuning { min_trials: 0 })
+  var after = copy before
+  after.part_rivals(relay, packing, rounds, seed)
+
+  expect plain.overlap(relay, after.draw, length) == before.overlap
+  expect plain.identical_pairs(relay, after.draw).sum()
+    <= plain.identical_pairs(relay, before.draw).sum()
+  expect after.agrees_with(Report.new(relay, after.draw, packing))
+  expect after.draw == plain.parted(relay, before.draw, length, rounds, seed)
 }

@@ -1,5 +1,5 @@
 #!/usr/bin/env python3
-"""Checks that large and unusual plans still get the output that they got before any tuning."""
+"""Checks that large and unusual plans keep their output, so that tuning can't change it unnoticed."""
 import hashlib
 import os
 import subprocess
@@ -8,28 +8,29 @@ import sys
 sys.dont_write_bytecode = True
 from plans import KINDS
 
-# For each kind of plan and seed, the start of the output's SHA-256 at --length 3 and at --length 6.
+# For each kind of plan and seed, at --length 3 and at --length 6: the overlap that the search reaches
+# before it parts any rivals, and the start of the output's SHA-256.
 EXPECTED = {
-    ("large", 1): ("5b801c7a9092ae8d", "265d37e17aded9ac"),
-    ("large", 2): ("bdce6d927b92cc3d", "60d4eaefaf4fd799"),
-    ("large", 3): ("3ba74709e34adf73", "6be4462d139d451a"),
-    ("butterfly", 1): ("0da5f024eac6c346", "10d3c9755a062903"),
-    ("butterfly", 2): ("41d1d96eab6007a4", "eee3a4f211dcbf25"),
-    ("butterfly", 3): ("cf56aef6e89bc525", "5d2719a7f23209ae"),
-    ("own-butterflies", 1): ("e5fee70165435aa8", "a5d25ce1e4df93d4"),
-    ("own-butterflies", 2): ("6a938817d1ff103a", "cbb9abba9f82331b"),
-    ("own-butterflies", 3): ("a41d5e8901f9e747", "93c5574c365a000c"),
-    ("three-loops", 1): ("8f042168c6dd0514", "bb267ecd44696464"),
-    ("few-teams", 1): ("997b342906391c7a", "4ce222adb6411a69"),
-    ("wide", 1): ("d7a9a5a08c3d3b4e", "7a7ed80d36108995"),
-    ("long", 1): ("1d1b11994199da1f", "7940821852817ab7"),
-    ("tangle", 1): ("d50dcaebc7d645a2", "47c5d5d8bf3f99e4"),
-    ("laps", 1): ("c07e3f495b1955c1", "64e7b20fcc16ce26"),
+    ("large", 1): ((54416555, "6f6bd942386d2055"), (12717891, "55ec7a8d6b4526a9")),
+    ("large", 2): ((38424575, "9e42628a76cb7c0c"), (9705430, "fdfe1ce43c310714")),
+    ("large", 3): ((35286735, "eaedd2b9b2527751"), (7792234, "39c1e5a900295c3a")),
+    ("butterfly", 1): ((129564312, "63b766c513e27b8e"), (29001103, "1c86a6ca243f9977")),
+    ("butterfly", 2): ((131847552, "779e85b0a41f1324"), (35037161, "adef56355ecfc0bc")),
+    ("butterfly", 3): ((110434487, "5ac630e36f1a0f47"), (23813054, "1a45dd37844bd140")),
+    ("own-butterflies", 1): ((133081827, "5ef7d92cc62ac299"), (40001085, "7431f75797b500b5")),
+    ("own-butterflies", 2): ((135368576, "748308a4f8ec7c5e"), (49037161, "15197fd2f6c136bd")),
+    ("own-butterflies", 3): ((113952007, "388e52f3ed1137d2"), (34813036, "eb5506f270daf2cb")),
+    ("three-loops", 1): ((3866968, "9355b2b4b80423b5"), (802268, "c84eb8903051c0b3")),
+    ("few-teams", 1): ((10095, "c0e87e100bb1ffd0"), (1550, "df7585975f4e0ff2")),
+    ("wide", 1): ((538807, "06b7786dcd706e86"), (88687, "fecafa55e2051470")),
+    ("long", 1): ((621729, "1508970ff702080d"), (210020, "0b2d5be93e42c7ba")),
+    ("tangle", 1): ((411679, "3465aab152ed0b38"), (82467, "9d8f5e3eb859599f")),
+    ("laps", 1): ((2758421, "9d23fc5e458d1aa3"), (257881, "40f4cdfaf0c5f0ce")),
 }
 
-for (kind, seed), digests in EXPECTED.items():
-    for length, digest in zip((3, 6), digests):
+for (kind, seed), answers in EXPECTED.items():
+    for length, (overlap, digest) in zip((3, 6), answers):
         command = [os.environ["PROGRAM"], "--seed", str(seed), "--length", str(length)]
         output = subprocess.check_output(command, input=KINDS[kind](seed).encode())
-        up_to_total = b"".join(output.splitlines(keepends=True)[:-1])
-        assert hashlib.sha256(up_to_total).hexdigest().startswith(digest), (kind, seed, length)
+        assert f"\nTotal overlap: {overlap}\n".encode() in output, (kind, seed, length)
+        assert hashlib.sha256(output).hexdigest().startswith(digest), (kind, seed, length)

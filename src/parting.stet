@@ -1,0 +1,108 @@
+// Moves rivals off identical courses, once the overlap has been lowered.
+//
+// A move is kept if it leaves the overlap equal, and puts no more pairs on identical courses. Even
+// a move that lowers the overlap is rejected. Otherwise a short search could have more luck here
+// than a long one, and end up ahead of it.
+import random { Rng }
+import ./balancer { Balancer, Scratch }
+import ./crowds { Crowds, Runner }
+import ./plan { Plan }
+
+// A round has this many trials for each runner who shares a course.
+const trials_per_runner = 16
+
+// Looking for those runners counts as one trial for every so many runners in the relay.
+const runners_per_trial = 128
+
+// Some rivals can never be parted, and these trials have no screen. So they're limited, to take
+// less time than a large relay's search does. A trial's time grows with about the square of the
+// length.
+fn max_trials(plan: Plan, length: Size, rounds: Size) -> Int {
+  rounds.saturating_mul(max(plan.teams * plan.visits.size / 50, 2000) / (length * length) + 1)
+}
+
+// The balancer and the crowds have to start with the same draw of the whole plan.
+pub fn run(edit balancer: Balancer, edit crowds: Crowds, rounds: Size, edit rng: Rng) {
+  claim balancer.total() <= (old balancer).total()
+  claim balancer.plan == old balancer.plan and balancer.dealt == old balancer.dealt
+
+  plan = copy balancer.plan
+  var visits_on = List.filled(plan.stages.size, List<Int>())
+  for n, visit in plan.visits { visits_on[visit.stage].push(n) }
+
+  var scratch = Scratch.new(plan), trials_left = max_trials(plan, balancer.packing.length, rounds)
+  for _ in 0..rounds {
+    crowded = crowded_runners(crowds, plan.teams, visits_on)
+    trials = min(trials_per_runner * crowded.size, trials_left)
+    if trials <= 0 { return }
+    trials_left -= trials + plan.teams * plan.stages.size / runners_per_trial
+    for _ in 0..trials {
+      runner = crowded[rng.below(crowded.size)]
+      if not crowds.is_crowded(runner) { continue }
+      first = one_of(visits_on[runner.stage], edit rng)
+      second = one_of(plan.forks[plan.visits[first].fork].visits, edit rng)
+      try_moving(edit balancer, edit crowds, runner.team, first, second, edit rng, edit scratch)
+    }
+  }
+}
+
+// It leaves out the stages that have no fork.
+fn crowded_runners(crowds: Crowds, teams: Size, visits_on: [List<Int>]) -> List<Runner> {
+  var crowded = List<Runner>()
+  for stage, visits in visits_on {
+    if visits.is_empty() { continue }
+    for team in 0..teams {
+      runner = Runner { team, stage }
+      if crowds.is_crowded(runner) { crowded.push(runner) }
+    }
+  }
+
+  crowded
+}
+
+fn one_of(visits: [Int], edit rng: Rng) -> Int { visits[rng.below(visits.size)] }
+
+// Tries a team's swap by itself, and then as a trade with a rival who makes the opposite swap.
+fn try_moving(
+  edit balancer: Balancer,
+  edit crowds: Crowds,
+  team: Int,
+  first: Int,
+  second: Int,
+  edit rng: Rng,
+  edit scratch: Scratch,
+) {
+  claim balancer.total() <= (old balancer).total()
+  claim balancer.plan == old balancer.plan and balancer.dealt == old balancer.dealt
+
+  if balancer.draw.row(team)[first] == balancer.draw.row(team)[second] { return }
+  pairs = crowds.pairs()
+  crowds.swap(team, first, second)
+  if crowds.pairs() <= pairs and balancer.cost(team, first, second, edit scratch) == 0 {
+    return balancer.make_swap(team, first, second, edit scratch)
+  }
+
+  if find_opposite(balancer, team, first, second, edit rng) is some(rival) {
+    crowds.swap(rival, first, second)
+    if crowds.pairs() <= pairs and balancer.try_trade(team, rival, first, second, edit scratch) {
+      return
+    }
+
+    crowds.swap(rival, first, second)
+  }
+
+  crowds.swap(team, first, second)
+}
+
+// Looks for a rival who has a team's two branches the other way round, starting at a random one.
+fn find_opposite(balancer: Balancer, team: Int, first: Int, second: Int, edit rng: Rng) -> Int? {
+  teams = balancer.plan.teams
+  (own, start) = (balancer.draw.row(team), rng.below(teams))
+  for n in start..start + teams {
+    rival = if n < teams { n } else { n - teams }
+    row = balancer.draw.row(rival)
+    if row[first] == own[second] and row[second] == own[first] { return rival }
+  }
+
+  none
+}
