@@ -180,3 +180,10 @@ test "parting keeps the overlap, adds no identical pair, and finds what the plai
   expect after.agrees_with(Report.new(relay, after.draw, packing))
   expect after.draw == plain.parted(relay, before.draw, length, rounds, seed)
 }
+
+test "at least 95 seeds in 100 reach 0 on sample 388" {
+  relay = plan.parse(samples.sample(388).text)
+  packing = Packing.new(relay.names.size, 3)
+  overlaps = List.filled_by(100, n => run(relay, packing, 200, n + 1).overlap)
+  expect overlaps.count(overlap => overlap == 0) >= 95
+}

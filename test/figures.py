@@ -33,3 +33,6 @@ assert all(overlap == 3645 and pairs <= 4 for overlap, pairs in found), found
 
 found = results(relay(1, 400, 4, 5), 20)
 assert all(pairs == 0 for _, pairs in found), found
+
+found = results((EXAMPLES / "club.txt").read_text(), 100)
+assert found.count((45, 0)) >= 95, found
