@@ -29,6 +29,11 @@ pub fn identical_pairs(relay: Plan, dealt: Draw) -> List<Int> {
   })
 }
 
+// The lower the better, with the overlap first.
+pub fn score(relay: Plan, dealt: Draw, length: Size) -> (Int, Int) {
+  (overlap(relay, dealt, length), identical_pairs(relay, dealt).sum())
+}
+
 pub fn search(relay: Plan, length: Size, rounds: Size, seed: Int) -> Draw {
   var rng = random.new(seed)
   var dealt = Draw.deal(relay, edit rng)

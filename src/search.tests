@@ -109,13 +109,13 @@ fn swapped(take dealt: Draw, team: Int, swaps: [(Int, Int)]) -> Draw {
 }
 
 // Tries every arrangement for this team and each later one.
-fn lowest_overlap(relay: Plan, dealt: Draw, length: Size, team: Int) -> Int {
-  if team == relay.teams { return plain.overlap(relay, dealt, length) }
-  overlaps = arrangements(relay, dealt, team).map(swaps => {
-    lowest_overlap(relay, swapped(dealt, team, swaps), length, team + 1)
+fn best_score(relay: Plan, dealt: Draw, length: Size, team: Int) -> (Int, Int) {
+  if team == relay.teams { return plain.score(relay, dealt, length) }
+  scores = arrangements(relay, dealt, team).map(swaps => {
+    best_score(relay, swapped(dealt, team, swaps), length, team + 1)
   })
 
-  overlaps.min() else panic("the deal is one arrangement")
+  scores.min() else panic("the deal is one arrangement")
 }
 
 fn can_be_improved(relay: Plan, dealt: Draw, length: Size) -> Bool {
@@ -134,27 +134,45 @@ fn can_be_improved(relay: Plan, dealt: Draw, length: Size) -> Bool {
   false
 }
 
-// A search may stop where only several swaps together would help. On plan 388, five seeds in six
-// do. The plans are fixed, since some other one could need more seeds.
-test "on small relays, it leaves no swap that helps, and one of ten seeds finds the best draw" {
-  var relays = 0, at_first_try = 0
+// Returns plans that have at most 1,000 draws, each with a length. They're fixed, since some other
+// one could need more seeds or rounds.
+fn tiny_relays() -> List<(Plan, Size)> {
+  var relays = List<(Plan, Size)>()
   for number in 0..1000 {
     text = if number % 2 == 0 { samples.sample(number).text } else { samples.spread_out(number) }
     (relay, length) = (plan.parse(text), 2 + number % 3)
     if relay.teams < 2 or relay.visits.size < 2 or relay.teams * relay.visits.size > 16 { continue }
     dealt = plain.search(relay, length, 0, 1)
-    if arrangements(relay, dealt, 0).size.pow(relay.teams) > 1000 { continue }
+    if arrangements(relay, dealt, 0).size.pow(relay.teams) <= 1000 { relays.push((relay, length)) }
+  }
 
+  expect relays.size >= 150
+  relays
+}
+
+// The rounds alone may stop where only several swaps together would help, as on sample 388.
+test "on tiny relays, the rounds leave no swap that helps, and one of ten seeds finds the best" {
+  relays = tiny_relays()
+  var at_first_try = 0
+  for (relay, length) in relays {
     packing = Packing.new(relay.names.size, length)
     outcomes = List.filled_by(10, n => run_rounds(relay, packing, 200, n + 1))
-    lowest = lowest_overlap(relay, dealt, length, 0)
+    (lowest, _) = best_score(relay, outcomes[0].draw, length, 0)
     for outcome in outcomes { expect not can_be_improved(relay, outcome.draw, length) }
     expect outcomes.map(outcome => outcome.overlap).min() == lowest
-    relays += 1
     at_first_try += Int(outcomes[0].overlap == lowest)
   }
 
-  expect relays >= 150 and 100 * at_first_try >= 95 * relays
+  expect 100 * at_first_try >= 95 * relays.size
+}
+
+test "on tiny relays, each seed finds the lowest overlap, and then the fewest identical pairs" {
+  set_time_limit(120s)
+  seed = each(1, 2, 3)
+  for (relay, length) in tiny_relays() {
+    outcome = run(relay, Packing.new(relay.names.size, length), 200, seed)
+    expect plain.score(relay, outcome.draw, length) == best_score(relay, outcome.draw, length, 0)
+  }
 }
 
 test "no rivals get identical courses if there's room to part them for free" (seed: u32) {
