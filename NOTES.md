@@ -1,17 +1,7 @@
 # Notes
 
 ## Open questions
-- **Should the search go on once no single swap helps?** Here, it never keeps a swap that raises the
-  overlap, and never deals again. So the planner has to try several seeds to get the best draw.
-- **What is an overlap?** The spec doesn't define it. Here, it's one pair of rivals who run the same
-  sequence of checkpoints, in the same direction, on the same stage. Every such sequence counts
-  alike, since a plan has no distances or times. That includes those that no fork can change.
-- **Is a swap that changes nothing worth keeping?** The spec asks for swaps that reduce sharing. One
-  that leaves the overlap equal is kept too, because it can open the way to one that lowers it.
-- **Does every trial have to go through the hash table?** The spec says that each trial updates only
-  the affected counts. Here, most rejected trials update none, because a screen works out their cost
-  from sums of the counts. Every swap that's kept still updates the table, and a few of the rejected
-  ones are tried there too.
+None.
 
 ## Rules that must always hold
 1. Every team runs exactly the same collection of legs, counting repeats.
@@ -27,12 +17,17 @@
 9. Parting rivals never raises the overlap, and every team still runs the same legs.
 
 ## Other rules
+- An overlap is one pair of rivals who run the same sequence, in the same direction, on the same stage.
+  Every such sequence counts alike, including those that no fork can change.
+- A swap that leaves the overlap equal may be kept. A screen may reject swaps without the table, so
+  long as every kept swap updates it.
 - A leg has a direction, and can't go from a checkpoint to itself.
 - If a runner passes a sequence twice, each pass overlaps with each of a rival's. A runner never
   overlaps with themselves.
 - Overlap comes first. Between draws with equal overlap, the one with fewer pairs on identical courses,
   over all stages, is preferred.
 - More rounds never give a higher overlap. They may give more identical pairs.
+- The draw that a seed gives may change from one version to the next, except with `--rounds 0`.
 - Shared sequences are listed by stage, with the largest overlap first. Ties are in the order that
   they first appear in the courses.
 - A stage starts and ends with a checkpoint. Forks can't be adjacent or nested, and a fork that no

@@ -36,7 +36,42 @@ pub fn score(relay: Plan, dealt: Draw, length: Size) -> (Int, Int) {
 
 pub fn search(relay: Plan, length: Size, rounds: Size, seed: Int) -> Draw {
   var rng = random.new(seed)
-  var dealt = Draw.deal(relay, edit rng)
+  settled(relay, Draw.deal(relay, edit rng), length, rounds, edit rng)
+}
+
+// All that the command does for a small relay.
+pub fn best_draw(relay: Plan, length: Size, rounds: Size, seed: Int) -> Draw {
+  found = [search(relay, length, rounds, seed), shaken(relay, length, rounds, seed)]
+  better = Int(score(relay, found[1], length) < score(relay, found[0], length))
+  parted(relay, found[better], length, rounds, seed)
+}
+
+fn shaken(relay: Plan, length: Size, rounds: Size, seed: Int) -> Draw {
+  var rng = random.new(seed)
+  var best = Draw.deal(relay, edit rng)
+  for _ in 0..rounds {
+    if relay.forks.is_empty() or score(relay, best, length) == (0, 0) { break }
+    var next = copy best
+    for _ in 0..6 {
+      (team, first) = (rng.below(relay.teams), rng.below(relay.visits.size))
+      others = relay.forks[relay.visits[first].fork].visits
+      next.swap(team, first, others[rng.below(others.size)])
+    }
+
+    next = settled(relay, next, length, 8, edit rng)
+    if score(relay, next, length) <= score(relay, best, length) { best = next }
+  }
+
+  best
+}
+
+fn settled(
+  relay: Plan,
+  take dealt: Draw,
+  length: Size,
+  rounds: Size,
+  edit rng: random.Rng,
+) -> Draw {
   var lowest = overlap(relay, dealt, length)
   for _ in 0..rounds {
     for team in 0..relay.teams {

@@ -241,7 +241,7 @@ pub fn parse(text: Str) -> Plan {
 }
 
 // Returns how many times a team passes a checkpoint, over all of its stages.
-fn Plan.passes_per_team(self) -> Int {
+pub fn Plan.passes_per_team(self) -> Int {
   on_branches = @forks.sum(fork => {
     fork.branches.sum(branch => branch.size) * (fork.visits.size / fork.branches.size)
   })

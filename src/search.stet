@@ -14,6 +14,7 @@ import ./parts { Part }
 import ./plan { Plan }
 import ./report { Report }
 import ./sequences { Packing }
+import ./shaking
 import ./turn { Turns, spare_rolls }
 import ./worker { Worker }
 
@@ -61,6 +62,10 @@ pub fn run(plan: Plan, packing: Packing, rounds: Size, seed: Int) -> Outcome {
   claim result.draw.has_equal_legs(plan) by { fair_draw_has_equal_legs(plan, result.draw) }
 
   var outcome = run_rounds(plan, packing, rounds, seed)
+  if shaking.suits(plan) {
+    outcome = shaking.improve(plan, packing, outcome, rounds, seed)
+  }
+
   if rounds > 0 { outcome.part_rivals(plan, packing, rounds, seed) }
   outcome
 }
@@ -220,7 +225,7 @@ fn run_batches(edit jobs: List<Job>, take dice: Dice, plan: Plan, rounds: Size) 
   }
 }
 
-fn run_one_by_one(
+pub fn run_one_by_one(
   plan: Plan,
   packing: Packing,
   take dealt: Draw,
