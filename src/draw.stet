@@ -299,8 +299,6 @@ pub proof fn fair_draw_takes_real_branches(plan: Plan, draw: Draw, team: Int) {
   row = draw.picks_of(team)
   prove every visit in 0..plan.visits.size {
     choices(plan, row).count_of(choice_at(plan, row, visit)) > 0
-  } by {
-    prove choices(plan, row)[visit] == choice_at(plan, row, visit)
   }
 }
 

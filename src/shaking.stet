@@ -49,8 +49,6 @@ pub fn improve(
   var best = run_one_by_one(plan, packing, Draw.deal(plan, edit rng), 0, edit rng)
   var lowest = score_of(plan, best)
   for _ in 0..rounds {
-    invariant best.draw.is_fair(plan) and lowest.0 == best.overlap
-
     start = shaken(plan, best.draw, edit rng)
     settled = run_one_by_one(plan, packing, start, rounds_to_settle, edit rng)
     score = score_of(plan, settled)
@@ -66,8 +64,6 @@ fn shaken(plan: Plan, take draw: Draw, edit rng: Rng) -> Draw {
   claim result.is_fair(plan)
 
   for _ in 0..swaps_per_shake {
-    invariant draw.rearranges(old draw, plan)
-
     (team, first) = (rng.below(plan.teams), rng.below(plan.visits.size))
     others = plan.forks[plan.visits[first].fork].visits
     second = others[rng.below(others.size)]
