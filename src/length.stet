@@ -8,7 +8,7 @@ pub data ShortStage { stage: Int, size: Int }
 
 // Fails with the lower limit, if the length is above a forked course's size or doesn't fit in a
 // word. The course's limit wins a tie.
-pub fn packing_for(plan: Plan, length: Size) -> Packing {
+pub fn packing_for(plan: Plan, length: Int) -> Packing {
   require length >= 2
   claim if succeeds {
     result.length == length and plan.names.size <= result.limit()

@@ -8,7 +8,7 @@ import ./search
 import ./sequences { TooLong }
 
 // The upper limit depends on the plan.
-type Length = Size where it >= 2
+type Length = Int where it >= 2
 
 // Assigns the forks of an orienteering relay, so that it's hard to follow a rival.
 data Options {

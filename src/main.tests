@@ -290,6 +290,15 @@ test "the word's limit is named only if it's below the course's" with scenarios 
   })
 }
 
+test "a plan with no fork has only the word's limit, however high the length" with scenarios {
+  text = "teams 2\ncheckpoints S F G M N a b\nstage S F"
+  with_tool(() => {
+    expect run_command("--length 21", input: text).exit_code == 0
+    expect run_command("--length {each(22, Int.max_value())}", input: text) == too_long
+    expect run_command("--help").stdout.contains("N checkpoints (at least 2) (3 by default)")
+  })
+}
+
 test "a reader that goes away ends the tool with 141" with scenarios {
   with_tool(() => {
     process = start_command("plan")

@@ -39,7 +39,7 @@ spec fn bits_at(word: u64, shift: Int, width: Width) -> u64 {
 
 pub data TooLong { longest: Int }
 
-pub fn Packing.new(checkpoint_count: Size, length: Size) -> Packing {
+pub fn Packing.new(checkpoint_count: Size, length: Int) -> Packing {
   require checkpoint_count >= 2, length >= 2
   claim if succeeds {
     result.length == length and checkpoint_count <= result.limit()
