@@ -4,17 +4,21 @@
 None.
 
 ## Rules that must always hold
-1. Every team runs exactly the same collection of legs, counting repeats.
+1. Every printed team runs exactly the same collection of legs, counting repeats, whatever a `--keep`
+   file holds.
 2. The reported overlap, and the pairs on identical courses, equal a fresh count from the printed
    courses.
 3. A swap that is tried and rejected leaves every count as it was.
 4. Balancing never makes the overlap worse.
 5. A count that falls to zero leaves nothing behind in the table, and hides no other count.
 6. A plan whose forks can't be shared out fairly is refused, and no course is printed.
-7. The output depends only on the plan and the options. It's that of trying each swap in order,
-   however many cores there are, and whether or not there's a screen.
+7. The output depends only on the plan, the options and any `--keep` file. It's that of trying each
+   swap in order, however many cores there are, and whether or not there's a screen.
 8. A length that's accepted gives every course on a forked stage at least one sequence.
 9. Parting rivals never raises the overlap, and every team still runs the same legs.
+10. A kept team's branches and checkpoints never change, whatever the options.
+11. Any report that the program prints can be kept with the same plan, and then gives the same courses.
+12. A `--keep` file is never written, and a wrong one prints no course.
 
 ## Other rules
 - An overlap is one pair of rivals who run the same sequence, in the same direction, on the same stage.
@@ -40,3 +44,10 @@ None.
   course has the stage's own checkpoints, repeats included, and the shortest branch at every visit.
   The message gives the lowest limit. In a tie it names a stage and not the 64 bits, and the first stage.
 - Counts have 32 bits, so a relay in which checkpoints are passed 2^32 times or more is refused.
+- A bib is written in digits alone. Leading zeros are dropped, so `007` is bib 7, and `5-5` is bib 5.
+- A repeated bib is reported on the line that repeats it. If a range repeats several, the lowest is named.
+- A new team starts from the deal for its place among all of today's bibs, kept ones included.
+- In a `--keep` file, spaces around `[`, `]` and `:` are optional, and a byte-order mark is skipped. It
+  has no comments. Labels are in running order, and spelled just as they're printed.
+- Its blank line may have spaces, but needs its line ending. Otherwise an indented file that was cut
+  off at the start of a line would pass. What follows that line needn't even be text.
