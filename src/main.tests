@@ -219,6 +219,35 @@ test "with no rounds, it prints the deal and counts its identical courses" with 
   })
 }
 
+const two_forks = """
+  checkpoints S F M 31 32 33 41 42
+  fork A: 31 | 32 33
+  fork B: 41 | 42
+  stage S A M B F
+  stage S A M B F
+
+  """
+
+test "teams are printed by rising bib, and a repeated bib is refused" with scenarios {
+  text = "bibs 110 101-102\n{two_forks}bibs 99   # a late entry\n"
+  with_tool(() => {
+    expect run_command("--rounds 0", input: text) == golden_result("bibs.txt")
+    expect run_command("", input: "bibs 101-110\nbibs 95-100 107\n{two_forks}")
+      == CommandResult { exit_code: 1, stderr: "forks: line 2: bib 107 is given twice\n" }
+  })
+}
+
+test "bibs get the courses that the same number of teams would" (seed: u32) with scenarios {
+  sample = samples.sample(seed)
+  bibs = List.filled_by(sample.teams, n => "{100 * (sample.teams - n)}")
+  text = sample.text.replace("teams {sample.teams}", "bibs {bibs.join(" ")}")
+  with_tool(() => {
+    options = "--seed {seed} --rounds 3"
+    numbered = run_command(options, input: sample.text).stdout
+    expect run_command(options, input: text).stdout == numbered.replace(" stage ", "00 stage ")
+  })
+}
+
 // A.1 B.2 and A.2 B.1 are both S M N M F.
 test "courses are identical even if different forks supply their checkpoints" with scenarios {
   text = "teams 9\ncheckpoints S F M N\nfork A: M N | -\nfork B: N M | -\n"

@@ -162,7 +162,7 @@ pub fn report(relay: Plan, dealt: Draw, length: Size) -> Text {
     for stage in 0..relay.stages.size {
       branches = variant(relay, dealt, team, stage)
       course = spelled(relay, dealt.course(relay, team, stage))
-      text.add("team {team + 1} stage {stage + 1} [{branches}]: {course}\n")
+      text.add("team {relay.bibs.at(team)} stage {stage + 1} [{branches}]: {course}\n")
     }
   }
 

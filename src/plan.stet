@@ -5,6 +5,9 @@
 // always between the same two checkpoints.
 part proofs/plan
 
+import sorted { SortedMap }
+import ./bibs { Bib, Bibs, Range, max_bib, parse_bib }
+
 // The table's counts have 32 bits, so a relay can't have more passes of a checkpoint than this.
 const max_passes = 0xffff_ffff
 
@@ -23,6 +26,8 @@ pub data Fork { name: Text, branches: List<List<Checkpoint>>, visits: List<Int> 
 
 pub type Plan {
   pub readonly teams: Size = 0,
+  // A team is known by its position among these.
+  pub readonly bibs: Bibs = Bibs([]),
   pub readonly names: List<Text> = [],
   pub readonly forks: List<Fork> = [],
   pub readonly stages: List<List<Step>> = [],
@@ -123,7 +128,7 @@ pub fn Plan.with_stages(self, take stages: List<List<Step>>, forks: [Int], visit
   claim result.renumbers(self, forks, visits)
 
   (fork_numbers, visit_numbers) = (positions(forks, @forks.size), positions(visits, @visits.size))
-  var plan = Plan { teams: @teams, names: @names }
+  var plan = Plan { teams: @teams, bibs: @bibs, names: @names }
   plan.forks = forks.map(fork => Fork { ..@forks[fork], visits: [] })
   for n, visit in visits {
     invariant plan.renumbers(self, forks, visits[..n])
@@ -204,6 +209,8 @@ type Reader {
   plan: Plan = Plan {},
   meanings: Map<Text, Meaning> = Map(),
   fork_lines: List<Int> = [],
+  // The words of the bibs lines, by their last bibs.
+  ranges: SortedMap<Int, Range> = SortedMap.new(),
   line: Int = 0,
 }
 
@@ -237,6 +244,13 @@ pub fn parse(text: Str) -> Plan {
     fail PlanError { line: none, message: "these stages allow at most {most_teams} teams" }
   }
 
+  everybody = Range { first: 1, last: reader.plan.teams }
+  reader.plan.bibs = if reader.ranges.is_empty() {
+    Bibs([everybody])
+  } else {
+    Bibs(reader.ranges.values())
+  }
+
   reader.plan
 }
 
@@ -257,20 +271,50 @@ fn Reader.read_line(edit self, line: Str) {
   keyword = words.first() else return
   match keyword {
     "teams" => @read_teams(words[1..])
+    "bibs" => @read_bibs(words[1..])
     "checkpoints" => @read_checkpoints(words[1..])
     "fork" => @read_fork(line.trim().trim_prefix("fork"))
     "stage" => @read_stage(words[1..])
-    else => fail @error("expected teams, checkpoints, fork or stage, but found {keyword}")
+    else => fail @error("expected teams, bibs, checkpoints, fork or stage, but found {keyword}")
   }
 }
 
+const teams_and_bibs = "a plan can't have both teams and bibs"
+
 fn Reader.read_teams(edit self, words: [Str]) {
+  if not @ranges.is_empty() { fail @error(teams_and_bibs) }
   if @plan.teams != 0 { fail @error("the number of teams is given twice") }
   if words is [word] and word.to_int() is some(number) and Size.of(number) is some(teams) {
     @plan.teams = teams
   }
 
   if @plan.teams == 0 { fail @error("expected a number of teams, of 1 or more") }
+}
+
+fn Reader.read_bibs(edit self, words: [Str]) {
+  if @plan.teams != 0 and @ranges.is_empty() { fail @error(teams_and_bibs) }
+  if words.is_empty() { fail @error("expected bibs, such as 101-140 145") }
+  for word in words {
+    range = @read_range(word)
+    if @first_repeat(range) is some(bib) { fail @error("bib {bib} is given twice") }
+    _ = @ranges.put(range.last, range)
+    @plan.teams += range.last - range.first + 1
+  }
+}
+
+fn Reader.read_range(self, word: Str) -> Range {
+  (from, to) = word.cut('-')
+  (some(first), some(last)) = (parse_bib(from), parse_bib(to else from))
+    else fail @error("expected a bib from 1 to {max_bib}, or a range of them, but found {word}")
+  if first > last { fail @error("the range {word} goes backward") }
+  Range { first, last }
+}
+
+// Returns the lowest bib in a range that an earlier word gave too.
+fn Reader.first_repeat(self, range: Range) -> Bib? {
+  var not_below = @ranges.iter().at_least(range.first)
+  nearest = (try not_below.next()).value
+  if nearest.first <= range.last { max(nearest.first, range.first) } else { none }
 }
 
 fn Reader.read_checkpoints(edit self, names: [Str]) {

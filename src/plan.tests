@@ -29,11 +29,59 @@ test refusal {
   "teams 2 3"                  => "1: expected a number of teams, of 1 or more"
   "teams 99999999999999999999" => "1: expected a number of teams, of 1 or more"
   "teams 2\nteams 2"           => "2: the number of teams is given twice"
-  "team 2"                     => "1: expected teams, checkpoints, fork or stage, but found team"
+  "team 2"                     => "1: expected teams, bibs, checkpoints, fork or stage, but found team"
   "checkpoints a a"            => "1: a is declared twice"
   "checkpoints -"              => "1: \"-\" can't be a name"
   "checkpoints a|b"            => "1: \"a|b\" can't be a name"
   "checkpoints a\u{1b}"        => "1: \"a\u{1b}\" can't be a name"
+}
+
+fn not_a_bib(word: Str) -> Text {
+  "1: expected a bib from 1 to 4294967295, or a range of them, but found {word}"
+}
+
+test "a word of a bibs line is a bib or a range" {
+  word = each("0", "4294967296", "1-4294967296", "0-3", "x", "+5", "-5", "5-", "1-2-3", "1,2", "-")
+  expect refusal("bibs 9 {word}") == not_a_bib(word)
+}
+
+test "a mistake in the bibs is reported with its line" {
+  expect refusal("\nbibs  # to come") == "2: expected bibs, such as 101-140 145"
+  expect refusal("bibs 1 9-8") == "1: the range 9-8 goes backward"
+  expect refusal("bibs 101-110\nbibs 95-100 107\nwrong") == "2: bib 107 is given twice"
+  expect refusal("bibs 7 5\nbibs 1-4294967295") == "2: bib 5 is given twice"
+  expect refusal(each("teams 2\nbibs 1-2", "bibs 1-2\nteams 2"))
+    == "2: a plan can't have both teams and bibs"
+}
+
+const one_leg = "\ncheckpoints S F\nstage S F"
+
+fn bibs_of(lines: Str) -> List<Int> {
+  plan = parse(lines + one_leg)
+  List.filled_by(plan.teams, team => plan.bibs.at(team))
+}
+
+test bibs_of {
+  "teams 3"                      => [1, 2, 3]
+  "bibs 110 101-102\nbibs 99"    => [99, 101, 102, 110]
+  "bibs 4294967294-4294967295 1" => [1, 4294967294, 4294967295]
+  "bibs 007 5-5"                 => [5, 7]
+}
+
+test "bibs are sorted, or else the first repeat is named" (ranges: List<(u8, u8)>) {
+  var text = "bibs 1000", listed = List.filled(1, 1000)
+  for n, (start, size) in ranges {
+    bibs = List.filled_by(Int(size) % 4 + 1, k => Int(start) + k + 1)
+    text.add("\nbibs {bibs[0]}-{bibs[bibs.size - 1]}")
+    if bibs.first_where(bib => listed.has(bib)) is some(repeat) {
+      expect refusal(text) == "{n + 2}: bib {repeat} is given twice"
+      return
+    }
+
+    listed.extend(bibs)
+  }
+
+  expect bibs_of(text) == listed.sorted()
 }
 
 test refusal_after_heading {
@@ -81,6 +129,9 @@ test "a relay has to fit in the table's counts" {
   rest = "\ncheckpoints S F a b c\nfork X: a b | c\nstage S X F\nstage S X F"
   expect refusal("teams 613566756" + rest) == "accepted"
   expect refusal("teams 613566757" + rest) == "0: these stages allow at most 613566756 teams"
+  expect refusal("bibs 2-613566757" + rest) == "accepted"
+  expect refusal("bibs {each("2-613566757 1", "1-4294967295")}" + rest)
+    == "0: these stages allow at most 613566756 teams"
 }
 
 test "damaged text is read or refused, and never causes a panic" (position: u8, new_byte: u8?) {

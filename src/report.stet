@@ -1,4 +1,4 @@
-// What the command prints. Teams, stages and branches are numbered from 1.
+// What the command prints. Teams go by their bibs, and stages and branches are numbered from 1.
 import parallel
 import ./audit { Leg, Sharing, identical_pairs }
 import ./draw { Draw, passed_on }
@@ -227,7 +227,7 @@ fn Report.spell_course(self, words: Words, team: Int, stage: Int, edit text: Tex
   proved require words.spells(@plan)
 
   (steps, row) = (@plan.stages[stage][..], @draw.row(team))
-  text.add("team {team + 1} stage {stage + 1} [")
+  text.add("team {@plan.bibs.at(team)} stage {stage + 1} [")
   start = text.size
   for step in steps {
     :visit(visit) = step else continue

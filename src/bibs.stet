@@ -1,0 +1,39 @@
+// The numbers that teams wear. They're held as ranges, so that a long one takes no more room than a
+// short one.
+
+pub const max_bib = 0xffff_ffff
+
+pub type Bib = Int where 1 <= it <= max_bib
+
+// It includes both ends.
+pub data Range { first: Bib, last: Bib } where first <= last
+
+// A range, and how many lower bibs there are.
+type Block { range: Range, start: Int }
+
+// Some bibs, in rising order.
+pub type Bibs { blocks: List<Block> = [], pub readonly size: Int = 0 }
+
+pub fn parse_bib(word: Str) -> Bib? { Bib.of(try word.parse_digits(10)) }
+
+// Each range has to be above the one before it.
+pub fn Bibs.new(ranges: [Range]) -> Bibs {
+  var bibs = Bibs {}
+  for range in ranges { bibs.add(range) }
+  bibs
+}
+
+fn Bibs.add(edit self, range: Range) {
+  require (@blocks.last()?.range.last else 0) < range.first
+
+  @blocks.push(Block { range, start: @size })
+  @size += range.last - range.first + 1
+}
+
+// Returns the bib that has `position` lower ones.
+pub fn Bibs.at(self, position: Int) -> Bib {
+  require 0 <= position < @size
+
+  block = @blocks[@blocks.partition_point(each => each.start <= position) - 1]
+  block.range.first + position - block.start
+}
