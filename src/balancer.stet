@@ -205,17 +205,43 @@ pub fn Balancer.cost(edit self, team: Int, first: Int, second: Int, edit scratch
 // Makes a swap that a screen or `cost` has passed. It needs no journal, since it would be a bug if
 // the table found that it raised the overlap.
 pub fn Balancer.make_swap(edit self, team: Int, first: Int, second: Int, edit scratch: Scratch) {
-  require @plan.visits[first].fork == @plan.visits[second].fork
   claim @draw.is_swap_of(old @draw, team, first, second)
   claim @total() <= (old self).total()
 
-  @prepare(team, @plan.visits[first].fork)
   overlap_before = @overlap()
+  @force_swap(team, first, second, edit scratch)
+  if @overlap() > overlap_before { panic("the table disagrees with the screen") }
+}
+
+// Makes a swap, whatever it costs.
+pub inline fn Balancer.force_swap(
+  edit self,
+  team: Int,
+  first: Int,
+  second: Int,
+  edit scratch: Scratch,
+) {
+  require @plan.visits[first].fork == @plan.visits[second].fork
+  claim @draw.is_swap_of(old @draw, team, first, second)
+
+  @prepare(team, @plan.visits[first].fork)
   (at_first, at_second) = swap_picks(edit @draw, @paths, team, first, second)
   proof swap_rearranges(@plan, @dealt, old @draw, @draw, team, first, second)
   @passes.count_change(@plan, @paths, @repeats, at_first, :kept, edit scratch)
   @passes.count_change(@plan, @paths, @repeats, at_second, :kept, edit scratch)
-  if @overlap() > overlap_before { panic("the table disagrees with the screen") }
+}
+
+// Swaps a team's branches back to a row that it had before, whatever that costs.
+pub fn Balancer.restore(edit self, team: Int, row: [Pick], edit scratch: Scratch) {
+  claim @plan == old @plan and @dealt == old @dealt
+
+  for first, pick in row {
+    if @draw.row(team)[first] == pick { continue }
+    visits = @plan.forks[@plan.visits[first].fork].visits[..]
+    second = visits.first_where(visit => visit > first and @draw.row(team)[visit] == pick)
+      else panic("a team never loses a branch")
+    @force_swap(team, first, second, edit scratch)
+  }
 }
 
 // Makes two teams' swaps at the same two visits, if together they leave the overlap just as it is.

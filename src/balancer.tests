@@ -87,3 +87,23 @@ test "a trade is kept just if it leaves the overlap equal, and a rejected one ch
     expect balancer.passes.by_stage.to_map() == fresh.passes.by_stage.to_map()
   }
 }
+
+test "forced swaps keep the counts right, and a team's row can be restored" (seed: u32) {
+  relay = plan.parse(each(samples.sample(seed).text, samples.spread_out(seed)))
+  if relay.forks.is_empty() { return }
+  length = 2 + Int(seed) % 5
+  var rng = random.new(seed), scratch = Scratch.new(relay)
+  (dealt, owns) = (Draw.deal(relay, edit rng), List.filled(relay.names.size, true))
+  var balancer = Balancer.new(relay, Packing.new(relay.names.size, length), dealt, owns)
+  counts = balancer.passes.by_stage.to_map()
+  for _ in 0..20 {
+    visits = relay.forks[rng.below(relay.forks.size)].visits
+    (first, second) = (visits[rng.below(visits.size)], visits[rng.below(visits.size)])
+    balancer.force_swap(rng.below(relay.teams), first, second, edit scratch)
+    expect balancer.overlap() == plain.overlap(relay, balancer.draw, length)
+  }
+
+  for team in 0..relay.teams { balancer.restore(team, dealt.row(team), edit scratch) }
+  expect balancer.draw == dealt and balancer.passes.by_stage.to_map() == counts
+  expect balancer.overlap() == plain.overlap(relay, dealt, length)
+}

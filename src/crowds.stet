@@ -3,7 +3,7 @@
 // A course is known by a 64-bit hash of its checkpoints. If two ever had the same one, the search
 // would only try to part rivals who are already apart. The report compares the courses themselves.
 import ./counts { Counts, Key }
-import ./draw { Draw }
+import ./draw { Draw, Pick }
 import ./plan { Checkpoint, Plan }
 
 pub data Runner { team: Int, stage: Int }
@@ -43,12 +43,18 @@ pub fn Crowds.is_crowded(self, runner: Runner) -> Bool {
 // Exchanges a team's branches at two visits. Doing it again puts every count back.
 pub fn Crowds.swap(edit self, team: Int, first: Int, second: Int) {
   @draw.swap(team, first, second)
-  for visit in [first, second] {
-    stage = @plan.visits[visit].stage
-    hash = @hash_course(team, stage)
-    previous = replace(edit @hashes[team * @plan.stages.size + stage], hash)
-    @runners.exchange_and_keep(u32(stage), [previous], [hash])
-  }
+  for visit in [first, second] { @recount(team, @plan.visits[visit].stage) }
+}
+
+pub fn Crowds.set_row(edit self, team: Int, row: [Pick]) {
+  @draw.set_row(team, row)
+  for stage in 0..@plan.stages.size { @recount(team, stage) }
+}
+
+inline fn Crowds.recount(edit self, team: Int, stage: Int) {
+  hash = @hash_course(team, stage)
+  previous = replace(edit @hashes[team * @plan.stages.size + stage], hash)
+  @runners.exchange_and_keep(u32(stage), [previous], [hash])
 }
 
 fn Crowds.hash_course(edit self, team: Int, stage: Int) -> u64 {

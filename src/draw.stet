@@ -175,6 +175,16 @@ pub inline fn Draw.row(self, team: Int) -> [Pick] {
   @picks[team * @row_size..(team + 1) * @row_size]
 }
 
+pub fn Draw.set_row(edit self, team: Int, row: [Pick]) {
+  claim @row_size == old @row_size and @picks.size == old @picks.size
+  claim @picks_of(team) == row
+  claim every other: Int {
+    other == team or @picks_of(other) == (old self).picks_of(other)
+  }
+
+  @picks[team * @row_size..(team + 1) * @row_size].copy_from(row)
+}
+
 // Exchanges a team's branches at two visits. They have to be visits to the same fork.
 pub inline fn Draw.swap(edit self, team: Int, first: Int, second: Int) {
   claim @is_swap_of(old self, team, first, second)

@@ -225,7 +225,7 @@ fn run_batches(edit jobs: List<Job>, take dice: Dice, plan: Plan, rounds: Size) 
   }
 }
 
-pub fn run_one_by_one(
+fn run_one_by_one(
   plan: Plan,
   packing: Packing,
   take dealt: Draw,
@@ -238,6 +238,22 @@ pub fn run_one_by_one(
   var balancer = Balancer.new(plan, packing, dealt, List.filled(plan.names.size, true))
   var scratch = Scratch.new(plan)
   dealt_overlap = balancer.overlap()
+  settle(edit balancer, plan, rounds, edit rng, edit scratch)
+  (draw, overlap) = (balancer.draw, balancer.overlap())
+  Outcome { draw, tables: [balancer.into_table()], dealt_overlap, overlap }
+}
+
+// Runs some rounds in the table, with no screen.
+pub fn settle(
+  edit balancer: Balancer,
+  plan: Plan,
+  rounds: Size,
+  edit rng: Rng,
+  edit scratch: Scratch,
+) {
+  claim balancer.total() <= (old balancer).total()
+  claim balancer.plan == old balancer.plan and balancer.dealt == old balancer.dealt
+
   for _ in 0..rounds {
     for team in 0..plan.teams {
       for fork in plan.forks {
@@ -249,7 +265,4 @@ pub fn run_one_by_one(
       }
     }
   }
-
-  (draw, overlap) = (balancer.draw, balancer.overlap())
-  Outcome { draw, tables: [balancer.into_table()], dealt_overlap, overlap }
 }
