@@ -4,7 +4,7 @@ import system
 import ./length { ShortStage }
 import ./plan { PlanError }
 import ./report { Report }
-import ./search
+import ./search { Start }
 import ./sequences { TooLong }
 
 // The upper limit depends on the plan.
@@ -49,7 +49,7 @@ fn main() -> u8 {
     return report_error(2, "{reason} --length can be at most {longest}")
   }
 
-  outcome = search.run(relay, packing, options.rounds, options.seed)
+  outcome = search.run(relay, packing, options.rounds, Start.deal(relay, options.seed))
   proof length.fair_draw_reaches(relay, outcome.draw, packing.length)
   results = Report.new(relay, outcome.draw, packing)
   if not outcome.agrees_with(results) { panic("the table disagrees with a fresh count") }

@@ -95,7 +95,8 @@ test "the output is that of the plain version" (seed: u32) with scenarios {
   sample = samples.sample(seed)
   (text, relay) = (sample.text, plan.parse(sample.text))
   (length, rounds) = (sample.allowed(2 + Int(seed) % 5), Int(seed) % 4)
-  expected = plain.report(relay, plain.best_draw(relay, length, rounds, seed), length)
+  expected =
+    plain.report(relay, plain.best_draw(relay, plain.deal(relay, seed), length, rounds), length)
   with_tool(() => {
     result = run_command("--seed {seed} --length {length} --rounds {rounds}", input: text)
     expect result == CommandResult { stdout: expected }

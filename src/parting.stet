@@ -11,18 +11,25 @@ import ./plan { Plan }
 // A round has this many trials for each runner who shares a course.
 const trials_per_runner = 16
 
-// Looking for those runners counts as one trial for every so many runners in the relay.
+// Looking for those runners counts as one trial for every so many runners who may move.
 const runners_per_trial = 128
 
 // Some rivals can never be parted, and these trials have no screen. So they're limited, to take
 // less time than a large relay's search does. A trial's time grows with about the square of the
 // length.
-fn max_trials(plan: Plan, length: Size, rounds: Size) -> Int {
-  rounds.saturating_mul(max(plan.teams * plan.visits.size / 50, 2000) / (length * length) + 1)
+fn max_trials(plan: Plan, movers: Size, length: Size, rounds: Size) -> Int {
+  rounds.saturating_mul(max(movers * plan.visits.size / 50, 2000) / (length * length) + 1)
 }
 
-// The balancer and the crowds have to start with the same draw of the whole plan.
-pub fn run(edit balancer: Balancer, edit crowds: Crowds, rounds: Size, edit rng: Rng) {
+// The balancer and the crowds have to start with the same draw of the whole plan. Only its first
+// `movers` teams move.
+pub fn run(
+  edit balancer: Balancer,
+  edit crowds: Crowds,
+  movers: Size,
+  rounds: Size,
+  edit rng: Rng,
+) {
   claim balancer.total() <= (old balancer).total()
   claim balancer.plan == old balancer.plan and balancer.dealt == old balancer.dealt
 
@@ -30,18 +37,28 @@ pub fn run(edit balancer: Balancer, edit crowds: Crowds, rounds: Size, edit rng:
   var visits_on = List.filled(plan.stages.size, List<Int>())
   for n, visit in plan.visits { visits_on[visit.stage].push(n) }
 
-  var scratch = Scratch.new(plan), trials_left = max_trials(plan, balancer.packing.length, rounds)
+  var scratch = Scratch.new(plan)
+  var trials_left = max_trials(plan, movers, balancer.packing.length, rounds)
   for _ in 0..rounds {
-    crowded = crowded_runners(crowds, plan.teams, visits_on)
+    crowded = crowded_runners(crowds, movers, visits_on)
     trials = min(trials_per_runner * crowded.size, trials_left)
     if trials <= 0 { return }
-    trials_left -= trials + plan.teams * plan.stages.size / runners_per_trial
+    trials_left -= trials + movers * plan.stages.size / runners_per_trial
     for _ in 0..trials {
       runner = crowded[rng.below(crowded.size)]
       if not crowds.is_crowded(runner) { continue }
       first = one_of(visits_on[runner.stage], edit rng)
       second = one_of(plan.forks[plan.visits[first].fork].visits, edit rng)
-      try_moving(edit balancer, edit crowds, runner.team, first, second, edit rng, edit scratch)
+      try_moving(
+        edit balancer,
+        edit crowds,
+        movers,
+        runner.team,
+        first,
+        second,
+        edit rng,
+        edit scratch,
+      )
     }
   }
 }
@@ -66,6 +83,7 @@ fn one_of(visits: [Int], edit rng: Rng) -> Int { visits[rng.below(visits.size)] 
 fn try_moving(
   edit balancer: Balancer,
   edit crowds: Crowds,
+  movers: Size,
   team: Int,
   first: Int,
   second: Int,
@@ -82,7 +100,7 @@ fn try_moving(
     return balancer.make_swap(team, first, second, edit scratch)
   }
 
-  if find_opposite(balancer, team, first, second, edit rng) is some(rival) {
+  if find_opposite(balancer, movers, team, first, second, edit rng) is some(rival) {
     crowds.swap(rival, first, second)
     if crowds.pairs() <= pairs and balancer.try_trade(team, rival, first, second, edit scratch) {
       return
@@ -94,12 +112,18 @@ fn try_moving(
   crowds.swap(team, first, second)
 }
 
-// Looks for a rival who has a team's two branches the other way round, starting at a random one.
-fn find_opposite(balancer: Balancer, team: Int, first: Int, second: Int, edit rng: Rng) -> Int? {
-  teams = balancer.plan.teams
-  (own, start) = (balancer.draw.row(team), rng.below(teams))
-  for n in start..start + teams {
-    rival = if n < teams { n } else { n - teams }
+// Looks for a mover who has a team's two branches the other way round, starting at a random one.
+fn find_opposite(
+  balancer: Balancer,
+  movers: Size,
+  team: Int,
+  first: Int,
+  second: Int,
+  edit rng: Rng,
+) -> Int? {
+  (own, start) = (balancer.draw.row(team), rng.below(movers))
+  for n in start..start + movers {
+    rival = if n < movers { n } else { n - movers }
     row = balancer.draw.row(rival)
     if row[first] == own[second] and row[second] == own[first] { return rival }
   }

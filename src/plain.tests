@@ -35,30 +35,44 @@ pub fn score(relay: Plan, dealt: Draw, length: Size) -> (Int, Int) {
 }
 
 pub fn search(relay: Plan, length: Size, rounds: Size, seed: Int) -> Draw {
+  search_from(relay, deal(relay, seed), length, rounds)
+}
+
+// A draw, the teams in it that may move, and the random numbers that are left after the deal.
+pub data Outset { draw: Draw, movers: List<Int>, seed: Int, rng: random.Rng }
+
+pub fn deal(relay: Plan, seed: Int) -> Outset {
   var rng = random.new(seed)
-  settled(relay, Draw.deal(relay, edit rng), length, rounds, edit rng)
+  dealt = Draw.deal(relay, edit rng)
+  Outset { draw: dealt, movers: List.filled_by(relay.teams, team => team), seed, rng }
+}
+
+pub fn search_from(relay: Plan, outset: Outset, length: Size, rounds: Size) -> Draw {
+  var rng = copy outset.rng
+  settled(relay, outset.draw, outset.movers, length, rounds, edit rng)
 }
 
 // All that the command does for a small relay.
-pub fn best_draw(relay: Plan, length: Size, rounds: Size, seed: Int) -> Draw {
-  found = [search(relay, length, rounds, seed), shaken(relay, length, rounds, seed)]
+pub fn best_draw(relay: Plan, outset: Outset, length: Size, rounds: Size) -> Draw {
+  if outset.movers.is_empty() { return outset.draw }
+  found = [search_from(relay, outset, length, rounds), shaken(relay, outset, length, rounds)]
   better = Int(score(relay, found[1], length) < score(relay, found[0], length))
-  parted(relay, found[better], length, rounds, seed)
+  parted(relay, found[better], outset.movers, length, rounds, outset.seed)
 }
 
-fn shaken(relay: Plan, length: Size, rounds: Size, seed: Int) -> Draw {
-  var rng = random.new(seed)
-  var best = Draw.deal(relay, edit rng)
+fn shaken(relay: Plan, outset: Outset, length: Size, rounds: Size) -> Draw {
+  movers = outset.movers
+  var rng = copy outset.rng, best = copy outset.draw
   for _ in 0..rounds {
     if relay.forks.is_empty() or score(relay, best, length) == (0, 0) { break }
     var next = copy best
     for _ in 0..6 {
-      (team, first) = (rng.below(relay.teams), rng.below(relay.visits.size))
+      (team, first) = (movers[rng.below(movers.size)], rng.below(relay.visits.size))
       others = relay.forks[relay.visits[first].fork].visits
       next.swap(team, first, others[rng.below(others.size)])
     }
 
-    next = settled(relay, next, length, 8, edit rng)
+    next = settled(relay, next, movers, length, 8, edit rng)
     if score(relay, next, length) <= score(relay, best, length) { best = next }
   }
 
@@ -68,13 +82,14 @@ fn shaken(relay: Plan, length: Size, rounds: Size, seed: Int) -> Draw {
 fn settled(
   relay: Plan,
   take dealt: Draw,
+  movers: [Int],
   length: Size,
   rounds: Size,
   edit rng: random.Rng,
 ) -> Draw {
   var lowest = overlap(relay, dealt, length)
   for _ in 0..rounds {
-    for team in 0..relay.teams {
+    for team in movers {
       for fork in relay.forks {
         for n, first in fork.visits {
           other = rng.below(fork.visits.size - 1)
@@ -91,12 +106,19 @@ fn settled(
 }
 
 // The limit on the trials is the one for relays of under 128 runners.
-pub fn parted(relay: Plan, take dealt: Draw, length: Size, rounds: Size, seed: Int) -> Draw {
+pub fn parted(
+  relay: Plan,
+  take dealt: Draw,
+  movers: [Int],
+  length: Size,
+  rounds: Size,
+  seed: Int,
+) -> Draw {
   var rng = random.stream(seed, 1), trials_left = rounds * (2000 / (length * length) + 1)
   for _ in 0..rounds {
     var crowded = List<(Int, Int)>()
     for stage in 0..relay.stages.size {
-      for team in 0..relay.teams {
+      for team in movers {
         is_forked = not visits_on(relay, stage).is_empty()
         if is_forked and is_crowded(relay, dealt, team, stage) { crowded.push((team, stage)) }
       }
@@ -110,7 +132,7 @@ pub fn parted(relay: Plan, take dealt: Draw, length: Size, rounds: Size, seed: I
       first = own[rng.below(own.size)]
       others = relay.forks[relay.visits[first].fork].visits
       second = others[rng.below(others.size)]
-      dealt = moved(relay, dealt, length, team, (first, second), edit rng)
+      dealt = moved(relay, dealt, movers, length, team, (first, second), edit rng)
     }
   }
 
@@ -120,6 +142,7 @@ pub fn parted(relay: Plan, take dealt: Draw, length: Size, rounds: Size, seed: I
 fn moved(
   relay: Plan,
   dealt: Draw,
+  movers: [Int],
   length: Size,
   team: Int,
   visits: (Int, Int),
@@ -133,9 +156,9 @@ fn moved(
   changed.swap(team, first, second)
   if is_free_move(relay, dealt, changed, length) { return changed }
 
-  start = rng.below(relay.teams)
+  start = rng.below(movers.size)
   rival = List
-      .filled_by(relay.teams, n => (start + n) % relay.teams)
+      .filled_by(movers.size, n => movers[(start + n) % movers.size])
       .first_where(other => (dealt.row(other)[first], dealt.row(other)[second]) == (b, a))
     else return dealt
   changed.swap(rival, first, second)

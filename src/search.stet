@@ -1,8 +1,8 @@
 // Searches for the draw with the lowest overlap, and then parts the rivals on identical courses.
 //
-// The search runs in rounds, in which every team has a turn. The dice are rolled a batch ahead,
-// while each part of the plan works through the last batch. All of those run side by side, and the
-// result is that of trying each swap in order.
+// The search runs in rounds, in which every team that may move has a turn. The dice are rolled a
+// batch ahead, while each part of the plan works through the last batch. All of those run side by
+// side, and the result is that of trying each swap in order.
 import random { Rng }
 import ./balancer { Balancer, Scratch }
 import ./counts { Counts, Key }
@@ -33,6 +33,19 @@ pub data Tuning {
   trials_per_check: Size where it > 0 = 8191,
 }
 
+// The first `movers` teams of the draw may move. The others are only counted.
+pub data Start { draw: Draw, movers: Size, seed: Int, rng: Rng }
+
+// Deals a draw in which every team may move.
+pub fn Start.deal(plan: Plan, seed: Int) -> Start {
+  proved require plan.is_fair()
+  claim result.draw.is_fair(plan)
+
+  var rng = random.new(seed)
+  draw = Draw.deal(plan, edit rng)
+  Start { draw, movers: plan.teams, seed, rng }
+}
+
 pub data Outcome {
   draw: Draw,
   // There's one for the whole plan, or one for each part of it.
@@ -55,22 +68,31 @@ pub fn Outcome.agrees_with(self, fresh: Report) -> Bool {
     and @overlap == fresh.overlap()
 }
 
-pub fn run(plan: Plan, packing: Packing, rounds: Size, seed: Int) -> Outcome {
-  proved require plan.is_fair()
+pub fn run(plan: Plan, packing: Packing, rounds: Size, take start: Start) -> Outcome {
+  proved require plan.is_fair() and start.draw.is_fair(plan)
   claim result.overlap <= result.dealt_overlap
   claim result.draw.is_fair(plan)
   claim result.draw.has_equal_legs(plan) by { fair_draw_has_equal_legs(plan, result.draw) }
 
-  var outcome = run_rounds(plan, packing, rounds, seed)
-  if shaking.suits(plan) {
-    outcome = shaking.improve(plan, packing, outcome, rounds, seed)
+  (movers, seed) = (start.movers, start.seed)
+  var outcome = if shaking.suits(plan, movers) {
+    shaking.improve(plan, packing, run_rounds(plan, packing, rounds, start), rounds, start)
+  } else {
+    run_rounds(plan, packing, rounds, start)
   }
 
-  if rounds > 0 { outcome.part_rivals(plan, packing, rounds, seed) }
+  if rounds > 0 { outcome.part_rivals(plan, packing, movers, rounds, seed) }
   outcome
 }
 
-fn Outcome.part_rivals(edit self, plan: Plan, packing: Packing, rounds: Size, seed: Int) {
+fn Outcome.part_rivals(
+  edit self,
+  plan: Plan,
+  packing: Packing,
+  movers: Size,
+  rounds: Size,
+  seed: Int,
+) {
   proved require @draw.is_fair(plan)
   claim @draw.is_fair(plan)
   claim @overlap <= old @overlap and @dealt_overlap == old @dealt_overlap
@@ -85,7 +107,7 @@ fn Outcome.part_rivals(edit self, plan: Plan, packing: Packing, rounds: Size, se
   }
 
   var rng = random.stream(seed, 1)
-  parting.run(edit balancer, edit crowds, rounds, edit rng)
+  parting.run(edit balancer, edit crowds, movers, rounds, edit rng)
   (@draw, @overlap) = (balancer.draw, balancer.overlap())
   @tables = [balancer.into_table()]
 }
@@ -94,17 +116,17 @@ fn run_rounds(
   plan: Plan,
   packing: Packing,
   rounds: Size,
-  seed: Int,
+  take start: Start,
   tuning: Tuning = Tuning {},
 ) -> Outcome {
-  proved require plan.is_fair()
+  proved require plan.is_fair() and start.draw.is_fair(plan)
   claim result.overlap <= result.dealt_overlap and result.draw.is_fair(plan)
 
-  var rng = random.new(seed)
-  dealt = Draw.deal(plan, edit rng)
-  trials = rounds.saturating_mul(plan.teams * plan.visits.size)
+  var rng = copy start.rng
+  (movers, dealt) = (start.movers, take start.draw)
+  trials = rounds.saturating_mul(movers * plan.visits.size)
   if trials <= tuning.min_trials or plan.forks.any(fork => fork.visits.size - 1 > dice.max_sides) {
-    return run_one_by_one(plan, packing, dealt, rounds, edit rng)
+    return run_one_by_one(plan, packing, dealt, movers, rounds, edit rng)
   }
 
   var sides = List<Sides>(), roll_starts = List<Size>()
@@ -126,7 +148,8 @@ fn run_rounds(
   })
 
   dealt_overlap = jobs.sum(job => job.overlap())
-  run_batches(edit jobs, Dice.new(rng, sides, min(trials, tuning.rolls_per_batch)), plan, rounds)
+  roller = Dice.new(rng, sides, min(trials, tuning.rolls_per_batch))
+  run_batches(edit jobs, roller, plan, movers, rounds)
 
   var outcome = Outcome { draw: dealt, tables: [], dealt_overlap, overlap: 0 }
   outcome.add_parts(plan, pieces, jobs)
@@ -187,7 +210,7 @@ spec fn total_of(jobs: [Job]) -> Int {
   jobs.sum(job => if job is :work(worker) { worker.balancer.total() } else { 0 })
 }
 
-fn run_batches(edit jobs: List<Job>, take dice: Dice, plan: Plan, rounds: Size) {
+fn run_batches(edit jobs: List<Job>, take dice: Dice, plan: Plan, movers: Size, rounds: Size) {
   claim carry_on(jobs, old jobs)
 
   (batch_size, turns_per_batch) = (dice.batch_size, dice.sets_per_batch)
@@ -200,7 +223,7 @@ fn run_batches(edit jobs: List<Job>, take dice: Dice, plan: Plan, rounds: Size) 
     // A batch may end in the middle of a round, or hold many rounds.
     var batch = List<Turns>(), done = 0
     while done < turns_per_batch and round < rounds {
-      end_team = min(team + turns_per_batch - done, plan.teams)
+      end_team = min(team + turns_per_batch - done, movers)
       rolls_per_turn = plan.visits.size
       batch.push(Turns {
         first_team: team,
@@ -210,7 +233,7 @@ fn run_batches(edit jobs: List<Job>, take dice: Dice, plan: Plan, rounds: Size) 
       })
 
       done += end_team - team
-      (round, team) = if end_team == plan.teams { (round + 1, 0) } else { (round, end_team) }
+      (round, team) = if end_team == movers { (round + 1, 0) } else { (round, end_team) }
     }
 
     is_last = round == rounds
@@ -229,6 +252,7 @@ fn run_one_by_one(
   plan: Plan,
   packing: Packing,
   take dealt: Draw,
+  movers: Size,
   rounds: Size,
   edit rng: Rng,
 ) -> Outcome {
@@ -238,7 +262,7 @@ fn run_one_by_one(
   var balancer = Balancer.new(plan, packing, dealt, List.filled(plan.names.size, true))
   var scratch = Scratch.new(plan)
   dealt_overlap = balancer.overlap()
-  settle(edit balancer, plan, rounds, edit rng, edit scratch)
+  settle(edit balancer, plan, movers, rounds, edit rng, edit scratch)
   (draw, overlap) = (balancer.draw, balancer.overlap())
   Outcome { draw, tables: [balancer.into_table()], dealt_overlap, overlap }
 }
@@ -247,6 +271,7 @@ fn run_one_by_one(
 pub fn settle(
   edit balancer: Balancer,
   plan: Plan,
+  movers: Size,
   rounds: Size,
   edit rng: Rng,
   edit scratch: Scratch,
@@ -255,7 +280,7 @@ pub fn settle(
   claim balancer.plan == old balancer.plan and balancer.dealt == old balancer.dealt
 
   for _ in 0..rounds {
-    for team in 0..plan.teams {
+    for team in 0..movers {
       for fork in plan.forks {
         for n, first in fork.visits {
           other = rng.below(fork.visits.size - 1)

@@ -6,7 +6,7 @@ import ./samples
 // counts of the draw that it returns.
 fn found(relay: Plan, length: Size, rounds: Size, seed: Int, tuning: Tuning) -> (Draw, Int) {
   packing = Packing.new(relay.names.size, length)
-  outcome = run_rounds(relay, packing, rounds, seed, tuning)
+  outcome = run_rounds(relay, packing, rounds, Start.deal(relay, seed), tuning)
   expect outcome.dealt_overlap == plain.overlap(relay, plain.search(relay, length, 0, seed), length)
   expect outcome.agrees_with(Report.new(relay, outcome.draw, packing))
   (outcome.draw, outcome.overlap)
@@ -48,7 +48,7 @@ test "the screen is right about every trial of a full-size relay" (seed: u32) {
   relay = plan.parse(samples.full_size(seed))
   packing = Packing.new(relay.names.size, 2 + Int(seed) % 4)
   tuning = Tuning { min_trials: 0, min_screen_steps: 1 << 20, trials_per_check: 1 }
-  outcome = run_rounds(relay, packing, 3, seed, tuning)
+  outcome = run_rounds(relay, packing, 3, Start.deal(relay, seed), tuning)
   expect outcome.agrees_with(Report.new(relay, outcome.draw, packing))
 }
 
@@ -62,7 +62,7 @@ test "a fork may have more visits than a die has sides" {
 test "a wrong count is noticed, even if the total is right" {
   relay = plan.parse("teams 3\ncheckpoints S F a b\nfork X: a | b\nstage S X F\nstage S X F")
   packing = Packing.new(4, 3)
-  right = run(relay, packing, 5, 1)
+  right = run(relay, packing, 5, Start.deal(relay, 1))
   fresh = Report.new(relay, right.draw, packing)
   expect right.agrees_with(fresh)
   expect not Outcome { ..right, overlap: right.overlap + 1 }.agrees_with(fresh)
@@ -156,7 +156,7 @@ test "on tiny relays, the rounds leave no swap that helps, and one of ten seeds 
   var at_first_try = 0
   for (relay, length) in relays {
     packing = Packing.new(relay.names.size, length)
-    outcomes = List.filled_by(10, n => run_rounds(relay, packing, 200, n + 1))
+    outcomes = List.filled_by(10, n => run_rounds(relay, packing, 200, Start.deal(relay, n + 1)))
     (lowest, _) = best_score(relay, outcomes[0].draw, length, 0)
     for outcome in outcomes { expect not can_be_improved(relay, outcome.draw, length) }
     expect outcomes.map(outcome => outcome.overlap).min() == lowest
@@ -170,7 +170,7 @@ test "on tiny relays, each seed finds the lowest overlap, and then the fewest id
   set_time_limit(120s)
   seed = each(1, 2, 3)
   for (relay, length) in tiny_relays() {
-    outcome = run(relay, Packing.new(relay.names.size, length), 200, seed)
+    outcome = run(relay, Packing.new(relay.names.size, length), 200, Start.deal(relay, seed))
     expect plain.score(relay, outcome.draw, length) == best_score(relay, outcome.draw, length, 0)
   }
 }
@@ -178,7 +178,7 @@ test "on tiny relays, each seed finds the lowest overlap, and then the fewest id
 test "no rivals get identical courses if there's room to part them for free" (seed: u32) {
   set_time_limit(120s)
   relay = plan.parse(samples.roomy(seed))
-  outcome = run(relay, Packing.new(relay.names.size, 3), 20, seed)
+  outcome = run(relay, Packing.new(relay.names.size, 3), 20, Start.deal(relay, seed))
   expect plain.identical_pairs(relay, outcome.draw) == List.filled(relay.stages.size, 0)
 }
 
@@ -188,20 +188,38 @@ test "parting keeps the overlap, adds no identical pair, and finds what the plai
   relay = plan.parse(each(samples.sample(seed).text, samples.spread_out(seed)))
   (length, rounds) = (2 + Int(seed) % 4, 1 + Int(seed) % 3)
   packing = Packing.new(relay.names.size, length)
-  before = run_rounds(relay, packing, each(0, 5), seed, Tuning { min_trials: 0 })
+  before = run_rounds(relay, packing, each(0, 5), Start.deal(relay, seed), Tuning { min_trials: 0 })
   var after = copy before
-  after.part_rivals(relay, packing, rounds, seed)
+  after.part_rivals(relay, packing, relay.teams, rounds, seed)
 
   expect plain.overlap(relay, after.draw, length) == before.overlap
   expect plain.identical_pairs(relay, after.draw).sum()
     <= plain.identical_pairs(relay, before.draw).sum()
   expect after.agrees_with(Report.new(relay, after.draw, packing))
-  expect after.draw == plain.parted(relay, before.draw, length, rounds, seed)
+  everybody = List.filled_by(relay.teams, team => team)
+  expect after.draw == plain.parted(relay, before.draw, everybody, length, rounds, seed)
 }
 
 test "at least 95 seeds in 100 reach 0 on sample 388" {
   relay = plan.parse(samples.sample(388).text)
   packing = Packing.new(relay.names.size, 3)
-  overlaps = List.filled_by(100, n => run(relay, packing, 200, n + 1).overlap)
+  overlaps = List.filled_by(100, n => run(relay, packing, 200, Start.deal(relay, n + 1)).overlap)
   expect overlaps.count(overlap => overlap == 0) >= 95
+}
+
+test "if only the first teams may move, every step finds what the plain version does" (seed: u32) {
+  relay = plan.parse(each(samples.sample(seed).text, samples.spread_out(seed)))
+  (length, rounds, movers) = (2 + Int(seed) % 4, 1 + Int(seed) % 3, Int(seed) % relay.teams)
+  packing = Packing.new(relay.names.size, length)
+  start = Start { ..Start.deal(relay, seed), movers }
+  outset = plain.Outset { ..plain.deal(relay, seed), movers: List.filled_by(movers, team => team) }
+
+  screened = Tuning { rolls_per_batch: 1, min_trials: 0, min_screen_steps: 50_000 }
+  expect run_rounds(relay, packing, rounds, start, screened).draw
+    == plain.search_from(relay, outset, length, rounds)
+
+  outcome = run(relay, packing, rounds, start)
+  expect outcome.draw == plain.best_draw(relay, outset, length, rounds)
+  expect outcome.agrees_with(Report.new(relay, outcome.draw, packing))
+  for team in movers..relay.teams { expect outcome.draw.row(team) == start.draw.row(team) }
 }
