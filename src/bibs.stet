@@ -37,3 +37,8 @@ pub fn Bibs.at(self, position: Int) -> Bib {
   block = @blocks[@blocks.partition_point(each => each.start <= position) - 1]
   block.range.first + position - block.start
 }
+
+pub fn Bibs.has(self, bib: Int) -> Bool {
+  nearest = @blocks.get(@blocks.partition_point(each => each.range.last < bib)) else return false
+  nearest.range.first <= bib
+}

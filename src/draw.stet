@@ -19,6 +19,24 @@ pub spec fn Draw.is_fair(self, plan: Plan) -> Bool {
     and every team in 0..plan.teams { has_shares(plan, @picks_of(team), plan.forks.size) }
 }
 
+pub spec fn is_fair_row(plan: Plan, row: [Pick]) -> Bool {
+  row.size == plan.visits.size and has_shares(plan, row, plan.forks.size)
+}
+
+// Returns the first fork whose branches a row doesn't take equally often.
+pub fn uneven_fork(plan: Plan, row: [Pick]) -> Int? {
+  require row.size == plan.visits.size
+  proved require plan.is_fair()
+  claim if result is none { is_fair_row(plan, row) }
+
+  for index, fork in plan.forks {
+    picks = fork.visits.map(visit => row[visit])
+    if picks.sorted() != new_deck(fork).sorted() { return index }
+  }
+
+  none
+}
+
 spec fn has_shares(plan: Plan, row: [Pick], forks: Int) -> Bool {
   every choice: Choice {
     if 0 <= choice.0 < min(forks, plan.forks.size) {

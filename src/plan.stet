@@ -24,6 +24,16 @@ pub data Visit { fork: Int, stage: Int, step: Int }
 // Its visits are positions in `Plan.visits`. A branch with no checkpoints is a direct leg.
 pub data Fork { name: Text, branches: List<List<Checkpoint>>, visits: List<Int> }
 
+// Returns a branch's label, such as "A.2".
+pub fn Fork.label(self, branch: Int) -> Text { "{@name}.{branch + 1}" }
+
+// Returns the branch that has this label.
+pub fn Fork.labeled(self, label: Str) -> Int? {
+  (_, number) = label.cut_last('.')
+  branch = (try number?.parse_digits(10)) - 1
+  if 0 <= branch < @branches.size and @label(branch) == label { branch } else { none }
+}
+
 pub type Plan {
   pub readonly teams: Size = 0,
   // A team is known by its position among these.

@@ -211,7 +211,7 @@ fn Words.new(plan: Plan) -> Words {
 
   checkpoints = plan.names.map(name => " {name}")
   branches = plan.forks.map(fork => fork.branches.map(branch => spell_branch(plan, branch)))
-  labels = plan.forks.map(fork => List.filled_by(fork.branches.size, n => "{fork.name}.{n + 1}"))
+  labels = plan.forks.map(fork => List.filled_by(fork.branches.size, n => fork.label(n)))
   Words { checkpoints, branches, labels }
 }
 
