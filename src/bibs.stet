@@ -11,7 +11,7 @@ pub data Range { first: Bib, last: Bib } where first <= last
 // A range, and how many lower bibs there are.
 type Block { range: Range, start: Int }
 
-// Some bibs, in rising order.
+// Some bibs, in rising order. Those in a row are one block.
 pub type Bibs { blocks: List<Block> = [], pub readonly size: Int = 0 }
 
 pub fn parse_bib(word: Str) -> Bib? { Bib.of(try word.parse_digits(10)) }
@@ -23,10 +23,15 @@ pub fn Bibs.new(ranges: [Range]) -> Bibs {
   bibs
 }
 
-fn Bibs.add(edit self, range: Range) {
+pub fn Bibs.add(edit self, range: Range) {
   require (@blocks.last()?.range.last else 0) < range.first
 
-  @blocks.push(Block { range, start: @size })
+  if edit @blocks.last() is some(block) and block.range.last + 1 == range.first {
+    block.range.last = range.last
+  } else {
+    @blocks.push(Block { range, start: @size })
+  }
+
   @size += range.last - range.first + 1
 }
 
@@ -41,4 +46,14 @@ pub fn Bibs.at(self, position: Int) -> Bib {
 pub fn Bibs.has(self, bib: Int) -> Bool {
   nearest = @blocks.get(@blocks.partition_point(each => each.range.last < bib)) else return false
   nearest.range.first <= bib
+}
+
+// Returns them as in "101-103 105", or "none".
+pub fn Bibs.spelled(self) -> Text {
+  words = @blocks.map(block => {
+    Range { first, last } = block.range
+    if first == last { "{first}" } else { "{first}-{last}" }
+  })
+
+  if words.is_empty() { "none" } else { words.join(" ") }
 }

@@ -138,6 +138,17 @@ pub spec fn Draw.rearranges(self, other: Draw, plan: Plan) -> Bool {
   }
 }
 
+// Returns a draw with these teams' rows, in this order.
+pub fn Draw.in_order(self, teams: [Int]) -> Draw {
+  claim result.row_size == @row_size and result.picks.size == teams.size * @row_size
+  claim every n, team in teams { result.picks_of(n) == @picks_of(team) }
+
+  var ordered = Draw { picks: List.filled(teams.size * @row_size, Pick(0)), row_size: @row_size }
+  for n, team in teams { ordered.set_row(n, @row(team)) }
+
+  ordered
+}
+
 // Returns the draw for just some of the visits.
 pub fn Draw.only(self, teams: Size, visits: [Int]) -> Draw {
   claim result.is_cut_from(self, teams, visits)

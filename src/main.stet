@@ -1,6 +1,8 @@
 import cli
 import io
 import system
+import ./earlier { Rows, WrongReport }
+import ./keeping
 import ./length { ShortStage }
 import ./plan { PlanError }
 import ./report { Report }
@@ -16,9 +18,10 @@ data Options {
   length: Length = 3,     // count sequences of N checkpoints
   rounds: Size = 200,     // try N swaps for each fork on each runner's course
   seed: Int = 1,          // another seed gives another draw
+  keep: cli.File?,        // keep the courses in an earlier report, and place only the new teams
 }
 
-Options is cli.Cli { file as "PLAN" }
+Options is cli.Cli { file as "PLAN", keep as "--keep FILE" }
 
 // A course with no sequence would be free to share, so the search would crowd rivals onto it.
 claim before Report.new(relay, draw, packing) { draw.forked_courses_reach(relay, packing.length) }
@@ -49,11 +52,26 @@ fn main() -> u8 {
     return report_error(2, "{reason} --length can be at most {longest}")
   }
 
-  outcome = search.run(relay, packing, options.rounds, Start.deal(relay, options.seed))
+  var kept: Rows? = none
+  if options.keep is some(file) {
+    printed = io.reader(file.path()).read_all() catch e { return report_error(2, "{e}") }
+    kept = earlier.parse(relay, printed) catch WrongReport { message } {
+      return report_error(1, "{file.text()}: {message}")
+    }
+  }
+
+  outcome = match kept {
+    some(rows) => keeping.run(relay, packing, options.rounds, options.seed, rows)
+    none => search.run(relay, packing, options.rounds, Start.deal(relay, options.seed))
+  }
+
   proof length.fair_draw_reaches(relay, outcome.draw, packing.length)
   results = Report.new(relay, outcome.draw, packing)
   if not outcome.agrees_with(results) { panic("the table disagrees with a fresh count") }
-  io.with_stdout(add => results.write(add)) catch e {
+  io.with_stdout(add => {
+    results.write(add)
+    if kept is some(rows) { add(keeping.summary(relay, rows)) }
+  }) catch e {
     return report_error(3, "the output is incomplete: {e}")
   }
 

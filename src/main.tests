@@ -1,4 +1,5 @@
 // These tests run the real main on a simulated machine, and judge it only by what it prints.
+import random
 import server/scenarios { CommandResult, run_command, start_command }
 import ./plain
 import ./samples
@@ -334,5 +335,133 @@ test "a reader that goes away ends the tool with 141" with scenarios {
     process = start_command("plan")
     process.close_output()
     expect process.wait_for_exit(1m) == 141
+  })
+}
+
+fn run_keeping(report: Str, arguments: Str, text: Str) -> CommandResult {
+  scenarios.write_file("draw.txt", report)
+  result = run_command("--keep draw.txt {arguments}", input: text)
+  expect scenarios.read_file("draw.txt") == report
+  result
+}
+
+test "a late entry takes the courses that a withdrawal has freed" with scenarios {
+  with_tool(() => {
+    report = golden_result("four-teams.txt").stdout
+    expect run_keeping(report, "", "bibs 99 101-102 104\n{two_forks}")
+      == golden_result("four-teams-kept.txt")
+  })
+}
+
+test "kept courses stay however poor they are, and are counted afresh" with scenarios {
+  report = """
+    Courses
+    team 1 stage 2 [A.2 B.2]: S 32 33 M 42 F
+    team 2 stage 2 [A.2 B.2]: S 32 33 M 42 F
+    team 3 stage 2 [A.2 B.2]: S 32 33 M 42 F
+    team 4 stage 2 [A.1 B.1]: S 31 M 41 F
+    team 5 stage 2 [A.1 B.2]: S 31 M 42 F
+    team 1 stage 1 [A.1 B.1]: S 31 M 41 F
+    team 2 stage 1 [A.1 B.1]: S 31 M 41 F
+    team 3 stage 1 [A.1 B.1]: S 31 M 41 F
+    team 4 stage 1 [A.2 B.2]: S 32 33 M 42 F
+    team 5 stage 1 [A.2 B.1]: S 32 33 M 41 F
+
+    Total overlap: 0
+    """
+  with_tool(() => {
+    expect run_keeping(report.replace("\n", "\r\n"), "--length 4 --seed 7", "teams 3\n{two_forks}")
+      == golden_result("poor-kept.txt")
+  })
+}
+
+test "a late entry stays off identical courses, where the overlap ties" with scenarios {
+  text = "bibs 11-15\ncheckpoints S F M N 31 32 41 42\nfork A: 31 | 32\nfork B: 41 | 42\n"
+    + "stage S A M N B F\n".repeat(2)
+  with_tool(() => {
+    scenarios.write_file("plan.txt", text)
+    expect run_keeping(golden_result("far-apart.txt").stdout, "plan.txt", "")
+      == golden_result("far-apart-kept.txt")
+  })
+}
+
+fn wrong_report(message: Str) -> CommandResult {
+  CommandResult { exit_code: 1, stderr: "forks: draw.txt: {message}\n" }
+}
+
+test "a wrong report is named, and no course is printed" with scenarios {
+  (report, text) = (golden_result("four-teams.txt").stdout, "bibs 101-105\n{two_forks}")
+  uneven = report.replace("102 stage 2 [A.2 B.1]: S 32 33", "102 stage 2 [A.1 B.1]: S 31")
+  with_tool(() => {
+    expect run_keeping(report, "", text.replace("| 32 33", "| 33 32"))
+      == wrong_report("line 3: in the plan, those labels give S 33 32 M 42 F")
+    expect run_keeping(uneven, "", text)
+      == wrong_report("team 102 doesn't run each branch of fork A equally often")
+    expect run_keeping(report.lines()[..7].join("\n") + "\n", "", text)
+      == wrong_report("no blank line follows the courses, so it may have been cut off")
+    expect run_keeping(report, "", "teams 4\n{two_forks}")
+      == wrong_report("none of its teams is entered, so it may be another class's draw")
+  })
+}
+
+test "an unreadable report exits with 2, but the plan and the length come first" with scenarios {
+  with_tool(() => {
+    expect run_command("plan --keep x")
+      == CommandResult { exit_code: 2, stderr: "forks: \"x\": no such file or folder\n" }
+    file = each("x", "plan")
+    expect run_command("plan --keep {file} --length 4") == too_short(1, 3)
+    expect run_command("--keep {file}", input: "")
+      == CommandResult { exit_code: 1, stderr: "forks: the plan has no teams line\n" }
+  })
+}
+
+fn course_lines(output: Str) -> List<Text> {
+  output.lines().filter(line => line.starts_with("team ")).map(line => "{line}")
+}
+
+test "a report that's kept with its own plan gives the same courses, again and again" (seed: u32)
+    with scenarios {
+  sample = samples.sample(seed)
+  with_tool(() => {
+    first = run_command("--seed {seed} --rounds {Int(seed) % 3}", input: sample.text).stdout
+    second = run_keeping(first, "--length {sample.allowed(2 + Int(seed) % 4)}", sample.text).stdout
+    expect course_lines(second) == course_lines(first)
+    everybody = if sample.teams == 1 { "1" } else { "1-{sample.teams}" }
+    expect run_keeping(second, "", sample.text).stdout
+      == "{first}\nKept: {everybody}\nNew: none\nWithdrawn: none\n"
+  })
+}
+
+fn with_bibs(sample: samples.Sample, bibs: [Int]) -> Text {
+  sample.text.replace("teams {sample.teams}", "bibs {bibs.map(bib => "{bib}").join(" ")}")
+}
+
+test "after any change of entries, the output is that of the plain version" (seed: u32)
+    with scenarios {
+  var rng = random.new(seed)
+  (sample, pool) = (samples.sample(seed), List.filled_by(9, n => n + 1))
+  was = rng.sample(pool, rng.between(1, 6)).sorted()
+  now = Set.of(rng.sample(pool, rng.between(0, 5)) + rng.sample(was, 1)).keys().sorted()
+  (length, rounds) = (sample.allowed(2 + Int(seed) % 5), Int(seed) % 4)
+  (old_relay, relay) = (plan.parse(with_bibs(sample, was)), plan.parse(with_bibs(sample, now)))
+  old_draw = plain.deal(old_relay, Int(seed) + 1).draw
+
+  var outset = plain.deal(relay, seed)
+  for team, bib in now {
+    if was.find(bib) is some(old_team) { outset.draw.set_row(team, old_draw.row(old_team)) }
+  }
+
+  outset.movers.retain(team => not was.has(now[team]))
+  expected = plain.report(relay, plain.best_draw(relay, outset, length, rounds), length)
+    + plain.entries(was, now)
+  with_tool(() => {
+    report = plain.report(old_relay, old_draw, 2)
+    options = "--seed {seed} --length {length} --rounds {rounds}"
+    result = run_keeping(report, options, with_bibs(sample, now))
+    expect result == CommandResult { stdout: expected }
+    for line in course_lines(report) {
+      is_entered = now.any(bib => line.starts_with("team {bib} "))
+      expect course_lines(result.stdout).has(line) == is_entered
+    }
   })
 }

@@ -206,6 +206,26 @@ pub fn report(relay: Plan, dealt: Draw, length: Size) -> Text {
   text + "Pairs on identical courses, by stage: {by_stage}\n"
 }
 
+// The end of a report that keeps an earlier one. Both lists of bibs rise.
+pub fn entries(was: [Int], now: [Int]) -> Text {
+  "\nKept: {as_ranges(now.filter(bib => was.has(bib)))}\n"
+    + "New: {as_ranges(now.filter(bib => not was.has(bib)))}\n"
+    + "Withdrawn: {as_ranges(was.filter(bib => not now.has(bib)))}\n"
+}
+
+fn as_ranges(bibs: [Int]) -> Text {
+  var text = ""
+  for bib in bibs {
+    if not bibs.has(bib - 1) {
+      text.add(" {bib}")
+    } else if not bibs.has(bib + 1) {
+      text.add("-{bib}")
+    }
+  }
+
+  if bibs.is_empty() { "none" } else { text.trim() }
+}
+
 fn variant(relay: Plan, dealt: Draw, team: Int, stage: Int) -> Text {
   var branches = List<Text>()
   for step in relay.stages[stage] {

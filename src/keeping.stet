@@ -1,0 +1,55 @@
+// Fits late entries in among the teams of an earlier report, whose maps are already printed.
+import ./bibs { Bibs, Range }
+import ./draw { Draw, fair_draw_has_equal_legs, is_fair_row }
+import ./earlier { Rows }
+import ./plan { Plan }
+import ./search { Outcome, Start }
+import ./sequences { Packing }
+
+// Every entered team that the earlier report has takes just the branches that it did there.
+pub spec fn is_kept_in(draw: Draw, plan: Plan, earlier: Rows) -> Bool {
+  every team in 0..plan.teams {
+    if earlier.get(plan.bibs.at(team)) is some(row) { draw.picks_of(team) == row }
+  }
+}
+
+pub fn run(plan: Plan, packing: Packing, rounds: Size, seed: Int, earlier: Rows) -> Outcome {
+  proved require plan.is_fair() and every _, row in earlier { is_fair_row(plan, row) }
+  claim is_kept_in(result.draw, plan, earlier)
+  claim result.overlap <= result.dealt_overlap and result.draw.is_fair(plan)
+  claim result.draw.has_equal_legs(plan) by { fair_draw_has_equal_legs(plan, result.draw) }
+
+  Start { draw: dealt, rng, .. } = Start.deal(plan, seed)
+  var draw = dealt, new_teams = List<Int>(), kept_teams = List<Int>()
+  for team in 0..plan.teams {
+    if earlier.get(plan.bibs.at(team)) is some(row) {
+      draw.set_row(team, row)
+      kept_teams.push(team)
+    } else {
+      new_teams.push(team)
+    }
+  }
+
+  // The search moves the first teams of its draw, and only their rows are taken from it.
+  start = Start { draw: draw.in_order(new_teams + kept_teams), movers: new_teams.size, seed, rng }
+  var outcome = search.run(plan, packing, rounds, start)
+  for n, team in new_teams { draw.set_row(team, outcome.draw.row(n)) }
+  outcome.draw = draw
+  outcome
+}
+
+// Returns the end of the report, which says which maps to print and which to pull.
+pub fn summary(plan: Plan, earlier: Rows) -> Text {
+  var kept = Bibs([]), new = Bibs([]), withdrawn = Bibs([])
+  for team in 0..plan.teams {
+    bib = plan.bibs.at(team)
+    edit list = if earlier.has(bib) { kept } else { new }
+    list.add(Range { first: bib, last: bib })
+  }
+
+  for bib, _ in earlier {
+    if not plan.bibs.has(bib) { withdrawn.add(Range { first: bib, last: bib }) }
+  }
+
+  "\nKept: {kept.spelled()}\nNew: {new.spelled()}\nWithdrawn: {withdrawn.spelled()}\n"
+}
