@@ -1,0 +1,82 @@
+#!/usr/bin/env python3
+"""Checks that late entries get good courses quickly, and leave the kept ones alone."""
+import os
+import subprocess
+import sys
+import time
+from collections import Counter
+from itertools import permutations, product
+from pathlib import Path
+
+sys.dont_write_bytecode = True
+from plans import KINDS
+
+CLUB = (Path(__file__).parent.parent / "examples" / "club.txt").read_text()
+
+
+def run(plan, *options):
+    return subprocess.check_output([os.environ["PROGRAM"], *map(str, options)], input=plan, text=True)
+
+
+def course_lines(report):
+    return report.split("\n\n")[0].splitlines()[1:]
+
+
+def runners(report):
+    """Returns each course with its stage."""
+    return [(int(line.split()[3]), tuple(line.split(": ")[1].split())) for line in course_lines(report)]
+
+
+def sequences(courses, length):
+    return [(stage, course[at:at + length]) for stage, course in courses
+            for at in range(len(course) - length + 1)]
+
+
+def pairs(items):
+    return sum(n * (n - 1) // 2 for n in Counter(items).values())
+
+
+def printed_score(report):
+    *_, total, identical = report.split("\n\nKept: ")[0].splitlines()
+    return int(total.split(": ")[1]), sum(map(int, identical.split(": ")[1].split()))
+
+
+def club_score(courses):
+    """No runner of this relay repeats a sequence, so any two passes are by rivals."""
+    return pairs(sequences(courses, 3)), pairs(courses)
+
+
+def club_choices():
+    """Returns the 36 ways that one team can run the relay."""
+    for a, b in product(permutations(["31", "32 33", "34"]), permutations(["41", "42 43", ""])):
+        yield [(n + 1, tuple(f"S {a[n]} 35 {b[n]} 44 {end}".split()))
+               for n, end in enumerate(["F", "F", "50 F"])]
+
+
+# One late entry gets the best courses open to it, after a balanced draw or a random one.
+for teams, rounds in product((5, 60, 600), (200, 0)):
+    earlier = run(CLUB.replace("teams 6", f"teams {teams}"), "--rounds", rounds)
+    Path("draw.txt").write_text(earlier)
+    kept = runners(earlier)
+    best = min(club_score(kept + choice) for choice in club_choices())
+    for seed in range(1, 21):
+        report = run(CLUB.replace("teams 6", f"teams {teams + 1}"), "--keep", "draw.txt", "--seed", seed)
+        assert course_lines(report)[:-3] == course_lines(earlier), (teams, rounds, seed)
+        assert printed_score(report) == club_score(runners(report)) == best, (teams, rounds, seed)
+
+# Adding 20 teams to 2,000 takes under a second. The best of five runs counts, as others may be busy.
+for kind, length in product(("large", "butterfly"), (3, 6)):
+    plan = KINDS[kind](2)
+    earlier = run(plan.replace("teams 2000", "bibs 11-2010"), "--length", length)
+    Path("draw.txt").write_text(earlier)
+    later, options = plan.replace("teams 2000", "teams 2020"), ("--keep", "draw.txt", "--length", length)
+    times = []
+    for _ in range(5):
+        start = time.monotonic()
+        report = run(later, *options)
+        times.append(time.monotonic() - start)
+
+    assert min(times) < 1, (kind, length, times)
+    assert course_lines(report)[70:-70] == course_lines(earlier), (kind, length)
+    assert report.endswith("\n\nKept: 11-2010\nNew: 1-10 2011-2020\nWithdrawn: none\n"), (kind, length)
+    assert printed_score(report) < printed_score(run(later, *options, "--rounds", 0)), (kind, length)
