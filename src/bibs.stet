@@ -13,6 +13,8 @@ type Block { range: Range, start: Int }
 
 // Some bibs, in rising order. Those in a row are one block.
 pub type Bibs { blocks: List<Block> = [], pub readonly size: Int = 0 }
+  claim @size == bibs_in(@blocks).size
+  claim every n, block in @blocks { block.start == bibs_in(@blocks[..n]).size }
 
 pub fn parse_bib(word: Str) -> Bib? { Bib.of(try word.parse_digits(10)) }
 
@@ -38,9 +40,20 @@ pub fn Bibs.add(edit self, range: Range) {
 // Returns the bib that has `position` lower ones.
 pub fn Bibs.at(self, position: Int) -> Bib {
   require 0 <= position < @size
+  claim result == @bib_at(position)
 
-  block = @blocks[@blocks.partition_point(each => each.start <= position) - 1]
-  block.range.first + position - block.start
+  n = @blocks.partition_point(each => each.start <= position) - 1
+  prove bibs_in(@blocks) == bibs_in(@blocks[..n + 1]) + bibs_in(@blocks[n + 1..])
+  prove bibs_in(@blocks[..n + 1])
+    == bibs_in(@blocks[..n]) + range_list(@blocks[n].range.first, @blocks[n].range.last + 1)
+  prove position < bibs_in(@blocks[..n + 1]).size
+  @blocks[n].range.first + position - @blocks[n].start
+}
+
+pub spec fn Bibs.bib_at(self, position: Int) -> Int { bibs_in(@blocks).get(position) else 0 }
+
+spec fn bibs_in(blocks: [Block]) -> [Int] {
+  blocks.flat_map(block => range_list(block.range.first, block.range.last + 1))
 }
 
 pub fn Bibs.has(self, bib: Int) -> Bool {

@@ -6,22 +6,23 @@ import ./plan { Plan }
 import ./search { Outcome, Start }
 import ./sequences { Packing }
 
-// Every entered team that the earlier report has takes just the branches that it did there.
-pub spec fn is_kept_in(draw: Draw, plan: Plan, earlier: Rows) -> Bool {
-  every team in 0..plan.teams {
-    if earlier.get(plan.bibs.at(team)) is some(row) { draw.picks_of(team) == row }
-  }
+// If the earlier report has a team's bib, the team takes just the branches that it did there.
+spec fn is_kept(draw: Draw, plan: Plan, earlier: Rows, team: Int) -> Bool {
+  if earlier.get(plan.bibs.bib_at(team)) is some(row) { draw.picks_of(team) == row }
 }
 
 pub fn run(plan: Plan, packing: Packing, rounds: Size, seed: Int, earlier: Rows) -> Outcome {
   proved require plan.is_fair() and every _, row in earlier { is_fair_row(plan, row) }
-  claim is_kept_in(result.draw, plan, earlier)
+  claim every team in 0..plan.teams { is_kept(result.draw, plan, earlier, team) }
   claim result.overlap <= result.dealt_overlap and result.draw.is_fair(plan)
   claim result.draw.has_equal_legs(plan) by { fair_draw_has_equal_legs(plan, result.draw) }
 
   Start { draw: dealt, rng, .. } = Start.deal(plan, seed)
   var draw = dealt, new_teams = List<Int>(), kept_teams = List<Int>()
   for team in 0..plan.teams {
+    invariant every done in 0..team { is_kept(draw, plan, earlier, done) }
+    invariant every new in new_teams { not earlier.has(plan.bibs.bib_at(new)) }
+
     if earlier.get(plan.bibs.at(team)) is some(row) {
       draw.set_row(team, row)
       kept_teams.push(team)
@@ -33,7 +34,12 @@ pub fn run(plan: Plan, packing: Packing, rounds: Size, seed: Int, earlier: Rows)
   // The search moves the first teams of its draw, and only their rows are taken from it.
   start = Start { draw: draw.in_order(new_teams + kept_teams), movers: new_teams.size, seed, rng }
   var outcome = search.run(plan, packing, rounds, start)
-  for n, team in new_teams { draw.set_row(team, outcome.draw.row(n)) }
+  for n, team in new_teams {
+    invariant every other in 0..plan.teams { is_kept(draw, plan, earlier, other) }
+
+    draw.set_row(team, outcome.draw.row(n))
+  }
+
   outcome.draw = draw
   outcome
 }
