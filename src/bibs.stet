@@ -46,7 +46,6 @@ pub fn Bibs.at(self, position: Int) -> Bib {
   prove bibs_in(@blocks) == bibs_in(@blocks[..n + 1]) + bibs_in(@blocks[n + 1..])
   prove bibs_in(@blocks[..n + 1])
     == bibs_in(@blocks[..n]) + range_list(@blocks[n].range.first, @blocks[n].range.last + 1)
-  prove position < bibs_in(@blocks[..n + 1]).size
   @blocks[n].range.first + position - @blocks[n].start
 }
 

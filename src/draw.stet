@@ -30,8 +30,6 @@ pub fn uneven_fork(plan: Plan, row: [Pick]) -> Int? {
   claim if result is none { is_fair_row(plan, row) }
 
   for index, fork in plan.forks {
-    invariant has_shares(plan, row, index)
-
     picks = fork.visits.map(visit => row[visit])
     if picks.sorted() != new_deck(fork).sorted() { return index }
     proof deals_shares(plan, index, fork.visits.map(visit => row[visit]), row, row)

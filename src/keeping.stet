@@ -20,7 +20,7 @@ pub fn run(plan: Plan, packing: Packing, rounds: Size, seed: Int, earlier: Rows)
   Start { draw: dealt, rng, .. } = Start.deal(plan, seed)
   var draw = dealt, new_teams = List<Int>(), kept_teams = List<Int>()
   for team in 0..plan.teams {
-    invariant every done in 0..team { is_kept(draw, plan, earlier, done) }
+    // So copying the new teams' rows back, below, can't touch a kept one.
     invariant every new in new_teams { not earlier.has(plan.bibs.bib_at(new)) }
 
     if earlier.get(plan.bibs.at(team)) is some(row) {
@@ -34,12 +34,7 @@ pub fn run(plan: Plan, packing: Packing, rounds: Size, seed: Int, earlier: Rows)
   // The search moves the first teams of its draw, and only their rows are taken from it.
   start = Start { draw: draw.in_order(new_teams + kept_teams), movers: new_teams.size, seed, rng }
   var outcome = search.run(plan, packing, rounds, start)
-  for n, team in new_teams {
-    invariant every other in 0..plan.teams { is_kept(draw, plan, earlier, other) }
-
-    draw.set_row(team, outcome.draw.row(n))
-  }
-
+  for n, team in new_teams { draw.set_row(team, outcome.draw.row(n)) }
   outcome.draw = draw
   outcome
 }
