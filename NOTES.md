@@ -1,7 +1,12 @@
 # Notes
 
 ## Open questions
-None.
+What should `replace 104 with 110` do if the `--keep` file already has team 110? The ticket doesn't say.
+Rules 10 and 11 outrank it, so 110 counts as a kept team and not a late entry, and takes nothing over.
+- If the file has no 104, as when the takeover was made in an earlier run, the line is passed over.
+  Refusing it would break rule 11. So a mistyped 104 isn't noticed in such a line.
+- If the file has 104 too, 104 is listed as withdrawn. A bib may be mistyped, so there's a warning on
+  standard error, but the exit code is 0. Should that be refused instead?
 
 ## Rules that must always hold
 1. Every printed team runs exactly the same collection of legs, counting repeats, whatever a `--keep`
@@ -19,6 +24,8 @@ None.
 10. A kept team's branches and checkpoints never change, whatever the options.
 11. Any report that the program prints can be kept with the same plan, and then gives the same courses.
 12. A `--keep` file is never written, and a wrong one prints no course.
+13. A late entry that takes over has exactly the withdrawn team's courses, whatever the options.
+14. A withdrawn team's maps go to one team at most.
 
 ## Other rules
 - An overlap is one pair of rivals who run the same sequence, in the same direction, on the same stage.
@@ -51,3 +58,7 @@ None.
   has no comments. Labels are in running order, and spelled just as they're printed.
 - Its blank line may have spaces, but needs its line ending. Otherwise an indented file that was cut
   off at the start of a line would pass. What follows that line needn't even be text.
+- A malformed `replace` line, or a bib in two of them, is reported as it's read. Whether their bibs are
+  entered is checked after the rest of the plan, line by line.
+- A late entry that takes over doesn't count as one of the `--keep` file's teams. So a file is still
+  refused if none of its own bibs is entered, even if they're all replaced.
