@@ -465,3 +465,33 @@ test "after any change of entries, the output is that of the plain version" (see
     }
   })
 }
+
+test "a wrong replace line is refused, with or without --keep" with scenarios {
+  with_tool(() => {
+    scenarios.write_file("draw.txt", golden_result("four-teams.txt").stdout)
+    for (text, message) in [
+      (
+        "replace 102 with 110\nbibs 101-103 110\n{two_forks}",
+        "line 1: team 102 is still entered, so it can't be replaced",
+      ),
+      (
+        "bibs 101 103 110-111\nreplace 102 with 110\nreplace 102 with 111\n{two_forks}",
+        "line 3: bib 102 is in two replace lines",
+      ),
+      ("bibs 101 103\n{two_forks}replace 102 with 110\n", "line 7: team 110 isn't entered"),
+    ] {
+      for options in ["", "--keep draw.txt"] {
+        expect run_command(options, input: text)
+          == CommandResult { exit_code: 1, stderr: "forks: {message}\n" }
+      }
+    }
+  })
+}
+
+test "without --keep, a replace line changes nothing" with scenarios {
+  with_tool(() => {
+    options = each("--rounds 0", "")
+    expect run_command(options, input: "teams 3\nreplace 9 with 2\n{two_forks}")
+      == CommandResult { stdout: run_command(options, input: "teams 3\n{two_forks}").stdout }
+  })
+}

@@ -38,6 +38,8 @@ pub type Plan {
   pub readonly teams: Size = 0,
   // A team is known by its position among these.
   pub readonly bibs: Bibs = Bibs([]),
+  // For the second bib of each replace line, the withdrawn team whose maps it's to take over.
+  pub readonly replaces: Map<Int, Int> = Map(),
   pub readonly names: List<Text> = [],
   pub readonly forks: List<Fork> = [],
   pub readonly stages: List<List<Step>> = [],
@@ -221,6 +223,8 @@ type Reader {
   fork_lines: List<Int> = [],
   // The words of the bibs lines, by their last bibs.
   ranges: SortedMap<Int, Range> = SortedMap.new(),
+  // For both bibs of each replace line, its number.
+  replace_lines: Map<Int, Int> = Map(),
   line: Int = 0,
 }
 
@@ -261,6 +265,7 @@ pub fn parse(text: Str) -> Plan {
     Bibs(reader.ranges.values())
   }
 
+  reader.check_replacements()
   reader.plan
 }
 
@@ -282,10 +287,12 @@ fn Reader.read_line(edit self, line: Str) {
   match keyword {
     "teams" => @read_teams(words[1..])
     "bibs" => @read_bibs(words[1..])
+    "replace" => @read_replace(words[1..])
     "checkpoints" => @read_checkpoints(words[1..])
     "fork" => @read_fork(line.trim().trim_prefix("fork"))
     "stage" => @read_stage(words[1..])
-    else => fail @error("expected teams, bibs, checkpoints, fork or stage, but found {keyword}")
+    else =>
+      fail @error("expected teams, bibs, replace, checkpoints, fork or stage, but found {keyword}")
   }
 }
 
@@ -325,6 +332,36 @@ fn Reader.first_repeat(self, range: Range) -> Bib? {
   var not_below = @ranges.iter().at_least(range.first)
   nearest = (try not_below.next()).value
   if nearest.first <= range.last { max(nearest.first, range.first) } else { none }
+}
+
+fn Reader.read_replace(edit self, words: [Str]) {
+  [first, "with", second] = words else fail @error("expected replace BIB with BIB")
+  (withdrawn, late) = (@read_bib(first), @read_bib(second))
+  for bib in [withdrawn, late] {
+    if @replace_lines.has(bib) { fail @error("bib {bib} is in two replace lines") }
+  }
+
+  @replace_lines[withdrawn] = @line
+  @replace_lines[late] = @line
+  @plan.replaces[late] = withdrawn
+}
+
+fn Reader.read_bib(self, word: Str) -> Bib {
+  parse_bib(word) else fail @error("expected a bib from 1 to {max_bib}, but found {word}")
+}
+
+// This has to wait for the whole plan, since a replace line may come before the bibs.
+fn Reader.check_replacements(self) {
+  for late, withdrawn in @plan.replaces {
+    line = @replace_lines[late]
+    if @plan.bibs.has(withdrawn) {
+      fail PlanError { line, message: "team {withdrawn} is still entered, so it can't be replaced" }
+    }
+
+    if not @plan.bibs.has(late) {
+      fail PlanError { line, message: "team {late} isn't entered" }
+    }
+  }
 }
 
 fn Reader.read_checkpoints(edit self, names: [Str]) {

@@ -29,7 +29,7 @@ test refusal {
   "teams 2 3"                  => "1: expected a number of teams, of 1 or more"
   "teams 99999999999999999999" => "1: expected a number of teams, of 1 or more"
   "teams 2\nteams 2"           => "2: the number of teams is given twice"
-  "team 2"                     => "1: expected teams, bibs, checkpoints, fork or stage, but found team"
+  "team 2"                     => "1: expected teams, bibs, replace, checkpoints, fork or stage, but found team"
   "checkpoints a a"            => "1: a is declared twice"
   "checkpoints -"              => "1: \"-\" can't be a name"
   "checkpoints a|b"            => "1: \"a|b\" can't be a name"
@@ -82,6 +82,39 @@ test "bibs are sorted, or else the first repeat is named" (ranges: List<(u8, u8)
   }
 
   expect bibs_of(text) == listed.sorted()
+}
+
+test "replace lines may come before or after the bibs" {
+  entered = each("teams 7", "bibs 2 7")
+  plan = parse("replace 4294967295 with 007  # late\n{entered}{one_leg}\n replace\t08 with 2")
+  expect plan.replaces.entry_list().map(entry => (entry.key, entry.value))
+    == [(7, 4294967295), (2, 8)]
+}
+
+// Teams 1 and 2 are entered, and the lines start on line 1.
+fn replace_refusal(lines: Str) -> Text { refusal("{lines}\nteams 2{one_leg}") }
+
+test "a replace line has two single bibs" {
+  rest = each("", "9", "9 1", "9 with", "9 by 1", "9 With 1", "8 9 with 1", "9 with 1 2")
+  expect replace_refusal("replace {rest}") == "1: expected replace BIB with BIB"
+  word = each("0", "4294967296", "x", "+1", "-1", "1-1", "1-2")
+  for line in ["replace {word} with 1", "replace 9 with {word}"] {
+    expect replace_refusal(line) == "1: expected a bib from 1 to 4294967295, but found {word}"
+  }
+}
+
+test replace_refusal {
+  "replace 9 with 1\nreplace 8 with 2"  => "accepted"
+  "replace 2 with 1"                    => "1: team 2 is still entered, so it can't be replaced"
+  "replace 1 with 1"                    => "1: team 1 is still entered, so it can't be replaced"
+  "replace 9 with 9"                    => "1: team 9 isn't entered"
+  "replace 9 with 1\nreplace 8 with 3"  => "2: team 3 isn't entered"
+  "replace 9 with 4\nreplace 2 with 1"  => "1: team 4 isn't entered"
+  "replace 9 with 1\nreplace 09 with 2" => "2: bib 9 is in two replace lines"
+  "replace 9 with 1\nreplace 8 with 1"  => "2: bib 1 is in two replace lines"
+  "replace 9 with 1\nreplace 9 with 1"  => "2: bib 9 is in two replace lines"
+  "replace 9 with 8\nreplace 8 with 1"  => "2: bib 8 is in two replace lines"
+  "replace 8 with 1\nreplace 9 with 8"  => "2: bib 8 is in two replace lines"
 }
 
 test refusal_after_heading {
