@@ -30,7 +30,22 @@ pub fn parse(plan: Plan, input: [u8]) -> Rows {
     fail WrongReport { message: "none of its teams is entered, so it may be another class's draw" }
   }
 
+  for (withdrawn, late) in takeovers(plan, rows) {
+    if not rows.has(withdrawn) {
+      fail WrongReport { message: "it has no team {withdrawn} for {late} to take over" }
+    }
+  }
+
   rows
+}
+
+// Returns each withdrawn bib with the late entry that takes over its maps, by rising withdrawn bib.
+// A team that the report already has is no late entry, and keeps its own.
+pub fn takeovers(plan: Plan, rows: Rows) -> List<(Int, Int)> {
+  plan.replaces
+    .filter((bib, _) => not rows.has(bib))
+    .map((late, withdrawn) => (withdrawn, late))
+    .sorted()
 }
 
 // It stops at the blank line, so what follows needn't even be text.

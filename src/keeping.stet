@@ -1,7 +1,7 @@
 // Fits late entries in among the teams of an earlier report, whose maps are already printed.
 import ./bibs { Bibs, Range }
 import ./draw { Draw, fair_draw_has_equal_legs, is_fair_row }
-import ./earlier { Rows }
+import ./earlier { Rows, takeovers }
 import ./plan { Plan }
 import ./search { Outcome, Start }
 import ./sequences { Packing }
@@ -9,6 +9,11 @@ import ./sequences { Packing }
 // If the earlier report has a team's bib, the team takes just the branches that it did there.
 spec fn is_kept(draw: Draw, plan: Plan, earlier: Rows, team: Int) -> Bool {
   if earlier.get(plan.bibs.bib_at(team)) is some(row) { draw.picks_of(team) == row }
+}
+
+// Returns the bib under which the earlier report has a team's maps, if it has them at all.
+fn bib_on_maps(plan: Plan, earlier: Rows, bib: Int) -> Int {
+  if earlier.has(bib) { bib } else { plan.replaces.get(bib) else bib }
 }
 
 pub fn run(plan: Plan, packing: Packing, rounds: Size, seed: Int, earlier: Rows) -> Outcome {
@@ -21,9 +26,11 @@ pub fn run(plan: Plan, packing: Packing, rounds: Size, seed: Int, earlier: Rows)
   var draw = dealt, new_teams = List<Int>(), kept_teams = List<Int>()
   for team in 0..plan.teams {
     // So copying the new teams' rows back, below, can't touch a kept one.
-    invariant every new in new_teams { not earlier.has(plan.bibs.bib_at(new)) }
+    invariant every new in new_teams {
+      not earlier.has(bib_on_maps(plan, earlier, plan.bibs.bib_at(new)))
+    }
 
-    if earlier.get(plan.bibs.at(team)) is some(row) {
+    if earlier.get(bib_on_maps(plan, earlier, plan.bibs.at(team))) is some(row) {
       draw.set_row(team, row)
       kept_teams.push(team)
     } else {
@@ -39,18 +46,24 @@ pub fn run(plan: Plan, packing: Packing, rounds: Size, seed: Int, earlier: Rows)
   outcome
 }
 
-// Returns the end of the report, which says which maps to print and which to pull.
+// Returns the end of the report, which says which maps to print, to pull and to hand over.
 pub fn summary(plan: Plan, earlier: Rows) -> Text {
+  replaced = takeovers(plan, earlier)
+  unlisted = Set.of(replaced.flat_map(((withdrawn, late)) => [withdrawn, late]))
   var kept = Bibs([]), new = Bibs([]), withdrawn = Bibs([])
   for team in 0..plan.teams {
     bib = plan.bibs.at(team)
+    if unlisted.has(bib) { continue }
     edit list = if earlier.has(bib) { kept } else { new }
     list.add(Range { first: bib, last: bib })
   }
 
   for bib, _ in earlier {
-    if not plan.bibs.has(bib) { withdrawn.add(Range { first: bib, last: bib }) }
+    if not plan.bibs.has(bib) and not unlisted.has(bib) {
+      withdrawn.add(Range { first: bib, last: bib })
+    }
   }
 
   "\nKept: {kept.spelled()}\nNew: {new.spelled()}\nWithdrawn: {withdrawn.spelled()}\n"
+    + replaced.map(((gone, late)) => "Replaced: {gone} with {late}\n").join("")
 }

@@ -436,6 +436,14 @@ fn with_bibs(sample: samples.Sample, bibs: [Int]) -> Text {
   sample.text.replace("teams {sample.teams}", "bibs {bibs.map(bib => "{bib}").join(" ")}")
 }
 
+// Pairs some of the withdrawn teams with late entries. There's a pair if there can be one.
+fn random_takeovers(was: [Int], now: [Int], edit rng: random.Rng) -> List<plain.Takeover> {
+  (gone, new) = (was.filter(bib => not now.has(bib)), now.filter(bib => not was.has(bib)))
+  count = min(rng.between(1, 3), min(gone.size, new.size))
+  (withdrawn, late) = (rng.sample(gone, count), rng.sample(new, count))
+  List.filled_by(count, n => plain.Takeover { withdrawn: withdrawn[n], late: late[n] })
+}
+
 test "after any change of entries, the output is that of the plain version" (seed: u32)
     with scenarios {
   var rng = random.new(seed)
@@ -446,23 +454,35 @@ test "after any change of entries, the output is that of the plain version" (see
   (old_relay, relay) = (plan.parse(with_bibs(sample, was)), plan.parse(with_bibs(sample, now)))
   old_draw = plain.deal(old_relay, Int(seed) + 1).draw
 
+  takeovers = each(List<plain.Takeover>(), random_takeovers(was, now, edit rng))
+  text = takeovers.map(pair => "replace {pair.withdrawn} with {pair.late}\n").join("")
+    + with_bibs(sample, now)
+
   var outset = plain.deal(relay, seed)
   for team, bib in now {
-    if was.find(bib) is some(old_team) { outset.draw.set_row(team, old_draw.row(old_team)) }
+    old_team =
+      was.find(takeovers.first_where(pair => pair.late == bib)?.withdrawn else bib) else continue
+    outset.draw.set_row(team, old_draw.row(old_team))
+    outset.movers.retain(mover => mover != team)
   }
 
-  outset.movers.retain(team => not was.has(now[team]))
   expected = plain.report(relay, plain.best_draw(relay, outset, length, rounds), length)
-    + plain.entries(was, now)
+    + plain.entries(was, now, takeovers)
   with_tool(() => {
     report = plain.report(old_relay, old_draw, 2)
     options = "--seed {seed} --length {length} --rounds {rounds}"
-    result = run_keeping(report, options, with_bibs(sample, now))
+    result = run_keeping(report, options, text)
     expect result == CommandResult { stdout: expected }
     for line in course_lines(report) {
       is_entered = now.any(bib => line.starts_with("team {bib} "))
       expect course_lines(result.stdout).has(line) == is_entered
     }
+
+    // The replace lines may stay in the plan.
+    again = run_keeping(result.stdout, options, text)
+    expect again.exit_code == 0 and again.stderr == ""
+    expect course_lines(again.stdout) == course_lines(result.stdout)
+    expect again.stdout.ends_with(plain.entries(now, now, []))
   })
 }
 
@@ -493,5 +513,61 @@ test "without --keep, a replace line changes nothing" with scenarios {
     options = each("--rounds 0", "")
     expect run_command(options, input: "teams 3\nreplace 9 with 2\n{two_forks}")
       == CommandResult { stdout: run_command(options, input: "teams 3\n{two_forks}").stdout }
+    expect run_command("--rounds 0", input: "teams 3\nreplace 9 with 2\n{two_forks}")
+      == golden_result("three-dealt.txt")
+  })
+}
+
+test "a late entry takes over a withdrawn team's courses, however poor they are" with scenarios {
+  with_tool(() => {
+    text = "bibs 101 103 110\nreplace 102 with 110\n{two_forks}"
+    expect run_keeping(golden_result("three-teams.txt").stdout, "", text)
+      == golden_result("three-teams-replaced.txt")
+    poor = "replace 103 with 007   # at the start desk\nbibs 7 101-102\n{two_forks}"
+    options = "--length 4 --seed 5 --rounds 1000"
+    expect run_keeping(golden_result("all-alike.txt").stdout, options, poor)
+      == golden_result("all-alike-replaced.txt")
+  })
+}
+
+test "a new team is balanced against the takeovers, which are listed by withdrawn bib"
+    with scenarios {
+  text = "bibs 101 110-112\n{two_forks}replace 104 with 110\nreplace 102 with 112\n"
+  with_tool(() => {
+    expect run_keeping(golden_result("four-ways.txt").stdout, "", text)
+      == golden_result("four-ways-replaced.txt")
+  })
+}
+
+test "the lowest team that isn't there to take over is named, after the other checks"
+    with scenarios {
+  report = golden_result("three-teams.txt").stdout
+  rest = "replace 120 with 110\nreplace 109 with 111\n{two_forks}"
+  with_tool(() => {
+    expect run_keeping(report, "", "bibs 101 110-111\n{rest}")
+      == wrong_report("it has no team 109 for 111 to take over")
+    expect run_keeping(
+      report.replace("team 103 stage 2", "team 104 stage 2"),
+      "",
+      "bibs 101 110-111\n{rest}",
+    ) == wrong_report("team 103 has no stage 2")
+    expect run_keeping(report, "", "bibs 110-112\nreplace 101 with 112\n{rest}")
+      == wrong_report("none of its teams is entered, so it may be another class's draw")
+  })
+}
+
+test "maps that were handed over can't be taken again under their old bib" with scenarios {
+  text = "bibs 101 103 110-111\nreplace 102 with 111\n{two_forks}"
+  with_tool(() => {
+    expect run_keeping(golden_result("three-teams-replaced.txt").stdout, "", text)
+      == wrong_report("it has no team 102 for 111 to take over")
+  })
+}
+
+test "a first draw can be kept with its own plan, even if that has a replace line" with scenarios {
+  report = golden_result("three-dealt.txt").stdout
+  with_tool(() => {
+    expect run_keeping(report, "", "teams 3\nreplace 9 with 2\n{two_forks}")
+      == CommandResult { stdout: "{report}\nKept: 1-3\nNew: none\nWithdrawn: none\n" }
   })
 }

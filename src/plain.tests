@@ -206,11 +206,19 @@ pub fn report(relay: Plan, dealt: Draw, length: Size) -> Text {
   text + "Pairs on identical courses, by stage: {by_stage}\n"
 }
 
+pub data Takeover { withdrawn: Int, late: Int }
+
 // The end of a report that keeps an earlier one. Both lists of bibs rise.
-pub fn entries(was: [Int], now: [Int]) -> Text {
-  "\nKept: {as_ranges(now.filter(bib => was.has(bib)))}\n"
-    + "New: {as_ranges(now.filter(bib => not was.has(bib)))}\n"
-    + "Withdrawn: {as_ranges(was.filter(bib => not now.has(bib)))}\n"
+pub fn entries(was: [Int], now: [Int], takeovers: [Takeover]) -> Text {
+  new = now.filter(bib => not was.has(bib) and takeovers.all(pair => pair.late != bib))
+  gone = was.filter(bib => not now.has(bib) and takeovers.all(pair => pair.withdrawn != bib))
+  var text = "\nKept: {as_ranges(now.filter(bib => was.has(bib)))}\n"
+    + "New: {as_ranges(new)}\nWithdrawn: {as_ranges(gone)}\n"
+  for pair in takeovers.sorted_by(pair => pair.withdrawn) {
+    text.add("Replaced: {pair.withdrawn} with {pair.late}\n")
+  }
+
+  text
 }
 
 fn as_ranges(bibs: [Int]) -> Text {
