@@ -46,6 +46,18 @@ pub fn run(plan: Plan, packing: Packing, rounds: Size, seed: Int, earlier: Rows)
   outcome
 }
 
+// Names each replace line whose teams both have maps, since one of its bibs may be mistyped.
+pub fn warnings(plan: Plan, earlier: Rows) -> List<Text> {
+  plan.replaces
+    .filter((bib, withdrawn) => earlier.has(bib) and earlier.has(withdrawn))
+    .map(
+      (
+        bib,
+        withdrawn,
+      ) => "team {bib} already has courses, so it keeps them and doesn't replace {withdrawn}"
+    )
+}
+
 // Returns the end of the report, which says which maps to print, to pull and to hand over.
 pub fn summary(plan: Plan, earlier: Rows) -> Text {
   replaced = takeovers(plan, earlier)

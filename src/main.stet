@@ -55,9 +55,15 @@ fn main() -> u8 {
   var kept: Rows? = none
   if options.keep is some(file) {
     printed = io.reader(file.path()).read_all() catch e { return report_error(2, "{e}") }
-    kept = earlier.parse(relay, printed) catch WrongReport { message } {
+    rows = earlier.parse(relay, printed) catch WrongReport { message } {
       return report_error(1, "{file.text()}: {message}")
     }
+
+    for warning in keeping.warnings(relay, rows) {
+      io.print_error("forks: {file.text()}: {warning}")
+    }
+
+    kept = rows
   }
 
   outcome = match kept {

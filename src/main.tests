@@ -571,3 +571,17 @@ test "a first draw can be kept with its own plan, even if that has a replace lin
       == CommandResult { stdout: "{report}\nKept: 1-3\nNew: none\nWithdrawn: none\n" }
   })
 }
+
+test "a team that has maps keeps them, with a warning, if it's told to take over others"
+    with scenarios {
+  text = "bibs 101 103 110\n{two_forks}"
+  with_tool(() => {
+    report = golden_result("three-teams.txt").stdout
+    unreplaced = run_keeping(report, "", text).stdout
+    expect unreplaced.ends_with("\nKept: 101 103\nNew: 110\nWithdrawn: 102\n")
+    expect run_keeping(report, "", "{text}replace 102 with 101") == CommandResult {
+      stdout: unreplaced,
+      stderr: "forks: draw.txt: team 101 already has courses, so it keeps them and doesn't replace 102\n",
+    }
+  })
+}
