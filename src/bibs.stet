@@ -15,6 +15,9 @@ type Block { range: Range, start: Int }
 pub type Bibs { blocks: List<Block> = [], pub readonly size: Int = 0 }
   claim @size == bibs_in(@blocks).size
   claim every n, block in @blocks { block.start == bibs_in(@blocks[..n]).size }
+  claim every j in 0..@blocks.size {
+    every i in 0..j { @blocks[i].range.last < @blocks[j].range.first }
+  }
 
 pub fn parse_bib(word: Str) -> Bib? { Bib.of(try word.parse_digits(10)) }
 
@@ -51,11 +54,28 @@ pub fn Bibs.at(self, position: Int) -> Bib {
 
 pub spec fn Bibs.bib_at(self, position: Int) -> Int { bibs_in(@blocks).get(position) else 0 }
 
+pub spec fn Bibs.includes(self, bib: Int) -> Bool { bibs_in(@blocks).has(bib) }
+
 spec fn bibs_in(blocks: [Block]) -> [Int] {
   blocks.flat_map(block => range_list(block.range.first, block.range.last + 1))
 }
 
+proof fn is_in_a_block(blocks: [Block], bib: Int) {
+  claim bibs_in(blocks).has(bib)
+    == any block in blocks { block.range.first <= bib <= block.range.last }
+
+  if blocks.last() is some(block) {
+    is_in_a_block(blocks[..blocks.size - 1], bib)
+    listed = range_list(block.range.first, block.range.last + 1)
+    prove bibs_in(blocks) == bibs_in(blocks[..blocks.size - 1]) + listed
+    prove if block.range.first <= bib <= block.range.last { listed[bib - block.range.first] == bib }
+  }
+}
+
 pub fn Bibs.has(self, bib: Int) -> Bool {
+  claim result == @includes(bib)
+
+  proof is_in_a_block(@blocks, bib)
   nearest = @blocks.get(@blocks.partition_point(each => each.range.last < bib)) else return false
   nearest.range.first <= bib
 }

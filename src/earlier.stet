@@ -14,11 +14,18 @@ type Courses = Map<(Int, Int), List<Pick>>
 // A course line, in pieces.
 type Line { bib: Int, stage_number: Int, labels: List<Str>, names: List<Str> }
 
+// Each late entry that's to take over a team's maps can find them.
+pub spec fn has_replaced_teams(plan: Plan, rows: Rows) -> Bool {
+  every late, withdrawn in plan.replaces { rows.has(late) or rows.has(withdrawn) }
+}
+
 pub fn parse(plan: Plan, input: [u8]) -> Rows {
   proved require plan.is_fair()
   claim if succeeds {
     every _, row in result { is_fair_row(plan, row) }
   }
+
+  claim if succeeds { has_replaced_teams(plan, result) }
 
   courses = read_courses(plan, input)
   var rows = Rows()

@@ -1,7 +1,7 @@
 // Fits late entries in among the teams of an earlier report, whose maps are already printed.
 import ./bibs { Bibs, Range }
 import ./draw { Draw, fair_draw_has_equal_legs, is_fair_row }
-import ./earlier { Rows, takeovers }
+import ./earlier { Rows, has_replaced_teams, takeovers }
 import ./plan { Plan }
 import ./search { Outcome, Start }
 import ./sequences { Packing }
@@ -11,14 +11,30 @@ spec fn is_kept(draw: Draw, plan: Plan, earlier: Rows, team: Int) -> Bool {
   if earlier.get(plan.bibs.bib_at(team)) is some(row) { draw.picks_of(team) == row }
 }
 
+// Otherwise, if it replaces a team, it takes just the branches that that team did.
+spec fn takes_over(draw: Draw, plan: Plan, earlier: Rows, team: Int) -> Bool {
+  bib = plan.bibs.bib_at(team)
+  if not earlier.has(bib) and plan.replaces.get(bib) is some(withdrawn) {
+    earlier.get(withdrawn) is some(row) and draw.picks_of(team) == row
+  }
+}
+
 // Returns the bib under which the earlier report has a team's maps, if it has them at all.
 fn bib_on_maps(plan: Plan, earlier: Rows, bib: Int) -> Int {
   if earlier.has(bib) { bib } else { plan.replaces.get(bib) else bib }
 }
 
+pub proof fn no_maps_go_to_two_teams(plan: Plan, earlier: Rows, bib: Int, rival: Int) {
+  require plan.replaces_soundly()
+  require plan.bibs.includes(bib), plan.bibs.includes(rival), bib != rival
+  claim bib_on_maps(plan, earlier, bib) != bib_on_maps(plan, earlier, rival)
+}
+
 pub fn run(plan: Plan, packing: Packing, rounds: Size, seed: Int, earlier: Rows) -> Outcome {
   proved require plan.is_fair() and every _, row in earlier { is_fair_row(plan, row) }
+  proved require has_replaced_teams(plan, earlier)
   claim every team in 0..plan.teams { is_kept(result.draw, plan, earlier, team) }
+  claim every team in 0..plan.teams { takes_over(result.draw, plan, earlier, team) }
   claim result.overlap <= result.dealt_overlap and result.draw.is_fair(plan)
   claim result.draw.has_equal_legs(plan) by { fair_draw_has_equal_legs(plan, result.draw) }
 

@@ -80,6 +80,17 @@ pub spec fn Plan.is_fair(self) -> Bool {
     and every fork in @forks { shares_evenly(fork) }
 }
 
+// A team that's replaced isn't entered, and has just one replacement.
+pub spec fn Plan.replaces_soundly(self) -> Bool {
+  @replaces_once() and every _, withdrawn in @replaces { not @bibs.includes(withdrawn) }
+}
+
+pub spec fn Plan.replaces_once(self) -> Bool {
+  every late, withdrawn in @replaces {
+    every other, replaced in @replaces { other == late or replaced != withdrawn }
+  }
+}
+
 pub spec fn shares_evenly(fork: Fork) -> Bool {
   fork.branches.size > 0 and fork.visits.size > 0 and fork.visits.size % fork.branches.size == 0
 }
@@ -230,6 +241,7 @@ type Reader {
 
 pub fn parse(text: Str) -> Plan {
   claim if succeeds { result.is_fair() and result.stays_below(result.names.size) }
+  claim if succeeds { result.replaces_soundly() }
 
   var reader = Reader {}
   for line in text.trim_prefix("\u{feff}").lines() {
@@ -279,8 +291,8 @@ pub fn Plan.passes_per_team(self) -> Int {
 }
 
 fn Reader.read_line(edit self, line: Str) {
-  proved require @is_consistent()
-  claim if succeeds { @is_consistent() }
+  proved require @is_consistent() and @tracks_replacements()
+  claim if succeeds { @is_consistent() and @tracks_replacements() }
 
   words = line.words().list()
   keyword = words.first() else return
@@ -352,6 +364,9 @@ fn Reader.read_bib(self, word: Str) -> Bib {
 
 // This has to wait for the whole plan, since a replace line may come before the bibs.
 fn Reader.check_replacements(self) {
+  proved require @plan.replaces_once()
+  claim if succeeds { @plan.replaces_soundly() }
+
   for late, withdrawn in @plan.replaces {
     line = @replace_lines[late]
     if @plan.bibs.has(withdrawn) {

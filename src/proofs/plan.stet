@@ -17,6 +17,10 @@ spec fn Reader.is_reading(self, steps: [Step], size: Int) -> Bool {
     and is_placed(@plan.visits, @plan.stages.size, steps, size)
 }
 
+spec fn Reader.tracks_replacements(self) -> Bool {
+  @plan.replaces_once() and every _, withdrawn in @plan.replaces { @replace_lines.has(withdrawn) }
+}
+
 spec fn Plan.places_visits(self) -> Bool {
   every stage, steps in @stages { is_placed(@visits, stage, steps, steps.size) }
 }
