@@ -47,6 +47,8 @@ pub fn Bibs.at(self, position: Int) -> Bib {
 
   n = @blocks.partition_point(each => each.start <= position) - 1
   prove bibs_in(@blocks) == bibs_in(@blocks[..n + 1]) + bibs_in(@blocks[n + 1..])
+
+  // Block n's bibs come straight after those of the blocks below it.
   prove bibs_in(@blocks[..n + 1])
     == bibs_in(@blocks[..n]) + range_list(@blocks[n].range.first, @blocks[n].range.last + 1)
   @blocks[n].range.first + position - @blocks[n].start
@@ -67,7 +69,6 @@ proof fn is_in_a_block(blocks: [Block], bib: Int) {
   if blocks.last() is some(block) {
     is_in_a_block(blocks[..blocks.size - 1], bib)
     listed = range_list(block.range.first, block.range.last + 1)
-    prove bibs_in(blocks) == bibs_in(blocks[..blocks.size - 1]) + listed
     prove if block.range.first <= bib <= block.range.last { listed[bib - block.range.first] == bib }
   }
 }

@@ -361,6 +361,7 @@ inline fn close_gap(edit slots: [Slot], edit journal: List<Undo>, emptied: Int) 
       write(edit slots, edit journal, gap, slot)
       gap = at
     } else {
+      // This key's search doesn't cross the gap, so the gap can't hide it.
       proof stays_behind_gap(slots, gap, at)
     }
 

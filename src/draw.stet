@@ -89,6 +89,7 @@ fn Draw.deal_fork(edit self, plan: Plan, fork: Size, edit rng: random.Rng) {
   visits = plan.forks[fork].visits[..]
   var deck = new_deck(plan.forks[fork])
   for team in 0..plan.teams {
+    // A shuffle only changes the deck's order.
     invariant is_deck(deck, plan.forks[fork])
 
     // The earlier teams have their shares of this fork too.
