@@ -7,6 +7,7 @@ import time
 from collections import Counter
 from itertools import permutations, product
 from pathlib import Path
+from random import Random
 
 sys.dont_write_bytecode = True
 from plans import KINDS
@@ -80,3 +81,21 @@ for kind, length in product(("large", "butterfly"), (3, 6)):
     assert course_lines(report)[70:-70] == course_lines(earlier), (kind, length)
     assert report.endswith("\n\nKept: 11-2010\nNew: 1-10 2011-2020\nWithdrawn: none\n"), (kind, length)
     assert printed_score(report) < printed_score(run(later, *options, "--rounds", 0)), (kind, length)
+
+# Every late entry gets a withdrawn team's maps: 3 of 50 teams, twenty times over, and then all but one
+# of 50,000. The replace lines may stay in the plan afterward.
+for seed, (teams, count) in enumerate([(50, 3)] * 20 + [(50_000, 49_999)]):
+    earlier = run(CLUB.replace("teams 6", f"teams {teams}"), "--seed", seed)
+    Path("draw.txt").write_text(earlier)
+    heirs = dict(zip(Random(seed).sample(range(1, teams + 1), count), range(teams + 1, 2 * teams)))
+    bibs = " ".join(str(heirs.get(bib, bib)) for bib in range(1, teams + 1))
+    plan = CLUB.replace("teams 6", f"bibs {bibs}")
+    plan += "".join(f"replace {gone} with {late}\n" for gone, late in heirs.items())
+    report = run(plan, "--keep", "draw.txt")
+    lines = [line.split(" ", 2) for line in course_lines(earlier)]
+    expected = [f"team {heirs.get(int(bib), bib)} {rest}" for _, bib, rest in lines]
+    assert sorted(course_lines(report)) == sorted(expected), seed
+    replaced = "".join(f"Replaced: {gone} with {heirs[gone]}\n" for gone in sorted(heirs))
+    assert report.endswith(f"\nNew: none\nWithdrawn: none\n{replaced}"), seed
+    Path("draw2.txt").write_text(report)
+    assert course_lines(run(plan, "--keep", "draw2.txt")) == course_lines(report), seed
