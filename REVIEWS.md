@@ -58,3 +58,58 @@ misread but fair. Tests cover each of those, as README.md says.
 - **Files and text:** a link, a pipe, a folder, closed streams, a full disk, the plan twice, the
   program's own output, Windows line ends, UTF-16, control characters and keywords as names. A lone CR
   doesn't end a line, so a comment runs on past it.
+
+## Review of bibs, late entries and takeovers, 2027-01-08
+No bug was found, and the program is unchanged.
+
+### For the owner to decide
+The program does as README.md says in each of these, but a team could end up with maps that don't match
+the report. The worst is first. The plan is examples/club.txt with a `bibs` line in place of `teams 6`,
+and draw.txt is its report for `bibs 101-106`.
+
+1. **A `replace` line that's added one run late is ignored, with no warning.** Run
+   `bibs 101-103 105-106 110-111` with `--keep draw.txt > draw2.txt`. Then find that there's no printer,
+   add `replace 104 with 111`, and keep draw2.txt, as README.md says to for the next change.
+   - It exits with 0, and ends with `Kept: 101-103 105-106 110-111`, `New: none` and `Withdrawn: none`, so
+     there seems to be nothing to print. Only the missing `Replaced` line gives it away.
+   - 111's courses differ from 104's maps on all three stages. On stage 1 it has `[A.2 B.3]`, and the map
+     has `[A.2 B.2]`.
+   - `replace 140 with 111` gives the same output, though the ticket says that a mistyped bib mustn't
+     pass unnoticed.
+
+   This is NOTES.md's open question, but it takes no typing mistake. Should a line that's passed over
+   always get a warning? Refusing it would break rule 11.
+2. **Spare maps can only be taken over in the run that withdraws their team.** Run
+   `bibs 101-103 105-107` with `--keep draw.txt > draw2.txt`, and print 107's maps. Later, add bib 110 and
+   `replace 104 with 110`. Keeping draw2.txt is refused, as the ticket asks, since it has no 104. Going
+   back to draw.txt is accepted, but lists 107 as new again, and changes all three of its courses. Going
+   back can also hand 104's maps to a second team. Should a report remember its spare maps?
+3. **A takeover by a team that the file already has only gets a warning,** on standard error, with exit
+   code 0. With `bibs 101-103 105-106 110`, the mistyped `replace 104 with 101` gives a whole report, with
+   110 new and 104 withdrawn. Mending the line and keeping that report leads to point 1. NOTES.md asks
+   whether to refuse this, and I would.
+4. **A stray blank line between two teams of a `--keep` file drops the teams below it.** Put one after
+   team 130 in the report for `bibs 101-160`, and keep that with `bibs 101-161`. It exits with 0, and 74 of
+   the 180 printed courses change. It does say `New: 131-161`. Should course lines after the blank line
+   be refused?
+
+### What was tried
+- **10,600 random plans,** each drawn and then taken through three changes of entries, with withdrawals,
+  late entries, takeovers and different options. They had up to 16 stages and 20 forks, butterflies,
+  shared checkpoints, bibs near 4294967295, and names such as `]`, `A.1`, `team` and `with`. A separate
+  program checked every line of each report, the legs, and the kept and taken-over courses. A sample was
+  run again on one core, with fewer rounds, and with its own report kept.
+- **One late entry beside a takeover,** on 300 small plans. It always got the best courses open to it.
+- **`--keep` files:** one cut off at every byte, a link, a pipe, a folder, the plan itself, two reports in
+  one, UTF-16, odd file names, and one that's also the output. Also malformed `replace` lines, a chain of
+  takeovers, a withdrawn team that returns, and a full disk.
+- **Sizes:** a million teams took 11 s, adding one to them 3 s, and 200,000 takeovers under a second.
+  65,536 checkpoints, and forks of 256 and 257 branches, ran too.
+
+### What's called proved
+Each rule has its claims, but README.md's wording could mislead in four places, which are now corrected.
+- Maps go to one team at most within one run, and not from one run to the next (point 2).
+- The takeover's claim leaves out a team that the file already has (points 1 and 3).
+- That undoing a shake, or a trial in the count of whole courses, puts the counts back is only tested.
+- The claims stop short of reading and printing text, and of the command passing on its options. That's
+  now said once, for all of the rules.
