@@ -113,3 +113,58 @@ Each rule has its claims, but README.md's wording could mislead in four places, 
 - That undoing a shake, or a trial in the count of whole courses, puts the counts back is only tested.
 - The claims stop short of reading and printing text, and of the command passing on its options. That's
   now said once, for all of the rules.
+
+## Review of butterflies, options and long sequences, 2027-01-08
+No bug was found, and the program is unchanged. The last review's four questions are still open.
+
+### For the owner to decide
+None of these breaks a written rule. The worst is first.
+
+1. **If several stages share a butterfly, runners repeat some loops and never run others.**
+
+       teams 20
+       checkpoints S F 40 31 32 33 34 35 36
+       fork L: 31 32 | 33 34 | 35 36
+       stage S 40 L 40 L 40 L 40 F
+       stage S 40 L 40 L 40 L 40 F
+       stage S 40 L 40 L 40 L 40 F
+
+   With the default options, all 60 runners repeat a loop, and 27 run a single loop three times:
+
+       team 2 stage 3 [L.3 L.3 L.3]: S 40 35 36 40 35 36 40 35 36 40 F
+
+   - Balancing favors this. With `--rounds 0`, just one runner has a single loop, and there are 17 pairs on
+     identical courses, against 45 afterward. The overlap does fall, from 4204 to 3732.
+   - On README.md's own `butterfly 2` plan, 7,018 of the 14,000 runners run one loop twice.
+
+   Every team still has the same legs. But in a butterfly, a planner expects each runner to run each loop
+   once, and README.md calls such a stage a butterfly with no caveat. It takes a separate fork for each
+   stage, with the same branches, which README.md doesn't mention. Should a shared butterfly be dealt
+   stage by stage, or get a warning? I'd at least say this in README.md.
+2. **If `--keep` is given twice, the first file is ignored, with no warning.** Draw examples/club.txt with
+   `bibs 101-106` into a.txt, and with `bibs 201-206` into b.txt. Then run `bibs 101-106 201-206` with
+   `--keep a.txt --keep b.txt`. It exits with 0, and 17 of a.txt's 18 courses change. It does say
+   `New: 101-106`. The first file needn't even exist. I'd refuse a second `--keep`.
+3. **A stage that has lost its finish is accepted.** Cut examples/club.txt off after the last stage's `50`,
+   and it exits with 0, though that stage no longer reaches `F`. Stages may rightly end in different
+   places, such as a changeover and a finish. Should one that ends elsewhere get a warning?
+
+### What was tried
+- **2,300 random plans with 2 to 32 checkpoints,** so that `--length` could go up to 64 and fill the whole
+  word, with branches of 40 checkpoints and the highest and lowest seeds. Also **1,100 lifelike plans** of
+  8 to 2,000 teams, with stages that skip forks, equal branches, butterflies and loops with a common way
+  back. Each was drawn, and then kept with withdrawals and up to 2,000 late entries. A separate program
+  checked the courses, the legs, every figure and the kept teams. A fifth gave the same output on one
+  core. The slowest run took 18 s, with four at a time.
+- **Two or three late entries at once,** against every way to place them, on 433 small plans. They always
+  got the lowest overlap, and then the fewest identical pairs.
+- **94 late entries, one run each,** to examples/club.txt. The overlap was never more than 5 above that of
+  a fresh draw.
+- **0, 200 and 3,000 rounds,** on 493 plans with no loops. More rounds never raised the overlap. Only four
+  had more identical pairs than the deal, by 1% at most.
+- **Every Unicode character** in the names of forks and checkpoints. Each name that's accepted is printed
+  unchanged, and its report can be kept.
+- **A plan that's edited after the draw:** branches reordered or reversed, a fork renamed, and a stage added
+  or shortened are all refused by `--keep`. Reordering the `checkpoints` line keeps the courses.
+- A plan cut off at every byte, and repeated, empty, misspelled and out-of-range options. README.md's
+  times for 2,000 teams, and for adding to them, hold.
