@@ -585,3 +585,17 @@ test "a team that has maps keeps them, with a warning, if it's told to take over
     }
   })
 }
+
+fn printed_labels(line: Str) -> List<Text> {
+  line.split_in(ascii_set("[]")).list()[1].words().map(label => "{label}")
+}
+
+test "each runner runs each loop once, though three stages share the butterfly" with scenarios {
+  text = "teams 20\ncheckpoints S F 40 31 32 33 34 35 36\nfork L: 31 32 | 33 34 | 35 36\n"
+    + "stage S 40 L 40 L 40 L 40 F\n".repeat(3)
+  with_tool(() => {
+    lines = course_lines(run_command(each("", "--rounds 0"), input: text).stdout)
+    expect lines.map(line => printed_labels(line).sorted().join(" "))
+      == List<Text>.filled(60, "L.1 L.2 L.3")
+  })
+}
