@@ -23,6 +23,21 @@ pub spec fn is_fair_row(plan: Plan, row: [Pick]) -> Bool {
   row.size == plan.visits.size and has_shares(plan, row, plan.forks.size)
 }
 
+// If a stage's visits to a fork are a whole multiple of its branches, its runner takes each branch
+// equally often.
+pub spec fn runs_every_loop(plan: Plan, row: [Pick]) -> Bool {
+  every stage: Int {
+    every index, fork in plan.forks {
+      (visits, branches) = (plan.visits_on(stage, index), fork.branches.size)
+      every pick: Pick {
+        if pick < branches and visits.size % branches == 0 {
+          visits.count(visit => (row.get(visit) else 0) == pick) == visits.size / branches
+        }
+      }
+    }
+  }
+}
+
 // Returns the first fork whose branches a row doesn't take equally often.
 pub fn uneven_fork(plan: Plan, row: [Pick]) -> Int? {
   require row.size == plan.visits.size

@@ -1,6 +1,6 @@
 // Fits late entries in among the teams of an earlier report, whose maps are already printed.
 import ./bibs { Bibs, Range }
-import ./draw { Draw, fair_draw_has_equal_legs, is_fair_row }
+import ./draw { Draw, fair_draw_has_equal_legs, is_fair_row, runs_every_loop }
 import ./earlier { Rows, has_replaced_teams, takeovers }
 import ./plan { Plan }
 import ./search { Outcome, Start }
@@ -24,6 +24,14 @@ fn bib_on_maps(plan: Plan, earlier: Rows, bib: Int) -> Int {
   if earlier.has(bib) { bib } else { plan.replaces.get(bib) else bib }
 }
 
+// Every team whose maps aren't printed yet runs its loops evenly.
+pub spec fn new_teams_run_every_loop(draw: Draw, plan: Plan, earlier: Rows) -> Bool {
+  every team in 0..plan.teams {
+    earlier.has(bib_on_maps(plan, earlier, plan.bibs.bib_at(team)))
+      or runs_every_loop(plan, draw.picks_of(team))
+  }
+}
+
 pub proof fn no_maps_go_to_two_teams(plan: Plan, earlier: Rows, bib: Int, rival: Int) {
   require plan.replaces_soundly()
   require plan.bibs.includes(bib), plan.bibs.includes(rival), bib != rival
@@ -35,6 +43,7 @@ pub fn run(plan: Plan, packing: Packing, rounds: Size, seed: Int, earlier: Rows)
   proved require has_replaced_teams(plan, earlier)
   claim every team in 0..plan.teams { is_kept(result.draw, plan, earlier, team) }
   claim every team in 0..plan.teams { takes_over(result.draw, plan, earlier, team) }
+  claim new_teams_run_every_loop(result.draw, plan, earlier)
   claim result.overlap <= result.dealt_overlap and result.draw.is_fair(plan)
   claim result.draw.has_equal_legs(plan) by { fair_draw_has_equal_legs(plan, result.draw) }
 

@@ -1,6 +1,7 @@
 import cli
 import io
 import system
+import ./draw { runs_every_loop }
 import ./earlier { Rows, WrongReport }
 import ./keeping
 import ./length { ShortStage }
@@ -25,6 +26,12 @@ Options is cli.Cli { file as "PLAN", keep as "--keep FILE" }
 
 // A course with no sequence would be free to share, so the search would crowd rivals onto it.
 claim before Report.new(relay, draw, packing) { draw.forked_courses_reach(relay, packing.length) }
+
+// Only maps that are already printed may give a runner one loop of a butterfly in place of another.
+claim before Report.new(relay, draw, _) {
+  (every team in 0..relay.teams { runs_every_loop(relay, draw.picks_of(team)) })
+    or any earlier.parse(_, _) returned rows { keeping.new_teams_run_every_loop(draw, relay, rows) }
+}
 
 fn report_error(exit_code: u8, message: Str) -> u8 {
   io.report(exit_code, "forks: {system.unquoted_line(message)}")

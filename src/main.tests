@@ -599,3 +599,28 @@ test "each runner runs each loop once, though three stages share the butterfly" 
       == List<Text>.filled(60, "L.1 L.2 L.3")
   })
 }
+
+// Expects each of a course line's forks to be run evenly, if its visits there allow that.
+fn expect_even_loops(relay: plan.Plan, line: Str) {
+  labels = printed_labels(line)
+  for fork in relay.forks {
+    runs = List.filled_by(fork.branches.size, n => {
+      labels.count(label => label == "{fork.name}.{n + 1}")
+    })
+
+    if runs.sum() % runs.size == 0 { expect runs.min() == runs.max() }
+  }
+}
+
+test "a newly drawn runner runs each branch equally often, on any stage that allows it" (seed: u32)
+    with scenarios {
+  sample = samples.sample(seed)
+  (relay, options) = (plan.parse(sample.text), "--seed {seed} --rounds {each(0, 3)}")
+  with_tool(() => {
+    first = run_command(options, input: sample.text).stdout
+    later = run_keeping(first, options, with_bibs(sample, [1, 11, 12])).stdout
+    lines = course_lines(first) + course_lines(later)
+    expect lines.size == (sample.teams + 3) * sample.stages
+    for line in lines { expect_even_loops(relay, line) }
+  })
+}

@@ -64,6 +64,8 @@ spec fn steps_stay_below(steps: [Step], limit: Int) -> Bool {
 
 pub spec fn Plan.fork_of(self, visit: Int) -> Int { @visits.get(visit)?.fork else -1 }
 
+pub spec fn Plan.stage_of(self, visit: Int) -> Int { @visits.get(visit)?.stage else -1 }
+
 pub spec fn Plan.branch_of(self, fork: Int, pick: Int) -> [Checkpoint] {
   if @forks.get(fork) is some(found) and found.branches.get(pick) is some(branch) {
     branch
@@ -107,6 +109,11 @@ pub spec fn visits_to(visits: [Visit], fork: Int) -> [Int] {
 
 pub spec fn Plan.visits_to_any(self, forks: [Int]) -> [Int] {
   range_list(0, @visits.size).filter(visit => forks.has(@fork_of(visit)))
+}
+
+// One stage's visits to one fork.
+pub spec fn Plan.visits_on(self, stage: Int, fork: Int) -> [Int] {
+  range_list(0, @visits.size).filter(visit => @stage_of(visit) == stage and @fork_of(visit) == fork)
 }
 
 pub spec fn visits_among(steps: [Step]) -> [Int] {

@@ -8,7 +8,7 @@ import ./balancer { Balancer, Scratch }
 import ./counts { Counts, Key }
 import ./crowds { Crowds }
 import ./dice { Dice, Sides }
-import ./draw { Draw, fair_draw_has_equal_legs, put_back_is_fair }
+import ./draw { Draw, fair_draw_has_equal_legs, put_back_is_fair, runs_every_loop }
 import ./parting
 import ./parts { Part }
 import ./plan { Plan }
@@ -40,6 +40,7 @@ pub data Start { draw: Draw, movers: Size, seed: Int, rng: Rng }
 pub fn Start.deal(plan: Plan, seed: Int) -> Start {
   proved require plan.is_fair()
   claim result.draw.is_fair(plan)
+  claim every team in 0..plan.teams { runs_every_loop(plan, result.draw.picks_of(team)) }
 
   var rng = random.new(seed)
   draw = Draw.deal(plan, edit rng)
@@ -73,6 +74,11 @@ pub fn run(plan: Plan, packing: Packing, rounds: Size, take start: Start) -> Out
   claim result.overlap <= result.dealt_overlap
   claim result.draw.is_fair(plan)
   claim result.draw.has_equal_legs(plan) by { fair_draw_has_equal_legs(plan, result.draw) }
+  claim every team in 0..plan.teams {
+    if runs_every_loop(plan, (old start).draw.picks_of(team)) {
+      runs_every_loop(plan, result.draw.picks_of(team))
+    }
+  }
 
   (movers, seed) = (start.movers, start.seed)
   var outcome = if shaking.suits(plan, movers) {
