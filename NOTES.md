@@ -26,6 +26,8 @@ Rules 10 and 11 outrank it, so 110 counts as a kept team and not a late entry, a
 12. A `--keep` file is never written, and a wrong one prints no course.
 13. A late entry that takes over has exactly the withdrawn team's courses, whatever the options.
 14. A withdrawn team's maps go to one team at most.
+15. On a stage that visits a fork a whole multiple of its branches, every newly drawn runner runs each
+    branch equally often. A kept team or a takeover needn't, since rules 10 and 13 come first.
 
 ## Other rules
 - An overlap is one pair of rivals who run the same sequence, in the same direction, on the same stage.

@@ -624,3 +624,30 @@ test "a newly drawn runner runs each branch equally often, on any stage that all
     for line in lines { expect_even_loops(relay, line) }
   })
 }
+
+const two_loops = "checkpoints S F 40 31 32 33 34\nfork L: 31 32 | 33 34\n"
+const butterfly = "stage S 40 L 40 L 40 F\n"
+
+test "a late entry runs both loops, in the order that overlaps least" with scenarios {
+  with_tool(() => {
+    text = "bibs 101-104\n{two_loops}{butterfly}{butterfly}"
+    expect run_keeping(golden_result("loops.txt").stdout, "", text)
+      == golden_result("loops-kept.txt")
+  })
+}
+
+test "a kept team or a takeover may repeat a loop, but a new team doesn't" with scenarios {
+  with_tool(() => {
+    text = "bibs 101-102 104 110\nreplace 103 with 110\n{two_loops}{butterfly}{butterfly}"
+    expect run_keeping(golden_result("repeated-loops.txt").stdout, "--length 4", text)
+      == golden_result("repeated-loops-replaced.txt")
+  })
+}
+
+test "stages that run one loop each still share them, beside a butterfly" with scenarios {
+  with_tool(() => {
+    text = "bibs 101-103\n{two_loops}stage S 40 L 40 F\n{butterfly}stage S 40 L 40 F\n"
+    expect run_keeping(golden_result("mixed-loops.txt").stdout, "", text)
+      == golden_result("mixed-loops-kept.txt")
+  })
+}

@@ -2,7 +2,7 @@
 // has no table, and counts a stage afresh whenever it needs an overlap.
 import random
 import ./audit { Course, Sharing }
-import ./draw { Draw }
+import ./draw { Draw, Pick }
 import ./plan { Checkpoint, Plan }
 
 pub fn courses(relay: Plan, dealt: Draw, stage: Int) -> List<Course> {
@@ -41,9 +41,36 @@ pub fn search(relay: Plan, length: Size, rounds: Size, seed: Int) -> Draw {
 // A draw, the teams in it that may move, and the random numbers that are left after the deal.
 pub data Outset { draw: Draw, movers: List<Int>, seed: Int, rng: random.Rng }
 
+// Returns the visits whose branches may be exchanged with this one's, itself included. A stage
+// keeps to itself if it visits the fork a whole multiple of its branches, and the others share.
+pub fn partners(relay: Plan, visit: Int) -> List<Int> {
+  fork = relay.forks[relay.visits[visit].fork]
+  by_stage = fork.visits.group_by(other => relay.visits[other].stage)
+  own = by_stage[relay.visits[visit].stage]
+  if own.size % fork.branches.size == 0 { return own }
+  by_stage.values().filter(visits => visits.size % fork.branches.size != 0).flatten()
+}
+
+// Returns each set of partners once, fork by fork.
+pub fn partner_sets(relay: Plan) -> List<List<Int>> {
+  Set.of(relay.forks.flat_map(fork => fork.visits).map(visit => partners(relay, visit))).keys()
+}
+
 pub fn deal(relay: Plan, seed: Int) -> Outset {
   var rng = random.new(seed)
-  dealt = Draw.deal(relay, edit rng)
+  var rows = List.filled(relay.teams, List.filled(relay.visits.size, Pick(0)))
+  for visits in partner_sets(relay) {
+    branches = relay.forks[relay.visits[visits[0]].fork].branches.size
+    var deck = List.filled_by(visits.size, n => Pick(n % branches))
+    for edit row in rows {
+      rng.shuffle(edit deck)
+      for n, visit in visits { row[visit] = deck[n] }
+    }
+  }
+
+  // Only its module can make a draw, so this overwrites one.
+  var unused = random.new(0), dealt = Draw.deal(relay, edit unused)
+  for team, row in rows { dealt.set_row(team, row) }
   Outset { draw: dealt, movers: List.filled_by(relay.teams, team => team), seed, rng }
 }
 
@@ -68,7 +95,7 @@ fn shaken(relay: Plan, outset: Outset, length: Size, rounds: Size) -> Draw {
     var next = copy best
     for _ in 0..6 {
       (team, first) = (movers[rng.below(movers.size)], rng.below(relay.visits.size))
-      others = relay.forks[relay.visits[first].fork].visits
+      others = partners(relay, first)
       next.swap(team, first, others[rng.below(others.size)])
     }
 
@@ -88,12 +115,13 @@ fn settled(
   edit rng: random.Rng,
 ) -> Draw {
   var lowest = overlap(relay, dealt, length)
+  sets = partner_sets(relay)
   for _ in 0..rounds {
     for team in movers {
-      for fork in relay.forks {
-        for n, first in fork.visits {
-          other = rng.below(fork.visits.size - 1)
-          second = fork.visits[other + Int(other >= n)]
+      for visits in sets {
+        for n, first in visits {
+          other = rng.below(visits.size - 1)
+          second = visits[other + Int(other >= n)]
           dealt.swap(team, first, second)
           swapped = overlap(relay, dealt, length)
           if swapped <= lowest { lowest = swapped } else { dealt.swap(team, first, second) }
@@ -130,7 +158,7 @@ pub fn parted(
       if not is_crowded(relay, dealt, team, stage) { continue }
       own = visits_on(relay, stage)
       first = own[rng.below(own.size)]
-      others = relay.forks[relay.visits[first].fork].visits
+      others = partners(relay, first)
       second = others[rng.below(others.size)]
       dealt = moved(relay, dealt, movers, length, team, (first, second), edit rng)
     }

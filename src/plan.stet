@@ -198,6 +198,41 @@ fn positions(chosen: [Int], end: Size) -> List<Int> {
   found
 }
 
+// The visits that share out a fork's branches among them. A stage whose visits are a whole multiple
+// of the branches has a pool to itself. The fork's other visits are in one pool, with no stage.
+type Pool = (Int, Int?)
+
+// Returns the same relay with a copy of a fork for each of its pools, so that no deal or swap can
+// move a loop from one runner to another. The visits keep their numbers, so a draw suits both
+// plans.
+pub fn Plan.with_butterflies_apart(self) -> Plan {
+  pools = @pools()
+  var numbers = Map<Pool, Int>()
+  for pool in pools.sorted_by(((fork, _)) => fork) { _ = numbers.get_or_insert(pool, numbers.size) }
+
+  var plan = Plan { teams: @teams, bibs: @bibs, names: @names, stages: @stages }
+  plan.forks = numbers.keys().map(((fork, _)) => {
+    Fork { name: @forks[fork].name, branches: @forks[fork].branches, visits: [] }
+  })
+
+  for n, visit in @visits {
+    _ = plan.add_visit(Visit { ..visit, fork: numbers[pools[n]] })
+  }
+
+  plan
+}
+
+// Returns the pool of each visit.
+fn Plan.pools(self) -> List<Pool> {
+  var counts = Map<(Int, Int), Int>()
+  for visit in @visits { counts.increment((visit.stage, visit.fork)) }
+
+  @visits.map(visit => {
+    is_butterfly = counts[(visit.stage, visit.fork)] % @forks[visit.fork].branches.size == 0
+    (visit.fork, if is_butterfly { some(visit.stage) } else { none })
+  })
+}
+
 fn Plan.add_visit(edit self, visit: Visit) -> Int {
   claim result == old @visits.size and @visits == old @visits + [visit]
   claim @forks.size == old @forks.size

@@ -25,11 +25,11 @@ pub type Screen {
 }
 
 pub fn Screen.new(plan: Plan, packing: Packing, draw: Draw, max_steps: Int) -> Screen {
-  var budget = Budget { left: max_steps }, routes = List<Prices>(), known = Map<List<Step>, Int>()
+  var budget = Budget { left: max_steps }, routes = List<Prices>(), known = Map<List<Text>, Int>()
   var stages = List<(Int, Int, Int)>(), cell_count = 1 << min_row_bits
   for stage, steps in plan.stages {
     if not steps.any(step => step is :visit(_)) { continue }
-    route = known.get_or_insert(by_fork(plan, steps), routes.size)
+    route = known.get_or_insert(by_name(plan, steps), routes.size)
     if route == routes.size { routes.push(Prices.new(plan, packing, stage, edit budget)) }
     budget.spend_on_cells(routes[route].cells.size)
     stages.push((stage, route, cell_count))
@@ -50,9 +50,12 @@ pub fn Screen.new(plan: Plan, packing: Packing, draw: Draw, max_steps: Int) -> S
   screen
 }
 
-// Numbers each visit by its fork, so that two stages with the same route are equal.
-fn by_fork(plan: Plan, steps: [Step]) -> List<Step> {
-  steps.map(step => if step is :visit(visit) { :visit(plan.visits[visit].fork) } else { step })
+// Two stages with the same route have the same names, even if each has its own copy of a fork.
+fn by_name(plan: Plan, steps: [Step]) -> List<Text> {
+  steps.map(step => match step {
+    :checkpoint(checkpoint) => plan.names[checkpoint]
+    :visit(visit) => plan.forks[plan.visits[visit].fork].name
+  })
 }
 
 fn Screen.add_stage(edit self, plan: Plan, draw: Draw, stage: Size, route: Size, first_cell: Size) {

@@ -31,3 +31,12 @@ test "stages with the same route share their effects" {
   screen = Screen.new(relay, Packing.new(5, 3), Draw.deal(relay, edit rng), 1000)
   expect screen.places.map(place => place.route) == [0, 1, 0, 1]
 }
+
+// Otherwise a relay with three loops would be too large for a screen.
+test "so do stages that have their own copies of a butterfly's fork" {
+  text = "teams 2\ncheckpoints S F a b\nfork L: a | b\n" + "stage S L S L S F\n".repeat(2)
+  relay = plan.parse(text).with_butterflies_apart()
+  var rng = random.new(1)
+  screen = Screen.new(relay, Packing.new(4, 3), Draw.deal(relay, edit rng), 1000)
+  expect relay.forks.size == 2 and screen.routes.size == 1
+}

@@ -43,7 +43,7 @@ pub fn Start.deal(plan: Plan, seed: Int) -> Start {
   claim every team in 0..plan.teams { runs_every_loop(plan, result.draw.picks_of(team)) }
 
   var rng = random.new(seed)
-  draw = Draw.deal(plan, edit rng)
+  draw = Draw.deal(plan.with_butterflies_apart(), edit rng)
   Start { draw, movers: plan.teams, seed, rng }
 }
 
@@ -80,14 +80,14 @@ pub fn run(plan: Plan, packing: Packing, rounds: Size, take start: Start) -> Out
     }
   }
 
-  (movers, seed) = (start.movers, start.seed)
-  var outcome = if shaking.suits(plan, movers) {
-    shaking.improve(plan, packing, run_rounds(plan, packing, rounds, start), rounds, start)
+  (apart, movers, seed) = (plan.with_butterflies_apart(), start.movers, start.seed)
+  var outcome = if shaking.suits(apart, movers) {
+    shaking.improve(apart, packing, run_rounds(apart, packing, rounds, start), rounds, start)
   } else {
-    run_rounds(plan, packing, rounds, start)
+    run_rounds(apart, packing, rounds, start)
   }
 
-  if rounds > 0 { outcome.part_rivals(plan, packing, movers, rounds, seed) }
+  if rounds > 0 { outcome.part_rivals(apart, packing, movers, rounds, seed) }
   outcome
 }
 

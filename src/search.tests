@@ -6,7 +6,8 @@ import ./samples
 // counts of the draw that it returns.
 fn found(relay: Plan, length: Size, rounds: Size, seed: Int, tuning: Tuning) -> (Draw, Int) {
   packing = Packing.new(relay.names.size, length)
-  outcome = run_rounds(relay, packing, rounds, Start.deal(relay, seed), tuning)
+  apart = relay.with_butterflies_apart()
+  outcome = run_rounds(apart, packing, rounds, Start.deal(relay, seed), tuning)
   expect outcome.dealt_overlap == plain.overlap(relay, plain.search(relay, length, 0, seed), length)
   expect outcome.agrees_with(Report.new(relay, outcome.draw, packing))
   (outcome.draw, outcome.overlap)
@@ -48,7 +49,8 @@ test "the screen is right about every trial of a full-size relay" (seed: u32) {
   relay = plan.parse(samples.full_size(seed))
   packing = Packing.new(relay.names.size, 2 + Int(seed) % 4)
   tuning = Tuning { min_trials: 0, min_screen_steps: 1 << 20, trials_per_check: 1 }
-  outcome = run_rounds(relay, packing, 3, Start.deal(relay, seed), tuning)
+  searched = each(relay, relay.with_butterflies_apart())
+  outcome = run_rounds(searched, packing, 3, Start.deal(relay, seed), tuning)
   expect outcome.agrees_with(Report.new(relay, outcome.draw, packing))
 }
 
@@ -88,9 +90,9 @@ fn arrangements(relay: Plan, dealt: Draw, team: Int) -> List<List<(Int, Int)>> {
   var known = Set<List<Pick>>(), ways = List.filled(1, List<(Int, Int)>()), next = 0
   known.add(dealt.row(team))
   while next < ways.size {
-    for fork in relay.forks {
-      for n in 1..fork.visits.size {
-        swaps = ways[next] + [(fork.visits[n - 1], fork.visits[n])]
+    for visits in plain.partner_sets(relay) {
+      for n in 1..visits.size {
+        swaps = ways[next] + [(visits[n - 1], visits[n])]
         row = swapped(dealt, team, swaps).row(team).list()
         if not known.has(row) { ways.push(swaps) }
         known.add(row)
@@ -121,9 +123,9 @@ fn best_score(relay: Plan, dealt: Draw, length: Size, team: Int) -> (Int, Int) {
 fn can_be_improved(relay: Plan, dealt: Draw, length: Size) -> Bool {
   now = plain.overlap(relay, dealt, length)
   for team in 0..relay.teams {
-    for fork in relay.forks {
-      for n, first in fork.visits {
-        for second in fork.visits[..n] {
+    for visits in plain.partner_sets(relay) {
+      for n, first in visits {
+        for second in visits[..n] {
           after = plain.overlap(relay, swapped(dealt, team, [(first, second)]), length)
           if after < now { return true }
         }
@@ -150,13 +152,13 @@ fn tiny_relays() -> List<(Plan, Size)> {
   relays
 }
 
-// The rounds alone may stop where only several swaps together would help, as on sample 388.
+// The rounds alone may stop where only several swaps together would help, as on sample 950.
 test "on tiny relays, the rounds leave no swap that helps, and one of ten seeds finds the best" {
   relays = tiny_relays()
   var at_first_try = 0
   for (relay, length) in relays {
-    packing = Packing.new(relay.names.size, length)
-    outcomes = List.filled_by(10, n => run_rounds(relay, packing, 200, Start.deal(relay, n + 1)))
+    (apart, packing) = (relay.with_butterflies_apart(), Packing.new(relay.names.size, length))
+    outcomes = List.filled_by(10, n => run_rounds(apart, packing, 200, Start.deal(relay, n + 1)))
     (lowest, _) = best_score(relay, outcomes[0].draw, length, 0)
     for outcome in outcomes { expect not can_be_improved(relay, outcome.draw, length) }
     expect outcomes.map(outcome => outcome.overlap).min() == lowest
@@ -187,10 +189,10 @@ test "parting keeps the overlap, adds no identical pair, and finds what the plai
 ) {
   relay = plan.parse(each(samples.sample(seed).text, samples.spread_out(seed)))
   (length, rounds) = (2 + Int(seed) % 4, 1 + Int(seed) % 3)
-  packing = Packing.new(relay.names.size, length)
-  before = run_rounds(relay, packing, each(0, 5), Start.deal(relay, seed), Tuning { min_trials: 0 })
+  (apart, packing) = (relay.with_butterflies_apart(), Packing.new(relay.names.size, length))
+  before = run_rounds(apart, packing, each(0, 5), Start.deal(relay, seed), Tuning { min_trials: 0 })
   var after = copy before
-  after.part_rivals(relay, packing, relay.teams, rounds, seed)
+  after.part_rivals(apart, packing, relay.teams, rounds, seed)
 
   expect plain.overlap(relay, after.draw, length) == before.overlap
   expect plain.identical_pairs(relay, after.draw).sum()
@@ -200,11 +202,13 @@ test "parting keeps the overlap, adds no identical pair, and finds what the plai
   expect after.draw == plain.parted(relay, before.draw, everybody, length, rounds, seed)
 }
 
-test "at least 95 seeds in 100 reach 0 on sample 388" {
-  relay = plan.parse(samples.sample(388).text)
+test "at least 95 seeds in 100 reach the lowest overlap on samples 388 and 950" {
+  (number, lowest) = each((388, 3), (950, 0))
+  relay = plan.parse(samples.sample(number).text)
+  expect best_score(relay, plain.deal(relay, 1).draw, 3, 0).0 == lowest
   packing = Packing.new(relay.names.size, 3)
   overlaps = List.filled_by(100, n => run(relay, packing, 200, Start.deal(relay, n + 1)).overlap)
-  expect overlaps.count(overlap => overlap == 0) >= 95
+  expect overlaps.count(overlap => overlap == lowest) >= 95
 }
 
 test "if only the first teams may move, every step finds what the plain version does" (seed: u32) {
@@ -215,7 +219,7 @@ test "if only the first teams may move, every step finds what the plain version 
   outset = plain.Outset { ..plain.deal(relay, seed), movers: List.filled_by(movers, team => team) }
 
   screened = Tuning { rolls_per_batch: 1, min_trials: 0, min_screen_steps: 50_000 }
-  expect run_rounds(relay, packing, rounds, start, screened).draw
+  expect run_rounds(relay.with_butterflies_apart(), packing, rounds, start, screened).draw
     == plain.search_from(relay, outset, length, rounds)
 
   outcome = run(relay, packing, rounds, start)

@@ -14,13 +14,13 @@ EXPECTED = {
     ("large", 1): ((54416555, "6f6bd942386d2055"), (12717891, "55ec7a8d6b4526a9")),
     ("large", 2): ((38424575, "9e42628a76cb7c0c"), (9705430, "fdfe1ce43c310714")),
     ("large", 3): ((35286735, "eaedd2b9b2527751"), (7792234, "39c1e5a900295c3a")),
-    ("butterfly", 1): ((129564312, "63b766c513e27b8e"), (29001103, "1c86a6ca243f9977")),
-    ("butterfly", 2): ((131847552, "779e85b0a41f1324"), (35037161, "adef56355ecfc0bc")),
-    ("butterfly", 3): ((110434487, "5ac630e36f1a0f47"), (23813054, "1a45dd37844bd140")),
+    ("butterfly", 1): ((133081827, "7027d4030343684d"), (40001085, "7f1721e1a2458174")),
+    ("butterfly", 2): ((135368576, "c0cd6ccde091d29b"), (49037161, "ea02f2279eab9eb5")),
+    ("butterfly", 3): ((113952007, "14f362386bcab913"), (34813036, "a04f3bf17ce215f5")),
     ("own-butterflies", 1): ((133081827, "5ef7d92cc62ac299"), (40001085, "7431f75797b500b5")),
     ("own-butterflies", 2): ((135368576, "748308a4f8ec7c5e"), (49037161, "15197fd2f6c136bd")),
     ("own-butterflies", 3): ((113952007, "388e52f3ed1137d2"), (34813036, "eb5506f270daf2cb")),
-    ("three-loops", 1): ((3866968, "9355b2b4b80423b5"), (802268, "c84eb8903051c0b3")),
+    ("three-loops", 1): ((3946720, "f6bd45f5bbeedc61"), (1056730, "3e592cead8ee4b5e")),
     ("few-teams", 1): ((10095, "c0e87e100bb1ffd0"), (1550, "df7585975f4e0ff2")),
     ("wide", 1): ((538807, "06b7786dcd706e86"), (88687, "fecafa55e2051470")),
     ("long", 1): ((621729, "1508970ff702080d"), (210020, "0b2d5be93e42c7ba")),
@@ -34,3 +34,8 @@ for (kind, seed), answers in EXPECTED.items():
         output = subprocess.check_output(command, input=KINDS[kind](seed).encode())
         assert f"\nTotal overlap: {overlap}\n".encode() in output, (kind, seed, length)
         assert hashlib.sha256(output).hexdigest().startswith(digest), (kind, seed, length)
+
+# A butterfly that the stages share is balanced just as well as a separate fork for each stage.
+for seed in 1, 2, 3:
+    shared, separate = EXPECTED["butterfly", seed], EXPECTED["own-butterflies", seed]
+    assert [overlap for overlap, _ in shared] == [overlap for overlap, _ in separate], seed
