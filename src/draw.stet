@@ -1,5 +1,5 @@
 // Which branch each team takes at each visit to a fork.
-part proofs/draw
+part proofs/butterflies, proofs/draw
 
 import random
 import ./audit { Leg, legs_of }
@@ -28,12 +28,15 @@ pub spec fn is_fair_row(plan: Plan, row: [Pick]) -> Bool {
 pub spec fn runs_every_loop(plan: Plan, row: [Pick]) -> Bool {
   every stage: Int {
     every index, fork in plan.forks {
-      (visits, branches) = (plan.visits_on(stage, index), fork.branches.size)
-      every pick: Pick {
-        if pick < branches and visits.size % branches == 0 {
-          visits.count(visit => (row.get(visit) else 0) == pick) == visits.size / branches
-        }
-      }
+      runs_evenly(row, plan.visits_on(stage, index), fork.branches.size)
+    }
+  }
+}
+
+spec fn runs_evenly(row: [Pick], visits: [Int], branches: Int) -> Bool {
+  every pick: Pick {
+    if pick < branches and visits.size % branches == 0 {
+      visits.count(visit => (row.get(visit) else 0) == pick) == visits.size / branches
     }
   }
 }
@@ -84,7 +87,7 @@ spec fn choice_at(plan: Plan, row: [Pick], visit: Int) -> Choice {
 
 // Deals each fork's branches to each team in a random order.
 pub fn Draw.deal(plan: Plan, edit rng: random.Rng) -> Draw {
-  proved require plan.is_fair()
+  proved require plan.lists_visits() and every fork in plan.forks { shares_evenly(fork) }
   claim result.is_fair(plan)
 
   row_size = plan.visits.size
@@ -378,7 +381,7 @@ pub proof fn swap_rearranges(
 }
 
 // A part's draw was cut from the deal and rearranged, and now it's copied back into `before`.
-pub proof fn put_back_is_fair(
+pub proof fn put_back_rearranges(
   plan: Plan,
   part: Part,
   dealt: Draw,
@@ -387,13 +390,15 @@ pub proof fn put_back_is_fair(
   before: Draw,
   after: Draw,
 ) {
-  require part.is_part_of(plan), dealt.is_fair(plan), before.is_fair(plan)
+  require part.is_part_of(plan), before.rearranges(dealt, plan)
   require cut.is_cut_from(dealt, plan.teams, part.visits), balanced.rearranges(cut, part.plan)
   require after.is_patch_of(before, plan.teams, part.visits, balanced)
-  claim after.is_fair(plan)
+  claim after.rearranges(dealt, plan)
 
-  prove every team in 0..plan.teams { has_shares(plan, after.picks_of(team), plan.forks.size) } by {
-    puts_shares_back(
+  prove every team in 0..plan.teams {
+    is_permutation(choices(plan, after.picks_of(team)), choices(plan, dealt.picks_of(team)))
+  } by {
+    puts_choices_back(
       plan,
       part,
       dealt.picks_of(team),
@@ -402,5 +407,54 @@ pub proof fn put_back_is_fair(
       before.picks_of(team),
       after.picks_of(team),
     )
+  }
+}
+
+pub proof fn pools_share_evenly(plan: Plan, apart: Plan) {
+  require plan.is_fair(), apart.separates(plan)
+  claim every fork in apart.forks { shares_evenly(fork) }
+
+  prove every n in 0..apart.forks.size { shares_evenly(apart.forks[n]) } by {
+    pool_shares_evenly(plan, apart, n)
+  }
+}
+
+// A draw that's fair in each pool is fair as a whole, and gives every runner every loop.
+pub proof fn fair_pools_are_fair(plan: Plan, apart: Plan, draw: Draw) {
+  require plan.is_fair(), apart.separates(plan), draw.is_fair(apart)
+  claim draw.is_fair(plan)
+  claim every team in 0..plan.teams { runs_every_loop(plan, draw.picks_of(team)) }
+
+  pools_share_evenly(plan, apart)
+  prove every team in 0..plan.teams { has_shares(plan, draw.picks_of(team), plan.forks.size) } by {
+    pool_shares_add_up(plan, apart, draw.picks_of(team))
+  }
+
+  prove every team in 0..plan.teams { runs_every_loop(plan, draw.picks_of(team)) } by {
+    pool_shares_run_every_loop(plan, apart, draw.picks_of(team))
+  }
+}
+
+// Swaps within pools cost no team a branch, and no runner a loop.
+pub proof fn pools_keep_loops(plan: Plan, apart: Plan, before: Draw, after: Draw) {
+  require plan.lists_visits(),
+    apart.separates(plan),
+    before.is_fair(plan),
+    after.rearranges(before, apart)
+  claim after.is_fair(plan)
+  claim every team in 0..plan.teams {
+    if runs_every_loop(plan, before.picks_of(team)) { runs_every_loop(plan, after.picks_of(team)) }
+  }
+
+  prove every team in 0..plan.teams {
+    is_permutation(choices(plan, after.picks_of(team)), choices(plan, before.picks_of(team)))
+  } by {
+    keeps_choices(plan, apart, before.picks_of(team), after.picks_of(team))
+  }
+
+  prove every team in 0..plan.teams {
+    if runs_every_loop(plan, before.picks_of(team)) { runs_every_loop(plan, after.picks_of(team)) }
+  } by {
+    keeps_loops(plan, apart, before.picks_of(team), after.picks_of(team))
   }
 }

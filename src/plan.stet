@@ -66,6 +66,8 @@ pub spec fn Plan.fork_of(self, visit: Int) -> Int { @visits.get(visit)?.fork els
 
 pub spec fn Plan.stage_of(self, visit: Int) -> Int { @visits.get(visit)?.stage else -1 }
 
+pub spec fn Plan.branch_count(self, fork: Int) -> Int { @forks.get(fork)?.branches.size else 0 }
+
 pub spec fn Plan.branch_of(self, fork: Int, pick: Int) -> [Checkpoint] {
   if @forks.get(fork) is some(found) and found.branches.get(pick) is some(branch) {
     branch
@@ -109,6 +111,15 @@ pub spec fn visits_to(visits: [Visit], fork: Int) -> [Int] {
 
 pub spec fn Plan.visits_to_any(self, forks: [Int]) -> [Int] {
   range_list(0, @visits.size).filter(visit => forks.has(@fork_of(visit)))
+}
+
+// Each visit names the stage whose steps it's among.
+pub spec fn Plan.knows_stages(self) -> Bool {
+  every stage, steps in @stages {
+    every step in steps {
+      if step is :visit(visit) { @stage_of(visit) == stage }
+    }
+  }
 }
 
 // One stage's visits to one fork.
@@ -202,35 +213,94 @@ fn positions(chosen: [Int], end: Size) -> List<Int> {
 // of the branches has a pool to itself. The fork's other visits are in one pool, with no stage.
 type Pool = (Int, Int?)
 
+pub spec fn Plan.pool_of(self, visit: Int) -> (Int, Int?) {
+  (stage, fork) = (@stage_of(visit), @fork_of(visit))
+  branches = @branch_count(fork)
+  (
+    fork,
+    if branches > 0 and @visits_on(stage, fork).size % branches == 0 { some(stage) } else { none },
+  )
+}
+
+// Each of its forks has the visits of just one of the whole plan's pools.
+pub spec fn Plan.separates(self, whole: Plan) -> Bool {
+  @teams == whole.teams
+    and @visits.size == whole.visits.size
+    and @lists_visits()
+    and every index, fork in @forks {
+      pool = @pool_for(whole, index)
+      fork.visits.size > 0
+        and fork.branches.size == whole.branch_count(pool.0)
+        and every visit in 0..@visits.size {
+          (@fork_of(visit) == index) == (whole.pool_of(visit) == pool)
+        }
+    }
+}
+
+pub spec fn Plan.pool_for(self, whole: Plan, fork: Int) -> (Int, Int?) {
+  whole.pool_of(@forks.get(fork)?.visits.first() else -1)
+}
+
 // Returns the same relay with a copy of a fork for each of its pools, so that no deal or swap can
 // move a loop from one runner to another. The visits keep their numbers, so a draw suits both
 // plans.
 pub fn Plan.with_butterflies_apart(self) -> Plan {
-  pools = @pools()
-  var numbers = Map<Pool, Int>()
-  for pool in pools.sorted_by(((fork, _)) => fork) { _ = numbers.get_or_insert(pool, numbers.size) }
+  claim result.separates(self)
 
+  pools = @pools()
+  (distinct, numbers) = numbered(pools)
   var plan = Plan { teams: @teams, bibs: @bibs, names: @names, stages: @stages }
-  plan.forks = numbers.keys().map(((fork, _)) => {
+  plan.forks = distinct.map(((fork, _)) => {
     Fork { name: @forks[fork].name, branches: @forks[fork].branches, visits: [] }
   })
 
   for n, visit in @visits {
+    invariant plan.teams == @teams and plan.visits.size == n and plan.lists_visits()
+    invariant plan.forks.size == distinct.size
+    invariant every k, fork in plan.forks { fork.branches.size == @branch_count(distinct[k].0) }
+    invariant every done in 0..n { plan.fork_of(done) == numbers.get(pools[done]) }
+
     _ = plan.add_visit(Visit { ..visit, fork: numbers[pools[n]] })
   }
 
+  prove every fork in plan.forks { fork.visits.size > 0 }
+  prove every k in 0..plan.forks.size { plan.pool_for(self, k) == distinct[k] }
   plan
 }
 
 // Returns the pool of each visit.
 fn Plan.pools(self) -> List<Pool> {
+  claim result.size == @visits.size and every visit, pool in result { pool == @pool_of(visit) }
+
   var counts = Map<(Int, Int), Int>()
-  for visit in @visits { counts.increment((visit.stage, visit.fork)) }
+  for n, visit in @visits {
+    invariant every place: (Int, Int) {
+      (counts.get(place) else 0)
+        == range_list(0, n).count(v => @stage_of(v) == place.0 and @fork_of(v) == place.1)
+    }
+
+    counts.increment((visit.stage, visit.fork))
+  }
 
   @visits.map(visit => {
     is_butterfly = counts[(visit.stage, visit.fork)] % @forks[visit.fork].branches.size == 0
     (visit.fork, if is_butterfly { some(visit.stage) } else { none })
   })
+}
+
+// Lists each pool once, fork by fork, and says where each is in that list.
+fn numbered(pools: [Pool]) -> (List<Pool>, Map<Pool, Int>) {
+  claim every n, pool in result.0 { pools.has(pool) and result.1.get(pool) == n }
+  claim every pool in pools { result.0.has(pool) }
+
+  var distinct = List<Pool>(), numbers = Map<Pool, Int>()
+  for pool in pools.sorted_by(((fork, _)) => fork) {
+    if numbers.has(pool) { continue }
+    numbers[pool] = distinct.size
+    distinct.push(pool)
+  }
+
+  (distinct, numbers)
 }
 
 fn Plan.add_visit(edit self, visit: Visit) -> Int {
@@ -283,7 +353,7 @@ type Reader {
 
 pub fn parse(text: Str) -> Plan {
   claim if succeeds { result.is_fair() and result.stays_below(result.names.size) }
-  claim if succeeds { result.replaces_soundly() }
+  claim if succeeds { result.replaces_soundly() and result.knows_stages() }
 
   var reader = Reader {}
   for line in text.trim_prefix("\u{feff}").lines() {

@@ -8,7 +8,10 @@ import ./balancer { Balancer, Scratch }
 import ./counts { Counts, Key }
 import ./crowds { Crowds }
 import ./dice { Dice, Sides }
-import ./draw { Draw, fair_draw_has_equal_legs, put_back_is_fair, runs_every_loop }
+import ./draw {
+  Draw, fair_draw_has_equal_legs, fair_pools_are_fair, pools_keep_loops, pools_share_evenly,
+  put_back_rearranges, runs_every_loop,
+}
 import ./parting
 import ./parts { Part }
 import ./plan { Plan }
@@ -43,7 +46,10 @@ pub fn Start.deal(plan: Plan, seed: Int) -> Start {
   claim every team in 0..plan.teams { runs_every_loop(plan, result.draw.picks_of(team)) }
 
   var rng = random.new(seed)
-  draw = Draw.deal(plan.with_butterflies_apart(), edit rng)
+  apart = plan.with_butterflies_apart()
+  proof pools_share_evenly(plan, apart)
+  draw = Draw.deal(apart, edit rng)
+  proof fair_pools_are_fair(plan, apart, draw)
   Start { draw, movers: plan.teams, seed, rng }
 }
 
@@ -88,6 +94,7 @@ pub fn run(plan: Plan, packing: Packing, rounds: Size, take start: Start) -> Out
   }
 
   if rounds > 0 { outcome.part_rivals(apart, packing, movers, rounds, seed) }
+  proof pools_keep_loops(plan, apart, (old start).draw, outcome.draw)
   outcome
 }
 
@@ -99,8 +106,7 @@ fn Outcome.part_rivals(
   rounds: Size,
   seed: Int,
 ) {
-  proved require @draw.is_fair(plan)
-  claim @draw.is_fair(plan)
+  claim @draw.rearranges(old @draw, plan)
   claim @overlap <= old @overlap and @dealt_overlap == old @dealt_overlap
 
   var crowds = Crowds.new(plan, @draw)
@@ -125,8 +131,8 @@ fn run_rounds(
   take start: Start,
   tuning: Tuning = Tuning {},
 ) -> Outcome {
-  proved require plan.is_fair() and start.draw.is_fair(plan)
-  claim result.overlap <= result.dealt_overlap and result.draw.is_fair(plan)
+  proved require plan.lists_visits()
+  claim result.overlap <= result.dealt_overlap and result.draw.rearranges((old start).draw, plan)
 
   var rng = copy start.rng
   (movers, dealt) = (start.movers, take start.draw)
@@ -163,16 +169,16 @@ fn run_rounds(
 }
 
 fn Outcome.add_parts(edit self, plan: Plan, pieces: [Part], take jobs: List<Job>) {
-  proved require @draw.is_fair(plan) and every part in pieces { part.is_part_of(plan) }
+  proved require every part in pieces { part.is_part_of(plan) }
   proved require every n, job in jobs { job.is_for(pieces, n, @draw) }
-  claim @draw.is_fair(plan)
+  claim @draw.rearranges(old @draw, plan)
   claim @overlap == old @overlap + total_of(old jobs) and @dealt_overlap == old @dealt_overlap
 
   for n, job in take jobs {
     :work(worker) = take job else continue
     spec before = @draw
     @draw.set_only(plan.teams, pieces[n].visits, worker.balancer.draw)
-    proof put_back_is_fair(
+    proof put_back_rearranges(
       plan,
       pieces[n],
       old @draw,
@@ -262,8 +268,7 @@ fn run_one_by_one(
   rounds: Size,
   edit rng: Rng,
 ) -> Outcome {
-  proved require dealt.is_fair(plan)
-  claim result.overlap <= result.dealt_overlap and result.draw.is_fair(plan)
+  claim result.overlap <= result.dealt_overlap and result.draw.rearranges(old dealt, plan)
 
   var balancer = Balancer.new(plan, packing, dealt, List.filled(plan.names.size, true))
   var scratch = Scratch.new(plan)

@@ -33,8 +33,8 @@ pub fn improve(
   rounds: Size,
   start: Start,
 ) -> Outcome {
-  proved require start.draw.is_fair(plan) and found.draw.is_fair(plan)
-  claim result.draw.is_fair(plan)
+  proved require found.draw.rearranges(start.draw, plan)
+  claim result.draw.rearranges(start.draw, plan)
   claim result.overlap <= old found.overlap and result.dealt_overlap == old found.dealt_overlap
 
   to_beat = (found.overlap, Crowds.new(plan, found.draw).pairs())

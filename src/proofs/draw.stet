@@ -86,7 +86,7 @@ proof fn deals_shares(plan: Plan, fork: Size, deck: [Pick], before: [Pick], row:
   }
 }
 
-proof fn puts_shares_back(
+proof fn puts_choices_back(
   plan: Plan,
   part: Part,
   dealt: [Pick],
@@ -96,11 +96,11 @@ proof fn puts_shares_back(
   after: [Pick],
 ) {
   require part.is_part_of(plan)
-  require has_shares(plan, dealt, plan.forks.size), has_shares(plan, before, plan.forks.size)
+  require is_permutation(choices(plan, before), choices(plan, dealt))
   require every n, visit in part.visits { cut.get(n) == dealt.get(visit) }
   require is_permutation(choices(part.plan, balanced), choices(part.plan, cut))
   require is_patched(after, before, part.visits, balanced)
-  claim has_shares(plan, after, plan.forks.size)
+  claim is_permutation(choices(plan, after), choices(plan, dealt))
 
   renumbers_choices(plan, part, balanced)
   renumbers_choices(plan, part, cut)
