@@ -33,9 +33,6 @@ proof fn is_on_one_stage(plan: Plan, apart: Plan, n: Int, fork: Int, stage: Int)
   claim apart.forks[n].visits == plan.visits_on(stage, fork)
   claim shares_evenly(apart.forks[n])
 
-  prove plan.branch_count(fork) > 0
-    and plan.visits_on(stage, fork).size % plan.branch_count(fork) == 0
-
   filter_same(
     all_visits(plan),
     v => apart.visits.get(v)?.fork == n,
@@ -46,8 +43,6 @@ proof fn is_on_one_stage(plan: Plan, apart: Plan, n: Int, fork: Int, stage: Int)
 proof fn copy_size(apart: Plan, n: Int) {
   require apart.lists_visits(), 0 <= n < apart.forks.size
   claim apart.forks[n].visits.size == all_visits(apart).count(v => apart.fork_of(v) == n)
-
-  count_same(all_visits(apart), v => apart.visits.get(v)?.fork == n, v => apart.fork_of(v) == n)
 }
 
 proof fn butterflies_share_evenly(plan: Plan, apart: Plan, fork: Int, copies: Int) {
@@ -55,10 +50,7 @@ proof fn butterflies_share_evenly(plan: Plan, apart: Plan, fork: Int, copies: In
   claim butterfly_visits(plan, apart, fork, copies) % plan.branch_count(fork) == 0
   decreases copies
 
-  if copies == 0 {
-    prove butterfly_visits(plan, apart, fork, 0) == 0
-    return
-  }
+  if copies == 0 { return }
 
   n = copies - 1
   butterflies_share_evenly(plan, apart, fork, n)
@@ -70,17 +62,6 @@ proof fn butterflies_share_evenly(plan: Plan, apart: Plan, fork: Int, copies: In
       all_visits(plan),
       v => plan.fork_of(v) == fork and apart.fork_of(v) < n and plan.pool_of(v).1 is not none,
       v => apart.fork_of(v) == n,
-      v => plan.fork_of(v) == fork and apart.fork_of(v) < copies and plan.pool_of(v).1 is not none,
-    )
-    multiples_add(
-      butterfly_visits(plan, apart, fork, n),
-      apart.forks[n].visits.size,
-      plan.branch_count(fork),
-    )
-  } else {
-    count_same(
-      all_visits(plan),
-      v => plan.fork_of(v) == fork and apart.fork_of(v) < n and plan.pool_of(v).1 is not none,
       v => plan.fork_of(v) == fork and apart.fork_of(v) < copies and plan.pool_of(v).1 is not none,
     )
   }
@@ -99,8 +80,6 @@ proof fn pool_shares_evenly(plan: Plan, apart: Plan, n: Int) {
     return
   }
 
-  prove 0 <= apart.forks[n].visits[0] < plan.visits.size
-  prove 0 <= fork < plan.forks.size
   copies = apart.forks.size
   butterflies_share_evenly(plan, apart, fork, copies)
   copy_size(apart, n)
@@ -110,11 +89,6 @@ proof fn pool_shares_evenly(plan: Plan, apart: Plan, n: Int) {
     v => plan.fork_of(v) == fork and apart.fork_of(v) < copies and plan.pool_of(v).1 is not none,
     v => apart.fork_of(v) == n,
     v => plan.fork_of(v) == fork,
-  )
-  multiples_add(
-    butterfly_visits(plan, apart, fork, copies),
-    apart.forks[n].visits.size,
-    plan.branch_count(fork),
   )
 }
 
@@ -228,7 +202,6 @@ proof fn counts_loops(plan: Plan, apart: Plan, row: [Pick], stage: Int, fork: In
       == choices(apart, row).count_of((n, pick))
   }
 
-  prove 0 <= visits[0] < plan.visits.size and plan.pool_of(visits[0]) == (fork, some(stage))
   is_on_one_stage(plan, apart, n, fork, stage)
   prove every pick: Pick {
     visits.count(visit => (row.get(visit) else 0) == pick)
@@ -290,6 +263,7 @@ proof fn keeps_choices(plan: Plan, apart: Plan, before: [Pick], after: [Pick]) {
   prove choices(plan, before)
     == choices(apart, before).map(choice => as_written(plan, apart, choice))
 
+  // Equal choices at the copies are still equal once each copy is named by its fork.
   permutation_map(
     choices(apart, after),
     choices(apart, before),
