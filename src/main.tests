@@ -651,3 +651,31 @@ test "stages that run one loop each still share them, beside a butterfly" with s
       == golden_result("mixed-loops-kept.txt")
   })
 }
+
+fn passed_over(late: Int, withdrawn: Int) -> Text {
+  "forks: draw.txt: team {late} already has courses, "
+    + "so it keeps them and takes nothing from {withdrawn} in this run\n"
+}
+
+test "a replace line that comes one run late gets a warning" with scenarios {
+  report = golden_result("not-replaced.txt").stdout
+  with_tool(() => {
+    expect run_keeping(report, "", "bibs 101 103 110\nreplace 102 with 110\n{two_forks}")
+      == CommandResult {
+        stdout: "{report}\nKept: 101 103 110\nNew: none\nWithdrawn: none\n",
+        stderr: passed_over(110, 102),
+      }
+  })
+}
+
+fn has_own_courses(late: Int, withdrawn: Int) -> CommandResult {
+  wrong_report("team {late} already has courses, so it can't replace {withdrawn}")
+}
+
+test "a replace line is refused if both of its teams have maps" with scenarios {
+  text = "bibs 101 103 110\nreplace 102 with 101\n{two_forks}"
+  with_tool(() => {
+    expect run_keeping(golden_result("three-teams.txt").stdout, "", text)
+      == has_own_courses(101, 102)
+  })
+}
