@@ -14,9 +14,10 @@ type Courses = Map<(Int, Int), List<Pick>>
 // A course line, in pieces.
 type Line { bib: Int, stage_number: Int, labels: List<Str>, names: List<Str> }
 
-// Each late entry that's to take over a team's maps can find them.
+// There's just one set of maps for each replace line: the withdrawn team's, or the second team's
+// own.
 pub spec fn has_replaced_teams(plan: Plan, rows: Rows) -> Bool {
-  every late, withdrawn in plan.replaces { rows.has(late) or rows.has(withdrawn) }
+  every late, withdrawn in plan.replaces { rows.has(late) != rows.has(withdrawn) }
 }
 
 pub fn parse(plan: Plan, input: [u8]) -> Rows {

@@ -73,6 +73,9 @@ pub fn run(plan: Plan, packing: Packing, rounds: Size, seed: Int, earlier: Rows)
 
 // Names each replace line whose teams both have maps, since one of its bibs may be mistyped.
 pub fn warnings(plan: Plan, earlier: Rows) -> List<Text> {
+  // Every line that gets no Replaced line gets a warning.
+  claim result.size + takeovers(plan, earlier).size == plan.replaces.size
+
   plan.replaces
     .filter((bib, withdrawn) => earlier.has(bib) and earlier.has(withdrawn))
     .map(

@@ -679,3 +679,31 @@ test "a replace line is refused if both of its teams have maps" with scenarios {
       == has_own_courses(101, 102)
   })
 }
+
+// The file has neither, one or both of each line's teams. The lines and their bibs are in any
+// order.
+test "every replace line gives a Replaced line, a warning or a refusal" (seed: u32) with scenarios {
+  var rng = random.new(seed)
+  bibs = rng.sample(List.filled_by(20, n => n + 2), 6)
+  lines = List.filled_by(rng.between(1, 3), n => (bibs[2 * n], bibs[2 * n + 1]))
+  was = [1] + lines.flat_map(((withdrawn, late)) => {
+    rng.sample([withdrawn, late], [0, 1, 1, 1, 1, 2, 2][rng.below(7)])
+  })
+
+  text = lines.map(((gone, late)) => "replace {gone} with {late}\nbibs {late}\n").join("")
+    + "bibs 1\n{two_forks}"
+  (kept, new) = (lines.filter(line => was.has(line.1)), lines.filter(line => not was.has(line.1)))
+  with_tool(() => {
+    first = run_command("--rounds 0", input: was.map(bib => "bibs {bib}\n").join("") + two_forks)
+    result = run_keeping(first.stdout, "", text)
+    if new.filter(line => not was.has(line.0)).min() is some((withdrawn, late)) {
+      expect result == wrong_report("it has no team {withdrawn} for {late} to take over")
+    } else if kept.filter(line => was.has(line.0)).min_by(line => line.1) is some((gone, late)) {
+      expect result == has_own_courses(late, gone)
+    } else {
+      replaced = new.sorted().map(((gone, late)) => "Replaced: {gone} with {late}\n").join("")
+      expect result.exit_code == 0 and result.stdout.ends_with("\nWithdrawn: none\n{replaced}")
+      expect result.stderr == kept.sorted().map(((gone, late)) => passed_over(late, gone)).join("")
+    }
+  })
+}
