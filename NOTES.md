@@ -1,12 +1,7 @@
 # Notes
 
 ## Open questions
-What should `replace 104 with 110` do if the `--keep` file already has team 110? The ticket doesn't say.
-Rules 10 and 11 outrank it, so 110 counts as a kept team and not a late entry, and takes nothing over.
-- If the file has no 104, as when the takeover was made in an earlier run, the line is passed over.
-  Refusing it would break rule 11. So a mistyped 104 isn't noticed in such a line.
-- If the file has 104 too, 104 is listed as withdrawn. A bib may be mistyped, so there's a warning on
-  standard error, but the exit code is 0. Should that be refused instead?
+None.
 
 ## Rules that must always hold
 1. Every printed team runs exactly the same collection of legs, counting repeats, whatever a `--keep`
@@ -28,6 +23,7 @@ Rules 10 and 11 outrank it, so 110 counts as a kept team and not a late entry, a
 14. A withdrawn team's maps go to one team at most.
 15. On a stage that visits a fork a whole multiple of its branches, every newly drawn runner runs each
     branch equally often. A kept team or a takeover needn't, since rules 10 and 13 come first.
+16. Every `replace` line in a `--keep` run gives a `Replaced` line, a warning or a refusal.
 
 ## Other rules
 - An overlap is one pair of rivals who run the same sequence, in the same direction, on the same stage.

@@ -44,16 +44,28 @@ pub fn parse(plan: Plan, input: [u8]) -> Rows {
     }
   }
 
+  both_printed = plan.replaces.filter((late, withdrawn) => rows.has(late) and rows.has(withdrawn))
+  if both_printed.keys().min() is some(late) {
+    message = "team {late} already has courses, so it can't replace {both_printed[late]}"
+    fail WrongReport { message }
+  }
+
   rows
 }
 
-// Returns each withdrawn bib with the late entry that takes over its maps, by rising withdrawn bib.
-// A team that the report already has is no late entry, and keeps its own.
+// Returns the two bibs of each replace line, by rising withdrawn bib.
+pub fn replace_lines(plan: Plan) -> List<(Int, Int)> {
+  claim result.size == plan.replaces.size
+
+  plan.replaces.map((late, withdrawn) => (withdrawn, late)).sorted()
+}
+
+// Returns each withdrawn bib with the late entry that takes over its maps. A team that the report
+// already has is no late entry, and keeps its own.
 pub fn takeovers(plan: Plan, rows: Rows) -> List<(Int, Int)> {
-  plan.replaces
-    .filter((bib, _) => not rows.has(bib))
-    .map((late, withdrawn) => (withdrawn, late))
-    .sorted()
+  claim result.size + replace_lines(plan).count(line => rows.has(line.1)) == plan.replaces.size
+
+  replace_lines(plan).filter(((_, bib)) => not rows.has(bib))
 }
 
 // It stops at the blank line, so what follows needn't even be text.

@@ -1,7 +1,7 @@
 // Fits late entries in among the teams of an earlier report, whose maps are already printed.
 import ./bibs { Bibs, Range }
 import ./draw { Draw, fair_draw_has_equal_legs, is_fair_row, runs_every_loop }
-import ./earlier { Rows, has_replaced_teams, takeovers }
+import ./earlier { Rows, has_replaced_teams, replace_lines, takeovers }
 import ./plan { Plan }
 import ./search { Outcome, Start }
 import ./sequences { Packing }
@@ -71,19 +71,15 @@ pub fn run(plan: Plan, packing: Packing, rounds: Size, seed: Int, earlier: Rows)
   outcome
 }
 
-// Names each replace line whose teams both have maps, since one of its bibs may be mistyped.
+// Names each replace line whose second team has courses already, by rising withdrawn bib. The file
+// can't tell whether those came from an earlier takeover, or differ from the withdrawn team's maps.
 pub fn warnings(plan: Plan, earlier: Rows) -> List<Text> {
   // Every line that gets no Replaced line gets a warning.
   claim result.size + takeovers(plan, earlier).size == plan.replaces.size
 
-  plan.replaces
-    .filter((bib, withdrawn) => earlier.has(bib) and earlier.has(withdrawn))
-    .map(
-      (
-        bib,
-        withdrawn,
-      ) => "team {bib} already has courses, so it keeps them and doesn't replace {withdrawn}"
-    )
+  replace_lines(plan).filter(((_, bib)) => earlier.has(bib)).map(((withdrawn, bib)) => {
+    "team {bib} already has courses, so it keeps them and takes nothing from {withdrawn} in this run"
+  })
 }
 
 // Returns the end of the report, which says which maps to print, to pull and to hand over.

@@ -480,7 +480,10 @@ test "after any change of entries, the output is that of the plain version" (see
 
     // The replace lines may stay in the plan.
     again = run_keeping(result.stdout, options, text)
-    expect again.exit_code == 0 and again.stderr == ""
+    warnings = takeovers
+      .sorted_by(pair => pair.withdrawn)
+      .map(pair => passed_over(pair.late, pair.withdrawn))
+    expect again.exit_code == 0 and again.stderr == warnings.join("")
     expect course_lines(again.stdout) == course_lines(result.stdout)
     expect again.stdout.ends_with(plain.entries(now, now, []))
   })
@@ -567,21 +570,9 @@ test "maps that were handed over can't be taken again under their old bib" with 
 test "a first draw can be kept with its own plan, even if that has a replace line" with scenarios {
   report = golden_result("three-dealt.txt").stdout
   with_tool(() => {
-    expect run_keeping(report, "", "teams 3\nreplace 9 with 2\n{two_forks}")
-      == CommandResult { stdout: "{report}\nKept: 1-3\nNew: none\nWithdrawn: none\n" }
-  })
-}
-
-test "a team that has maps keeps them, with a warning, if it's told to take over others"
-    with scenarios {
-  text = "bibs 101 103 110\n{two_forks}"
-  with_tool(() => {
-    report = golden_result("three-teams.txt").stdout
-    unreplaced = run_keeping(report, "", text).stdout
-    expect unreplaced.ends_with("\nKept: 101 103\nNew: 110\nWithdrawn: 102\n")
-    expect run_keeping(report, "", "{text}replace 102 with 101") == CommandResult {
-      stdout: unreplaced,
-      stderr: "forks: draw.txt: team 101 already has courses, so it keeps them and doesn't replace 102\n",
+    expect run_keeping(report, "", "teams 3\nreplace 9 with 2\n{two_forks}") == CommandResult {
+      stdout: "{report}\nKept: 1-3\nNew: none\nWithdrawn: none\n",
+      stderr: passed_over(2, 9),
     }
   })
 }
@@ -673,10 +664,11 @@ fn has_own_courses(late: Int, withdrawn: Int) -> CommandResult {
 }
 
 test "a replace line is refused if both of its teams have maps" with scenarios {
-  text = "bibs 101 103 110\nreplace 102 with 101\n{two_forks}"
+  (report, text) = (golden_result("three-teams.txt").stdout, "bibs 101 103 110\n{two_forks}")
   with_tool(() => {
-    expect run_keeping(golden_result("three-teams.txt").stdout, "", text)
-      == has_own_courses(101, 102)
+    unreplaced = run_keeping(report, "", text).stdout
+    expect unreplaced.ends_with("\nKept: 101 103\nNew: 110\nWithdrawn: 102\n")
+    expect run_keeping(report, "", "{text}replace 102 with 101") == has_own_courses(101, 102)
   })
 }
 

@@ -83,7 +83,7 @@ for kind, length in product(("large", "butterfly"), (3, 6)):
     assert printed_score(report) < printed_score(run(later, *options, "--rounds", 0)), (kind, length)
 
 # Every late entry gets a withdrawn team's maps: 3 of 50 teams, twenty times over, and then all but one
-# of 50,000. The replace lines may stay in the plan afterward.
+# of 50,000. The replace lines may stay in the plan afterward, and each then gets a warning.
 for seed, (teams, count) in enumerate([(50, 3)] * 20 + [(50_000, 49_999)]):
     earlier = run(CLUB.replace("teams 6", f"teams {teams}"), "--seed", seed)
     Path("draw.txt").write_text(earlier)
@@ -98,4 +98,9 @@ for seed, (teams, count) in enumerate([(50, 3)] * 20 + [(50_000, 49_999)]):
     replaced = "".join(f"Replaced: {gone} with {heirs[gone]}\n" for gone in sorted(heirs))
     assert report.endswith(f"\nNew: none\nWithdrawn: none\n{replaced}"), seed
     Path("draw2.txt").write_text(report)
-    assert course_lines(run(plan, "--keep", "draw2.txt")) == course_lines(report), seed
+    again = subprocess.run([os.environ["PROGRAM"], "--keep", "draw2.txt"], input=plan, text=True,
+                           capture_output=True, check=True)
+    assert course_lines(again.stdout) == course_lines(report), seed
+    assert again.stderr.splitlines() == [
+        f"forks: draw2.txt: team {heirs[gone]} already has courses, "
+        f"so it keeps them and takes nothing from {gone} in this run" for gone in sorted(heirs)], seed
