@@ -699,3 +699,19 @@ test "every replace line gives a Replaced line, a warning or a refusal" (seed: u
     }
   })
 }
+
+fn stray_course(line: Int) -> CommandResult {
+  wrong_report("line {line}: a course comes after the blank line that ends the courses")
+}
+
+test "a course below a stray blank line is refused, but a note about a team isn't" with scenarios {
+  report = golden_result("three-teams.txt").stdout
+  with_tool(() => {
+    parted = report.replace("team 103 stage 1", "\nteam 103 stage 1")
+    expect run_keeping(parted, "", "bibs 101-104\n{two_forks}") == stray_course(7)
+    expect run_keeping(report + report.replace("team 1", "team 2"), "", "bibs 101 201\n{two_forks}")
+      == stray_course(19)
+    expect run_keeping("{report}\nteam 102 withdrew on Friday\n", "", "bibs 101 103\n{two_forks}")
+      == golden_result("three-teams-withdrawn.txt")
+  })
+}
