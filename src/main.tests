@@ -715,3 +715,34 @@ test "a course below a stray blank line is refused, but a note about a team isn'
       == golden_result("three-teams-withdrawn.txt")
   })
 }
+
+// Some of the courses are moved to anywhere in the file, which may get a blank line or a second
+// report.
+test "a team with course lines anywhere in the file never gets other courses" (seed: u32)
+    with scenarios {
+  var rng = random.new(seed)
+  sample = samples.sample(seed)
+  relay = plan.parse(sample.text)
+  report = plain.report(relay, plain.deal(relay, seed).draw, 2)
+  var lines = report.lines().map(line => "{line}")
+  moved = lines.filter(line => line.starts_with("team ") and rng.below(10) == 0)
+  lines.retain(line => not moved.has(line))
+  for line in moved { lines.insert(rng.between(1, lines.size), line) }
+  if rng.below(2) == 0 {
+    lines.insert(rng.between(1, lines.size), ["", " \t"][rng.below(2)])
+  }
+
+  if rng.below(4) == 0 { lines.extend(report.lines().map(line => "{line}")) }
+
+  blank = lines.find_where(line => line.is_blank()) else panic("a report has a blank line")
+  indent = ["", "  "][rng.below(2)]
+  file = lines.map(line => "{indent}{line}").join(["\n", "\r\n"][rng.below(2)])
+  with_tool(() => {
+    result = run_keeping(file, "--rounds 1 --seed {Int(seed) + 1}", sample.text)
+    if lines[blank..].find_where(line => line.starts_with("team ")) is some(below) {
+      expect result == stray_course(blank + below + 1)
+    } else {
+      expect result.exit_code == 0 and course_lines(result.stdout) == course_lines(report)
+    }
+  })
+}
