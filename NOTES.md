@@ -24,6 +24,7 @@ None.
 15. On a stage that visits a fork a whole multiple of its branches, every newly drawn runner runs each
     branch equally often. A kept team or a takeover needn't, since rules 10 and 13 come first.
 16. Every `replace` line in a `--keep` run gives a `Replaced` line, a warning or a refusal.
+17. A team with course lines anywhere in a `--keep` file never gets other courses.
 
 ## Other rules
 - An overlap is one pair of rivals who run the same sequence, in the same direction, on the same stage.
@@ -55,7 +56,8 @@ None.
 - In a `--keep` file, spaces around `[`, `]` and `:` are optional, and a byte-order mark is skipped. It
   has no comments. Labels are in running order, and spelled just as they're printed.
 - Its blank line may have spaces, but needs its line ending. Otherwise an indented file that was cut
-  off at the start of a line would pass. What follows that line needn't even be text.
+  off at the start of a line would pass. What follows that line needn't even be text, but a line there
+  that begins like a course is refused even if its digits are no bib, or the rest of it isn't text.
 - A malformed `replace` line, or a bib in two of them, is reported as it's read. Whether their bibs are
   entered is checked after the rest of the plan, line by line.
 - A late entry that takes over doesn't count as one of the `--keep` file's teams. So a file is still

@@ -68,7 +68,6 @@ pub fn takeovers(plan: Plan, rows: Rows) -> List<(Int, Int)> {
   replace_lines(plan).filter(((_, bib)) => not rows.has(bib))
 }
 
-// It stops at the blank line, so what follows needn't even be text.
 fn read_courses(plan: Plan, input: [u8]) -> Courses {
   var (heading, rest) = (input.strip_prefix("\u{feff}") else input).cut('\n')
   if heading.trim() != "Courses" { fail WrongReport { message: "line 1: expected Courses" } }
@@ -81,12 +80,35 @@ fn read_courses(plan: Plan, input: [u8]) -> Courses {
       add_course(edit courses, plan, line) catch WrongReport { message } {
         fail WrongReport { message: "line {number}: {message}" }
       }
-    } else if after is not none {
+    } else if after is some(below) {
+      refuse_courses(below, first_line: number + 1)
       return courses
     }
   }
 
   fail WrongReport { message: "no blank line follows the courses, so it may have been cut off" }
+}
+
+// A team whose course was passed over would be drawn again. Anything else below the blank line is
+// ignored, and needn't even be text.
+fn refuse_courses(below: [u8], first_line: Int) {
+  var number = first_line
+  for line in below.split('\n') {
+    if begins_like_course(line) {
+      message = "line {number}: a course comes after the blank line that ends the courses"
+      fail WrongReport { message }
+    }
+
+    number += 1
+  }
+}
+
+fn begins_like_course(line: [u8]) -> Bool {
+  var words = line.words()
+  words.next() == "team"
+    and words.next() is some(bib)
+    and bib.all(byte => byte.is_digit())
+    and words.next() == "stage"
 }
 
 fn add_course(edit courses: Courses, plan: Plan, bytes: [u8]) {

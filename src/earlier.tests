@@ -39,7 +39,7 @@ test "spaces and line endings are read as in a plan, and the rest is ignored" {
   spaced = team(101).replace(" ", " \t").replace("[", "[ ").replace("]:", " ] :")
   tight = team(101).replace(" [", "[").replace(": ", ":")
   text = "\u{feff} Courses \n{each(spaced, tight)} \n".replace("\n", each("\n", " \r\n  "))
-  rows = parse(plan.parse(todays_plan), concat([text, team(102), [u8(0xe5)]]))
+  rows = parse(plan.parse(todays_plan), concat([text, "team 102 withdrew\n", [u8(0xe5)]]))
   expect rows.into_list() == [(101, [0, 1, 1, 0])]
 }
 
@@ -94,6 +94,37 @@ test "a file that's cut off anywhere before the end of its blank line is refused
   for size in 0..text.size { expect refusal(text.bytes[..size]) != "accepted" }
   expect refusal("Courses\nteam 7 stage 3 []: S F{each("", "\n", "\n ")}")
     == "no blank line follows the courses, so it may have been cut off"
+}
+
+// It's line 7, with or without its line ending, and the line above it isn't text.
+fn is_refused_below(line: [u8]) -> Bool {
+  message =
+    refusal(concat(["Courses\n{team(101)}\n", [u8(0xe5)], "\n", line, each("", "\n", "\r\n")]))
+  expect message == "accepted" or message.starts_with("line 7: a course comes after")
+  message != "accepted"
+}
+
+test is_refused_below {
+  "team 101 stage 3 []: S F"             => true
+  " \tteam\t007  stage"                  => true
+  "team 0 stage fright"                  => true
+  "team 99999999999999999999999 stage 1" => true
+  "team 101"                             => false
+  "team 101 stages"                      => false
+  "team 101a stage 1"                    => false
+  "team +101 stage 1"                    => false
+  "team stage 1"                         => false
+  "Team 101 stage 1"                     => false
+  "# team 101 stage 3 []: S F"           => false
+}
+
+expect is_refused_below(concat(["team 7 stage ", [u8(0xe5)]]))
+
+test "a course below the blank line is named after the lines above it, and before any team" {
+  expect refusal("Courses\nwrong\n\n{team(101)}").starts_with("line 2: expected team")
+  expect refusal("Courses\n\n{team(101)}").starts_with("line 3: a course comes after")
+  parted = team(101).replace("team 101 stage 2", "\nteam 101 stage 2")
+  expect refusal("Courses\n{parted}\n").starts_with("line 4: a course comes after")
 }
 
 test "the lowest team that lacks a stage or a branch is named, even if it's withdrawn" {
