@@ -746,3 +746,14 @@ test "a team with course lines anywhere in the file never gets other courses" (s
     }
   })
 }
+
+const second_keep = CommandResult { exit_code: 2, stderr: "forks: --keep can only be given once\n" }
+
+test "a second --keep is refused" with scenarios {
+  with_tool(() => {
+    scenarios.write_file("a.txt", golden_result("three-teams.txt").stdout)
+    scenarios.write_file("b.txt", run_command("", input: "bibs 201\n{two_forks}").stdout)
+    expect run_command("--keep a.txt --keep b.txt", input: "bibs 101-103 201\n{two_forks}")
+      == second_keep
+  })
+}
