@@ -757,3 +757,29 @@ test "a second --keep is refused" with scenarios {
       == second_keep
   })
 }
+
+// The files may be the same or missing, and other options come between them, and may be repeated.
+test "no file that --keep names is passed over, however it's spelled" (seed: u32) with scenarios {
+  var rng = random.new(seed)
+  keeps = List.filled_by(rng.between(1, 3), n => {
+    "--keep{[" ", "="][rng.below(2)]}{["a", "./a", "missing"][rng.below(2 + min(n, 1))]}"
+  })
+
+  others = List<Text>.filled_by(rng.below(5), _ => {
+    ["--seed 2", "--seed=3", "--rounds 0", "--length 2"][rng.below(4)]
+  })
+
+  var arguments = keeps + others + ["plan"]
+  rng.shuffle(edit arguments)
+  with_tool(() => {
+    first = run_command("plan").stdout
+    scenarios.write_file("a", first)
+    result = run_command(arguments.join(" "))
+    if keeps.size > 1 {
+      expect result == second_keep
+    } else {
+      expect result.exit_code == 0 and course_lines(result.stdout) == course_lines(first)
+      expect result.stdout.ends_with("\nKept: 1-2\nNew: none\nWithdrawn: none\n")
+    }
+  })
+}
