@@ -50,6 +50,8 @@ None.
   course has the stage's own checkpoints, repeats included, and the shortest branch at every visit.
   The message gives the lowest limit. In a tie it names a stage and not the 64 bits, and the first stage.
 - Counts have 32 bits, so a relay in which checkpoints are passed 2^32 times or more is refused.
+- A repeated option, other than `--keep`, takes its last value. A second `--keep` is refused before the
+  plan is read.
 - A bib is written in digits alone. Leading zeros are dropped, so `007` is bib 7, and `5-5` is bib 5.
 - A repeated bib is reported on the line that repeats it. If a range repeats several, the lowest is named.
 - A new team starts from the deal for its place among all of today's bibs, kept ones included.

@@ -37,8 +37,17 @@ fn report_error(exit_code: u8, message: Str) -> u8 {
   io.report(exit_code, "forks: {system.unquoted_line(message)}")
 }
 
+// The library takes the last of a repeated option, which would lose the first file's teams. A list
+// of files would show them all, but then --help would say that the option can be repeated.
+fn times_keep_is_given() -> Int {
+  arguments = Env.args()
+  end = arguments.find_where(argument => argument == "--") else arguments.size
+  arguments[..end].count(argument => argument == "--keep" or argument.starts_with("--keep="))
+}
+
 fn main() -> u8 {
   options = cli.read<Options>("forks") catch e { return cli.report(e) }
+  if times_keep_is_given() > 1 { return report_error(2, "--keep can only be given once") }
   input = io.reader_or_stdin(options.file?.path()).read_all() catch e {
     return report_error(2, "{e}")
   }

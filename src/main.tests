@@ -783,3 +783,12 @@ test "no file that --keep names is passed over, however it's spelled" (seed: u32
     }
   })
 }
+
+test "after --, the word --keep is a plan's name" with scenarios {
+  with_tool(() => {
+    scenarios.write_file("--keep", small_plan)
+    scenarios.write_file("a", run_command("plan").stdout)
+    expect run_command("--keep a -- --keep").stdout
+      .ends_with("Kept: 1-2\nNew: none\nWithdrawn: none\n")
+  })
+}
