@@ -792,3 +792,17 @@ test "after --, the word --keep is a plan's name" with scenarios {
       .ends_with("Kept: 1-2\nNew: none\nWithdrawn: none\n")
   })
 }
+
+test "a withdrawn team that's left entered can hand over its maps in a later run" with scenarios {
+  first = golden_result("three-teams.txt").stdout
+  last_plan = "bibs 101 103 107 110\nreplace 102 with 110\n{two_forks}"
+  with_tool(() => {
+    withdrawn = run_keeping(first, "", "bibs 101 103 107\n{two_forks}").stdout
+    expect run_keeping(withdrawn, "", last_plan)
+      == wrong_report("it has no team 102 for 110 to take over")
+
+    left_entered = run_keeping(first, "", "bibs 101-103 107\n{two_forks}").stdout
+    expect course_lines(run_keeping(left_entered, "", last_plan).stdout)
+      == course_lines(left_entered.replace("team 102", "team 110")).sorted()
+  })
+}
