@@ -37,7 +37,8 @@ None.
 - Overlap comes first. Between draws with equal overlap, the one with fewer pairs on identical courses,
   over all stages, is preferred.
 - More rounds never give a higher overlap. They may give more identical pairs.
-- The draw that a seed gives may change from one version to the next, except with `--rounds 0`.
+- The draw that a seed gives may change from one version to the next. With `--rounds 0`, it changes only
+  for the plans that a new rule about the deal applies to.
 - Shared sequences are listed by stage, with the largest overlap first. Ties are in the order that
   they first appear in the courses.
 - A stage starts and ends with a checkpoint. Forks can't be adjacent or nested, and a fork that no

@@ -86,6 +86,7 @@ pub fn run(plan: Plan, packing: Packing, rounds: Size, take start: Start) -> Out
     }
   }
 
+  // Every swap is within one of this plan's forks, so it can't take a loop from a butterfly.
   (apart, movers, seed) = (plan.with_butterflies_apart(), start.movers, start.seed)
   var outcome = if shaking.suits(apart, movers) {
     shaking.improve(apart, packing, run_rounds(apart, packing, rounds, start), rounds, start)
