@@ -806,3 +806,64 @@ test "a withdrawn team that's left entered can hand over its maps in a later run
       == course_lines(left_entered.replace("team 102", "team 110")).sorted()
   })
 }
+
+test "with the default options, it balances the README's example" with scenarios {
+  with_tool(() => {
+    scenarios.write_file("club.txt", club_plan)
+    expect run_command("club.txt") == golden_result("club-balanced.txt")
+  })
+}
+
+test "a repeated option takes its last value" with scenarios {
+  text = "teams 3\ncheckpoints S F 40 31 32 33 34 35 36\nfork L: 31 32 | 33 34 | 35 36\n"
+    + "stage S 40 L 40 L 40 L 40 F\n".repeat(2)
+  with_tool(() => {
+    expect run_command("--length 9 --seed 4 --length 4", input: text)
+      == golden_result("three-loops.txt")
+  })
+}
+
+test "one run may keep a team, hand over maps, warn, draw a team and withdraw one" with scenarios {
+  text = "bibs 101 110-112\nreplace 104 with 110\nreplace 102 with 112\n{two_forks}"
+  with_tool(() => {
+    scenarios.write_file("draw.txt", golden_result("one-replaced.txt").stdout)
+    expect run_command("--keep=draw.txt", input: text)
+      == CommandResult { ..golden_result("one-replaced-again.txt"), stderr: passed_over(110, 104) }
+    expect run_command("--keep draw.txt", input: "bibs 201-203\n{two_forks}")
+      == wrong_report("none of its teams is entered, so it may be another class's draw")
+  })
+}
+
+test "a runner who repeats a sequence overlaps with each of a rival's passes" with scenarios {
+  text = "\u{feff}teams 2\r\ncheckpoints Start Mål 31 32\r\nstage Start 31 32 31 32 Mål\r\n"
+  with_tool(() => {
+    expect run_command("--length 2", input: text) == golden_result("no-forks.txt")
+  })
+}
+
+test "a fork that would give teams different legs is refused" with scenarios {
+  (text, message) = each(
+    (
+      "teams 4\ncheckpoints S F 31 32 33\nfork A: 31 | 32 | 33\nstage S A F\nstage S A F\n",
+      "the 3 branches of fork A can't be run equally in 2 visits",
+    ),
+    (
+      "teams 4\ncheckpoints S F 31 32 50\nfork A: 31 | 32\nstage S A F\nstage S A 50 F\n",
+      "fork A goes from S to F on stage 1, but from S to 50 on stage 2",
+    ),
+  )
+  with_tool(() => {
+    expect run_command("", input: text)
+      == CommandResult { exit_code: 1, stderr: "forks: line 3: {message}\n" }
+  })
+}
+
+test "the word's limit names the plan's number of checkpoints" with scenarios {
+  text = "teams 2\ncheckpoints S F 31 32 33\nstage S 31 32 33 F\n"
+  with_tool(() => {
+    expect run_command("--length 22", input: text) == CommandResult {
+      exit_code: 2,
+      stderr: "forks: with 5 checkpoints, --length can be at most 21\n",
+    }
+  })
+}

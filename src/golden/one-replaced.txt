@@ -1,0 +1,21 @@
+Courses
+team 101 stage 1 [A.1 B.1]: S 31 M 41 F
+team 101 stage 2 [A.2 B.2]: S 32 33 M 42 F
+team 102 stage 1 [A.1 B.2]: S 31 M 42 F
+team 102 stage 2 [A.2 B.1]: S 32 33 M 41 F
+team 103 stage 1 [A.1 B.1]: S 31 M 41 F
+team 103 stage 2 [A.2 B.2]: S 32 33 M 42 F
+team 110 stage 1 [A.2 B.1]: S 32 33 M 41 F
+team 110 stage 2 [A.1 B.2]: S 31 M 42 F
+
+Shared sequences of 3 checkpoints
+stage 1: S 31 M: run 3 times, overlap 3
+stage 1: M 41 F: run 3 times, overlap 3
+stage 1: 31 M 41: run 2 times, overlap 1
+stage 2: S 32 33: run 3 times, overlap 3
+stage 2: 32 33 M: run 3 times, overlap 3
+stage 2: M 42 F: run 3 times, overlap 3
+stage 2: 33 M 42: run 2 times, overlap 1
+
+Total overlap: 17
+Pairs on identical courses, by stage: 1 1
