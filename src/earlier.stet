@@ -14,19 +14,11 @@ type Courses = Map<(Int, Int), List<Pick>>
 // A course line, in pieces.
 type Line { bib: Int, stage_number: Int, labels: List<Str>, names: List<Str> }
 
-// There's just one set of maps for each replace line: the withdrawn team's, or the second team's
-// own.
-pub spec fn has_replaced_teams(plan: Plan, rows: Rows) -> Bool {
-  every late, withdrawn in plan.replaces { rows.has(late) != rows.has(withdrawn) }
-}
-
 pub fn parse(plan: Plan, input: [u8]) -> Rows {
   proved require plan.is_fair()
   claim if succeeds {
     every _, row in result { is_fair_row(plan, row) }
   }
-
-  claim if succeeds { has_replaced_teams(plan, result) }
 
   courses = read_courses(plan, input)
   var rows = Rows()
@@ -38,34 +30,7 @@ pub fn parse(plan: Plan, input: [u8]) -> Rows {
     fail WrongReport { message: "none of its teams is entered, so it may be another class's draw" }
   }
 
-  for (withdrawn, late) in takeovers(plan, rows) {
-    if not rows.has(withdrawn) {
-      fail WrongReport { message: "it has no team {withdrawn} for {late} to take over" }
-    }
-  }
-
-  both_printed = plan.replaces.filter((late, withdrawn) => rows.has(late) and rows.has(withdrawn))
-  if both_printed.keys().min() is some(late) {
-    message = "team {late} already has courses, so it can't replace {both_printed[late]}"
-    fail WrongReport { message }
-  }
-
   rows
-}
-
-// Returns the two bibs of each replace line, by rising withdrawn bib.
-pub fn replace_lines(plan: Plan) -> List<(Int, Int)> {
-  claim result.size == plan.replaces.size
-
-  plan.replaces.map((late, withdrawn) => (withdrawn, late)).sorted()
-}
-
-// Returns each withdrawn bib with the late entry that takes over its maps. A team that the report
-// already has is no late entry, and keeps its own.
-pub fn takeovers(plan: Plan, rows: Rows) -> List<(Int, Int)> {
-  claim result.size + replace_lines(plan).count(line => rows.has(line.1)) == plan.replaces.size
-
-  replace_lines(plan).filter(((_, bib)) => not rows.has(bib))
 }
 
 fn read_courses(plan: Plan, input: [u8]) -> Courses {

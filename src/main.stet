@@ -2,13 +2,14 @@ import cli
 import io
 import system
 import ./draw { runs_every_loop }
-import ./earlier { Rows, WrongReport }
+import ./earlier { WrongReport }
 import ./keeping
 import ./length { ShortStage }
-import ./plan { PlanError }
+import ./plan { Plan, PlanError }
+import ./printed { PrintedMaps }
 import ./report { Report }
-import ./search { Start }
-import ./sequences { TooLong }
+import ./search { Outcome, Start }
+import ./sequences { Packing, TooLong }
 
 // The upper limit depends on the plan.
 type Length = Int where it >= 2
@@ -68,31 +69,37 @@ fn main() -> u8 {
     return report_error(2, "{reason} --length can be at most {longest}")
   }
 
-  var kept: Rows? = none
-  if options.keep is some(file) {
-    printed = io.reader(file.path()).read_all() catch e { return report_error(2, "{e}") }
-    rows = earlier.parse(relay, printed) catch WrongReport { message } {
-      return report_error(1, "{file.text()}: {message}")
-    }
+  if options.keep is some(file) { return draw_around_kept_teams(relay, packing, options, file) }
+  outcome = search.run(relay, packing, options.rounds, Start.deal(relay, options.seed))
+  print_report(relay, packing, outcome, ending: "")
+}
 
-    for warning in keeping.warnings(relay, rows) {
-      io.print_error("forks: {file.text()}: {warning}")
-    }
+fn draw_around_kept_teams(relay: Plan, packing: Packing, options: Options, file: cli.File) -> u8 {
+  proved require relay.is_fair() and can_report(relay, packing)
 
-    kept = rows
+  input = io.reader(file.path()).read_all() catch e { return report_error(2, "{e}") }
+  maps = PrintedMaps.new(relay, earlier.parse(relay, input)) catch WrongReport { message } {
+    return report_error(1, "{file.text()}: {message}")
   }
 
-  outcome = match kept {
-    some(rows) => keeping.run(relay, packing, options.rounds, options.seed, rows)
-    none => search.run(relay, packing, options.rounds, Start.deal(relay, options.seed))
-  }
+  for warning in maps.warnings() { io.print_error("forks: {file.text()}: {warning}") }
+  outcome = keeping.run(maps, packing, options.rounds, options.seed)
+  print_report(relay, packing, outcome, ending: maps.summary())
+}
+
+spec fn can_report(relay: Plan, packing: Packing) -> Bool {
+  relay.stays_below(packing.limit()) and length.allows(relay, packing.length)
+}
+
+fn print_report(relay: Plan, packing: Packing, outcome: Outcome, ending: Str) -> u8 {
+  proved require relay.is_fair() and outcome.draw.is_fair(relay) and can_report(relay, packing)
 
   proof length.fair_draw_reaches(relay, outcome.draw, packing.length)
   results = Report.new(relay, outcome.draw, packing)
   if not outcome.agrees_with(results) { panic("the table disagrees with a fresh count") }
   io.with_stdout(add => {
     results.write(add)
-    if kept is some(rows) { add(keeping.summary(relay, rows)) }
+    add(ending)
   }) catch e {
     return report_error(3, "the output is incomplete: {e}")
   }

@@ -34,12 +34,17 @@ pub fn Fork.labeled(self, label: Str) -> Int? {
   if 0 <= branch < @branches.size and @label(branch) == label { branch } else { none }
 }
 
+// A replace line: a late entry is to take over a withdrawn team's maps.
+pub data Replacement { withdrawn: Int, late: Int }
+
+// Each is under its late entry's bib.
+pub type Replacements = Map<Int, Replacement>
+
 pub type Plan {
   pub readonly teams: Size = 0,
   // A team is known by its position among these.
   pub readonly bibs: Bibs = Bibs([]),
-  // For the second bib of each replace line, the withdrawn team whose maps it's to take over.
-  pub readonly replaces: Map<Int, Int> = Map(),
+  pub readonly replacements: Replacements = Map(),
   pub readonly names: List<Text> = [],
   pub readonly forks: List<Fork> = [],
   pub readonly stages: List<List<Step>> = [],
@@ -86,12 +91,13 @@ pub spec fn Plan.is_fair(self) -> Bool {
 
 // A team that's replaced isn't entered, and has just one replacement.
 pub spec fn Plan.replaces_soundly(self) -> Bool {
-  @replaces_once() and every _, withdrawn in @replaces { not @bibs.includes(withdrawn) }
+  @replaces_once() and every _, line in @replacements { not @bibs.includes(line.withdrawn) }
 }
 
 pub spec fn Plan.replaces_once(self) -> Bool {
-  every late, withdrawn in @replaces {
-    every other, replaced in @replaces { other == late or replaced != withdrawn }
+  every late, line in @replacements {
+    line.late == late
+      and every bib, other in @replacements { bib == late or other.withdrawn != line.withdrawn }
   }
 }
 
@@ -343,11 +349,11 @@ type Meaning = checkpoint(Checkpoint) | fork(Int)
 type Reader {
   plan: Plan = Plan {},
   meanings: Map<Text, Meaning> = Map(),
-  fork_lines: List<Int> = [],
+  fork_line_numbers: List<Int> = [],
   // The words of the bibs lines, by their last bibs.
   ranges: SortedMap<Int, Range> = SortedMap.new(),
-  // For both bibs of each replace line, its number.
-  replace_lines: Map<Int, Int> = Map(),
+  // For each bib that a replace line names, that line's number.
+  replace_line_numbers: Map<Int, Int> = Map(),
   line: Int = 0,
 }
 
@@ -372,7 +378,7 @@ pub fn parse(text: Str) -> Plan {
 
   for index, fork in reader.plan.forks {
     if reader.plan.unfairness(fork) is some(message) {
-      fail PlanError { line: reader.fork_lines[index], message }
+      fail PlanError { line: reader.fork_line_numbers[index], message }
     }
   }
 
@@ -462,12 +468,12 @@ fn Reader.read_replace(edit self, words: [Str]) {
   [first, "with", second] = words else fail @error("expected replace BIB with BIB")
   (withdrawn, late) = (@read_bib(first), @read_bib(second))
   for bib in [withdrawn, late] {
-    if @replace_lines.has(bib) { fail @error("bib {bib} is in two replace lines") }
+    if @replace_line_numbers.has(bib) { fail @error("bib {bib} is in two replace lines") }
   }
 
-  @replace_lines[withdrawn] = @line
-  @replace_lines[late] = @line
-  @plan.replaces[late] = withdrawn
+  @replace_line_numbers[withdrawn] = @line
+  @replace_line_numbers[late] = @line
+  @plan.replacements[late] = Replacement { withdrawn, late }
 }
 
 fn Reader.read_bib(self, word: Str) -> Bib {
@@ -479,8 +485,9 @@ fn Reader.check_replacements(self) {
   proved require @plan.replaces_once()
   claim if succeeds { @plan.replaces_soundly() }
 
-  for late, withdrawn in @plan.replaces {
-    line = @replace_lines[late]
+  for _, replacement in @plan.replacements {
+    Replacement { withdrawn, late } = replacement
+    line = @replace_line_numbers[late]
     if @plan.bibs.has(withdrawn) {
       fail PlanError { line, message: "team {withdrawn} is still entered, so it can't be replaced" }
     }
@@ -513,7 +520,7 @@ fn Reader.read_fork(edit self, text: Str) {
   branches = list.split('|').map(branch => @read_branch(branch.words().list()))
   if branches.size < 2 { fail @error("a fork needs at least two branches") }
   @plan.forks.push(Fork { name: name.trim(), branches, visits: [] })
-  @fork_lines.push(@line)
+  @fork_line_numbers.push(@line)
 }
 
 fn Reader.read_branch(self, names: [Str]) -> List<Checkpoint> {

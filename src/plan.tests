@@ -87,8 +87,10 @@ test "bibs are sorted, or else the first repeat is named" (ranges: List<(u8, u8)
 test "replace lines may come before or after the bibs" {
   entered = each("teams 7", "bibs 2 7")
   plan = parse("replace 4294967295 with 007  # late\n{entered}{one_leg}\n replace\t08 with 2")
-  expect plan.replaces.entry_list().map(entry => (entry.key, entry.value))
-    == [(7, 4294967295), (2, 8)]
+  expect plan.replacements.into_list() == [
+    (7, Replacement { withdrawn: 4294967295, late: 7 }),
+    (2, Replacement { withdrawn: 8, late: 2 }),
+  ]
 }
 
 // Teams 1 and 2 are entered, and the lines start on line 1.

@@ -18,7 +18,8 @@ spec fn Reader.is_reading(self, steps: [Step], size: Int) -> Bool {
 }
 
 spec fn Reader.tracks_replacements(self) -> Bool {
-  @plan.replaces_once() and every _, withdrawn in @plan.replaces { @replace_lines.has(withdrawn) }
+  @plan.replaces_once()
+    and every _, line in @plan.replacements { @replace_line_numbers.has(line.withdrawn) }
 }
 
 spec fn Plan.places_visits(self) -> Bool {
