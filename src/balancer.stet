@@ -42,7 +42,7 @@ pub type Balancer {
 }
   // No trial is ever left half done.
   claim @passes.by_stage.is_settled() and @passes.by_runner.is_settled()
-  // No team gains or loses a branch.
+  // No team gains or loses a branch in any pool.
   claim @draw.rearranges(@dealt, @plan)
 
 // It counts the sequences that end at a checkpoint that it `owns`, which all that go through the
@@ -159,10 +159,10 @@ inline fn runner_group(plan: Plan, seat: Int, stage: Int) -> u32 {
   u32(seat * plan.stages.size + stage)
 }
 
-// Exchanges a team's branches at two visits to one fork. If that raises the overlap, it puts
+// Exchanges a team's branches at two visits in one pool. If that raises the overlap, it puts
 // everything back and returns false.
 fn Balancer.try_swap(edit self, team: Int, first: Int, second: Int, edit scratch: Scratch) -> Bool {
-  require @plan.visits[first].fork == @plan.visits[second].fork
+  require @plan.are_partners(first, second)
   require @is_prepared(team, @plan.visits[first].fork)
 
   // A rejected swap leaves every count, and every team's picks, as they were.
@@ -187,7 +187,7 @@ fn Balancer.try_swap(edit self, team: Int, first: Int, second: Int, edit scratch
 
 // Returns how much a swap would raise the overlap, and leaves every count of the stages as it was.
 pub fn Balancer.cost(edit self, team: Int, first: Int, second: Int, edit scratch: Scratch) -> Int {
-  require @plan.visits[first].fork == @plan.visits[second].fork
+  require @plan.are_partners(first, second)
   claim @total() == (old self).total() and @draw == old @draw
   claim identical(@passes.by_stage, old @passes.by_stage)
 
@@ -221,7 +221,7 @@ pub inline fn Balancer.force_swap(
   second: Int,
   edit scratch: Scratch,
 ) {
-  require @plan.visits[first].fork == @plan.visits[second].fork
+  require @plan.are_partners(first, second)
   claim @draw.is_swap_of(old @draw, team, first, second)
 
   @prepare(team, @plan.visits[first].fork)
@@ -237,8 +237,8 @@ pub fn Balancer.restore(edit self, team: Int, row: [Pick], edit scratch: Scratch
 
   for first, pick in row {
     if @draw.row(team)[first] == pick { continue }
-    visits = @plan.forks[@plan.visits[first].fork].visits[..]
-    second = visits.first_where(visit => visit > first and @draw.row(team)[visit] == pick)
+    partners = @plan.partners(first)
+    second = partners.first_where(visit => visit > first and @draw.row(team)[visit] == pick)
       else panic("a team never loses a branch")
     @force_swap(team, first, second, edit scratch)
   }
@@ -254,7 +254,7 @@ pub fn Balancer.try_trade(
   second: Int,
   edit scratch: Scratch,
 ) -> Bool {
-  require team != rival, @plan.visits[first].fork == @plan.visits[second].fork
+  require team != rival, @plan.are_partners(first, second)
   claim result or (identical(@passes.by_stage, old @passes.by_stage) and @draw == old @draw)
   claim @total() == (old self).total()
 
@@ -276,6 +276,7 @@ pub fn Balancer.try_trade(
 
   @passes.roll_back()
   @draw.swap(rival, first, second)
+  prove @draw == halfway
   @draw.swap(team, first, second)
   false
 }

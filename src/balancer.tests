@@ -8,7 +8,7 @@ fn Balancer.all_counts(self) -> (Map<Key, u32>, Map<Key, u32>) {
 }
 
 test "a swap is kept unless it raises the overlap, and a rejected one changes nothing" (seed: u32) {
-  relay = plan.parse(samples.sample(seed).text)
+  relay = plan.parse_with_a_pool_per_fork(samples.sample(seed).text)
   if relay.forks.is_empty() { return }
   length = 2 + Int(seed) % 5
   packing = Packing.new(relay.names.size, length)
@@ -43,7 +43,7 @@ test "a swap is kept unless it raises the overlap, and a rejected one changes no
 test "making a swap that doesn't raise the overlap leaves the counts that trying it would" (
   seed: u32,
 ) {
-  relay = plan.parse(each(samples.sample(seed).text, samples.spread_out(seed)))
+  relay = plan.parse_with_a_pool_per_fork(each(samples.sample(seed).text, samples.spread_out(seed)))
   if relay.forks.is_empty() { return }
   packing = Packing.new(relay.names.size, 2 + Int(seed) % 5)
   var rng = random.new(seed), scratch = Scratch.new(relay)
@@ -63,7 +63,7 @@ test "making a swap that doesn't raise the overlap leaves the counts that trying
 test "a trade is kept just if it leaves the overlap equal, and a rejected one changes nothing" (
   seed: u32,
 ) {
-  relay = plan.parse(each(samples.sample(seed).text, samples.spread_out(seed)))
+  relay = plan.parse_with_a_pool_per_fork(each(samples.sample(seed).text, samples.spread_out(seed)))
   if relay.forks.is_empty() or relay.teams < 2 { return }
   length = 2 + Int(seed) % 5
   packing = Packing.new(relay.names.size, length)
@@ -89,7 +89,7 @@ test "a trade is kept just if it leaves the overlap equal, and a rejected one ch
 }
 
 test "forced swaps keep the counts right, and a team's row can be restored" (seed: u32) {
-  relay = plan.parse(each(samples.sample(seed).text, samples.spread_out(seed)))
+  relay = plan.parse_with_a_pool_per_fork(each(samples.sample(seed).text, samples.spread_out(seed)))
   if relay.forks.is_empty() { return }
   length = 2 + Int(seed) % 5
   var rng = random.new(seed), scratch = Scratch.new(relay)

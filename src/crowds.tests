@@ -3,7 +3,7 @@ import ./plain
 import ./samples
 
 test "it knows who shares a course after each swap, and swapping back undoes one" (seed: u32) {
-  relay = plan.parse(each(samples.sample(seed).text, samples.spread_out(seed)))
+  relay = plan.parse_with_a_pool_per_fork(each(samples.sample(seed).text, samples.spread_out(seed)))
   if relay.forks.is_empty() { return }
   var rng = random.new(seed)
   var dealt = Draw.deal(relay, edit rng)

@@ -4,7 +4,7 @@ part proofs/butterflies, proofs/draw
 import random
 import ./audit { Leg, legs_of }
 import ./parts { Part }
-import ./plan { Checkpoint, Fork, Plan, Step, shares_evenly, visits_among }
+import ./plan { Checkpoint, Fork, Plan, Pool, PoolKey, Step, shares_evenly, visits_among }
 
 // A position in `Fork.branches`.
 pub type Pick = u32
@@ -49,8 +49,8 @@ pub fn uneven_fork(plan: Plan, row: [Pick]) -> Int? {
 
   for index, fork in plan.forks {
     picks = fork.visits.map(visit => row[visit])
-    if picks.sorted() != new_deck(fork).sorted() { return index }
-    proof deals_shares(plan, index, fork.visits.map(visit => row[visit]), row, row)
+    if picks.sorted() != new_deck(fork.visits.size, fork.branches.size).sorted() { return index }
+    proof takes_shares(plan, index, fork.visits.map(visit => row[visit]), row)
   }
 
   none
@@ -71,10 +71,14 @@ pub spec fn takes_real_branches(plan: Plan, row: [Pick]) -> Bool {
 }
 
 spec fn share(fork: Fork, pick: Pick) -> Int {
-  if pick < fork.branches.size { fork.visits.size / fork.branches.size } else { 0 }
+  even_share(fork.visits.size, fork.branches.size, pick)
 }
 
-// A fork, and the branch that's taken at one visit to it.
+spec fn even_share(visits: Int, branches: Int, pick: Pick) -> Int {
+  if pick < branches { visits / branches } else { 0 }
+}
+
+// A fork or a pool, and the branch that's taken at one of its visits.
 type Choice = (Int, Pick)
 
 spec fn choices(plan: Plan, row: [Pick]) -> [Choice] {
@@ -85,50 +89,84 @@ spec fn choice_at(plan: Plan, row: [Pick], visit: Int) -> Choice {
   (plan.fork_of(visit), row.get(visit) else 0)
 }
 
-// Deals each fork's branches to each team in a random order.
+spec fn pool_choices(plan: Plan, row: [Pick]) -> [Choice] {
+  range_list(0, plan.pool_numbers.size).map(visit => pool_choice_at(plan, row, visit))
+}
+
+spec fn pool_choice_at(plan: Plan, row: [Pick], visit: Int) -> Choice {
+  (plan.pool_number(visit), row.get(visit) else 0)
+}
+
+// Every team takes each branch equally often in each pool.
+pub spec fn Draw.is_fair_in_pools(self, plan: Plan) -> Bool {
+  @row_size == plan.visits.size
+    and @picks.size == plan.teams * @row_size
+    and every team in 0..plan.teams { has_pool_shares(plan, @picks_of(team), plan.pools.size) }
+}
+
+spec fn has_pool_shares(plan: Plan, row: [Pick], pools: Int) -> Bool {
+  every choice: Choice {
+    if 0 <= choice.0 < min(pools, plan.pools.size) {
+      pool = plan.pools[choice.0]
+      pool_choices(plan, row).count_of(choice)
+        == even_share(pool.visits.size, plan.branch_count(pool.fork), choice.1)
+    }
+  }
+}
+
+pub spec fn can_be_dealt(plan: Plan, pool: Pool) -> Bool {
+  plan.branch_count(pool.fork) > 0
+    and pool.visits.size > 0
+    and pool.visits.size % plan.branch_count(pool.fork) == 0
+}
+
+// Deals each pool's branches to each team in a random order.
 pub fn Draw.deal(plan: Plan, edit rng: random.Rng) -> Draw {
-  proved require plan.lists_visits() and every fork in plan.forks { shares_evenly(fork) }
-  claim result.is_fair(plan)
+  proved require plan.lists_pools() and every pool in plan.pools { can_be_dealt(plan, pool) }
+  claim result.is_fair_in_pools(plan)
 
   row_size = plan.visits.size
   var draw = Draw { picks: List.filled(plan.teams * row_size, Pick(0)), row_size }
-  for fork in 0..plan.forks.size { draw.deal_fork(plan, fork, edit rng) }
+  for pool in 0..plan.pools.size { draw.deal_pool(plan, pool, edit rng) }
 
   draw
 }
 
-fn Draw.deal_fork(edit self, plan: Plan, fork: Size, edit rng: random.Rng) {
-  proved require plan.lists_visits() and fork < plan.forks.size and shares_evenly(plan.forks[fork])
+fn Draw.deal_pool(edit self, plan: Plan, pool: Size, edit rng: random.Rng) {
+  proved require plan.lists_pools()
+    and pool < plan.pools.size
+    and can_be_dealt(plan, plan.pools[pool])
   proved require @row_size == plan.visits.size
-  proved require every team in 0..plan.teams { has_shares(plan, @picks_of(team), fork) }
+  proved require every team in 0..plan.teams { has_pool_shares(plan, @picks_of(team), pool) }
   claim @row_size == old @row_size and @picks.size == old @picks.size
-  claim every team in 0..plan.teams { has_shares(plan, @picks_of(team), fork + 1) }
+  claim every team in 0..plan.teams { has_pool_shares(plan, @picks_of(team), pool + 1) }
 
-  visits = plan.forks[fork].visits[..]
-  var deck = new_deck(plan.forks[fork])
+  visits = plan.pools[pool].visits[..]
+  branches = plan.forks[plan.pools[pool].fork].branches.size
+  var deck = new_deck(visits.size, branches)
   for team in 0..plan.teams {
     // A shuffle only changes the deck's order.
-    invariant is_deck(deck, plan.forks[fork])
+    invariant is_deck(deck, visits.size, branches)
 
-    // The earlier teams have their shares of this fork too.
+    // The earlier teams have their shares of this pool too.
     invariant every other in 0..plan.teams {
-      has_shares(plan, @picks_of(other), fork + Int(other < team))
+      has_pool_shares(plan, @picks_of(other), pool + Int(other < team))
     }
 
     rng.shuffle(edit deck)
     spec before = @picks_of(team)
     @set_picks(team, visits, deck)
-    proof deals_shares(plan, fork, deck, before, @picks_of(team))
+    proof deals_shares(plan, pool, deck, before, @picks_of(team))
   }
 }
 
-fn new_deck(fork: Fork) -> List<Pick> {
-  proved require shares_evenly(fork)
-  claim is_deck(result, fork)
+fn new_deck(visits: Size, branches: Size) -> List<Pick> {
+  proved require branches > 0 and visits % branches == 0
+  claim is_deck(result, visits, branches)
 
-  deck = List.filled_by(fork.visits.size, n => Pick(n % fork.branches.size))
-  prove every pick: Pick { deck.count_of(pick) == share(fork, pick) } by {
-    counts_in_turn(deck, fork.branches.size, pick)
+  deck = List.filled_by(visits, n => Pick(n % branches))
+  prove every pick: Pick { deck.count_of(pick) == even_share(visits, branches, pick) } by {
+    counts_in_turn(deck, branches, pick)
   }
 
   deck
@@ -151,10 +189,10 @@ inline fn patch(edit row: [Pick], visits: [Int], picks: [Pick]) {
   for n, visit in visits { row[visit] = picks[n] }
 }
 
-// Each team takes the same branches in both draws, though maybe at other visits to their forks.
+// Each team takes the same branches in both draws, though maybe at other visits in their pools.
 pub spec fn Draw.rearranges(self, other: Draw, plan: Plan) -> Bool {
   @row_size == other.row_size and @picks.size == other.picks.size and every team in 0..plan.teams {
-    is_permutation(choices(plan, @picks_of(team)), choices(plan, other.picks_of(team)))
+    is_permutation(pool_choices(plan, @picks_of(team)), pool_choices(plan, other.picks_of(team)))
   }
 }
 
@@ -234,7 +272,7 @@ pub fn Draw.set_row(edit self, team: Int, row: [Pick]) {
   @picks[team * @row_size..(team + 1) * @row_size].copy_from(row)
 }
 
-// Exchanges a team's branches at two visits. They have to be visits to the same fork.
+// Exchanges a team's branches at two visits. They have to be in the same pool.
 pub inline fn Draw.swap(edit self, team: Int, first: Int, second: Int) {
   claim @is_swap_of(old self, team, first, second)
 
@@ -371,12 +409,12 @@ pub proof fn swap_rearranges(
   second: Int,
 ) {
   require before.rearranges(dealt, plan), after.is_swap_of(before, team, first, second)
-  require 0 <= first < plan.visits.size, 0 <= second < plan.visits.size
-  require plan.fork_of(first) == plan.fork_of(second)
+  require 0 <= first < plan.pool_numbers.size, 0 <= second < plan.pool_numbers.size
+  require plan.pool_number(first) == plan.pool_number(second)
   claim after.rearranges(dealt, plan)
 
-  was = choices(plan, before.picks_of(team))
-  prove choices(plan, after.picks_of(team))
+  was = pool_choices(plan, before.picks_of(team))
+  prove pool_choices(plan, after.picks_of(team))
     == was.with_item_at(first, was[second]).with_item_at(second, was[first])
 }
 
@@ -396,7 +434,10 @@ pub proof fn put_back_rearranges(
   claim after.rearranges(dealt, plan)
 
   prove every team in 0..plan.teams {
-    is_permutation(choices(plan, after.picks_of(team)), choices(plan, dealt.picks_of(team)))
+    is_permutation(
+      pool_choices(plan, after.picks_of(team)),
+      pool_choices(plan, dealt.picks_of(team)),
+    )
   } by {
     puts_choices_back(
       plan,
@@ -410,37 +451,37 @@ pub proof fn put_back_rearranges(
   }
 }
 
-pub proof fn pools_share_evenly(plan: Plan, apart: Plan) {
-  require plan.is_fair(), apart.separates(plan)
-  claim every fork in apart.forks { shares_evenly(fork) }
+pub proof fn pools_share_evenly(plan: Plan) {
+  require plan.is_fair(), plan.is_pooled()
+  claim every pool in plan.pools { can_be_dealt(plan, pool) }
 
-  prove every n in 0..apart.forks.size { shares_evenly(apart.forks[n]) } by {
-    pool_shares_evenly(plan, apart, n)
+  prove every n in 0..plan.pools.size { can_be_dealt(plan, plan.pools[n]) } by {
+    pool_shares_evenly(plan, n)
   }
 }
 
 // A draw that's fair in each pool is fair as a whole, and gives every runner every loop.
-pub proof fn fair_pools_are_fair(plan: Plan, apart: Plan, draw: Draw) {
-  require plan.is_fair(), apart.separates(plan), draw.is_fair(apart)
+pub proof fn fair_pools_are_fair(plan: Plan, draw: Draw) {
+  require plan.is_fair(), plan.is_pooled(), draw.is_fair_in_pools(plan)
   claim draw.is_fair(plan)
   claim every team in 0..plan.teams { runs_every_loop(plan, draw.picks_of(team)) }
 
-  pools_share_evenly(plan, apart)
+  pools_share_evenly(plan)
   prove every team in 0..plan.teams { has_shares(plan, draw.picks_of(team), plan.forks.size) } by {
-    pool_shares_add_up(plan, apart, draw.picks_of(team))
+    pool_shares_add_up(plan, draw.picks_of(team))
   }
 
   prove every team in 0..plan.teams { runs_every_loop(plan, draw.picks_of(team)) } by {
-    pool_shares_run_every_loop(plan, apart, draw.picks_of(team))
+    pool_shares_run_every_loop(plan, draw.picks_of(team))
   }
 }
 
 // Swaps within pools cost no team a branch, and no runner a loop.
-pub proof fn pools_keep_loops(plan: Plan, apart: Plan, before: Draw, after: Draw) {
+pub proof fn pools_keep_loops(plan: Plan, before: Draw, after: Draw) {
   require plan.lists_visits(),
-    apart.separates(plan),
+    plan.is_pooled(),
     before.is_fair(plan),
-    after.rearranges(before, apart)
+    after.rearranges(before, plan)
   claim after.is_fair(plan)
   claim every team in 0..plan.teams {
     if runs_every_loop(plan, before.picks_of(team)) { runs_every_loop(plan, after.picks_of(team)) }
@@ -449,12 +490,12 @@ pub proof fn pools_keep_loops(plan: Plan, apart: Plan, before: Draw, after: Draw
   prove every team in 0..plan.teams {
     is_permutation(choices(plan, after.picks_of(team)), choices(plan, before.picks_of(team)))
   } by {
-    keeps_choices(plan, apart, before.picks_of(team), after.picks_of(team))
+    keeps_choices(plan, before.picks_of(team), after.picks_of(team))
   }
 
   prove every team in 0..plan.teams {
     if runs_every_loop(plan, before.picks_of(team)) { runs_every_loop(plan, after.picks_of(team)) }
   } by {
-    keeps_loops(plan, apart, before.picks_of(team), after.picks_of(team))
+    keeps_loops(plan, before.picks_of(team), after.picks_of(team))
   }
 }

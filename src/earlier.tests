@@ -25,7 +25,7 @@ fn refusal(input: [u8]) -> Text {
 }
 
 test "it reads back the picks of any report, with its courses in any order" (seed: u32) {
-  relay = plan.parse(each(samples.sample(seed).text, samples.spread_out(seed)))
+  relay = plan.parse_with_a_pool_per_fork(each(samples.sample(seed).text, samples.spread_out(seed)))
   var rng = random.new(seed)
   dealt = Draw.deal(relay, edit rng)
   report = plain.report(relay, dealt, 2)

@@ -30,7 +30,8 @@ pub spec fn new_teams_run_every_loop(draw: Draw, plan: Plan, earlier: Rows) -> B
 }
 
 pub fn run(maps: PrintedMaps, packing: Packing, rounds: Size, seed: Int) -> Outcome {
-  proved require maps.plan.is_fair() and every _, row in maps.rows { is_fair_row(maps.plan, row) }
+  proved require maps.plan.is_fair() and maps.plan.is_pooled()
+  proved require every _, row in maps.rows { is_fair_row(maps.plan, row) }
   claim every team in 0..maps.plan.teams { is_kept(result.draw, maps.plan, maps.rows, team) }
   claim every team in 0..maps.plan.teams { takes_over(result.draw, maps.plan, maps.rows, team) }
   claim new_teams_run_every_loop(result.draw, maps.plan, maps.rows)

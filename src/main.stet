@@ -75,7 +75,7 @@ fn main() -> u8 {
 }
 
 fn draw_around_kept_teams(relay: Plan, packing: Packing, options: Options, file: cli.File) -> u8 {
-  proved require relay.is_fair() and can_report(relay, packing)
+  proved require relay.is_fair() and relay.is_pooled() and can_report(relay, packing)
 
   input = io.reader(file.path()).read_all() catch e { return report_error(2, "{e}") }
   maps = PrintedMaps.new(relay, earlier.parse(relay, input)) catch WrongReport { message } {

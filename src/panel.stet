@@ -30,13 +30,13 @@ type Position = u32 where it < max_trials
 type Block {
   position: [Position; lanes] = [0; lanes],
   mask: [State; lanes] = [0; lanes],
-  number: [Position; lanes] = [0; lanes],      // among the visits to its fork
-  fork_start: [Position; lanes] = [0; lanes],  // the first trial at its fork
+  number: [Position; lanes] = [0; lanes],      // among the visits in its pool
+  pool_start: [Position; lanes] = [0; lanes],  // the first trial in its pool
 }
 
 type LookupCount = Int where 1 <= it <= 1 + max_views
 
-// The trials at one fork, or at several that have no stage in common.
+// The trials in one pool, or in several that have no stage in common.
 pub type Panel {
   // For each stage, how to work out its lane of each lookup.
   pub readonly recipes: List<List<View>> = List.filled(lanes, []),
@@ -45,14 +45,14 @@ pub type Panel {
   positions: [Position; max_trials] = [0; max_trials],
   size: Position = 0,
   all_trials: u32 = 0,  // a bit for each
-  // There's one fork, and its nth visit is on the nth stage.
+  // There's one pool, and its nth visit is on the nth stage.
   is_simple: Bool = true,
 }
 
 pub fn Panel.new() -> Panel { Panel {} }
 
-pub fn Panel.has_room_for(self, fork: [Place]) -> Bool {
-  fork.all(place => {
+pub fn Panel.has_room_for(self, pool: [Place]) -> Bool {
+  pool.all(place => {
     place.stage < lanes
       and @recipes[place.stage].is_empty()
       and 1 << place.station.width() <= max_states
@@ -61,10 +61,10 @@ pub fn Panel.has_room_for(self, fork: [Place]) -> Bool {
   })
 }
 
-// Adds a fork that it has room for.
-pub fn Panel.add(edit self, fork: [Place]) {
-  fork_start = @size
-  for number, place in fork {
+// Adds a pool that it has room for.
+pub fn Panel.add(edit self, pool: [Place]) {
+  pool_start = @size
+  for number, place in pool {
     @recipes[place.stage] = recipes(place)
     @lookup_count = max(@lookup_count, 1 + place.views.size)
     position = Position(place.stage + lanes * (place.field.low - place.station.low))
@@ -73,9 +73,9 @@ pub fn Panel.add(edit self, fork: [Place]) {
     lane = @size % lanes
     block.position[lane] = position
     block.mask[lane] = State(place.field.mask() >> place.field.low)
-    (block.number[lane], block.fork_start[lane]) = (Position(number), fork_start)
+    (block.number[lane], block.pool_start[lane]) = (Position(number), pool_start)
     @positions[@size] = position
-    @is_simple = @is_simple and fork_start == 0 and position == @size
+    @is_simple = @is_simple and pool_start == 0 and position == @size
     @all_trials |= u32(1) << @size
     @size += 1
   }
@@ -189,7 +189,7 @@ inline fn Panel.swaps(self, block: Block, states: Row, rolls: [u8]) -> (Moves, M
   positions = @positions
   var other = [u32(0); lanes]
   for k in 0..lanes {
-    other[k] = block.fork_start[k] + u32(rolls[k]) + u32(u32(rolls[k]) >= block.number[k])
+    other[k] = block.pool_start[k] + u32(rolls[k]) + u32(u32(rolls[k]) >= block.number[k])
   }
 
   for k in 0..lanes { other[k] = positions[other[k] % max_trials] }

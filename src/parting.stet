@@ -48,7 +48,7 @@ pub fn run(
       runner = crowded[rng.below(crowded.size)]
       if not crowds.is_crowded(runner) { continue }
       first = one_of(visits_on[runner.stage], edit rng)
-      second = one_of(plan.forks[plan.visits[first].fork].visits, edit rng)
+      second = one_of(plan.partners(first), edit rng)
       try_moving(
         edit balancer,
         edit crowds,

@@ -4,7 +4,7 @@ import ./plain
 import ./samples
 
 test "each sequence is counted in full by just one part" (seed: u32) {
-  relay = plan.parse(each(samples.sample(seed).text, samples.spread_out(seed)))
+  relay = plan.parse_with_a_pool_per_fork(each(samples.sample(seed).text, samples.spread_out(seed)))
   length = 2 + Int(seed) % 4
   var rng = random.new(seed)
   dealt = Draw.deal(relay, edit rng)
@@ -25,13 +25,13 @@ test "each sequence is counted in full by just one part" (seed: u32) {
   }
 }
 
-fn forks_by_part(route: Str, length: Size, max_parts: Size) -> List<List<Int>> {
+fn pools_by_part(route: Str, length: Size, max_parts: Size) -> List<List<Int>> {
   forks = "fork X: a | b\nfork Y: c | -\nfork Z: d | e\n"
   text = "teams 1\ncheckpoints S F M N P Q a b c d e\n{forks}" + "stage {route}\n".repeat(2)
-  split(plan.parse(text), length, max_parts).map(part => part.forks)
+  split(plan.parse(text), length, max_parts).map(part => part.pools)
 }
 
-test forks_by_part {
+test pools_by_part {
   "S X M N Y P Z F", 2, 8     => [[0], [1], [2]]
   "S X M N Y P Z F", 2, 2     => [[0, 2], [1]]
   "S X M N Y P Z F", 3, 8     => [[0], [1, 2]]

@@ -3,7 +3,7 @@
 // A fork's branches are shared out among the places where the stages visit it. The reader makes
 // sure that every such share gives a team the same legs: each branch is run equally often, and
 // always between the same two checkpoints.
-part proofs/plan
+part plan/pools, proofs/plan
 
 import sorted { SortedMap }
 import ./bibs { Bib, Bibs, Range, max_bib, parse_bib }
@@ -34,6 +34,9 @@ pub fn Fork.labeled(self, label: Str) -> Int? {
   if 0 <= branch < @branches.size and @label(branch) == label { branch } else { none }
 }
 
+// Some of a fork's visits, which share out its branches among them.
+pub data Pool { fork: Int, visits: List<Int> }
+
 // A replace line: a late entry is to take over a withdrawn team's maps.
 pub data Replacement { withdrawn: Int, late: Int }
 
@@ -50,6 +53,10 @@ pub type Plan {
   pub readonly stages: List<List<Step>> = [],
   // They're in running order, stage by stage.
   pub readonly visits: List<Visit> = [],
+  // They're listed fork by fork.
+  pub readonly pools: List<Pool> = [],
+  // For each visit, its pool's position among those.
+  pub readonly pool_numbers: List<Int> = [],
 }
 
 // Every checkpoint on a stage or a branch is below this number.
@@ -115,10 +122,6 @@ pub spec fn visits_to(visits: [Visit], fork: Int) -> [Int] {
   range_list(0, visits.size).filter(visit => visits.get(visit)?.fork == fork)
 }
 
-pub spec fn Plan.visits_to_any(self, forks: [Int]) -> [Int] {
-  range_list(0, @visits.size).filter(visit => forks.has(@fork_of(visit)))
-}
-
 // Each visit names the stage whose steps it's among.
 pub spec fn Plan.knows_stages(self) -> Bool {
   every stage, steps in @stages {
@@ -168,20 +171,23 @@ pub inline fn Plan.branch(self, visit: Int, branch: Int) -> [Checkpoint] {
   @forks[@visits[visit].fork].branches[branch]
 }
 
-// Returns a plan with other stages, which have just these forks and visits. It numbers those
-// afresh, in the same order.
-pub fn Plan.with_stages(self, take stages: List<List<Step>>, forks: [Int], visits: [Int]) -> Plan {
-  proved require every visit in visits { forks.has(@fork_of(visit)) }
-  claim result.renumbers(self, forks, visits)
+// Returns a plan with other stages, which have just these pools and visits. It numbers those and
+// their forks afresh, in the same order.
+pub fn Plan.with_stages(self, take stages: List<List<Step>>, pools: [Int], visits: [Int]) -> Plan {
+  proved require every visit in visits { pools.has(@pool_number(visit)) }
+  claim result.renumbers(self, pools, visits)
 
+  forks = Set.of(pools.map(pool => @pools[pool].fork)).keys()
   (fork_numbers, visit_numbers) = (positions(forks, @forks.size), positions(visits, @visits.size))
   var plan = Plan { teams: @teams, bibs: @bibs, names: @names }
   plan.forks = forks.map(fork => Fork { ..@forks[fork], visits: [] })
-  for n, visit in visits {
-    invariant plan.renumbers(self, forks, visits[..n])
-
+  for visit in visits {
     _ = plan.add_visit(Visit { ..@visits[visit], fork: fork_numbers[@visits[visit].fork] })
   }
+
+  pool_numbers = positions(pools, @pools.size)
+  plan.pool_numbers = visits.map(visit => pool_numbers[@pool_numbers[visit]])
+  plan.pools = list_pools(pools.map(pool => fork_numbers[@pools[pool].fork]), plan.pool_numbers)
 
   for edit steps in stages {
     for at, edit step in steps {
@@ -195,10 +201,10 @@ pub fn Plan.with_stages(self, take stages: List<List<Step>>, forks: [Int], visit
   plan
 }
 
-// Its forks and visits have these numbers in the whole plan, where each visit is to the same fork.
-pub spec fn Plan.renumbers(self, whole: Plan, forks: [Int], visits: [Int]) -> Bool {
-  @teams == whole.teams and @visits.size == visits.size and every n, visit in visits {
-    0 <= @fork_of(n) < forks.size and forks[@fork_of(n)] == whole.fork_of(visit)
+// Its pools and visits have these numbers in the whole plan, where each visit is in the same pool.
+pub spec fn Plan.renumbers(self, whole: Plan, pools: [Int], visits: [Int]) -> Bool {
+  @teams == whole.teams and @pool_numbers.size == visits.size and every n, visit in visits {
+    0 <= @pool_number(n) < pools.size and pools[@pool_number(n)] == whole.pool_number(visit)
   }
 }
 
@@ -213,100 +219,6 @@ fn positions(chosen: [Int], end: Size) -> List<Int> {
   var found = List.filled(end, -1)
   for n, number in chosen { found[number] = n }
   found
-}
-
-// The visits that share out a fork's branches among them. A stage whose visits are a whole multiple
-// of the branches has a pool to itself. The fork's other visits are in one pool, with no stage.
-type Pool = (Int, Int?)
-
-pub spec fn Plan.pool_of(self, visit: Int) -> (Int, Int?) {
-  (stage, fork) = (@stage_of(visit), @fork_of(visit))
-  branches = @branch_count(fork)
-  (
-    fork,
-    if branches > 0 and @visits_on(stage, fork).size % branches == 0 { some(stage) } else { none },
-  )
-}
-
-// Each of its forks has the visits of just one of the whole plan's pools.
-pub spec fn Plan.separates(self, whole: Plan) -> Bool {
-  @teams == whole.teams
-    and @visits.size == whole.visits.size
-    and @lists_visits()
-    and every index, fork in @forks {
-      pool = @pool_for(whole, index)
-      fork.visits.size > 0
-        and fork.branches.size == whole.branch_count(pool.0)
-        and every visit in 0..@visits.size {
-          (@fork_of(visit) == index) == (whole.pool_of(visit) == pool)
-        }
-    }
-}
-
-pub spec fn Plan.pool_for(self, whole: Plan, fork: Int) -> (Int, Int?) {
-  whole.pool_of(@forks.get(fork)?.visits.first() else -1)
-}
-
-// Returns the same relay with a copy of a fork for each of its pools, so that no deal or swap can
-// move a loop from one runner to another. The visits keep their numbers, so a draw suits both
-// plans.
-pub fn Plan.with_butterflies_apart(self) -> Plan {
-  claim result.separates(self)
-
-  pools = @pools()
-  (distinct, numbers) = numbered(pools)
-  var plan = Plan { teams: @teams, bibs: @bibs, names: @names, stages: @stages }
-  plan.forks = distinct.map(((fork, _)) => {
-    Fork { name: @forks[fork].name, branches: @forks[fork].branches, visits: [] }
-  })
-
-  for n, visit in @visits {
-    invariant plan.teams == @teams and plan.visits.size == n and plan.lists_visits()
-    invariant plan.forks.size == distinct.size
-    invariant every k, fork in plan.forks { fork.branches.size == @branch_count(distinct[k].0) }
-    invariant every done in 0..n { plan.fork_of(done) == numbers.get(pools[done]) }
-
-    _ = plan.add_visit(Visit { ..visit, fork: numbers[pools[n]] })
-  }
-
-  prove every fork in plan.forks { fork.visits.size > 0 }
-  prove every k in 0..plan.forks.size { plan.pool_for(self, k) == distinct[k] }
-  plan
-}
-
-// Returns the pool of each visit.
-fn Plan.pools(self) -> List<Pool> {
-  claim result.size == @visits.size and every visit, pool in result { pool == @pool_of(visit) }
-
-  var counts = Map<(Int, Int), Int>()
-  for n, visit in @visits {
-    invariant every place: (Int, Int) {
-      (counts.get(place) else 0)
-        == range_list(0, n).count(v => @stage_of(v) == place.0 and @fork_of(v) == place.1)
-    }
-
-    counts.increment((visit.stage, visit.fork))
-  }
-
-  @visits.map(visit => {
-    is_butterfly = counts[(visit.stage, visit.fork)] % @forks[visit.fork].branches.size == 0
-    (visit.fork, if is_butterfly { some(visit.stage) } else { none })
-  })
-}
-
-// Lists each pool once, fork by fork, and says where each is in that list.
-fn numbered(pools: [Pool]) -> (List<Pool>, Map<Pool, Int>) {
-  claim every n, pool in result.0 { pools.has(pool) and result.1.get(pool) == n }
-  claim every pool in pools { result.0.has(pool) }
-
-  var distinct = List<Pool>(), numbers = Map<Pool, Int>()
-  for pool in pools.sorted_by(((fork, _)) => fork) {
-    if numbers.has(pool) { continue }
-    numbers[pool] = distinct.size
-    distinct.push(pool)
-  }
-
-  (distinct, numbers)
 }
 
 fn Plan.add_visit(edit self, visit: Visit) -> Int {
@@ -359,7 +271,9 @@ type Reader {
 
 pub fn parse(text: Str) -> Plan {
   claim if succeeds { result.is_fair() and result.stays_below(result.names.size) }
-  claim if succeeds { result.replaces_soundly() and result.knows_stages() }
+  claim if succeeds {
+    result.replaces_soundly() and result.knows_stages() and result.is_pooled()
+  }
 
   var reader = Reader {}
   for line in text.trim_prefix("\u{feff}").lines() {
@@ -396,6 +310,7 @@ pub fn parse(text: Str) -> Plan {
   }
 
   reader.check_replacements()
+  reader.plan.find_pools()
   reader.plan
 }
 

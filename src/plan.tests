@@ -16,6 +16,27 @@ test "it reads checkpoints, forks and stages" {
   expect plan.visits == [Visit { fork: 0, stage: 0, step: 1 }, Visit { fork: 0, stage: 1, step: 1 }]
 }
 
+// Gives each fork just one pool, as if there were no butterfly rule. So a runner may be dealt a
+// loop twice, as a kept team may have been, and a test may swap any two visits to a fork.
+pub fn parse_with_a_pool_per_fork(text: Str) -> Plan {
+  var plan = parse(text)
+  plan.pool_numbers = plan.visits.map(visit => visit.fork)
+  plan.pools = list_pools(List.filled_by(plan.forks.size, fork => fork), plan.pool_numbers)
+  plan
+}
+
+test "a stage that can run a fork's branches equally often has a pool to itself" {
+  stages = "stage S X S F\nstage S X S Y F S X S\nstage S X S Y F\n"
+  plan = parse(heading + "fork X: a | b\nfork Y: a | b\n{stages}")
+  expect plan.pools == [
+    Pool { fork: 0, visits: [0, 4] },
+    Pool { fork: 0, visits: [1, 3] },
+    Pool { fork: 1, visits: [2, 5] },
+  ]
+
+  expect plan.partners(4) == [0, 4] and not plan.are_partners(0, 1)
+}
+
 test "it reads a file that was saved on Windows" {
   plan = parse("\u{feff}teams 1\r\ncheckpoints Start\r\ncheckpoints Mål\r\nstage Start Mål\r\n")
   expect plan.names == ["Start", "Mål"]

@@ -4,7 +4,7 @@ import ./plain
 import ./samples
 
 test "a change of branch changes the overlap by the difference of two prices" (seed: u32) {
-  relay = plan.parse(samples.sample(seed).text)
+  relay = plan.parse_with_a_pool_per_fork(samples.sample(seed).text)
   length = each(2, 3, 5)
   var rng = random.new(seed), budget = Budget { left: 100_000 }
   dealt = Draw.deal(relay, edit rng)

@@ -4,7 +4,7 @@
 // prices, which it updates for each swap that it lets through.
 import ./draw { Draw }
 import ./panel { min_cells }
-import ./plan { Plan, Step }
+import ./plan { Checkpoint, Plan, Step }
 import ./prices { Cell, Place, Prices, View, min_row_bits }
 import ./sequences { Packing }
 import ./variants { Budget, Variant }
@@ -25,11 +25,13 @@ pub type Screen {
 }
 
 pub fn Screen.new(plan: Plan, packing: Packing, draw: Draw, max_steps: Int) -> Screen {
-  var budget = Budget { left: max_steps }, routes = List<Prices>(), known = Map<List<Text>, Int>()
+  var budget = Budget { left: max_steps }
+  var routes = List<Prices>()
+  var known = Map<List<Waypoint>, Int>()
   var stages = List<(Int, Int, Int)>(), cell_count = 1 << min_row_bits
   for stage, steps in plan.stages {
     if not steps.any(step => step is :visit(_)) { continue }
-    route = known.get_or_insert(by_name(plan, steps), routes.size)
+    route = known.get_or_insert(route_of(plan, steps), routes.size)
     if route == routes.size { routes.push(Prices.new(plan, packing, stage, edit budget)) }
     budget.spend_on_cells(routes[route].cells.size)
     stages.push((stage, route, cell_count))
@@ -50,11 +52,13 @@ pub fn Screen.new(plan: Plan, packing: Packing, draw: Draw, max_steps: Int) -> S
   screen
 }
 
-// Two stages with the same route have the same names, even if each has its own copy of a fork.
-fn by_name(plan: Plan, steps: [Step]) -> List<Text> {
+// A step of a route, which names a visit's fork and not the visit itself.
+type Waypoint = checkpoint(Checkpoint) | fork(Int)
+
+fn route_of(plan: Plan, steps: [Step]) -> List<Waypoint> {
   steps.map(step => match step {
-    :checkpoint(checkpoint) => plan.names[checkpoint]
-    :visit(visit) => plan.forks[plan.visits[visit].fork].name
+    :checkpoint(checkpoint) => Waypoint.checkpoint(checkpoint)
+    :visit(visit) => :fork(plan.visits[visit].fork)
   })
 }
 

@@ -4,7 +4,7 @@ import ./samples
 import ./variants { TooLarge }
 
 test "a swap's cost is the rise in the overlap, whatever swaps came before" (seed: u32) {
-  relay = plan.parse(samples.sample(seed).text)
+  relay = plan.parse_with_a_pool_per_fork(samples.sample(seed).text)
   if relay.forks.is_empty() { return }
   length = 2 + Int(seed) % 5
   packing = Packing.new(relay.names.size, length)
@@ -33,10 +33,10 @@ test "stages with the same route share their effects" {
 }
 
 // Otherwise a relay with three loops would be too large for a screen.
-test "so do stages that have their own copies of a butterfly's fork" {
+test "so do stages that have a pool each at a butterfly's fork" {
   text = "teams 2\ncheckpoints S F a b\nfork L: a | b\n" + "stage S L S L S F\n".repeat(2)
-  relay = plan.parse(text).with_butterflies_apart()
+  relay = plan.parse(text)
   var rng = random.new(1)
   screen = Screen.new(relay, Packing.new(4, 3), Draw.deal(relay, edit rng), 1000)
-  expect relay.forks.size == 2 and screen.routes.size == 1
+  expect relay.pools.size == 2 and screen.routes.size == 1
 }

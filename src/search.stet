@@ -41,15 +41,14 @@ pub data Start { draw: Draw, movers: Size, seed: Int, rng: Rng }
 
 // Deals a draw in which every team may move.
 pub fn Start.deal(plan: Plan, seed: Int) -> Start {
-  proved require plan.is_fair()
+  proved require plan.is_fair() and plan.is_pooled()
   claim result.draw.is_fair(plan)
   claim every team in 0..plan.teams { runs_every_loop(plan, result.draw.picks_of(team)) }
 
   var rng = random.new(seed)
-  apart = plan.with_butterflies_apart()
-  proof pools_share_evenly(plan, apart)
-  draw = Draw.deal(apart, edit rng)
-  proof fair_pools_are_fair(plan, apart, draw)
+  proof pools_share_evenly(plan)
+  draw = Draw.deal(plan, edit rng)
+  proof fair_pools_are_fair(plan, draw)
   Start { draw, movers: plan.teams, seed, rng }
 }
 
@@ -76,7 +75,7 @@ pub fn Outcome.agrees_with(self, fresh: Report) -> Bool {
 }
 
 pub fn run(plan: Plan, packing: Packing, rounds: Size, take start: Start) -> Outcome {
-  proved require plan.is_fair() and start.draw.is_fair(plan)
+  proved require plan.is_fair() and plan.is_pooled() and start.draw.is_fair(plan)
   claim result.overlap <= result.dealt_overlap
   claim result.draw.is_fair(plan)
   claim result.draw.has_equal_legs(plan) by { fair_draw_has_equal_legs(plan, result.draw) }
@@ -86,16 +85,15 @@ pub fn run(plan: Plan, packing: Packing, rounds: Size, take start: Start) -> Out
     }
   }
 
-  // Every swap is within one of this plan's forks, so it can't take a loop from a butterfly.
-  (apart, movers, seed) = (plan.with_butterflies_apart(), start.movers, start.seed)
-  var outcome = if shaking.suits(apart, movers) {
-    shaking.improve(apart, packing, run_rounds(apart, packing, rounds, start), rounds, start)
+  (movers, seed) = (start.movers, start.seed)
+  var outcome = if shaking.suits(plan, movers) {
+    shaking.improve(plan, packing, run_rounds(plan, packing, rounds, start), rounds, start)
   } else {
-    run_rounds(apart, packing, rounds, start)
+    run_rounds(plan, packing, rounds, start)
   }
 
-  if rounds > 0 { outcome.part_rivals(apart, packing, movers, rounds, seed) }
-  proof pools_keep_loops(plan, apart, (old start).draw, outcome.draw)
+  if rounds > 0 { outcome.part_rivals(plan, packing, movers, rounds, seed) }
+  proof pools_keep_loops(plan, (old start).draw, outcome.draw)
   outcome
 }
 
@@ -132,20 +130,20 @@ fn run_rounds(
   take start: Start,
   tuning: Tuning = Tuning {},
 ) -> Outcome {
-  proved require plan.lists_visits()
+  proved require plan.lists_pools()
   claim result.overlap <= result.dealt_overlap and result.draw.rearranges((old start).draw, plan)
 
   var rng = copy start.rng
   (movers, dealt) = (start.movers, take start.draw)
   trials = rounds.saturating_mul(movers * plan.visits.size)
-  if trials <= tuning.min_trials or plan.forks.any(fork => fork.visits.size - 1 > dice.max_sides) {
+  if trials <= tuning.min_trials or plan.pools.any(pool => pool.visits.size - 1 > dice.max_sides) {
     return run_one_by_one(plan, packing, dealt, movers, rounds, edit rng)
   }
 
   var sides = List<Sides>(), roll_starts = List<Size>()
-  for fork in plan.forks {
+  for pool in plan.pools {
     roll_starts.push(sides.size)
-    sides.grow_by(fork.visits.size, Sides(fork.visits.size - 1))
+    sides.grow_by(pool.visits.size, Sides(pool.visits.size - 1))
   }
 
   pieces = parts.split(plan, packing.length, tuning.max_parts)
@@ -293,10 +291,10 @@ pub fn settle(
 
   for _ in 0..rounds {
     for team in 0..movers {
-      for fork in plan.forks {
-        for n, first in fork.visits {
-          other = rng.below(fork.visits.size - 1)
-          second = fork.visits[other + Int(other >= n)]
+      for pool in plan.pools {
+        for n, first in pool.visits {
+          other = rng.below(pool.visits.size - 1)
+          second = pool.visits[other + Int(other >= n)]
           _ = balancer.try_changing(team, first, second, edit scratch)
         }
       }

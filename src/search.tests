@@ -6,8 +6,7 @@ import ./samples
 // counts of the draw that it returns.
 fn found(relay: Plan, length: Size, rounds: Size, seed: Int, tuning: Tuning) -> (Draw, Int) {
   packing = Packing.new(relay.names.size, length)
-  apart = relay.with_butterflies_apart()
-  outcome = run_rounds(apart, packing, rounds, Start.deal(relay, seed), tuning)
+  outcome = run_rounds(relay, packing, rounds, Start.deal(relay, seed), tuning)
   expect outcome.dealt_overlap == plain.overlap(relay, plain.search(relay, length, 0, seed), length)
   expect outcome.agrees_with(Report.new(relay, outcome.draw, packing))
   (outcome.draw, outcome.overlap)
@@ -46,10 +45,11 @@ test "a long search in batches finds what one in order does" (seed: u32) {
 // The search panics if the table prices any trial differently.
 test "the screen is right about every trial of a full-size relay" (seed: u32) {
   set_time_limit(120s)
-  relay = plan.parse(samples.full_size(seed))
+  text = samples.full_size(seed)
+  relay = plan.parse(text)
   packing = Packing.new(relay.names.size, 2 + Int(seed) % 4)
   tuning = Tuning { min_trials: 0, min_screen_steps: 1 << 20, trials_per_check: 1 }
-  searched = each(relay, relay.with_butterflies_apart())
+  searched = each(plan.parse_with_a_pool_per_fork(text), relay)
   outcome = run_rounds(searched, packing, 3, Start.deal(relay, seed), tuning)
   expect outcome.agrees_with(Report.new(relay, outcome.draw, packing))
 }
@@ -157,8 +157,8 @@ test "on tiny relays, the rounds leave no swap that helps, and one of ten seeds 
   relays = tiny_relays()
   var at_first_try = 0
   for (relay, length) in relays {
-    (apart, packing) = (relay.with_butterflies_apart(), Packing.new(relay.names.size, length))
-    outcomes = List.filled_by(10, n => run_rounds(apart, packing, 200, Start.deal(relay, n + 1)))
+    packing = Packing.new(relay.names.size, length)
+    outcomes = List.filled_by(10, n => run_rounds(relay, packing, 200, Start.deal(relay, n + 1)))
     (lowest, _) = best_score(relay, outcomes[0].draw, length, 0)
     for outcome in outcomes { expect not can_be_improved(relay, outcome.draw, length) }
     expect outcomes.map(outcome => outcome.overlap).min() == lowest
@@ -189,10 +189,10 @@ test "parting keeps the overlap, adds no identical pair, and finds what the plai
 ) {
   relay = plan.parse(each(samples.sample(seed).text, samples.spread_out(seed)))
   (length, rounds) = (2 + Int(seed) % 4, 1 + Int(seed) % 3)
-  (apart, packing) = (relay.with_butterflies_apart(), Packing.new(relay.names.size, length))
-  before = run_rounds(apart, packing, each(0, 5), Start.deal(relay, seed), Tuning { min_trials: 0 })
+  packing = Packing.new(relay.names.size, length)
+  before = run_rounds(relay, packing, each(0, 5), Start.deal(relay, seed), Tuning { min_trials: 0 })
   var after = copy before
-  after.part_rivals(apart, packing, relay.teams, rounds, seed)
+  after.part_rivals(relay, packing, relay.teams, rounds, seed)
 
   expect plain.overlap(relay, after.draw, length) == before.overlap
   expect plain.identical_pairs(relay, after.draw).sum()
@@ -219,7 +219,7 @@ test "if only the first teams may move, every step finds what the plain version 
   outset = plain.Outset { ..plain.deal(relay, seed), movers: List.filled_by(movers, team => team) }
 
   screened = Tuning { rolls_per_batch: 1, min_trials: 0, min_screen_steps: 50_000 }
-  expect run_rounds(relay.with_butterflies_apart(), packing, rounds, start, screened).draw
+  expect run_rounds(relay, packing, rounds, start, screened).draw
     == plain.search_from(relay, outset, length, rounds)
 
   outcome = run(relay, packing, rounds, start)

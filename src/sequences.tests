@@ -24,7 +24,7 @@ test "a sequence may fill the word, but not overflow it" {
 
 // The samples have 7 checkpoints, so 21 is the longest sequence that fits.
 test "the sequences through a branch are those of the whole course that touch it" (seed: u32) {
-  relay = plan.parse(samples.sample(seed).text)
+  relay = plan.parse_with_a_pool_per_fork(samples.sample(seed).text)
   length = each(2, 3, 4, 7, 21)
   packing = Packing.new(relay.names.size, length)
   var rng = random.new(seed)

@@ -69,7 +69,7 @@ fn shake(edit balancer: Balancer, plan: Plan, movers: Size, edit rng: Rng, edit 
 
   for _ in 0..swaps_per_shake {
     (team, first) = (rng.below(movers), rng.below(plan.visits.size))
-    others = plan.forks[plan.visits[first].fork].visits
+    others = plan.partners(first)
     balancer.force_swap(team, first, others[rng.below(others.size)], edit scratch)
   }
 }

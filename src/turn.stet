@@ -1,6 +1,6 @@
 // The trials of a team's turn, and the scan for the next one that gets through the screen.
 //
-// In a turn, a team tries swapping each of its visits with another to the same fork. A die chooses
+// In a turn, a team tries swapping each of its visits with another in the same pool. A die chooses
 // the other.
 import ./panel { Lookup, Panel }
 import ./plan { Plan }
@@ -12,7 +12,7 @@ import ./variants { Variant }
 pub const spare_rolls = panel.lanes
 
 pub data Trial {
-  number: Size,  // among the visits to its fork
+  number: Size,  // among the visits in its pool
   visit: Size,
   roll: Size,  // its position among a turn's rolls
   lot: Size,
@@ -34,13 +34,13 @@ pub type Turn {
   recipes: List<List<Recipe>> = [],
 }
 
-// Each fork has its rolls at one of `roll_starts`. Other parts' rolls may be between them.
+// Each pool has its rolls at one of `roll_starts`. Other parts' rolls may be between them.
 pub fn Turn.new(plan: Plan, screen: Screen?, roll_starts: [Size]) -> Turn {
   var turn = Turn {}
-  for index, fork in plan.forks {
-    places = screen.map(found => fork.visits.map(visit => found.places[visit]))
+  for index, pool in plan.pools {
+    places = screen.map(found => pool.visits.map(visit => found.places[visit]))
     turn.add_to_lot(places, roll_starts[index])
-    for number, visit in fork.visits {
+    for number, visit in pool.visits {
       roll = roll_starts[index] + number
       turn.trials.push(Trial { number, visit, roll, lot: turn.lots.size - 1 })
     }
@@ -90,18 +90,18 @@ inline fn follow(edit row: [Lookup], recipes: [Recipe], stage: Size, variant: Va
 
 fn Turn.add_to_lot(edit self, places: List<Place>?, first_roll: Size) {
   first = @trials.size
-  if places is not some(fork) or not Panel.new().has_room_for(fork) {
+  if places is not some(pool) or not Panel.new().has_room_for(pool) {
     return @lots.push(Lot { first, first_roll: u32(first_roll), panel: none })
   }
 
   joins_last = @trials.last()?.roll == first_roll - 1
     and @lots.last()?.panel is some(last)
-    and last.has_room_for(fork)
+    and last.has_room_for(pool)
   if not joins_last {
     @lots.push(Lot { first, first_roll: u32(first_roll), panel: Panel.new() })
   }
 
-  if edit @lots[@lots.size - 1].panel is some(panel) { panel.add(fork) }
+  if edit @lots[@lots.size - 1].panel is some(panel) { panel.add(pool) }
 }
 
 pub inline fn Turn.has_panel(self, trial: Size) -> Bool {
@@ -113,7 +113,7 @@ pub data Turns { first_team: Size, end_team: Size, rolls: [u8], rolls_per_turn: 
 
 inline fn Turns.start_of(self, team: Size) -> Int { (team - @first_team) * @rolls_per_turn }
 
-// Returns the other visit of a trial. A roll numbers the fork's visits apart from the trial's own.
+// Returns the other visit of a trial. A roll numbers the pool's visits apart from the trial's own.
 pub inline fn Turn.partner(self, turns: Turns, team: Size, trial: Size) -> Size {
   number = @trials[trial].number
   roll = Int(turns.rolls[turns.start_of(team) + @trials[trial].roll])

@@ -7,7 +7,7 @@ import ./variants { TooLarge }
 
 // Returns how many of the lots had a panel.
 fn expect_scan_is_exact(text: Str, length: Size, seed: Int) -> Int {
-  relay = plan.parse(text)
+  relay = plan.parse_with_a_pool_per_fork(text)
   var rng = random.new(seed), rolls = List<u8>()
   dealt = Draw.deal(relay, edit rng)
   screen = Screen.new(
@@ -20,15 +20,14 @@ fn expect_scan_is_exact(text: Str, length: Size, seed: Int) -> Int {
   }
 
   var roll_starts = List<Size>(), rolls_per_turn: Size = 0
-  for fork in relay.forks {
+  for pool in relay.pools {
     roll_starts.push(rolls_per_turn)
-    rolls_per_turn += fork.visits.size
+    rolls_per_turn += pool.visits.size
   }
 
   turn = Turn.new(relay, screen, roll_starts)
   for trial in turn.trials.repeat(relay.teams) {
-    fork = relay.visits[trial.visit].fork
-    rolls.push(u8(rng.below(relay.forks[fork].visits.size - 1)))
+    rolls.push(u8(rng.below(relay.partners(trial.visit).size - 1)))
   }
 
   rolls.extend(rng.bytes(spare_rolls))

@@ -3,7 +3,7 @@ import ./draw { Draw }
 import ./samples
 
 test "a variant's windows are just the sequences of its course" (seed: u32) {
-  relay = plan.parse(samples.sample(seed).text)
+  relay = plan.parse_with_a_pool_per_fork(samples.sample(seed).text)
   packing = Packing.new(relay.names.size, each(2, 3, 5))
   var rng = random.new(seed), budget = Budget { left: 1_000_000 }
   dealt = Draw.deal(relay, edit rng)

@@ -1,4 +1,4 @@
-// Takes the teams' turns at the forks of one part of a plan.
+// Takes the teams' turns at the pools of one part of a plan.
 //
 // The screen works a batch ahead of the table, so that they can use a core each. It lists the swaps
 // that don't raise the overlap, and the table then makes those in the same order.
@@ -36,7 +36,7 @@ pub type Worker {
   spare: Listing = Listing {},
 }
 
-// Each fork of the whole plan has its rolls at one of `roll_starts`.
+// Each pool of the whole plan has its rolls at one of `roll_starts`.
 pub fn Worker.new(
   part: Part,
   packing: Packing,
@@ -51,7 +51,7 @@ pub fn Worker.new(
     () => Balancer.new(part.plan, packing, part.draw(whole_draw), part.owns),
     () => {
       made = screen_for(part, packing, whole_draw, screen_steps)
-      (made, Turn.new(part.plan, made, part.forks.map(fork => roll_starts[fork])))
+      (made, Turn.new(part.plan, made, part.pools.map(pool => roll_starts[pool])))
     },
   )
 

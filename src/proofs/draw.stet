@@ -1,8 +1,9 @@
 // Why a deal gives every team its share of each branch, and why those give it the same legs.
 part of draw
 
-spec fn is_deck(deck: [Pick], fork: Fork) -> Bool {
-  deck.size == fork.visits.size and every pick: Pick { deck.count_of(pick) == share(fork, pick) }
+spec fn is_deck(deck: [Pick], visits: Int, branches: Int) -> Bool {
+  deck.size == visits
+    and every pick: Pick { deck.count_of(pick) == even_share(visits, branches, pick) }
 }
 
 proof fn counts_in_turn(deck: [Pick], branches: Int, pick: Pick) {
@@ -29,60 +30,80 @@ spec fn is_patched(row: [Pick], before: [Pick], visits: [Int], picks: [Pick]) ->
 }
 
 spec fn choices_at(plan: Plan, visits: [Int], picks: [Pick]) -> [Choice] {
-  range_list(0, visits.size).map(n => (plan.fork_of(visits[n]), picks.get(n) else 0))
+  range_list(0, visits.size).map(n => (plan.pool_number(visits[n]), picks.get(n) else 0))
 }
 
-// Patching all of some forks' visits replaces the choices at those forks, and leaves the others.
+// Patching all of some pools' visits replaces the choices at those pools, and leaves the others.
 proof fn patches_choices(
   plan: Plan,
-  forks: [Int],
+  pools: [Int],
   visits: [Int],
   picks: [Pick],
   before: [Pick],
   row: [Pick],
   choice: Choice,
 ) {
-  require visits == plan.visits_to_any(forks), is_patched(row, before, visits, picks)
-  claim choices(plan, row).count_of(choice)
-    == if forks.has(choice.0) {
+  require visits == plan.visits_in_any(pools), is_patched(row, before, visits, picks)
+  claim pool_choices(plan, row).count_of(choice)
+    == if pools.has(choice.0) {
       choices_at(plan, visits, picks).count_of(choice)
     } else {
-      choices(plan, before).count_of(choice)
+      pool_choices(plan, before).count_of(choice)
     }
 
-  all = range_list(0, plan.visits.size)
+  all = range_list(0, plan.pool_numbers.size)
   prove is_rising(visits)
-  prove choices(plan, row).count_of(choice) == all.count(v => choice_at(plan, row, v) == choice)
-  if forks.has(choice.0) {
-    prove choices_at(plan, visits, picks) == visits.map(v => choice_at(plan, row, v))
-    prove all.count(v => choice_at(plan, row, v) == choice)
-      == visits.count(v => choice_at(plan, row, v) == choice)
+  prove pool_choices(plan, row).count_of(choice)
+    == all.count(v => pool_choice_at(plan, row, v) == choice)
+  if pools.has(choice.0) {
+    prove choices_at(plan, visits, picks) == visits.map(v => pool_choice_at(plan, row, v))
+    prove all.count(v => pool_choice_at(plan, row, v) == choice)
+      == visits.count(v => pool_choice_at(plan, row, v) == choice)
   } else {
     count_same(
       all,
-      v => choice_at(plan, row, v) == choice,
-      v => choice_at(plan, before, v) == choice,
+      v => pool_choice_at(plan, row, v) == choice,
+      v => pool_choice_at(plan, before, v) == choice,
     )
   }
 }
 
-proof fn deals_shares(plan: Plan, fork: Size, deck: [Pick], before: [Pick], row: [Pick]) {
-  require plan.lists_visits(), fork < plan.forks.size, is_deck(deck, plan.forks[fork])
-  require has_shares(plan, before, fork), is_patched(row, before, plan.forks[fork].visits, deck)
-  claim has_shares(plan, row, fork + 1)
+proof fn deals_shares(plan: Plan, pool: Size, deck: [Pick], before: [Pick], row: [Pick]) {
+  require plan.lists_pools(),
+    pool < plan.pools.size,
+    is_deck(deck, plan.pools[pool].visits.size, plan.branch_count(plan.pools[pool].fork))
+  require has_pool_shares(plan, before, pool),
+    is_patched(row, before, plan.pools[pool].visits, deck)
+  claim has_pool_shares(plan, row, pool + 1)
 
-  visits = plan.forks[fork].visits
-  prove visits == plan.visits_to_any([fork])
-  prove choices_at(plan, visits, deck) == deck.map(pick => (fork, pick))
+  visits = plan.pools[pool].visits
+  prove visits == plan.visits_in_any([pool])
+  prove choices_at(plan, visits, deck) == deck.map(pick => (pool, pick))
   prove every choice: Choice {
-    choices(plan, row).count_of(choice)
-      == if choice.0 == fork {
+    pool_choices(plan, row).count_of(choice)
+      == if choice.0 == pool {
         deck.count_of(choice.1)
       } else {
-        choices(plan, before).count_of(choice)
+        pool_choices(plan, before).count_of(choice)
       }
   } by {
-    patches_choices(plan, [fork], visits, deck, before, row, choice)
+    patches_choices(plan, [pool], visits, deck, before, row, choice)
+  }
+}
+
+// A row has its share of a fork if its picks there are a whole deck.
+proof fn takes_shares(plan: Plan, fork: Size, picks: [Pick], row: [Pick]) {
+  require plan.lists_visits(), fork < plan.forks.size, has_shares(plan, row, fork)
+  require row.size == plan.visits.size, picks == plan.forks[fork].visits.map(visit => row[visit])
+  require is_deck(picks, plan.forks[fork].visits.size, plan.forks[fork].branches.size)
+  claim has_shares(plan, row, fork + 1)
+
+  prove every pick: Pick {
+    choices(plan, row).count_of((fork, pick)) == picks.count_of(pick)
+  } by {
+    counts_choice(plan, row, (fork, pick))
+    prove all_visits(plan).count(v => choice_at(plan, row, v) == (fork, pick))
+      == plan.forks[fork].visits.count(v => (row.get(v) else 0) == pick)
   }
 }
 
@@ -96,35 +117,35 @@ proof fn puts_choices_back(
   after: [Pick],
 ) {
   require part.is_part_of(plan)
-  require is_permutation(choices(plan, before), choices(plan, dealt))
+  require is_permutation(pool_choices(plan, before), pool_choices(plan, dealt))
   require every n, visit in part.visits { cut.get(n) == dealt.get(visit) }
-  require is_permutation(choices(part.plan, balanced), choices(part.plan, cut))
+  require is_permutation(pool_choices(part.plan, balanced), pool_choices(part.plan, cut))
   require is_patched(after, before, part.visits, balanced)
-  claim is_permutation(choices(plan, after), choices(plan, dealt))
+  claim is_permutation(pool_choices(plan, after), pool_choices(plan, dealt))
 
   renumbers_choices(plan, part, balanced)
   renumbers_choices(plan, part, cut)
   permutation_map(
-    choices(part.plan, balanced),
-    choices(part.plan, cut),
+    pool_choices(part.plan, balanced),
+    pool_choices(part.plan, cut),
     choice => in_whole(part, choice),
   )
   prove every choice: Choice {
-    choices(plan, after).count_of(choice)
-      == choices(plan, if part.forks.has(choice.0) { dealt } else { before }).count_of(choice)
+    pool_choices(plan, after).count_of(choice)
+      == pool_choices(plan, if part.pools.has(choice.0) { dealt } else { before }).count_of(choice)
   } by {
-    patches_choices(plan, part.forks, part.visits, cut, dealt, dealt, choice)
-    patches_choices(plan, part.forks, part.visits, balanced, before, after, choice)
+    patches_choices(plan, part.pools, part.visits, cut, dealt, dealt, choice)
+    patches_choices(plan, part.pools, part.visits, balanced, before, after, choice)
   }
 }
 
 spec fn in_whole(part: Part, choice: Choice) -> Choice {
-  (part.forks.get(choice.0) else -1, choice.1)
+  (part.pools.get(choice.0) else -1, choice.1)
 }
 
 proof fn renumbers_choices(plan: Plan, part: Part, row: [Pick]) {
   require part.is_part_of(plan)
-  claim choices(part.plan, row).map(choice => in_whole(part, choice))
+  claim pool_choices(part.plan, row).map(choice => in_whole(part, choice))
     == choices_at(plan, part.visits, row)
 }
 
