@@ -54,12 +54,12 @@ pub fn Balancer.new(plan: Plan, packing: Packing, take draw: Draw, owns: [Bool])
   room = 4 * plan.longest_course()
 
   // Spare slots make collisions rare, which is worth some kilobytes if there are many teams.
-  spare = min(plan.teams, 2048)
+  spare = min(plan.teams(), 2048)
   var passes = Passes { by_stage: Counts.new(room + spare), by_runner: Counts.new(room) }
   var course = List<Checkpoint>(), sequences = List<u64>(), repeatable = List<u64>()
   repeats = Repeats.new(plan, packing, owns)
   may_repeat = repeats.are_possible()
-  for team in 0..plan.teams {
+  for team in 0..plan.teams() {
     for stage in 0..plan.stages.size {
       draw.find_course(plan, team, stage, edit course)
       packing.find_in_course(course, edit sequences)

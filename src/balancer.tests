@@ -16,7 +16,7 @@ test "a swap is kept unless it raises the overlap, and a rejected one changes no
   owns = List.filled(relay.names.size, true)
   var balancer = Balancer.new(relay, packing, Draw.deal(relay, edit rng), owns)
   for _ in 0..30 {
-    team = rng.below(relay.teams)
+    team = rng.below(relay.teams())
     fork = rng.below(relay.forks.size)
     visits = rng.sample(relay.forks[fork].visits, 2)
     balancer.prepare(team, fork)
@@ -50,7 +50,7 @@ test "making a swap that doesn't raise the overlap leaves the counts that trying
   owns = List.filled(relay.names.size, true)
   var tried = Balancer.new(relay, packing, Draw.deal(relay, edit rng), owns), made = copy tried
   for _ in 0..30 {
-    team = rng.below(relay.teams)
+    team = rng.below(relay.teams())
     visits = rng.sample(relay.forks[rng.below(relay.forks.size)].visits, 2)
     if not tried.try_changing(team, visits[0], visits[1], edit scratch) { continue }
     made.make_swap(team, visits[0], visits[1], edit scratch)
@@ -64,14 +64,14 @@ test "a trade is kept just if it leaves the overlap equal, and a rejected one ch
   seed: u32,
 ) {
   relay = plan.parse_with_a_pool_per_fork(each(samples.sample(seed).text, samples.spread_out(seed)))
-  if relay.forks.is_empty() or relay.teams < 2 { return }
+  if relay.forks.is_empty() or relay.teams() < 2 { return }
   length = 2 + Int(seed) % 5
   packing = Packing.new(relay.names.size, length)
   var rng = random.new(seed), scratch = Scratch.new(relay)
   owns = List.filled(relay.names.size, true)
   var balancer = Balancer.new(relay, packing, Draw.deal(relay, edit rng), owns)
   for _ in 0..20 {
-    teams = rng.sample(List.filled_by(relay.teams, team => team), 2)
+    teams = rng.sample(List.filled_by(relay.teams(), team => team), 2)
     visits = rng.sample(relay.forks[rng.below(relay.forks.size)].visits, 2)
     _ = balancer.try_changing(teams[rng.below(2)], visits[0], visits[1], edit scratch)
     before = copy balancer.draw
@@ -99,11 +99,11 @@ test "forced swaps keep the counts right, and a team's row can be restored" (see
   for _ in 0..20 {
     visits = relay.forks[rng.below(relay.forks.size)].visits
     (first, second) = (visits[rng.below(visits.size)], visits[rng.below(visits.size)])
-    balancer.force_swap(rng.below(relay.teams), first, second, edit scratch)
+    balancer.force_swap(rng.below(relay.teams()), first, second, edit scratch)
     expect balancer.overlap() == plain.overlap(relay, balancer.draw, length)
   }
 
-  for team in 0..relay.teams { balancer.restore(team, dealt.row(team), edit scratch) }
+  for team in 0..relay.teams() { balancer.restore(team, dealt.row(team), edit scratch) }
   expect balancer.draw == dealt and balancer.passes.by_stage.to_map() == counts
   expect balancer.overlap() == plain.overlap(relay, dealt, length)
 }

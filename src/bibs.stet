@@ -12,7 +12,7 @@ pub data Range { first: Bib, last: Bib } where first <= last
 type Block { range: Range, start: Int }
 
 // Some bibs, in rising order. Those in a row are one block.
-pub type Bibs { blocks: List<Block> = [], pub readonly size: Int = 0 }
+pub type Bibs { blocks: List<Block> = [], pub readonly size: Size = 0 }
   claim @size == bibs_in(@blocks).size
   claim every n, block in @blocks { block.start == bibs_in(@blocks[..n]).size }
   claim every j in 0..@blocks.size {

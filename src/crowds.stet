@@ -20,7 +20,7 @@ pub type Crowds {
 
 pub fn Crowds.new(plan: Plan, take draw: Draw) -> Crowds {
   var crowds = Crowds { plan, draw, runners: Counts.new(1) }
-  for team in 0..plan.teams {
+  for team in 0..plan.teams() {
     for stage in 0..plan.stages.size {
       hash = crowds.hash_course(team, stage)
       crowds.hashes.push(hash)

@@ -9,7 +9,7 @@ test "it knows who shares a course after each swap, and swapping back undoes one
   var dealt = Draw.deal(relay, edit rng)
   var crowds = Crowds.new(relay, dealt)
   for _ in 0..20 {
-    team = rng.below(relay.teams)
+    team = rng.below(relay.teams())
     visits = rng.sample(relay.forks[rng.below(relay.forks.size)].visits, 2)
     before = crowds.runners.to_map()
     for _ in 0..2 { crowds.swap(team, visits[0], visits[1]) }

@@ -15,8 +15,8 @@ pub type Draw { picks: List<Pick>, row_size: Size }
 // Every team takes each branch of a fork equally often, and takes no branch that isn't there.
 pub spec fn Draw.is_fair(self, plan: Plan) -> Bool {
   @row_size == plan.visits.size
-    and @picks.size == plan.teams * @row_size
-    and every team in 0..plan.teams { has_shares(plan, @picks_of(team), plan.forks.size) }
+    and @picks.size == plan.teams() * @row_size
+    and every team in 0..plan.teams() { has_shares(plan, @picks_of(team), plan.forks.size) }
 }
 
 pub spec fn is_fair_row(plan: Plan, row: [Pick]) -> Bool {
@@ -100,8 +100,8 @@ spec fn pool_choice_at(plan: Plan, row: [Pick], visit: Int) -> Choice {
 // Every team takes each branch equally often in each pool.
 pub spec fn Draw.is_fair_in_pools(self, plan: Plan) -> Bool {
   @row_size == plan.visits.size
-    and @picks.size == plan.teams * @row_size
-    and every team in 0..plan.teams { has_pool_shares(plan, @picks_of(team), plan.pools.size) }
+    and @picks.size == plan.teams() * @row_size
+    and every team in 0..plan.teams() { has_pool_shares(plan, @picks_of(team), plan.pools.size) }
 }
 
 spec fn has_pool_shares(plan: Plan, row: [Pick], pools: Int) -> Bool {
@@ -126,7 +126,7 @@ pub fn Draw.deal(plan: Plan, edit rng: random.Rng) -> Draw {
   claim result.is_fair_in_pools(plan)
 
   row_size = plan.visits.size
-  var draw = Draw { picks: List.filled(plan.teams * row_size, Pick(0)), row_size }
+  var draw = Draw { picks: List.filled(plan.teams() * row_size, Pick(0)), row_size }
   for pool in 0..plan.pools.size { draw.deal_pool(plan, pool, edit rng) }
 
   draw
@@ -137,19 +137,19 @@ fn Draw.deal_pool(edit self, plan: Plan, pool: Size, edit rng: random.Rng) {
     and pool < plan.pools.size
     and can_be_dealt(plan, plan.pools[pool])
   proved require @row_size == plan.visits.size
-  proved require every team in 0..plan.teams { has_pool_shares(plan, @picks_of(team), pool) }
+  proved require every team in 0..plan.teams() { has_pool_shares(plan, @picks_of(team), pool) }
   claim @row_size == old @row_size and @picks.size == old @picks.size
-  claim every team in 0..plan.teams { has_pool_shares(plan, @picks_of(team), pool + 1) }
+  claim every team in 0..plan.teams() { has_pool_shares(plan, @picks_of(team), pool + 1) }
 
   visits = plan.pools[pool].visits[..]
   branches = plan.forks[plan.pools[pool].fork].branches.size
   var deck = new_deck(visits.size, branches)
-  for team in 0..plan.teams {
+  for team in 0..plan.teams() {
     // A shuffle only changes the deck's order.
     invariant is_deck(deck, visits.size, branches)
 
     // The earlier teams have their shares of this pool too.
-    invariant every other in 0..plan.teams {
+    invariant every other in 0..plan.teams() {
       has_pool_shares(plan, @picks_of(other), pool + Int(other < team))
     }
 
@@ -191,9 +191,11 @@ inline fn patch(edit row: [Pick], visits: [Int], picks: [Pick]) {
 
 // Each team takes the same branches in both draws, though maybe at other visits in their pools.
 pub spec fn Draw.rearranges(self, other: Draw, plan: Plan) -> Bool {
-  @row_size == other.row_size and @picks.size == other.picks.size and every team in 0..plan.teams {
-    is_permutation(pool_choices(plan, @picks_of(team)), pool_choices(plan, other.picks_of(team)))
-  }
+  @row_size == other.row_size
+    and @picks.size == other.picks.size
+    and every team in 0..plan.teams() {
+      is_permutation(pool_choices(plan, @picks_of(team)), pool_choices(plan, other.picks_of(team)))
+    }
 }
 
 // Returns a draw with these teams' rows, in this order.
@@ -299,14 +301,14 @@ pub spec fn Draw.course_of(self, plan: Plan, team: Int, stage: Int) -> [Checkpoi
 
 // A stage has a course for each team.
 pub spec fn Draw.courses_on(self, plan: Plan, stage: Int) -> [List<Checkpoint>] {
-  range_list(0, plan.teams).map(team => @course_of(plan, team, stage))
+  range_list(0, plan.teams()).map(team => @course_of(plan, team, stage))
 }
 
 // Every course on a stage that has a fork has at least this many checkpoints.
 pub spec fn Draw.forked_courses_reach(self, plan: Plan, length: Int) -> Bool {
   every stage, steps in plan.stages {
     if steps.any(step => step is :visit(_)) {
-      every team in 0..plan.teams { @course_of(plan, team, stage).size >= length }
+      every team in 0..plan.teams() { @course_of(plan, team, stage).size >= length }
     }
   }
 }
@@ -352,7 +354,7 @@ spec fn legs_on(plan: Plan, row: [Pick], stages: [List<Step>]) -> [Leg] {
 }
 
 pub spec fn Draw.has_equal_legs(self, plan: Plan) -> Bool {
-  every team in 0..plan.teams { is_permutation(@legs_of(plan, team), @legs_of(plan, 0)) }
+  every team in 0..plan.teams() { is_permutation(@legs_of(plan, team), @legs_of(plan, 0)) }
 }
 
 // Replaces `legs` with a team's. It uses `course` as scratch space.
@@ -382,7 +384,7 @@ pub proof fn fair_draw_has_equal_legs(plan: Plan, draw: Draw) {
   require plan.is_fair(), draw.is_fair(plan)
   claim draw.has_equal_legs(plan)
 
-  prove every team in 0..plan.teams {
+  prove every team in 0..plan.teams() {
     is_permutation(draw.legs_of(plan, team), draw.legs_of(plan, 0))
   } by {
     equal_shares_give_equal_legs(plan, draw.picks_of(team), draw.picks_of(0))
@@ -390,7 +392,7 @@ pub proof fn fair_draw_has_equal_legs(plan: Plan, draw: Draw) {
 }
 
 pub proof fn fair_draw_takes_real_branches(plan: Plan, draw: Draw, team: Int) {
-  require plan.lists_visits(), draw.is_fair(plan), 0 <= team < plan.teams
+  require plan.lists_visits(), draw.is_fair(plan), 0 <= team < plan.teams()
   claim takes_real_branches(plan, draw.picks_of(team))
 
   row = draw.picks_of(team)
@@ -429,11 +431,11 @@ pub proof fn put_back_rearranges(
   after: Draw,
 ) {
   require part.is_part_of(plan), before.rearranges(dealt, plan)
-  require cut.is_cut_from(dealt, plan.teams, part.visits), balanced.rearranges(cut, part.plan)
-  require after.is_patch_of(before, plan.teams, part.visits, balanced)
+  require cut.is_cut_from(dealt, plan.teams(), part.visits), balanced.rearranges(cut, part.plan)
+  require after.is_patch_of(before, plan.teams(), part.visits, balanced)
   claim after.rearranges(dealt, plan)
 
-  prove every team in 0..plan.teams {
+  prove every team in 0..plan.teams() {
     is_permutation(
       pool_choices(plan, after.picks_of(team)),
       pool_choices(plan, dealt.picks_of(team)),
@@ -464,14 +466,16 @@ pub proof fn pools_share_evenly(plan: Plan) {
 pub proof fn fair_pools_are_fair(plan: Plan, draw: Draw) {
   require plan.is_fair(), plan.is_pooled(), draw.is_fair_in_pools(plan)
   claim draw.is_fair(plan)
-  claim every team in 0..plan.teams { runs_every_loop(plan, draw.picks_of(team)) }
+  claim every team in 0..plan.teams() { runs_every_loop(plan, draw.picks_of(team)) }
 
   pools_share_evenly(plan)
-  prove every team in 0..plan.teams { has_shares(plan, draw.picks_of(team), plan.forks.size) } by {
+  prove every team in 0..plan.teams() {
+    has_shares(plan, draw.picks_of(team), plan.forks.size)
+  } by {
     pool_shares_add_up(plan, draw.picks_of(team))
   }
 
-  prove every team in 0..plan.teams { runs_every_loop(plan, draw.picks_of(team)) } by {
+  prove every team in 0..plan.teams() { runs_every_loop(plan, draw.picks_of(team)) } by {
     pool_shares_run_every_loop(plan, draw.picks_of(team))
   }
 }
@@ -483,17 +487,17 @@ pub proof fn pools_keep_loops(plan: Plan, before: Draw, after: Draw) {
     before.is_fair(plan),
     after.rearranges(before, plan)
   claim after.is_fair(plan)
-  claim every team in 0..plan.teams {
+  claim every team in 0..plan.teams() {
     if runs_every_loop(plan, before.picks_of(team)) { runs_every_loop(plan, after.picks_of(team)) }
   }
 
-  prove every team in 0..plan.teams {
+  prove every team in 0..plan.teams() {
     is_permutation(choices(plan, after.picks_of(team)), choices(plan, before.picks_of(team)))
   } by {
     keeps_choices(plan, before.picks_of(team), after.picks_of(team))
   }
 
-  prove every team in 0..plan.teams {
+  prove every team in 0..plan.teams() {
     if runs_every_loop(plan, before.picks_of(team)) { runs_every_loop(plan, after.picks_of(team)) }
   } by {
     keeps_loops(plan, before.picks_of(team), after.picks_of(team))

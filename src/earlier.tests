@@ -30,9 +30,9 @@ test "it reads back the picks of any report, with its courses in any order" (see
   dealt = Draw.deal(relay, edit rng)
   report = plain.report(relay, dealt, 2)
   var lines = report.lines()
-  rng.shuffle(edit lines[1..1 + relay.teams * relay.stages.size])
+  rng.shuffle(edit lines[1..1 + relay.teams() * relay.stages.size])
   expect parse(relay, lines.join("\n")).into_list()
-    == List.filled_by(relay.teams, n => (n + 1, dealt.row(n).list()))
+    == List.filled_by(relay.teams(), n => (n + 1, dealt.row(n).list()))
 }
 
 test "spaces and line endings are read as in a plan, and the rest is ignored" {

@@ -21,7 +21,7 @@ spec fn takes_over(draw: Draw, plan: Plan, earlier: Rows, team: Int) -> Bool {
 
 // Every team whose maps aren't printed yet runs its loops evenly.
 pub spec fn new_teams_run_every_loop(draw: Draw, plan: Plan, earlier: Rows) -> Bool {
-  every team in 0..plan.teams {
+  every team in 0..plan.teams() {
     bib = plan.bibs.bib_at(team)
     earlier.has(bib)
       or (plan.replacements.get(bib) is some(line) and earlier.has(line.withdrawn))
@@ -32,8 +32,8 @@ pub spec fn new_teams_run_every_loop(draw: Draw, plan: Plan, earlier: Rows) -> B
 pub fn run(maps: PrintedMaps, packing: Packing, rounds: Size, seed: Int) -> Outcome {
   proved require maps.plan.is_fair() and maps.plan.is_pooled()
   proved require every _, row in maps.rows { is_fair_row(maps.plan, row) }
-  claim every team in 0..maps.plan.teams { is_kept(result.draw, maps.plan, maps.rows, team) }
-  claim every team in 0..maps.plan.teams { takes_over(result.draw, maps.plan, maps.rows, team) }
+  claim every team in 0..maps.plan.teams() { is_kept(result.draw, maps.plan, maps.rows, team) }
+  claim every team in 0..maps.plan.teams() { takes_over(result.draw, maps.plan, maps.rows, team) }
   claim new_teams_run_every_loop(result.draw, maps.plan, maps.rows)
   claim result.overlap <= result.dealt_overlap and result.draw.is_fair(maps.plan)
   claim result.draw.has_equal_legs(maps.plan) by {
@@ -43,7 +43,7 @@ pub fn run(maps: PrintedMaps, packing: Packing, rounds: Size, seed: Int) -> Outc
   plan = maps.plan
   Start { draw: dealt, rng, .. } = Start.deal(plan, seed)
   var draw = dealt, new_teams = List<Int>(), kept_teams = List<Int>()
-  for team in 0..plan.teams {
+  for team in 0..plan.teams() {
     // So copying the new teams' rows back, below, can't touch a kept one.
     invariant every new in new_teams { not maps.rows.has(maps.bib_on_maps(plan.bibs.bib_at(new))) }
 

@@ -77,7 +77,7 @@ pub proof fn fair_draw_reaches(plan: Plan, draw: Draw, length: Int) {
   require plan.lists_visits(), draw.is_fair(plan), allows(plan, length)
   claim draw.forked_courses_reach(plan, length)
 
-  prove every team in 0..plan.teams { takes_real_branches(plan, draw.picks_of(team)) } by {
+  prove every team in 0..plan.teams() { takes_real_branches(plan, draw.picks_of(team)) } by {
     fair_draw_takes_real_branches(plan, draw, team)
   }
 }

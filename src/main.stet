@@ -30,7 +30,7 @@ claim before Report.new(relay, draw, packing) { draw.forked_courses_reach(relay,
 
 // Only maps that are already printed may give a runner one loop of a butterfly in place of another.
 claim before Report.new(relay, draw, _) {
-  (every team in 0..relay.teams { runs_every_loop(relay, draw.picks_of(team)) })
+  (every team in 0..relay.teams() { runs_every_loop(relay, draw.picks_of(team)) })
     or any earlier.parse(_, _) returned rows { keeping.new_teams_run_every_loop(draw, relay, rows) }
 }
 

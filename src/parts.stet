@@ -21,7 +21,7 @@ pub spec fn Part.is_part_of(self, whole: Plan) -> Bool {
   @visits == whole.visits_in_any(@pools) and @plan.renumbers(whole, @pools, @visits)
 }
 
-pub fn Part.draw(self, whole: Draw) -> Draw { whole.only(@plan.teams, @visits) }
+pub fn Part.draw(self, whole: Draw) -> Draw { whole.only(@plan.teams(), @visits) }
 
 pub fn split(plan: Plan, length: Size, max_parts: Size) -> List<Part> {
   require length >= 2, max_parts > 0

@@ -6,7 +6,7 @@ import ./draw { Draw, Pick }
 import ./plan { Checkpoint, Plan }
 
 pub fn courses(relay: Plan, dealt: Draw, stage: Int) -> List<Course> {
-  List.filled_by(relay.teams, team => dealt.course(relay, team, stage))
+  List.filled_by(relay.teams(), team => dealt.course(relay, team, stage))
 }
 
 pub fn stage_overlap(runners: [Course], length: Size) -> Int {
@@ -58,7 +58,7 @@ pub fn partner_sets(relay: Plan) -> List<List<Int>> {
 
 pub fn deal(relay: Plan, seed: Int) -> Outset {
   var rng = random.new(seed)
-  var rows = List.filled(relay.teams, List.filled(relay.visits.size, Pick(0)))
+  var rows = List.filled(relay.teams(), List.filled(relay.visits.size, Pick(0)))
   for visits in partner_sets(relay) {
     branches = relay.forks[relay.visits[visits[0]].fork].branches.size
     var deck = List.filled_by(visits.size, n => Pick(n % branches))
@@ -71,7 +71,7 @@ pub fn deal(relay: Plan, seed: Int) -> Outset {
   // Only its module can make a draw, so this overwrites one.
   var unused = random.new(0), dealt = Draw.deal(relay, edit unused)
   for team, row in rows { dealt.set_row(team, row) }
-  Outset { draw: dealt, movers: List.filled_by(relay.teams, team => team), seed, rng }
+  Outset { draw: dealt, movers: List.filled_by(relay.teams(), team => team), seed, rng }
 }
 
 pub fn search_from(relay: Plan, outset: Outset, length: Size, rounds: Size) -> Draw {
@@ -209,7 +209,7 @@ fn visits_on(relay: Plan, stage: Int) -> List<Int> {
 
 pub fn report(relay: Plan, dealt: Draw, length: Size) -> Text {
   var text = "Courses\n"
-  for team in 0..relay.teams {
+  for team in 0..relay.teams() {
     for stage in 0..relay.stages.size {
       branches = variant(relay, dealt, team, stage)
       course = spelled(relay, dealt.course(relay, team, stage))

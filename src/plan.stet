@@ -43,7 +43,6 @@ pub data Replacement { withdrawn: Int, late: Int }
 pub type Replacements = Map<Int, Replacement>
 
 pub type Plan {
-  pub readonly teams: Size = 0,
   // A team is known by its position among these.
   pub readonly bibs: Bibs = Bibs([]),
   pub readonly replacements: Replacements = Map(),
@@ -164,6 +163,8 @@ pub spec fn Plan.ends_of(self, visit: Int) -> (Checkpoint, Checkpoint) {
 spec fn checkpoint_at(steps: [Step], at: Int) -> Checkpoint {
   if 0 <= at < steps.size and steps[at] is :checkpoint(checkpoint) { checkpoint } else { 0 }
 }
+
+pub inline fn Plan.teams(self) -> Size { @bibs.size }
 
 // Returns the checkpoints on one branch of the fork that a visit is to.
 pub inline fn Plan.branch(self, visit: Int, branch: Int) -> [Checkpoint] {

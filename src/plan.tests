@@ -10,7 +10,7 @@ fn refusal_after_heading(rest: Str) -> Text { refusal(heading + rest) }
 
 test "it reads checkpoints, forks and stages" {
   plan = parse(heading + "fork X: a b|-  # a comment\n\nstage S X c F\n  stage\tS X c\n")
-  expect plan.teams == 2 and plan.names == ["S", "F", "a", "b", "c"]
+  expect plan.teams() == 2 and plan.names == ["S", "F", "a", "b", "c"]
   expect plan.forks == [Fork { name: "X", branches: [[2, 3], []], visits: [0, 1] }]
   expect plan.stages[0] == [:checkpoint(0), :visit(0), :checkpoint(4), :checkpoint(1)]
   expect plan.visits == [Visit { fork: 0, stage: 0, step: 1 }, Visit { fork: 0, stage: 1, step: 1 }]
@@ -79,7 +79,7 @@ const one_leg = "\ncheckpoints S F\nstage S F"
 
 fn bibs_of(lines: Str) -> List<Int> {
   plan = parse(lines + one_leg)
-  List.filled_by(plan.teams, team => plan.bibs.at(team))
+  List.filled_by(plan.teams(), team => plan.bibs.at(team))
 }
 
 test bibs_of {

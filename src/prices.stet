@@ -102,7 +102,7 @@ pub fn Prices.new(plan: Plan, packing: Packing, stage: Int, edit budget: Budget)
     if bits == 0 { continue }
 
     // A cell adds up at most one count for each checkpoint on a course.
-    if longest * same.size > max_cell / plan.teams { fail TooLarge {} }
+    if longest * same.size > max_cell / plan.teams() { fail TooLarge {} }
     groups.push(Group { windows: same, span: prices.layout.span_of(bits) })
   }
 

@@ -13,7 +13,7 @@ test "a change of branch changes the overlap by the difference of two prices" (s
     prices = Prices.new(relay, packing, stage, edit budget) catch TooLarge {} { continue }
     layout = prices.layout
     var cells = copy prices.cells
-    for team in 0..relay.teams {
+    for team in 0..relay.teams() {
       variant = layout.variant(relay, stage, dealt.row(team))
       for source in prices.sources {
         for effect in prices.run(source.run(variant)) { cells[effect.cell] += effect.weight }

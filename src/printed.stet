@@ -96,7 +96,7 @@ pub fn PrintedMaps.summary(self) -> Text {
   replaced = @takeovers.values().sorted_by(line => line.withdrawn)
   unlisted = Set.of(replaced.flat_map(line => [line.withdrawn, line.late]))
   var kept = Bibs([]), new = Bibs([]), withdrawn = Bibs([])
-  for team in 0..@plan.teams {
+  for team in 0..@plan.teams() {
     bib = @plan.bibs.at(team)
     if unlisted.has(bib) { continue }
     edit list = if @rows.has(bib) { kept } else { new }

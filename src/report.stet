@@ -46,7 +46,7 @@ pub fn Report.new(plan: Plan, draw: Draw, packing: Packing) -> Report {
   if not teams_run_same_legs(plan, draw) { panic("the teams run different legs") }
 
   var stages = List.filled(plan.stages.size, Counted())
-  stages_per_job = job_size.ceil_div(plan.teams * plan.longest_course())
+  stages_per_job = job_size.ceil_div(plan.teams() * plan.longest_course())
   stages.parallel_chunks(stages_per_job, (first, edit chunk) => {
     for n, edit counted in chunk { counted = count_stage(plan, draw, packing, first + n) }
   })
@@ -65,11 +65,11 @@ fn teams_run_same_legs(plan: Plan, draw: Draw) -> Bool {
   claim result == draw.has_equal_legs(plan)
 
   size = teams_per_job(plan)
-  verdicts = parallel.filled_by(plan.teams.ceil_div(size), job => {
-    run_first_teams_legs(plan, draw, job * size, min(job * size + size, plan.teams))
+  verdicts = parallel.filled_by(plan.teams().ceil_div(size), job => {
+    run_first_teams_legs(plan, draw, job * size, min(job * size + size, plan.teams()))
   })
 
-  prove every team in 0..plan.teams {
+  prove every team in 0..plan.teams() {
     if verdicts[team / size] {
       is_permutation(draw.legs_of(plan, team), draw.legs_of(plan, 0))
     }
@@ -99,7 +99,7 @@ fn count_stage(plan: Plan, draw: Draw, packing: Packing, stage: Int) -> Counted 
   claim is_count_of(result, draw.courses_on(plan, stage), packing) and is_in_order(result)
 
   var counts = Tally.new(packing), course = List<Checkpoint>()
-  for team in 0..plan.teams {
+  for team in 0..plan.teams() {
     invariant counts.packing == packing and counts.courses == draw.courses_on(plan, stage)[..team]
 
     draw.find_course(plan, team, stage, edit course)
@@ -113,7 +113,7 @@ fn count_identical(plan: Plan, draw: Draw, stage: Int) -> Int {
   claim result == identical_pairs(draw.courses_on(plan, stage))
 
   var counts = CourseCount.new(), course = List<Checkpoint>()
-  for team in 0..plan.teams {
+  for team in 0..plan.teams() {
     invariant counts.courses == draw.courses_on(plan, stage)[..team]
 
     draw.find_course(plan, team, stage, edit course)
@@ -138,7 +138,7 @@ pub fn Report.overlap(self) -> Int {
 pub fn Report.write<E>(self, add: fn([u8]) fails E) {
   words = Words.new(@plan)
   add("Courses\n")
-  write_jobs(@plan.teams, teams_per_job(@plan), add, (team, edit text) => {
+  write_jobs(@plan.teams(), teams_per_job(@plan), add, (team, edit text) => {
     for stage in 0..@plan.stages.size { @spell_course(words, team, stage, edit text) }
   })
 

@@ -6,7 +6,7 @@ test "a report that's made in pieces is the plain one" {
   route = "S X " + "M N ".repeat(400) + "F"
   forks = "checkpoints S M N F a b\n"
   relay = plan.parse("teams 50\n{forks}fork X: a | b a\n" + "stage {route}\n".repeat(2))
-  expect relay.teams > teams_per_job(relay) * jobs_per_write
+  expect relay.teams() > teams_per_job(relay) * jobs_per_write
 
   var rng = random.new(1), text = List<u8>()
   dealt = Draw.deal(relay, edit rng)
@@ -18,7 +18,7 @@ test "a team with other legs is noticed, whichever job it's in" {
   route = "S X " + "M N ".repeat(400) + "Y F"
   forks = "checkpoints S M N F a b c d\nfork X: a | b\nfork Y: c | d\n"
   relay = plan.parse("teams 12\n{forks}" + "stage {route}\n".repeat(2))
-  expect relay.teams > teams_per_job(relay)
+  expect relay.teams() > teams_per_job(relay)
 
   var rng = random.new(1)
   var dealt = Draw.deal(relay, edit rng)

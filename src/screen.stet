@@ -41,7 +41,7 @@ pub fn Screen.new(plan: Plan, packing: Packing, draw: Draw, max_steps: Int) -> S
   var screen = Screen {
     routes,
     cells: List.filled(max(cell_count, lazy_cells), 0),
-    variants: List.filled(plan.teams * plan.stages.size, 0),
+    variants: List.filled(plan.teams() * plan.stages.size, 0),
     stage_count: plan.stages.size,
   }
 
@@ -67,7 +67,7 @@ fn Screen.add_stage(edit self, plan: Plan, draw: Draw, stage: Size, route: Size,
   @cells[first_cell..first_cell + prices.cells.size].copy_from(prices.cells)
 
   var runners = List.filled(prices.run_count(), i32(0))
-  for team in 0..plan.teams {
+  for team in 0..plan.teams() {
     variant = prices.layout.variant(plan, stage, draw.row(team))
     @variants[team * @stage_count + stage] = variant
     for source in prices.sources { runners[source.run(variant)] += 1 }

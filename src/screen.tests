@@ -13,7 +13,7 @@ test "a swap's cost is the rise in the overlap, whatever swaps came before" (see
   var screen = Screen.new(relay, packing, dealt, 100_000) catch TooLarge {} { return }
 
   for _ in 0..20 {
-    team = rng.below(relay.teams)
+    team = rng.below(relay.teams())
     visits = rng.sample(relay.forks[rng.below(relay.forks.size)].visits, 2)
     before = plain.overlap(relay, dealt, length)
     dealt.swap(team, visits[0], visits[1])

@@ -43,13 +43,13 @@ pub data Start { draw: Draw, movers: Size, seed: Int, rng: Rng }
 pub fn Start.deal(plan: Plan, seed: Int) -> Start {
   proved require plan.is_fair() and plan.is_pooled()
   claim result.draw.is_fair(plan)
-  claim every team in 0..plan.teams { runs_every_loop(plan, result.draw.picks_of(team)) }
+  claim every team in 0..plan.teams() { runs_every_loop(plan, result.draw.picks_of(team)) }
 
   var rng = random.new(seed)
   proof pools_share_evenly(plan)
   draw = Draw.deal(plan, edit rng)
   proof fair_pools_are_fair(plan, draw)
-  Start { draw, movers: plan.teams, seed, rng }
+  Start { draw, movers: plan.teams(), seed, rng }
 }
 
 pub data Outcome {
@@ -79,7 +79,7 @@ pub fn run(plan: Plan, packing: Packing, rounds: Size, take start: Start) -> Out
   claim result.overlap <= result.dealt_overlap
   claim result.draw.is_fair(plan)
   claim result.draw.has_equal_legs(plan) by { fair_draw_has_equal_legs(plan, result.draw) }
-  claim every team in 0..plan.teams {
+  claim every team in 0..plan.teams() {
     if runs_every_loop(plan, (old start).draw.picks_of(team)) {
       runs_every_loop(plan, result.draw.picks_of(team))
     }
@@ -176,7 +176,7 @@ fn Outcome.add_parts(edit self, plan: Plan, pieces: [Part], take jobs: List<Job>
   for n, job in take jobs {
     :work(worker) = take job else continue
     spec before = @draw
-    @draw.set_only(plan.teams, pieces[n].visits, worker.balancer.draw)
+    @draw.set_only(plan.teams(), pieces[n].visits, worker.balancer.draw)
     proof put_back_rearranges(
       plan,
       pieces[n],

@@ -112,7 +112,7 @@ fn swapped(take dealt: Draw, team: Int, swaps: [(Int, Int)]) -> Draw {
 
 // Tries every arrangement for this team and each later one.
 fn best_score(relay: Plan, dealt: Draw, length: Size, team: Int) -> (Int, Int) {
-  if team == relay.teams { return plain.score(relay, dealt, length) }
+  if team == relay.teams() { return plain.score(relay, dealt, length) }
   scores = arrangements(relay, dealt, team).map(swaps => {
     best_score(relay, swapped(dealt, team, swaps), length, team + 1)
   })
@@ -122,7 +122,7 @@ fn best_score(relay: Plan, dealt: Draw, length: Size, team: Int) -> (Int, Int) {
 
 fn can_be_improved(relay: Plan, dealt: Draw, length: Size) -> Bool {
   now = plain.overlap(relay, dealt, length)
-  for team in 0..relay.teams {
+  for team in 0..relay.teams() {
     for visits in plain.partner_sets(relay) {
       for n, first in visits {
         for second in visits[..n] {
@@ -143,9 +143,14 @@ fn tiny_relays() -> List<(Plan, Size)> {
   for number in 0..1000 {
     text = if number % 2 == 0 { samples.sample(number).text } else { samples.spread_out(number) }
     (relay, length) = (plan.parse(text), 2 + number % 3)
-    if relay.teams < 2 or relay.visits.size < 2 or relay.teams * relay.visits.size > 16 { continue }
+    if relay.teams() < 2 or relay.visits.size < 2 or relay.teams() * relay.visits.size > 16 {
+      continue
+    }
+
     dealt = plain.search(relay, length, 0, 1)
-    if arrangements(relay, dealt, 0).size.pow(relay.teams) <= 1000 { relays.push((relay, length)) }
+    if arrangements(relay, dealt, 0).size.pow(relay.teams()) <= 1000 {
+      relays.push((relay, length))
+    }
   }
 
   expect relays.size >= 150
@@ -192,13 +197,13 @@ test "parting keeps the overlap, adds no identical pair, and finds what the plai
   packing = Packing.new(relay.names.size, length)
   before = run_rounds(relay, packing, each(0, 5), Start.deal(relay, seed), Tuning { min_trials: 0 })
   var after = copy before
-  after.part_rivals(relay, packing, relay.teams, rounds, seed)
+  after.part_rivals(relay, packing, relay.teams(), rounds, seed)
 
   expect plain.overlap(relay, after.draw, length) == before.overlap
   expect plain.identical_pairs(relay, after.draw).sum()
     <= plain.identical_pairs(relay, before.draw).sum()
   expect after.agrees_with(Report.new(relay, after.draw, packing))
-  everybody = List.filled_by(relay.teams, team => team)
+  everybody = List.filled_by(relay.teams(), team => team)
   expect after.draw == plain.parted(relay, before.draw, everybody, length, rounds, seed)
 }
 
@@ -213,7 +218,7 @@ test "at least 95 seeds in 100 reach the lowest overlap on samples 388 and 950" 
 
 test "if only the first teams may move, every step finds what the plain version does" (seed: u32) {
   relay = plan.parse(each(samples.sample(seed).text, samples.spread_out(seed)))
-  (length, rounds, movers) = (2 + Int(seed) % 4, 1 + Int(seed) % 3, Int(seed) % relay.teams)
+  (length, rounds, movers) = (2 + Int(seed) % 4, 1 + Int(seed) % 3, Int(seed) % relay.teams())
   packing = Packing.new(relay.names.size, length)
   start = Start { ..Start.deal(relay, seed), movers }
   outset = plain.Outset { ..plain.deal(relay, seed), movers: List.filled_by(movers, team => team) }
@@ -225,5 +230,5 @@ test "if only the first teams may move, every step finds what the plain version 
   outcome = run(relay, packing, rounds, start)
   expect outcome.draw == plain.best_draw(relay, outset, length, rounds)
   expect outcome.agrees_with(Report.new(relay, outcome.draw, packing))
-  for team in movers..relay.teams { expect outcome.draw.row(team) == start.draw.row(team) }
+  for team in movers..relay.teams() { expect outcome.draw.row(team) == start.draw.row(team) }
 }

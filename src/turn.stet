@@ -63,8 +63,8 @@ fn Turn.add_lookups(edit self, plan: Plan, screen: Screen) {
     @row_size += count
   }
 
-  @lookups = List.filled(plan.teams * @row_size, [0; panel.lanes])
-  for team in 0..plan.teams {
+  @lookups = List.filled(plan.teams() * @row_size, [0; panel.lanes])
+  for team in 0..plan.teams() {
     edit row = @lookups.chunk(team, @row_size)
     for stage in 0..plan.stages.size {
       follow(edit row, by_stage[stage], stage, screen.variant(team, stage))

@@ -26,15 +26,15 @@ fn expect_scan_is_exact(text: Str, length: Size, seed: Int) -> Int {
   }
 
   turn = Turn.new(relay, screen, roll_starts)
-  for trial in turn.trials.repeat(relay.teams) {
+  for trial in turn.trials.repeat(relay.teams()) {
     rolls.push(u8(rng.below(relay.partners(trial.visit).size - 1)))
   }
 
   rolls.extend(rng.bytes(spare_rolls))
-  turns = Turns { first_team: 0, end_team: relay.teams, rolls, rolls_per_turn }
+  turns = Turns { first_team: 0, end_team: relay.teams(), rolls, rolls_per_turn }
   before = plain.overlap(relay, dealt, length)
   var expected = List<Cursor>()
-  for team in 0..relay.teams {
+  for team in 0..relay.teams() {
     for n, trial in turn.trials {
       var swapped = copy dealt
       swapped.swap(team, trial.visit, turn.partner(turns, team, n))

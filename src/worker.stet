@@ -61,7 +61,7 @@ pub fn Worker.new(
 
 pub spec fn Worker.works_on(self, part: Part, whole_draw: Draw) -> Bool {
   @balancer.plan == part.plan
-    and @balancer.dealt.is_cut_from(whole_draw, part.plan.teams, part.visits)
+    and @balancer.dealt.is_cut_from(whole_draw, part.plan.teams(), part.visits)
 }
 
 pub fn Worker.into_balancer(take self) -> Balancer { take @balancer }

@@ -9,12 +9,34 @@ pub data PlanError { line: Int?, message: Text }
 
 type Meaning = checkpoint(Checkpoint) | fork(Int)
 
+// What the teams or bibs lines have said so far.
+type Entries =
+  | unstated
+  | counted(Size)
+  | listed(SortedMap<Int, Range>)  // the words of the bibs lines, by their last bibs
+
+fn Entries.count(self) -> Int {
+  match self {
+    :unstated => 0
+    :counted(teams) => teams
+    :listed(ranges) => ranges.values().sum(range => range.last - range.first + 1)
+  }
+}
+
+// A count may be above the highest bib, so this has to wait until that's been checked.
+fn Entries.bibs(self) -> Bibs {
+  match self {
+    :unstated => Bibs([])
+    :counted(teams) => Bibs([Range { first: 1, last: teams }])
+    :listed(ranges) => Bibs(ranges.values())
+  }
+}
+
 type Reader {
   plan: Plan = Plan {},
+  entries: Entries = :unstated,
   meanings: Map<Text, Meaning> = Map(),
   fork_line_numbers: List<Int> = [],
-  // The words of the bibs lines, by their last bibs.
-  ranges: SortedMap<Int, Range> = SortedMap.new(),
   // For each bib that a replace line names, that line's number.
   replace_line_numbers: Map<Int, Int> = Map(),
   line: Int = 0,
@@ -33,7 +55,7 @@ pub fn parse(text: Str) -> Plan {
     reader.read_line(content)
   }
 
-  if reader.plan.teams == 0 {
+  if reader.entries is :unstated {
     fail PlanError { line: none, message: "the plan has no teams line" }
   }
 
@@ -49,17 +71,11 @@ pub fn parse(text: Str) -> Plan {
 
   proof becomes_fair(reader.plan)
   most_teams = max_passes / reader.plan.passes_per_team()
-  if reader.plan.teams > most_teams {
+  if reader.entries.count() > most_teams {
     fail PlanError { line: none, message: "these stages allow at most {most_teams} teams" }
   }
 
-  everybody = Range { first: 1, last: reader.plan.teams }
-  reader.plan.bibs = if reader.ranges.is_empty() {
-    Bibs([everybody])
-  } else {
-    Bibs(reader.ranges.values())
-  }
-
+  reader.plan.bibs = reader.entries.bibs()
   reader.check_replacements()
   reader.plan.find_pools()
   reader.plan
@@ -86,24 +102,36 @@ fn Reader.read_line(edit self, line: Str) {
 const teams_and_bibs = "a plan can't have both teams and bibs"
 
 fn Reader.read_teams(edit self, words: [Str]) {
-  if not @ranges.is_empty() { fail @error(teams_and_bibs) }
-  if @plan.teams != 0 { fail @error("the number of teams is given twice") }
+  match @entries {
+    :unstated => @entries = :counted(@read_count(words))
+    :counted(_) => fail @error("the number of teams is given twice")
+    :listed(_) => fail @error(teams_and_bibs)
+  }
+}
+
+fn Reader.read_count(self, words: [Str]) -> Size {
   if words is [word] and word.to_int() is some(number) and Size.of(number) is some(teams) {
-    @plan.teams = teams
+    if teams > 0 { return teams }
   }
 
-  if @plan.teams == 0 { fail @error("expected a number of teams, of 1 or more") }
+  fail @error("expected a number of teams, of 1 or more")
 }
 
 fn Reader.read_bibs(edit self, words: [Str]) {
-  if @plan.teams != 0 and @ranges.is_empty() { fail @error(teams_and_bibs) }
+  var ranges = match replace(edit @entries, :unstated) {
+    :unstated => SortedMap<Int, Range>.new()
+    :counted(_) => fail @error(teams_and_bibs)
+    :listed(earlier) => earlier
+  }
+
   if words.is_empty() { fail @error("expected bibs, such as 101-140 145") }
   for word in words {
     range = @read_range(word)
-    if @first_repeat(range) is some(bib) { fail @error("bib {bib} is given twice") }
-    _ = @ranges.put(range.last, range)
-    @plan.teams += range.last - range.first + 1
+    if first_repeat(ranges, range) is some(bib) { fail @error("bib {bib} is given twice") }
+    _ = ranges.put(range.last, range)
   }
+
+  @entries = :listed(ranges)
 }
 
 fn Reader.read_range(self, word: Str) -> Range {
@@ -115,8 +143,8 @@ fn Reader.read_range(self, word: Str) -> Range {
 }
 
 // Returns the lowest bib in a range that an earlier word gave too.
-fn Reader.first_repeat(self, range: Range) -> Bib? {
-  var not_below = @ranges.iter().at_least(range.first)
+fn first_repeat(ranges: SortedMap<Int, Range>, range: Range) -> Bib? {
+  var not_below = ranges.iter().at_least(range.first)
   nearest = (try not_below.next()).value
   if nearest.first <= range.last { max(nearest.first, range.first) } else { none }
 }

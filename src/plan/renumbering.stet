@@ -9,7 +9,7 @@ pub fn Plan.with_stages(self, take stages: List<List<Step>>, pools: [Int], visit
 
   forks = Set.of(pools.map(pool => @pools[pool].fork)).keys()
   (fork_numbers, visit_numbers) = (positions(forks, @forks.size), positions(visits, @visits.size))
-  var plan = Plan { teams: @teams, bibs: @bibs, names: @names }
+  var plan = Plan { bibs: @bibs, names: @names }
   plan.forks = forks.map(fork => Fork { ..@forks[fork], visits: [] })
   for visit in visits {
     _ = plan.add_visit(Visit { ..@visits[visit], fork: fork_numbers[@visits[visit].fork] })
@@ -33,7 +33,7 @@ pub fn Plan.with_stages(self, take stages: List<List<Step>>, pools: [Int], visit
 
 // Its pools and visits have these numbers in the whole plan, where each visit is in the same pool.
 pub spec fn Plan.renumbers(self, whole: Plan, pools: [Int], visits: [Int]) -> Bool {
-  @teams == whole.teams and @pool_numbers.size == visits.size and every n, visit in visits {
+  @teams() == whole.teams() and @pool_numbers.size == visits.size and every n, visit in visits {
     0 <= @pool_number(n) < pools.size and pools[@pool_number(n)] == whole.pool_number(visit)
   }
 }
