@@ -1,6 +1,7 @@
 // Keeps a draw's overlap up to date while swaps are tried on it.
 import ./counts { Counts }
 import ./draw { Draw, Pick, swap_rearranges }
+import ./parts { Part }
 import ./plan { Checkpoint, Plan, Visit }
 import ./repeats { Repeats }
 import ./sequences { Found, Packing, Paths, Surroundings }
@@ -45,9 +46,25 @@ pub type Balancer {
   // No team gains or loses a branch in any pool.
   claim @draw.rearranges(@dealt, @plan)
 
+// It counts every sequence of a whole plan.
+pub fn Balancer.new(plan: Plan, packing: Packing, take draw: Draw) -> Balancer {
+  claim result.plan == plan and result.dealt == old draw
+
+  owns_every_checkpoint = List.filled(plan.names.size, true)
+  Balancer.owning(plan, packing, draw, owns_every_checkpoint)
+}
+
+// It counts just the sequences that belong to one part.
+pub fn Balancer.for_part(part: Part, packing: Packing, whole_draw: Draw) -> Balancer {
+  claim result.plan == part.plan
+    and result.dealt.is_cut_from(whole_draw, part.plan.teams(), part.visits)
+
+  Balancer.owning(part.plan, packing, part.draw(whole_draw), part.owns)
+}
+
 // It counts the sequences that end at a checkpoint that it `owns`, which all that go through the
 // plan's forks have to.
-pub fn Balancer.new(plan: Plan, packing: Packing, take draw: Draw, owns: [Bool]) -> Balancer {
+fn Balancer.owning(plan: Plan, packing: Packing, take draw: Draw, owns: [Bool]) -> Balancer {
   claim result.plan == plan and result.dealt == old draw
 
   // A swap adds at most two courses' worth of sequences, and a trade is two swaps.

@@ -13,8 +13,7 @@ test "a swap is kept unless it raises the overlap, and a rejected one changes no
   length = 2 + Int(seed) % 5
   packing = Packing.new(relay.names.size, length)
   var rng = random.new(seed), scratch = Scratch.new(relay)
-  owns = List.filled(relay.names.size, true)
-  var balancer = Balancer.new(relay, packing, Draw.deal(relay, edit rng), owns)
+  var balancer = Balancer.new(relay, packing, Draw.deal(relay, edit rng))
   for _ in 0..30 {
     team = rng.below(relay.teams())
     fork = rng.below(relay.forks.size)
@@ -33,7 +32,7 @@ test "a swap is kept unless it raises the overlap, and a rejected one changes no
     expect balancer.draw == if kept { swapped } else { draw_before }
     if not kept { expect balancer.passes == counts_before }
 
-    var fresh = Balancer.new(relay, packing, balancer.draw, owns)
+    var fresh = Balancer.new(relay, packing, balancer.draw)
     if balancer.watched is some(watched) { fresh.watch([watched]) }
     expect balancer.all_counts() == fresh.all_counts()
     expect balancer.overlap() == plain.overlap(relay, balancer.draw, length)
@@ -47,8 +46,7 @@ test "making a swap that doesn't raise the overlap leaves the counts that trying
   if relay.forks.is_empty() { return }
   packing = Packing.new(relay.names.size, 2 + Int(seed) % 5)
   var rng = random.new(seed), scratch = Scratch.new(relay)
-  owns = List.filled(relay.names.size, true)
-  var tried = Balancer.new(relay, packing, Draw.deal(relay, edit rng), owns), made = copy tried
+  var tried = Balancer.new(relay, packing, Draw.deal(relay, edit rng)), made = copy tried
   for _ in 0..30 {
     team = rng.below(relay.teams())
     visits = rng.sample(relay.forks[rng.below(relay.forks.size)].visits, 2)
@@ -68,8 +66,7 @@ test "a trade is kept just if it leaves the overlap equal, and a rejected one ch
   length = 2 + Int(seed) % 5
   packing = Packing.new(relay.names.size, length)
   var rng = random.new(seed), scratch = Scratch.new(relay)
-  owns = List.filled(relay.names.size, true)
-  var balancer = Balancer.new(relay, packing, Draw.deal(relay, edit rng), owns)
+  var balancer = Balancer.new(relay, packing, Draw.deal(relay, edit rng))
   for _ in 0..20 {
     teams = rng.sample(List.filled_by(relay.teams(), team => team), 2)
     visits = rng.sample(relay.forks[rng.below(relay.forks.size)].visits, 2)
@@ -83,7 +80,7 @@ test "a trade is kept just if it leaves the overlap equal, and a rejected one ch
     expect balancer.draw == if kept { traded } else { before }
     expect balancer.overlap() == plain.overlap(relay, balancer.draw, length)
 
-    fresh = Balancer.new(relay, packing, balancer.draw, owns)
+    fresh = Balancer.new(relay, packing, balancer.draw)
     expect balancer.passes.by_stage.to_map() == fresh.passes.by_stage.to_map()
   }
 }
@@ -93,8 +90,8 @@ test "forced swaps keep the counts right, and a team's row can be restored" (see
   if relay.forks.is_empty() { return }
   length = 2 + Int(seed) % 5
   var rng = random.new(seed), scratch = Scratch.new(relay)
-  (dealt, owns) = (Draw.deal(relay, edit rng), List.filled(relay.names.size, true))
-  var balancer = Balancer.new(relay, Packing.new(relay.names.size, length), dealt, owns)
+  dealt = Draw.deal(relay, edit rng)
+  var balancer = Balancer.new(relay, Packing.new(relay.names.size, length), dealt)
   counts = balancer.passes.by_stage.to_map()
   for _ in 0..20 {
     visits = relay.forks[rng.below(relay.forks.size)].visits

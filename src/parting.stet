@@ -33,22 +33,21 @@ pub fn run(
   claim balancer.total() <= (old balancer).total()
   claim balancer.plan == old balancer.plan and balancer.dealt == old balancer.dealt
 
-  plan = copy balancer.plan
-  var visits_on = List.filled(plan.stages.size, List<Int>())
-  for n, visit in plan.visits { visits_on[visit.stage].push(n) }
+  var visits_on = List.filled(balancer.plan.stages.size, List<Int>())
+  for n, visit in balancer.plan.visits { visits_on[visit.stage].push(n) }
 
-  var scratch = Scratch.new(plan)
-  var trials_left = max_trials(plan, movers, balancer.packing.length, rounds)
+  var scratch = Scratch.new(balancer.plan)
+  var trials_left = max_trials(balancer.plan, movers, balancer.packing.length, rounds)
   for _ in 0..rounds {
     crowded = crowded_runners(crowds, movers, visits_on)
     trials = min(trials_per_runner * crowded.size, trials_left)
     if trials <= 0 { return }
-    trials_left -= trials + movers * plan.stages.size / runners_per_trial
+    trials_left -= trials + movers * visits_on.size / runners_per_trial
     for _ in 0..trials {
       runner = crowded[rng.below(crowded.size)]
       if not crowds.is_crowded(runner) { continue }
       first = one_of(visits_on[runner.stage], edit rng)
-      second = one_of(plan.partners(first), edit rng)
+      second = one_of(balancer.plan.partners(first), edit rng)
       try_moving(
         edit balancer,
         edit crowds,

@@ -61,6 +61,15 @@ pub data Outcome {
   overlap: Int,
 }
 
+// The balancer has to be for the whole plan.
+pub fn Outcome.from_balancer(take balancer: Balancer, dealt_overlap: Int) -> Outcome {
+  claim result.draw == (old balancer).draw and result.overlap == (old balancer).total()
+  claim result.dealt_overlap == dealt_overlap
+
+  (draw, overlap) = (balancer.draw, balancer.overlap())
+  Outcome { draw, tables: [balancer.into_table()], dealt_overlap, overlap }
+}
+
 // Whether the tables have the fresh count's total, each of its counts, and no other count.
 pub fn Outcome.agrees_with(self, fresh: Report) -> Bool {
   for stage, counted in fresh.stages {
@@ -112,15 +121,14 @@ fn Outcome.part_rivals(
   if crowds.pairs() == 0 { return }
 
   // A course runs through all of the parts, so one table takes over from theirs.
-  var balancer = Balancer.new(plan, packing, @draw, List.filled(plan.names.size, true))
+  var balancer = Balancer.new(plan, packing, @draw)
   if balancer.overlap() != @overlap or not balancer.has_counts_of(@tables) {
     panic("the search's tables disagree with a recount")
   }
 
   var rng = random.stream(seed, 1)
   parting.run(edit balancer, edit crowds, movers, rounds, edit rng)
-  (@draw, @overlap) = (balancer.draw, balancer.overlap())
-  @tables = [balancer.into_table()]
+  self = Outcome.from_balancer(balancer, @dealt_overlap)
 }
 
 fn run_rounds(
@@ -269,18 +277,16 @@ fn run_one_by_one(
 ) -> Outcome {
   claim result.overlap <= result.dealt_overlap and result.draw.rearranges(old dealt, plan)
 
-  var balancer = Balancer.new(plan, packing, dealt, List.filled(plan.names.size, true))
+  var balancer = Balancer.new(plan, packing, dealt)
   var scratch = Scratch.new(plan)
   dealt_overlap = balancer.overlap()
-  settle(edit balancer, plan, movers, rounds, edit rng, edit scratch)
-  (draw, overlap) = (balancer.draw, balancer.overlap())
-  Outcome { draw, tables: [balancer.into_table()], dealt_overlap, overlap }
+  settle(edit balancer, movers, rounds, edit rng, edit scratch)
+  Outcome.from_balancer(balancer, dealt_overlap)
 }
 
 // Runs some rounds in the table, with no screen.
 pub fn settle(
   edit balancer: Balancer,
-  plan: Plan,
   movers: Size,
   rounds: Size,
   edit rng: Rng,
@@ -291,10 +297,11 @@ pub fn settle(
 
   for _ in 0..rounds {
     for team in 0..movers {
-      for pool in plan.pools {
-        for n, first in pool.visits {
-          other = rng.below(pool.visits.size - 1)
-          second = pool.visits[other + Int(other >= n)]
+      for pool in 0..balancer.plan.pools.size {
+        for n in 0..balancer.plan.pools[pool].visits.size {
+          visits = balancer.plan.pools[pool].visits[..]
+          other = rng.below(visits.size - 1)
+          (first, second) = (visits[n], visits[other + Int(other >= n)])
           _ = balancer.try_changing(team, first, second, edit scratch)
         }
       }

@@ -41,13 +41,13 @@ pub fn improve(
   if to_beat == (0, 0) { return found }
 
   var rng = copy start.rng, scratch = Scratch.new(plan)
-  var balancer = Balancer.new(plan, packing, start.draw, List.filled(plan.names.size, true))
+  var balancer = Balancer.new(plan, packing, start.draw)
   var crowds = Crowds.new(plan, start.draw)
   var lowest: Score = (balancer.overlap(), crowds.pairs())
   for _ in 0..rounds {
     best = List.filled_by(start.movers, team => balancer.draw.row(team).list())
-    shake(edit balancer, plan, start.movers, edit rng, edit scratch)
-    settle(edit balancer, plan, start.movers, rounds_to_settle, edit rng, edit scratch)
+    shake(edit balancer, start.movers, edit rng, edit scratch)
+    settle(edit balancer, start.movers, rounds_to_settle, edit rng, edit scratch)
     for team in 0..start.movers { crowds.set_row(team, balancer.draw.row(team)) }
     score = (balancer.overlap(), crowds.pairs())
     if score <= lowest {
@@ -59,17 +59,17 @@ pub fn improve(
     if lowest == (0, 0) { break }
   }
 
-  (draw, overlap) = (balancer.draw, balancer.overlap())
-  if (overlap, lowest.1) >= to_beat { return found }
-  Outcome { draw, tables: [balancer.into_table()], dealt_overlap: found.dealt_overlap, overlap }
+  if (balancer.overlap(), lowest.1) >= to_beat { return found }
+  Outcome.from_balancer(balancer, found.dealt_overlap)
 }
 
-fn shake(edit balancer: Balancer, plan: Plan, movers: Size, edit rng: Rng, edit scratch: Scratch) {
+fn shake(edit balancer: Balancer, movers: Size, edit rng: Rng, edit scratch: Scratch) {
   claim balancer.plan == old balancer.plan and balancer.dealt == old balancer.dealt
 
   for _ in 0..swaps_per_shake {
-    (team, first) = (rng.below(movers), rng.below(plan.visits.size))
-    others = plan.partners(first)
-    balancer.force_swap(team, first, others[rng.below(others.size)], edit scratch)
+    (team, first) = (rng.below(movers), rng.below(balancer.plan.visits.size))
+    partners = balancer.plan.partners(first)
+    second = partners[rng.below(partners.size)]
+    balancer.force_swap(team, first, second, edit scratch)
   }
 }

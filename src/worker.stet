@@ -48,7 +48,7 @@ pub fn Worker.new(
   claim result.works_on(part, whole_draw)
 
   (balancer, (screen, turn)) = parallel.both_complete(
-    () => Balancer.new(part.plan, packing, part.draw(whole_draw), part.owns),
+    () => Balancer.for_part(part, packing, whole_draw),
     () => {
       made = screen_for(part, packing, whole_draw, screen_steps)
       (made, Turn.new(part.plan, made, part.pools.map(pool => roll_starts[pool])))
