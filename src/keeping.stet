@@ -1,10 +1,12 @@
 // Fits late entries in among the teams of an earlier report, whose maps are already printed.
 import ./draw { Draw, fair_draw_has_equal_legs, is_fair_row, runs_every_loop }
 import ./earlier { Rows }
+import ./outcome { Outcome }
 import ./plan { Plan }
 import ./printed { PrintedMaps }
-import ./search { Outcome, Start }
+import ./search
 import ./sequences { Packing }
+import ./start { Start }
 
 // If the earlier report has a team's bib, the team takes just the branches that it did there.
 spec fn is_kept(draw: Draw, plan: Plan, earlier: Rows, team: Int) -> Bool {

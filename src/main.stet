@@ -5,11 +5,13 @@ import ./draw { runs_every_loop }
 import ./earlier { WrongReport }
 import ./keeping
 import ./length { ShortStage }
+import ./outcome { Outcome }
 import ./plan { Plan, PlanError }
 import ./printed { PrintedMaps }
 import ./report { Report }
-import ./search { Outcome, Start }
+import ./search
 import ./sequences { Packing, TooLong }
+import ./start { Start }
 
 // The upper limit depends on the plan.
 type Length = Int where it >= 2

@@ -6,7 +6,9 @@
 import random { Rng }
 import ./balancer { Balancer, Scratch }
 import ./crowds { Crowds, Runner }
+import ./outcome { Outcome }
 import ./plan { Plan }
+import ./sequences { Packing }
 
 // A round has this many trials for each runner who shares a course.
 const trials_per_runner = 16
@@ -21,9 +23,34 @@ fn max_trials(plan: Plan, movers: Size, length: Size, rounds: Size) -> Int {
   rounds.saturating_mul(max(movers * plan.visits.size / 50, 2000) / (length * length) + 1)
 }
 
-// The balancer and the crowds have to start with the same draw of the whole plan. Only its first
-// `movers` teams move.
+// Only the draw's first `movers` teams move.
 pub fn run(
+  plan: Plan,
+  packing: Packing,
+  take found: Outcome,
+  movers: Size,
+  rounds: Size,
+  seed: Int,
+) -> Outcome {
+  claim result.draw.rearranges(old found.draw, plan)
+  claim result.overlap <= old found.overlap and result.dealt_overlap == old found.dealt_overlap
+
+  var crowds = Crowds.new(plan, found.draw)
+  if crowds.pairs() == 0 { return found }
+
+  // A course runs through all of the plan's parts, so one table takes over from theirs.
+  var balancer = Balancer.new(plan, packing, found.draw)
+  if balancer.overlap() != found.overlap or not balancer.has_counts_of(found.tables) {
+    panic("the search's tables disagree with a recount")
+  }
+
+  var rng = random.stream(seed, 1)
+  run_rounds(edit balancer, edit crowds, movers, rounds, edit rng)
+  Outcome.from_balancer(balancer, found.dealt_overlap)
+}
+
+// The balancer and the crowds have to start with the same draw.
+fn run_rounds(
   edit balancer: Balancer,
   edit crowds: Crowds,
   movers: Size,

@@ -1,89 +1,8 @@
-import ./draw { Pick }
+import ./batches { Tuning }
+import ./draw { Draw, Pick }
 import ./plain
+import ./report { Report }
 import ./samples
-
-// Runs a search, and expects its tables to start with the overlap of the deal, and to end with the
-// counts of the draw that it returns.
-fn found(relay: Plan, length: Size, rounds: Size, seed: Int, tuning: Tuning) -> (Draw, Int) {
-  packing = Packing.new(relay.names.size, length)
-  outcome = run_rounds(relay, packing, rounds, Start.deal(relay, seed), tuning)
-  expect outcome.dealt_overlap == plain.overlap(relay, plain.search(relay, length, 0, seed), length)
-  expect outcome.agrees_with(Report.new(relay, outcome.draw, packing))
-  (outcome.draw, outcome.overlap)
-}
-
-test "batches, parts and screens find just what the plain search does" (seed: u32) {
-  relay = plan.parse(each(samples.sample(seed).text, samples.spread_out(seed)))
-  (length, rounds) = (2 + Int(seed) % 4, 1 + Int(seed) % 3)
-  tuning = Tuning {
-    rolls_per_batch: 1,
-    max_parts: 3,
-    min_trials: 0,
-    min_screen_steps: each(0, 50_000),
-    trials_per_check: each(1, 8191),
-  }
-
-  draw = plain.search(relay, length, rounds, seed)
-  expect found(relay, length, rounds, seed, tuning) == (draw, plain.overlap(relay, draw, length))
-}
-
-// A batch has at least 64 turns, so these end in the middle of rounds.
-test "a long search in batches finds what one in order does" (seed: u32) {
-  relay = plan.parse(each(samples.sample(seed).text, samples.spread_out(seed)))
-  length = 2 + Int(seed) % 5
-  tuning = Tuning {
-    rolls_per_batch: 1,
-    min_trials: 0,
-    min_screen_steps: 50_000,
-    trials_per_check: 7,
-  }
-
-  expect found(relay, length, 70, seed, tuning)
-    == found(relay, length, 70, seed, Tuning { min_trials: 1 << 30 })
-}
-
-// The search panics if the table prices any trial differently.
-test "the screen is right about every trial of a full-size relay" (seed: u32) {
-  set_time_limit(120s)
-  text = samples.full_size(seed)
-  relay = plan.parse(text)
-  packing = Packing.new(relay.names.size, 2 + Int(seed) % 4)
-  tuning = Tuning { min_trials: 0, min_screen_steps: 1 << 20, trials_per_check: 1 }
-  searched = each(plan.parse_with_a_pool_per_fork(text), relay)
-  outcome = run_rounds(searched, packing, 3, Start.deal(relay, seed), tuning)
-  expect outcome.agrees_with(Report.new(relay, outcome.draw, packing))
-}
-
-test "a fork may have more visits than a die has sides" {
-  stages = "stage S X F\n".repeat(each(dice.max_sides + 1, dice.max_sides + 3))
-  relay = plan.parse("teams 2\ncheckpoints S F a b\nfork X: a | b\n{stages}")
-  expect found(relay, 2, 2, 1, Tuning { min_trials: 0 })
-    == found(relay, 2, 2, 1, Tuning { min_trials: 1 << 30 })
-}
-
-test "a wrong count is noticed, even if the total is right" {
-  relay = plan.parse("teams 3\ncheckpoints S F a b\nfork X: a | b\nstage S X F\nstage S X F")
-  packing = Packing.new(4, 3)
-  right = run(relay, packing, 5, Start.deal(relay, 1))
-  fresh = Report.new(relay, right.draw, packing)
-  expect right.agrees_with(fresh)
-  expect not Outcome { ..right, overlap: right.overlap + 1 }.agrees_with(fresh)
-
-  // Two teams take one branch on the first stage, and one takes the other.
-  [(twice, _), (once, _)] = fresh.stages[0] else panic("there's a sequence for each branch")
-  changes: List<(List<u64>, List<u64>)> = [
-    ([twice], [once]),
-    ([once], []),
-    ([], [0]),
-    ([once], [0]),
-  ]
-  (removed, added) = changes[each(0..changes.size)]
-  var wrong = copy right
-  wrong.tables[0].exchange_and_keep(0, removed, added)
-  expect wrong.tables[0].pairs == right.tables[0].pairs
-  expect not wrong.agrees_with(fresh)
-  expect right.tables[0].is_sum_of(right.tables) and not right.tables[0].is_sum_of(wrong.tables)
-}
 
 // Returns each way that swaps can arrange a team's picks, as the swaps that lead to it.
 fn arrangements(relay: Plan, dealt: Draw, team: Int) -> List<List<(Int, Int)>> {
@@ -163,7 +82,7 @@ test "on tiny relays, the rounds leave no swap that helps, and one of ten seeds 
   var at_first_try = 0
   for (relay, length) in relays {
     packing = Packing.new(relay.names.size, length)
-    outcomes = List.filled_by(10, n => run_rounds(relay, packing, 200, Start.deal(relay, n + 1)))
+    outcomes = List.filled_by(10, n => settling.run(relay, packing, 200, Start.deal(relay, n + 1)))
     (lowest, _) = best_score(relay, outcomes[0].draw, length, 0)
     for outcome in outcomes { expect not can_be_improved(relay, outcome.draw, length) }
     expect outcomes.map(outcome => outcome.overlap).min() == lowest
@@ -189,24 +108,6 @@ test "no rivals get identical courses if there's room to part them for free" (se
   expect plain.identical_pairs(relay, outcome.draw) == List.filled(relay.stages.size, 0)
 }
 
-test "parting keeps the overlap, adds no identical pair, and finds what the plain version does" (
-  seed: u32,
-) {
-  relay = plan.parse(each(samples.sample(seed).text, samples.spread_out(seed)))
-  (length, rounds) = (2 + Int(seed) % 4, 1 + Int(seed) % 3)
-  packing = Packing.new(relay.names.size, length)
-  before = run_rounds(relay, packing, each(0, 5), Start.deal(relay, seed), Tuning { min_trials: 0 })
-  var after = copy before
-  after.part_rivals(relay, packing, relay.teams(), rounds, seed)
-
-  expect plain.overlap(relay, after.draw, length) == before.overlap
-  expect plain.identical_pairs(relay, after.draw).sum()
-    <= plain.identical_pairs(relay, before.draw).sum()
-  expect after.agrees_with(Report.new(relay, after.draw, packing))
-  everybody = List.filled_by(relay.teams(), team => team)
-  expect after.draw == plain.parted(relay, before.draw, everybody, length, rounds, seed)
-}
-
 test "at least 95 seeds in 100 reach the lowest overlap on samples 388 and 950" {
   (number, lowest) = each((388, 3), (950, 0))
   relay = plan.parse(samples.sample(number).text)
@@ -224,7 +125,7 @@ test "if only the first teams may move, every step finds what the plain version 
   outset = plain.Outset { ..plain.deal(relay, seed), movers: List.filled_by(movers, team => team) }
 
   screened = Tuning { rolls_per_batch: 1, min_trials: 0, min_screen_steps: 50_000 }
-  expect run_rounds(relay, packing, rounds, start, screened).draw
+  expect settling.run(relay, packing, rounds, start, screened).draw
     == plain.search_from(relay, outset, length, rounds)
 
   outcome = run(relay, packing, rounds, start)

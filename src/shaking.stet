@@ -6,9 +6,11 @@
 import random { Rng }
 import ./balancer { Balancer, Scratch }
 import ./crowds { Crowds }
+import ./outcome { Outcome }
 import ./plan { Plan }
-import ./search { Outcome, Start, settle }
 import ./sequences { Packing }
+import ./settling { settle }
+import ./start { Start }
 
 const swaps_per_shake = 6
 const rounds_to_settle = 8
