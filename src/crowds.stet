@@ -1,7 +1,8 @@
 // Counts the runners on each whole course, so that rivals who share one can be found.
 //
 // A course is known by a 64-bit hash of its checkpoints. If two ever had the same one, the search
-// would only try to part rivals who are already apart. The report compares the courses themselves.
+// would only try to separate rivals who are already apart. The report compares the courses
+// themselves.
 import ./counts { Counts, Key }
 import ./draw { Draw, Pick }
 import ./plan { Checkpoint, Plan }

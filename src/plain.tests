@@ -84,7 +84,7 @@ pub fn best_draw(relay: Plan, outset: Outset, length: Size, rounds: Size) -> Dra
   if outset.movers.is_empty() { return outset.draw }
   found = [search_from(relay, outset, length, rounds), shaken(relay, outset, length, rounds)]
   better = Int(score(relay, found[1], length) < score(relay, found[0], length))
-  parted(relay, found[better], outset.movers, length, rounds, outset.seed)
+  separated(relay, found[better], outset.movers, length, rounds, outset.seed)
 }
 
 fn shaken(relay: Plan, outset: Outset, length: Size, rounds: Size) -> Draw {
@@ -134,7 +134,7 @@ fn settled(
 }
 
 // The limit on the trials is the one for relays of under 128 runners.
-pub fn parted(
+pub fn separated(
   relay: Plan,
   take dealt: Draw,
   movers: [Int],

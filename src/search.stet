@@ -1,10 +1,10 @@
 // Searches for the best draw, in three steps:
 // 1. Settling tries swaps in rounds, and keeps those that don't raise the overlap.
 // 2. Shaking searches a small relay again, more deeply, and keeps the better of the two draws.
-// 3. Parting moves rivals off identical courses, and leaves the overlap as it is.
+// 3. Separating moves rivals off identical courses, and leaves the overlap as it is.
 import ./draw { fair_draw_has_equal_legs, pools_keep_loops, runs_every_loop }
 import ./outcome { Outcome }
-import ./parting
+import ./separating
 import ./plan { Plan }
 import ./sequences { Packing }
 import ./settling
@@ -32,7 +32,7 @@ pub fn run(plan: Plan, packing: Packing, rounds: Size, take start: Start) -> Out
   }
 
   if rounds > 0 {
-    outcome = parting.run(plan, packing, outcome, movers, rounds, seed)
+    outcome = separating.run(plan, packing, outcome, movers, rounds, seed)
   }
 
   proof pools_keep_loops(plan, (old start).draw, outcome.draw)

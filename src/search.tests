@@ -101,7 +101,7 @@ test "on tiny relays, each seed finds the lowest overlap, and then the fewest id
   }
 }
 
-test "no rivals get identical courses if there's room to part them for free" (seed: u32) {
+test "no rivals get identical courses if there's room to separate them for free" (seed: u32) {
   set_time_limit(120s)
   relay = plan.parse(samples.roomy(seed))
   outcome = run(relay, Packing.new(relay.names.size, 3), 20, Start.deal(relay, seed))

@@ -9,7 +9,7 @@ sys.dont_write_bytecode = True
 from plans import KINDS
 
 # For each kind of plan and seed, at --length 3 and at --length 6: the overlap that the search reaches
-# before it parts any rivals, and the start of the output's SHA-256.
+# before it separates any rivals, and the start of the output's SHA-256.
 EXPECTED = {
     ("large", 1): ((54416555, "6f6bd942386d2055"), (12717891, "55ec7a8d6b4526a9")),
     ("large", 2): ((38424575, "9e42628a76cb7c0c"), (9705430, "fdfe1ce43c310714")),

@@ -16,7 +16,7 @@ const trials_per_runner = 16
 // Looking for those runners counts as one trial for every so many runners who may move.
 const runners_per_trial = 128
 
-// Some rivals can never be parted, and these trials have no screen. So they're limited, to take
+// Some rivals can never be separated, and these trials have no screen. So they're limited, to take
 // less time than a large relay's search does. A trial's time grows with about the square of the
 // length.
 fn max_trials(plan: Plan, movers: Size, length: Size, rounds: Size) -> Int {

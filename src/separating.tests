@@ -5,7 +5,7 @@ import ./samples
 import ./settling
 import ./start { Start }
 
-test "parting keeps the overlap, adds no identical pair, and finds what the plain version does" (
+test "separating keeps the overlap, adds no identical pair, and finds what the plain version does" (
   seed: u32,
 ) {
   relay = plan.parse(each(samples.sample(seed).text, samples.spread_out(seed)))
@@ -20,5 +20,5 @@ test "parting keeps the overlap, adds no identical pair, and finds what the plai
     <= plain.identical_pairs(relay, before.draw).sum()
   expect after.agrees_with(Report.new(relay, after.draw, packing))
   everybody = List.filled_by(relay.teams(), team => team)
-  expect after.draw == plain.parted(relay, before.draw, everybody, length, rounds, seed)
+  expect after.draw == plain.separated(relay, before.draw, everybody, length, rounds, seed)
 }
