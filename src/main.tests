@@ -196,11 +196,20 @@ const uneven_plan = """
 const club_plan: [u8] = embed "../examples/club.txt"
 
 const far_forks_plan: [u8] = embed "../examples/far-forks.txt"
-const golden = embed "golden/"
 
-fn golden_result(name: Str) -> CommandResult {
-  (_, output) = golden.first_where(file => file.0 == name) else panic("there's no such file")
-  CommandResult { stdout: output.utf8_lossy() }
+// Reports to give to --keep, and the whole output that a run should print.
+const earlier_reports = embed "command/earlier/"
+const expected_outputs = embed "command/expected/"
+
+fn earlier_report(name: Str) -> Text { text_of(earlier_reports, name) }
+
+fn expected_output(name: Str) -> CommandResult {
+  CommandResult { stdout: text_of(expected_outputs, name) }
+}
+
+fn text_of(files: [(Str, [u8])], name: Str) -> Text {
+  (_, bytes) = files.first_where(file => file.0 == name) else panic("there's no such file")
+  bytes.utf8_lossy()
 }
 
 test "with no rounds, it prints the deal and counts its identical courses" with scenarios {
@@ -214,10 +223,13 @@ test "with no rounds, it prints the deal and counts its identical courses" with 
     stage S F
     """
   with_tool(() => {
-    expect run_command("--length 5 --rounds 0", input: uneven_plan) == golden_result("uneven.txt")
-    expect run_command("--rounds 0", input: equal_branches) == golden_result("equal-branches.txt")
-    expect run_command("--rounds 0", input: club_plan) == golden_result("club.txt")
-    expect run_command("--rounds 0", input: far_forks_plan) == golden_result("far-forks.txt")
+    expect run_command("--length 5 --rounds 0", input: uneven_plan)
+      == expected_output("deal-of-uneven-branches.txt")
+    expect run_command("--rounds 0", input: equal_branches)
+      == expected_output("deal-of-equal-branches.txt")
+    expect run_command("--rounds 0", input: club_plan) == expected_output("deal-of-club.txt")
+    expect run_command("--rounds 0", input: far_forks_plan)
+      == expected_output("deal-of-far-forks.txt")
   })
 }
 
@@ -233,7 +245,7 @@ const two_forks = """
 test "teams are printed by rising bib, and a repeated bib is refused" with scenarios {
   text = "bibs 110 101-102\n{two_forks}bibs 99   # a late entry\n"
   with_tool(() => {
-    expect run_command("--rounds 0", input: text) == golden_result("bibs.txt")
+    expect run_command("--rounds 0", input: text) == expected_output("deal-by-rising-bib.txt")
     expect run_command("", input: "bibs 101-110\nbibs 95-100 107\n{two_forks}")
       == CommandResult { exit_code: 1, stderr: "forks: line 2: bib 107 is given twice\n" }
   })
@@ -347,9 +359,9 @@ fn run_keeping(report: Str, arguments: Str, text: Str) -> CommandResult {
 
 test "a late entry takes the courses that a withdrawal has freed" with scenarios {
   with_tool(() => {
-    report = golden_result("four-teams.txt").stdout
+    report = earlier_report("four-teams.txt")
     expect run_keeping(report, "", "bibs 99 101-102 104\n{two_forks}")
-      == golden_result("four-teams-kept.txt")
+      == expected_output("late-entry-on-freed-courses.txt")
   })
 }
 
@@ -371,7 +383,7 @@ test "kept courses stay however poor they are, and are counted afresh" with scen
     """
   with_tool(() => {
     expect run_keeping(report.replace("\n", "\r\n"), "--length 4 --seed 7", "teams 3\n{two_forks}")
-      == golden_result("poor-kept.txt")
+      == expected_output("poor-courses-kept.txt")
   })
 }
 
@@ -380,8 +392,8 @@ test "a late entry stays off identical courses, where the overlap ties" with sce
     + "stage S A M N B F\n".repeat(2)
   with_tool(() => {
     scenarios.write_file("plan.txt", text)
-    expect run_keeping(golden_result("far-apart.txt").stdout, "plan.txt", "")
-      == golden_result("far-apart-kept.txt")
+    expect run_keeping(earlier_report("forks-far-apart.txt"), "plan.txt", "")
+      == expected_output("late-entry-off-identical-courses.txt")
   })
 }
 
@@ -390,7 +402,7 @@ fn wrong_report(message: Str) -> CommandResult {
 }
 
 test "a wrong report is named, and no course is printed" with scenarios {
-  (report, text) = (golden_result("four-teams.txt").stdout, "bibs 101-105\n{two_forks}")
+  (report, text) = (earlier_report("four-teams.txt"), "bibs 101-105\n{two_forks}")
   uneven = report.replace("102 stage 2 [A.2 B.1]: S 32 33", "102 stage 2 [A.1 B.1]: S 31")
   with_tool(() => {
     expect run_keeping(report, "", text.replace("| 32 33", "| 33 32"))
@@ -491,7 +503,7 @@ test "after any change of entries, the output is that of the plain version" (see
 
 test "a wrong replace line is refused, with or without --keep" with scenarios {
   with_tool(() => {
-    scenarios.write_file("draw.txt", golden_result("four-teams.txt").stdout)
+    scenarios.write_file("draw.txt", earlier_report("four-teams.txt"))
     for (text, message) in [
       (
         "replace 102 with 110\nbibs 101-103 110\n{two_forks}",
@@ -517,19 +529,19 @@ test "without --keep, a replace line changes nothing" with scenarios {
     expect run_command(options, input: "teams 3\nreplace 9 with 2\n{two_forks}")
       == CommandResult { stdout: run_command(options, input: "teams 3\n{two_forks}").stdout }
     expect run_command("--rounds 0", input: "teams 3\nreplace 9 with 2\n{two_forks}")
-      == golden_result("three-dealt.txt")
+      == expected_output("deal-of-three-teams.txt")
   })
 }
 
 test "a late entry takes over a withdrawn team's courses, however poor they are" with scenarios {
   with_tool(() => {
     text = "bibs 101 103 110\nreplace 102 with 110\n{two_forks}"
-    expect run_keeping(golden_result("three-teams.txt").stdout, "", text)
-      == golden_result("three-teams-replaced.txt")
+    expect run_keeping(earlier_report("three-teams.txt"), "", text)
+      == expected_output("takeover.txt")
     poor = "replace 103 with 007   # at the start desk\nbibs 7 101-102\n{two_forks}"
     options = "--length 4 --seed 5 --rounds 1000"
-    expect run_keeping(golden_result("all-alike.txt").stdout, options, poor)
-      == golden_result("all-alike-replaced.txt")
+    expect run_keeping(earlier_report("three-teams-all-alike.txt"), options, poor)
+      == expected_output("takeover-of-poor-courses.txt")
   })
 }
 
@@ -537,14 +549,14 @@ test "a new team is balanced against the takeovers, which are listed by withdraw
     with scenarios {
   text = "bibs 101 110-112\n{two_forks}replace 104 with 110\nreplace 102 with 112\n"
   with_tool(() => {
-    expect run_keeping(golden_result("four-ways.txt").stdout, "", text)
-      == golden_result("four-ways-replaced.txt")
+    expect run_keeping(earlier_report("four-teams-on-four-ways.txt"), "", text)
+      == expected_output("two-takeovers-and-a-new-team.txt")
   })
 }
 
 test "the lowest team that isn't there to take over is named, after the other checks"
     with scenarios {
-  report = golden_result("three-teams.txt").stdout
+  report = earlier_report("three-teams.txt")
   rest = "replace 120 with 110\nreplace 109 with 111\n{two_forks}"
   with_tool(() => {
     expect run_keeping(report, "", "bibs 101 110-111\n{rest}")
@@ -562,15 +574,18 @@ test "the lowest team that isn't there to take over is named, after the other ch
 test "maps that were handed over can't be taken again under their old bib" with scenarios {
   text = "bibs 101 103 110-111\nreplace 102 with 111\n{two_forks}"
   with_tool(() => {
-    expect run_keeping(golden_result("three-teams-replaced.txt").stdout, "", text)
+    first = "bibs 101 103 110\nreplace 102 with 110\n{two_forks}"
+    handed_over = run_keeping(earlier_report("three-teams.txt"), "", first).stdout
+    expect run_keeping(handed_over, "", text)
       == wrong_report("it has no team 102 for 111 to take over")
   })
 }
 
 test "a first draw can be kept with its own plan, even if that has a replace line" with scenarios {
-  report = golden_result("three-dealt.txt").stdout
+  text = "teams 3\nreplace 9 with 2\n{two_forks}"
   with_tool(() => {
-    expect run_keeping(report, "", "teams 3\nreplace 9 with 2\n{two_forks}") == CommandResult {
+    report = run_command("--rounds 0", input: text).stdout
+    expect run_keeping(report, "", text) == CommandResult {
       stdout: "{report}\nKept: 1-3\nNew: none\nWithdrawn: none\n",
       stderr: passed_over(2, 9),
     }
@@ -622,24 +637,27 @@ const butterfly = "stage S 40 L 40 L 40 F\n"
 test "a late entry runs both loops, in the order that overlaps least" with scenarios {
   with_tool(() => {
     text = "bibs 101-104\n{two_loops}{butterfly}{butterfly}"
-    expect run_keeping(golden_result("loops.txt").stdout, "", text)
-      == golden_result("loops-kept.txt")
+    expect run_keeping(earlier_report("two-butterflies.txt"), "", text)
+      == expected_output("late-entry-runs-both-loops.txt")
   })
 }
 
 test "a kept team or a takeover may repeat a loop, but a new team doesn't" with scenarios {
   with_tool(() => {
     text = "bibs 101-102 104 110\nreplace 103 with 110\n{two_loops}{butterfly}{butterfly}"
-    expect run_keeping(golden_result("repeated-loops.txt").stdout, "--length 4", text)
-      == golden_result("repeated-loops-replaced.txt")
+    expect run_keeping(
+      earlier_report("two-butterflies-with-repeated-loops.txt"),
+      "--length 4",
+      text,
+    ) == expected_output("repeated-loops-kept-and-taken-over.txt")
   })
 }
 
 test "stages that run one loop each still share them, beside a butterfly" with scenarios {
   with_tool(() => {
     text = "bibs 101-103\n{two_loops}stage S 40 L 40 F\n{butterfly}stage S 40 L 40 F\n"
-    expect run_keeping(golden_result("mixed-loops.txt").stdout, "", text)
-      == golden_result("mixed-loops-kept.txt")
+    expect run_keeping(earlier_report("butterfly-between-single-loops.txt"), "", text)
+      == expected_output("late-entry-shares-single-loops.txt")
   })
 }
 
@@ -649,7 +667,7 @@ fn passed_over(late: Int, withdrawn: Int) -> Text {
 }
 
 test "a replace line that comes one run late gets a warning" with scenarios {
-  report = golden_result("not-replaced.txt").stdout
+  report = earlier_report("110-drawn-after-102-withdrew.txt")
   with_tool(() => {
     expect run_keeping(report, "", "bibs 101 103 110\nreplace 102 with 110\n{two_forks}")
       == CommandResult {
@@ -664,7 +682,7 @@ fn has_own_courses(late: Int, withdrawn: Int) -> CommandResult {
 }
 
 test "a replace line is refused if both of its teams have maps" with scenarios {
-  (report, text) = (golden_result("three-teams.txt").stdout, "bibs 101 103 110\n{two_forks}")
+  (report, text) = (earlier_report("three-teams.txt"), "bibs 101 103 110\n{two_forks}")
   with_tool(() => {
     unreplaced = run_keeping(report, "", text).stdout
     expect unreplaced.ends_with("\nKept: 101 103\nNew: 110\nWithdrawn: 102\n")
@@ -705,14 +723,14 @@ fn stray_course(line: Int) -> CommandResult {
 }
 
 test "a course below a stray blank line is refused, but a note about a team isn't" with scenarios {
-  report = golden_result("three-teams.txt").stdout
+  report = earlier_report("three-teams.txt")
   with_tool(() => {
     parted = report.replace("team 103 stage 1", "\nteam 103 stage 1")
     expect run_keeping(parted, "", "bibs 101-104\n{two_forks}") == stray_course(7)
     expect run_keeping(report + report.replace("team 1", "team 2"), "", "bibs 101 201\n{two_forks}")
       == stray_course(19)
     expect run_keeping("{report}\nteam 102 withdrew on Friday\n", "", "bibs 101 103\n{two_forks}")
-      == golden_result("three-teams-withdrawn.txt")
+      == expected_output("one-team-withdrawn.txt")
   })
 }
 
@@ -751,7 +769,7 @@ const second_keep = CommandResult { exit_code: 2, stderr: "forks: --keep can onl
 
 test "a second --keep is refused" with scenarios {
   with_tool(() => {
-    scenarios.write_file("a.txt", golden_result("three-teams.txt").stdout)
+    scenarios.write_file("a.txt", earlier_report("three-teams.txt"))
     scenarios.write_file("b.txt", run_command("", input: "bibs 201\n{two_forks}").stdout)
     expect run_command("--keep a.txt --keep b.txt", input: "bibs 101-103 201\n{two_forks}")
       == second_keep
@@ -794,7 +812,7 @@ test "after --, the word --keep is a plan's name" with scenarios {
 }
 
 test "a withdrawn team that's left entered can hand over its maps in a later run" with scenarios {
-  first = golden_result("three-teams.txt").stdout
+  first = earlier_report("three-teams.txt")
   last_plan = "bibs 101 103 107 110\nreplace 102 with 110\n{two_forks}"
   with_tool(() => {
     withdrawn = run_keeping(first, "", "bibs 101 103 107\n{two_forks}").stdout
@@ -810,7 +828,7 @@ test "a withdrawn team that's left entered can hand over its maps in a later run
 test "with the default options, it balances the README's example" with scenarios {
   with_tool(() => {
     scenarios.write_file("club.txt", club_plan)
-    expect run_command("club.txt") == golden_result("club-balanced.txt")
+    expect run_command("club.txt") == expected_output("club-balanced.txt")
   })
 }
 
@@ -819,16 +837,19 @@ test "a repeated option takes its last value" with scenarios {
     + "stage S 40 L 40 L 40 L 40 F\n".repeat(2)
   with_tool(() => {
     expect run_command("--length 9 --seed 4 --length 4", input: text)
-      == golden_result("three-loops.txt")
+      == expected_output("three-loops-balanced.txt")
   })
 }
 
 test "one run may keep a team, hand over maps, warn, draw a team and withdraw one" with scenarios {
   text = "bibs 101 110-112\nreplace 104 with 110\nreplace 102 with 112\n{two_forks}"
   with_tool(() => {
-    scenarios.write_file("draw.txt", golden_result("one-replaced.txt").stdout)
-    expect run_command("--keep=draw.txt", input: text)
-      == CommandResult { ..golden_result("one-replaced-again.txt"), stderr: passed_over(110, 104) }
+    scenarios.write_file("draw.txt", earlier_report("110-in-place-of-104.txt"))
+    expect run_command("--keep=draw.txt", input: text) == CommandResult {
+      ..expected_output("every-kind-of-change.txt"),
+      stderr: passed_over(110, 104),
+    }
+
     expect run_command("--keep draw.txt", input: "bibs 201-203\n{two_forks}")
       == wrong_report("none of its teams is entered, so it may be another class's draw")
   })
@@ -837,7 +858,7 @@ test "one run may keep a team, hand over maps, warn, draw a team and withdraw on
 test "a runner who repeats a sequence overlaps with each of a rival's passes" with scenarios {
   text = "\u{feff}teams 2\r\ncheckpoints Start Mål 31 32\r\nstage Start 31 32 31 32 Mål\r\n"
   with_tool(() => {
-    expect run_command("--length 2", input: text) == golden_result("no-forks.txt")
+    expect run_command("--length 2", input: text) == expected_output("sequence-run-twice.txt")
   })
 }
 
