@@ -1,7 +1,6 @@
-import random
-import ./draw { Draw }
 import ./plain
 import ./samples
+import ./setups { Dealt }
 
 const todays_plan = """
   bibs 101-105
@@ -25,9 +24,7 @@ fn refusal(input: [u8]) -> Text {
 }
 
 test "it reads back the picks of any report, with its courses in any order" (seed: u32) {
-  relay = plan.parse_with_a_pool_per_fork(each(samples.sample(seed).text, samples.spread_out(seed)))
-  var rng = random.new(seed)
-  dealt = Draw.deal(relay, edit rng)
+  var Dealt { relay, dealt, rng, .. } = setups.deal(samples.each_small(seed), seed)
   report = plain.report(relay, dealt, 2)
   var lines = report.lines()
   rng.shuffle(edit lines[1..1 + relay.teams() * relay.stages.size])

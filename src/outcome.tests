@@ -1,12 +1,10 @@
-import ./plan
 import ./search
-import ./sequences { Packing }
-import ./start { Start }
+import ./setups { Started }
 
 test "a wrong count is noticed, even if the total is right" {
-  relay = plan.parse("teams 3\ncheckpoints S F a b\nfork X: a | b\nstage S X F\nstage S X F")
-  packing = Packing.new(4, 3)
-  right = search.run(relay, packing, 5, Start.deal(relay, 1))
+  text = "teams 3\ncheckpoints S F a b\nfork X: a | b\nstage S X F\nstage S X F"
+  Started { relay, packing, start } = setups.start_search(text, seed: 1, length: 3)
+  right = search.run(relay, packing, 5, start)
   fresh = Report.new(relay, right.draw, packing)
   expect right.agrees_with(fresh)
   expect not Outcome { ..right, overlap: right.overlap + 1 }.agrees_with(fresh)

@@ -1,13 +1,11 @@
-import random
 import ./audit
 import ./plain
 import ./samples
+import ./setups { Dealt }
 
 test "each sequence is counted in full by just one part" (seed: u32) {
-  relay = plan.parse_with_a_pool_per_fork(each(samples.sample(seed).text, samples.spread_out(seed)))
   length = 2 + Int(seed) % 4
-  var rng = random.new(seed)
-  dealt = Draw.deal(relay, edit rng)
+  Dealt { relay, dealt, .. } = setups.deal(samples.each_small(seed), seed)
   parts = split(relay, length, each(2, 8))
   expect parts.flat_map(part => part.visits).sorted() == List.filled_by(relay.visits.size, n => n)
   for stage in 0..relay.stages.size {

@@ -1,15 +1,12 @@
-import random
-import ./draw { Draw }
 import ./plain
 import ./samples
+import ./setups { Dealt }
 
 test "a change of branch changes the overlap by the difference of two prices" (seed: u32) {
-  relay = plan.parse_with_a_pool_per_fork(samples.sample(seed).text)
   length = each(2, 3, 5)
-  var rng = random.new(seed), budget = Budget { left: 100_000 }
-  dealt = Draw.deal(relay, edit rng)
+  Dealt { relay, packing, dealt, .. } = setups.deal(samples.sample(seed).text, seed, length)
+  var budget = Budget { left: 100_000 }
   for stage in 0..relay.stages.size {
-    packing = Packing.new(relay.names.size, length)
     prices = Prices.new(relay, packing, stage, edit budget) catch TooLarge {} { continue }
     layout = prices.layout
     var cells = copy prices.cells

@@ -104,6 +104,9 @@ pub fn spread_out(seed: Int) -> Text {
   "teams {rng.between(1, 5)}\ncheckpoints S F Z e0 e1 e2 e3 {declared}\n{forks}{routes}"
 }
 
+// The test runs with both kinds of small plan.
+pub fn each_small(seed: Int) -> Text { each(sample(seed).text, spread_out(seed)) }
+
 // A relay with as many stages and branches as a real one, which fills a panel or overflows it.
 // Every stage has the same route, and some have a butterfly.
 pub fn full_size(seed: Int) -> Text {

@@ -3,6 +3,7 @@ import ./draw { Draw, Pick }
 import ./plain
 import ./report { Report }
 import ./samples
+import ./setups { Started }
 
 // Returns each way that swaps can arrange a team's picks, as the swaps that lead to it.
 fn arrangements(relay: Plan, dealt: Draw, team: Int) -> List<List<(Int, Int)>> {
@@ -103,8 +104,8 @@ test "on tiny relays, each seed finds the lowest overlap, and then the fewest id
 
 test "no rivals get identical courses if there's room to separate them for free" (seed: u32) {
   set_time_limit(120s)
-  relay = plan.parse(samples.roomy(seed))
-  outcome = run(relay, Packing.new(relay.names.size, 3), 20, Start.deal(relay, seed))
+  Started { relay, packing, start } = setups.start_search(samples.roomy(seed), seed, length: 3)
+  outcome = run(relay, packing, 20, start)
   expect plain.identical_pairs(relay, outcome.draw) == List.filled(relay.stages.size, 0)
 }
 
@@ -118,10 +119,11 @@ test "at least 95 seeds in 100 reach the lowest overlap on samples 388 and 950" 
 }
 
 test "if only the first teams may move, every step finds what the plain version does" (seed: u32) {
-  relay = plan.parse(each(samples.sample(seed).text, samples.spread_out(seed)))
-  (length, rounds, movers) = (2 + Int(seed) % 4, 1 + Int(seed) % 3, Int(seed) % relay.teams())
-  packing = Packing.new(relay.names.size, length)
-  start = Start { ..Start.deal(relay, seed), movers }
+  (length, rounds) = (2 + Int(seed) % 4, 1 + Int(seed) % 3)
+  Started { relay, packing, start: dealt } =
+    setups.start_search(samples.each_small(seed), seed, length)
+  movers = Int(seed) % relay.teams()
+  start = Start { ..dealt, movers }
   outset = plain.Outset { ..plain.deal(relay, seed), movers: List.filled_by(movers, team => team) }
 
   screened = Tuning { rolls_per_batch: 1, min_trials: 0, min_screen_steps: 50_000 }

@@ -3,16 +3,14 @@ import ./plain
 import ./report { Report }
 import ./samples
 import ./settling
-import ./start { Start }
+import ./setups { Started }
 
 test "separating keeps the overlap, adds no identical pair, and finds what the plain version does" (
   seed: u32,
 ) {
-  relay = plan.parse(each(samples.sample(seed).text, samples.spread_out(seed)))
   (length, rounds) = (2 + Int(seed) % 4, 1 + Int(seed) % 3)
-  packing = Packing.new(relay.names.size, length)
-  before =
-    settling.run(relay, packing, each(0, 5), Start.deal(relay, seed), Tuning { min_trials: 0 })
+  Started { relay, packing, start } = setups.start_search(samples.each_small(seed), seed, length)
+  before = settling.run(relay, packing, each(0, 5), start, Tuning { min_trials: 0 })
   after = run(relay, packing, before, relay.teams(), rounds, seed)
 
   expect plain.overlap(relay, after.draw, length) == before.overlap

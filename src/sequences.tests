@@ -1,6 +1,5 @@
-import random
-import ./draw { Draw }
 import ./samples
+import ./setups { Dealt }
 
 fn Packing.in_course(self, course: [Checkpoint]) -> List<u64> {
   var found = List<u64>()
@@ -24,11 +23,8 @@ test "a sequence may fill the word, but not overflow it" {
 
 // The samples have 7 checkpoints, so 21 is the longest sequence that fits.
 test "the sequences through a branch are those of the whole course that touch it" (seed: u32) {
-  relay = plan.parse_with_a_pool_per_fork(samples.sample(seed).text)
   length = each(2, 3, 4, 7, 21)
-  packing = Packing.new(relay.names.size, length)
-  var rng = random.new(seed)
-  dealt = Draw.deal(relay, edit rng)
+  Dealt { relay, packing, dealt, .. } = setups.deal(samples.sample(seed).text, seed, length)
   row = dealt.row(0)
   paths = Paths.new(relay, packing)
   for visit, place in relay.visits {

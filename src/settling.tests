@@ -3,6 +3,7 @@ import ./draw { Draw }
 import ./plain
 import ./report { Report }
 import ./samples
+import ./setups { Started }
 
 // Runs a search, and expects its tables to start with the overlap of the deal, and to end with the
 // counts of the draw that it returns.
@@ -15,7 +16,7 @@ fn found(relay: Plan, length: Size, rounds: Size, seed: Int, tuning: Tuning) -> 
 }
 
 test "batches, parts and screens find just what the plain search does" (seed: u32) {
-  relay = plan.parse(each(samples.sample(seed).text, samples.spread_out(seed)))
+  relay = plan.parse(samples.each_small(seed))
   (length, rounds) = (2 + Int(seed) % 4, 1 + Int(seed) % 3)
   tuning = Tuning {
     rolls_per_batch: 1,
@@ -31,7 +32,7 @@ test "batches, parts and screens find just what the plain search does" (seed: u3
 
 // A batch has at least 64 turns, so these end in the middle of rounds.
 test "a long search in batches finds what one in order does" (seed: u32) {
-  relay = plan.parse(each(samples.sample(seed).text, samples.spread_out(seed)))
+  relay = plan.parse(samples.each_small(seed))
   length = 2 + Int(seed) % 5
   tuning = Tuning {
     rolls_per_batch: 1,
@@ -48,11 +49,10 @@ test "a long search in batches finds what one in order does" (seed: u32) {
 test "the screen is right about every trial of a full-size relay" (seed: u32) {
   set_time_limit(120s)
   text = samples.full_size(seed)
-  relay = plan.parse(text)
-  packing = Packing.new(relay.names.size, 2 + Int(seed) % 4)
+  Started { relay, packing, start } = setups.start_search(text, seed, 2 + Int(seed) % 4)
   tuning = Tuning { min_trials: 0, min_screen_steps: 1 << 20, trials_per_check: 1 }
   searched = each(plan.parse_with_a_pool_per_fork(text), relay)
-  outcome = run(searched, packing, 3, Start.deal(relay, seed), tuning)
+  outcome = run(searched, packing, 3, start, tuning)
   expect outcome.agrees_with(Report.new(relay, outcome.draw, packing))
 }
 

@@ -1,23 +1,12 @@
-import random
-import ./draw { Draw }
 import ./plain
 import ./samples
-import ./sequences { Packing }
+import ./setups { Dealt }
 import ./variants { TooLarge }
 
 // Returns how many of the lots had a panel.
 fn expect_scan_is_exact(text: Str, length: Size, seed: Int) -> Int {
-  relay = plan.parse_with_a_pool_per_fork(text)
-  var rng = random.new(seed), rolls = List<u8>()
-  dealt = Draw.deal(relay, edit rng)
-  screen = Screen.new(
-    relay,
-    Packing.new(relay.names.size, length),
-    dealt,
-    1 << 20,
-  ) catch TooLarge {} {
-    return 0
-  }
+  var Dealt { relay, packing, dealt, rng } = setups.deal(text, seed, length)
+  screen = Screen.new(relay, packing, dealt, 1 << 20) catch TooLarge {} { return 0 }
 
   var roll_starts = List<Size>(), rolls_per_turn: Size = 0
   for pool in relay.pools {
@@ -26,6 +15,7 @@ fn expect_scan_is_exact(text: Str, length: Size, seed: Int) -> Int {
   }
 
   turn = Turn.new(relay, screen, roll_starts)
+  var rolls = List<u8>()
   for trial in turn.trials.repeat(relay.teams()) {
     rolls.push(u8(rng.below(relay.partners(trial.visit).size - 1)))
   }

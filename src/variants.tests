@@ -1,12 +1,9 @@
-import random
-import ./draw { Draw }
 import ./samples
+import ./setups { Dealt }
 
 test "a variant's windows are just the sequences of its course" (seed: u32) {
-  relay = plan.parse_with_a_pool_per_fork(samples.sample(seed).text)
-  packing = Packing.new(relay.names.size, each(2, 3, 5))
-  var rng = random.new(seed), budget = Budget { left: 1_000_000 }
-  dealt = Draw.deal(relay, edit rng)
+  Dealt { relay, packing, dealt, .. } = setups.deal(samples.sample(seed).text, seed, each(2, 3, 5))
+  var budget = Budget { left: 1_000_000 }
   for stage in 0..relay.stages.size {
     layout = Layout.new(relay, stage) catch TooLarge {} { continue }
     variant = layout.variant(relay, stage, dealt.row(0))

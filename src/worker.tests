@@ -1,18 +1,16 @@
-import random
 import sim
 import tasks
 import ./parts
-import ./plan
+import ./setups { Dealt }
 import ./turn { spare_rolls }
 
 const teams = 12
 
 // It has two visits, so every roll is 0.
 fn new_worker(seed: Int, trials_per_check: Size) -> Worker {
-  relay = plan.parse("teams {teams}\ncheckpoints S F a b\nfork X: a | b\nstage S X F\nstage S X F")
-  var rng = random.new(seed)
-  dealt = Draw.deal(relay, edit rng)
-  Worker.new(parts.split(relay, 3, 1)[0], Packing.new(4, 3), dealt, [0], 1000, trials_per_check)
+  text = "teams {teams}\ncheckpoints S F a b\nfork X: a | b\nstage S X F\nstage S X F"
+  Dealt { relay, packing, dealt, .. } = setups.deal(text, seed, length: 3)
+  Worker.new(parts.split(relay, 3, 1)[0], packing, dealt, [0], 1000, trials_per_check)
 }
 
 fn Worker.take_round(edit self) {
