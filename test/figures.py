@@ -1,26 +1,17 @@
 #!/usr/bin/env python3
 """Checks the figures that README.md gives for the default options, seed by seed."""
-import os
-import subprocess
 import sys
 from concurrent.futures import ThreadPoolExecutor
-from pathlib import Path
 
 sys.dont_write_bytecode = True
 from plans import relay
-
-EXAMPLES = Path(__file__).parent.parent / "examples"
+from program import EXAMPLES, run, score
 
 
 def results(plan, seeds):
     """Returns the total overlap and the pairs on identical courses, for each seed from 1."""
-    def result(seed):
-        command = [os.environ["PROGRAM"], "--seed", str(seed)]
-        *_, total, identical = subprocess.check_output(command, input=plan, text=True).splitlines()
-        return int(total.split(": ")[1]), sum(map(int, identical.split(": ")[1].split()))
-
     with ThreadPoolExecutor(4) as pool:
-        return list(pool.map(result, range(1, seeds + 1)))
+        return list(pool.map(lambda seed: score(run(plan, "--seed", seed)), range(1, seeds + 1)))
 
 
 # No draw has less overlap than these, in which each fork is shared out evenly.

@@ -1,9 +1,11 @@
 #!/usr/bin/env python3
 """Balances a relay as large as any real one, and recounts what's printed."""
-import os
-import subprocess
+import sys
 from collections import Counter
 from itertools import count
+
+sys.dont_write_bytecode = True
+from program import closing_figures, run
 
 TEAMS, STAGES, FORKS, LENGTH = 2000, 7, 5, 3
 
@@ -25,8 +27,8 @@ def make_plan():
 
 
 def checked_overlap(*options):
-    command = [os.environ["PROGRAM"], "--length", str(LENGTH), *options]
-    lines = subprocess.check_output(command, input=make_plan(), text=True).splitlines()
+    report = run(make_plan(), "--length", LENGTH, *options)
+    lines = report.splitlines()
     courses = [line.split() for line in lines if line.startswith("team ")]
     assert len(courses) == TEAMS * STAGES
 
@@ -49,8 +51,7 @@ def checked_overlap(*options):
     expected = [f"{key}: run {passes[key]} times, overlap {n}" for key, n in overlaps.items() if n]
     assert sorted(line for line in lines if line.startswith("stage ")) == sorted(expected)
     total = sum(overlaps.values())
-    assert lines[-2] == f"Total overlap: {total}"
-    assert lines[-1] == "Pairs on identical courses, by stage: " + " ".join(map(str, identical))
+    assert closing_figures(report) == (total, identical) and "Kept: " not in report
     return total
 
 

@@ -1,7 +1,5 @@
 #!/usr/bin/env python3
 """Checks that late entries get good courses quickly, and leave the kept ones alone."""
-import os
-import subprocess
 import sys
 import time
 from collections import Counter
@@ -11,16 +9,9 @@ from random import Random
 
 sys.dont_write_bytecode = True
 from plans import KINDS
+from program import EXAMPLES, course_lines, run, run_with_warnings, score
 
-CLUB = (Path(__file__).parent.parent / "examples" / "club.txt").read_text()
-
-
-def run(plan, *options):
-    return subprocess.check_output([os.environ["PROGRAM"], *map(str, options)], input=plan, text=True)
-
-
-def course_lines(report):
-    return report.split("\n\n")[0].splitlines()[1:]
+CLUB = (EXAMPLES / "club.txt").read_text()
 
 
 def runners(report):
@@ -35,11 +26,6 @@ def sequences(courses, length):
 
 def pairs(items):
     return sum(n * (n - 1) // 2 for n in Counter(items).values())
-
-
-def printed_score(report):
-    *_, total, identical = report.split("\n\nKept: ")[0].splitlines()
-    return int(total.split(": ")[1]), sum(map(int, identical.split(": ")[1].split()))
 
 
 def club_score(courses):
@@ -63,7 +49,7 @@ for teams, rounds in product((5, 60, 600), (200, 0)):
     for seed in range(1, 21):
         report = run(CLUB.replace("teams 6", f"teams {teams + 1}"), "--keep", "draw.txt", "--seed", seed)
         assert course_lines(report)[:-3] == course_lines(earlier), (teams, rounds, seed)
-        assert printed_score(report) == club_score(runners(report)) == best, (teams, rounds, seed)
+        assert score(report) == club_score(runners(report)) == best, (teams, rounds, seed)
 
 # Adding 20 teams to 2,000 takes under a second. The best of five runs counts, as others may be busy.
 for kind, length in product(("large", "butterfly"), (3, 6)):
@@ -80,7 +66,7 @@ for kind, length in product(("large", "butterfly"), (3, 6)):
     assert min(times) < 1, (kind, length, times)
     assert course_lines(report)[70:-70] == course_lines(earlier), (kind, length)
     assert report.endswith("\n\nKept: 11-2010\nNew: 1-10 2011-2020\nWithdrawn: none\n"), (kind, length)
-    assert printed_score(report) < printed_score(run(later, *options, "--rounds", 0)), (kind, length)
+    assert score(report) < score(run(later, *options, "--rounds", 0)), (kind, length)
 
 # Every late entry gets a withdrawn team's maps: 3 of 50 teams, twenty times over, and then all but one
 # of 50,000. The replace lines may stay in the plan afterward, and each then gets a warning.
@@ -98,9 +84,8 @@ for seed, (teams, count) in enumerate([(50, 3)] * 20 + [(50_000, 49_999)]):
     replaced = "".join(f"Replaced: {gone} with {heirs[gone]}\n" for gone in sorted(heirs))
     assert report.endswith(f"\nNew: none\nWithdrawn: none\n{replaced}"), seed
     Path("draw2.txt").write_text(report)
-    again = subprocess.run([os.environ["PROGRAM"], "--keep", "draw2.txt"], input=plan, text=True,
-                           capture_output=True, check=True)
-    assert course_lines(again.stdout) == course_lines(report), seed
-    assert again.stderr.splitlines() == [
+    again, warnings = run_with_warnings(plan, "--keep", "draw2.txt")
+    assert course_lines(again) == course_lines(report), seed
+    assert warnings == [
         f"forks: draw2.txt: team {heirs[gone]} already has courses, "
         f"so it keeps them and takes nothing from {gone} in this run" for gone in sorted(heirs)], seed

@@ -1,8 +1,10 @@
 #!/usr/bin/env python3
 """Checks that large relays are balanced nearly as well as any draw could be."""
-import os
-import subprocess
+import sys
 from itertools import count
+
+sys.dont_write_bytecode = True
+from program import closing_figures, run
 
 
 def layout(forks, branch_size, gap):
@@ -34,11 +36,6 @@ def lower_bound(teams, stages, owners, length):
     return stages * total
 
 
-def overlap(plan, *options):
-    output = subprocess.check_output([os.environ["PROGRAM"], *map(str, options)], input=plan, text=True)
-    return int(output.splitlines()[-2].split()[-1])
-
-
 # Teams, stages, forks, branch size, gap and --length. The last number is the percentage of the
 # deal's excess over the bound that may remain. No draw need reach the bound, so it isn't always 0.
 RELAYS = [
@@ -58,6 +55,6 @@ for relay in RELAYS:
     bound = lower_bound(teams, stages, layout(forks, branch_size, gap), length)
     for seed in range(1, 4):
         options = ["--length", length, "--seed", seed]
-        dealt = overlap(plan, *options, "--rounds", 0) - bound
-        balanced = overlap(plan, *options) - bound
+        dealt = closing_figures(run(plan, *options, "--rounds", 0)).overlap - bound
+        balanced = closing_figures(run(plan, *options)).overlap - bound
         assert dealt > 0 and 0 <= 100 * balanced <= percent * dealt, (relay, seed, dealt, balanced)

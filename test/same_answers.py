@@ -1,12 +1,11 @@
 #!/usr/bin/env python3
 """Checks that large and unusual plans keep their output, so that tuning can't change it unnoticed."""
 import hashlib
-import os
-import subprocess
 import sys
 
 sys.dont_write_bytecode = True
 from plans import KINDS
+from program import closing_figures, run
 
 # For each kind of plan and seed, at --length 3 and at --length 6: the overlap that the search reaches
 # before it separates any rivals, and the start of the output's SHA-256.
@@ -30,10 +29,9 @@ EXPECTED = {
 
 for (kind, seed), answers in EXPECTED.items():
     for length, (overlap, digest) in zip((3, 6), answers):
-        command = [os.environ["PROGRAM"], "--seed", str(seed), "--length", str(length)]
-        output = subprocess.check_output(command, input=KINDS[kind](seed).encode())
-        assert f"\nTotal overlap: {overlap}\n".encode() in output, (kind, seed, length)
-        assert hashlib.sha256(output).hexdigest().startswith(digest), (kind, seed, length)
+        report = run(KINDS[kind](seed), "--seed", seed, "--length", length)
+        assert closing_figures(report).overlap == overlap, (kind, seed, length)
+        assert hashlib.sha256(report.encode()).hexdigest().startswith(digest), (kind, seed, length)
 
 # A butterfly that the stages share is balanced just as well as a separate fork for each stage.
 for seed in 1, 2, 3:
