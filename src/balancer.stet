@@ -30,11 +30,13 @@ fn Passes.roll_back(edit self) {
   @by_runner.roll_back()
 }
 
+// What's worked out ahead of time, to find the sequences that a swap affects.
+type Guide { paths: Paths, repeats: Repeats }
+
 pub type Balancer {
   pub readonly plan: Plan,
   pub readonly packing: Packing,
-  paths: Paths,
-  repeats: Repeats,
+  guide: Guide,
   pub readonly dealt: ProofOnly<Draw>,
   pub readonly draw: Draw,
   passes: Passes,
@@ -90,8 +92,8 @@ fn Balancer.owning(plan: Plan, packing: Packing, take draw: Draw, owns: [Bool]) 
     }
   }
 
-  paths = Paths.new(plan, packing)
-  Balancer { plan, packing, paths, repeats, dealt: proof_only(draw), draw, passes }
+  guide = Guide { paths: Paths.new(plan, packing), repeats }
+  Balancer { plan, packing, guide, dealt: proof_only(draw), draw, passes }
 }
 
 fn equal_pairs(edit sequences: [u64]) -> Int {
@@ -149,7 +151,7 @@ inline fn Balancer.prepare(edit self, team: Int, fork: Int) {
 }
 
 inline fn Balancer.is_prepared(self, team: Int, fork: Int) -> Bool {
-  not @repeats.at_fork[fork] or @watched == team
+  not @guide.repeats.at_fork[fork] or @watched == team
 }
 
 fn Balancer.watch(edit self, teams: [Int]) {
@@ -162,7 +164,7 @@ fn Balancer.watch(edit self, teams: [Int]) {
     for stage in 0..@plan.stages.size {
       @draw.find_course(@plan, team, stage, edit course)
       @packing.find_in_course(course, edit sequences)
-      @repeats.find_among(sequences, edit repeatable)
+      @guide.repeats.find_among(sequences, edit repeatable)
       @passes.by_runner.exchange_and_keep(runner_group(@plan, seat, stage), [], repeatable)
     }
   }
@@ -188,10 +190,8 @@ fn Balancer.try_swap(edit self, team: Int, first: Int, second: Int, edit scratch
   claim @total() <= (old self).total()
 
   overlap_before = @overlap()
-  (at_first, at_second) = swap_picks(edit @draw, @paths, team, first, second)
+  @passes.swap(edit @draw, @plan, @guide, team, first, second, :undoable, edit scratch)
   proof swap_rearranges(@plan, @dealt, old @draw, @draw, team, first, second)
-  @passes.count_change(@plan, @paths, @repeats, at_first, :undoable, edit scratch)
-  @passes.count_change(@plan, @paths, @repeats, at_second, :undoable, edit scratch)
   if @passes.overlap() <= overlap_before {
     @passes.keep()
     return true
@@ -210,16 +210,14 @@ pub fn Balancer.cost(edit self, team: Int, first: Int, second: Int, edit scratch
 
   @prepare(team, @plan.visits[first].fork)
   overlap_before = @overlap()
-  (at_first, at_second) = swap_picks(edit @draw, @paths, team, first, second)
-  @passes.count_change(@plan, @paths, @repeats, at_first, :undoable, edit scratch)
-  @passes.count_change(@plan, @paths, @repeats, at_second, :undoable, edit scratch)
+  @passes.swap(edit @draw, @plan, @guide, team, first, second, :undoable, edit scratch)
   rise = @passes.overlap() - overlap_before
   @passes.roll_back()
   @draw.swap(team, first, second)
   rise
 }
 
-// Makes a swap that a screen or `cost` has passed. It needs no journal, since it would be a bug if
+// Makes a swap that a screen or `cost` has priced. It needs no journal, since it would be a bug if
 // the table found that it raised the overlap.
 pub fn Balancer.make_swap(edit self, team: Int, first: Int, second: Int, edit scratch: Scratch) {
   claim @draw.is_swap_of(old @draw, team, first, second)
@@ -227,7 +225,9 @@ pub fn Balancer.make_swap(edit self, team: Int, first: Int, second: Int, edit sc
 
   overlap_before = @overlap()
   @force_swap(team, first, second, edit scratch)
-  if @overlap() > overlap_before { panic("the table disagrees with the screen") }
+  if @overlap() > overlap_before {
+    panic("a swap that was priced beforehand raised the overlap")
+  }
 }
 
 // Makes a swap, whatever it costs.
@@ -242,10 +242,8 @@ pub inline fn Balancer.force_swap(
   claim @draw.is_swap_of(old @draw, team, first, second)
 
   @prepare(team, @plan.visits[first].fork)
-  (at_first, at_second) = swap_picks(edit @draw, @paths, team, first, second)
+  @passes.swap(edit @draw, @plan, @guide, team, first, second, :kept, edit scratch)
   proof swap_rearranges(@plan, @dealt, old @draw, @draw, team, first, second)
-  @passes.count_change(@plan, @paths, @repeats, at_first, :kept, edit scratch)
-  @passes.count_change(@plan, @paths, @repeats, at_second, :kept, edit scratch)
 }
 
 // Swaps a team's branches back to a row that it had before, whatever that costs.
@@ -275,17 +273,13 @@ pub fn Balancer.try_trade(
   claim result or (identical(@passes.by_stage, old @passes.by_stage) and @draw == old @draw)
   claim @total() == (old self).total()
 
-  if @repeats.at_fork[@plan.visits[first].fork] { @watch([team, rival]) }
+  if @guide.repeats.at_fork[@plan.visits[first].fork] { @watch([team, rival]) }
   overlap_before = @overlap()
-  (own_first, own_second) = swap_picks(edit @draw, @paths, team, first, second)
+  @passes.swap(edit @draw, @plan, @guide, team, first, second, :undoable, edit scratch)
   proof swap_rearranges(@plan, @dealt, old @draw, @draw, team, first, second)
   spec halfway = @draw
-  (at_first, at_second) = swap_picks(edit @draw, @paths, rival, first, second)
+  @passes.swap(edit @draw, @plan, @guide, rival, first, second, :undoable, edit scratch, seat: 1)
   proof swap_rearranges(@plan, @dealt, halfway, @draw, rival, first, second)
-  @passes.count_change(@plan, @paths, @repeats, own_first, :undoable, edit scratch)
-  @passes.count_change(@plan, @paths, @repeats, own_second, :undoable, edit scratch)
-  @passes.count_change(@plan, @paths, @repeats, at_first, :undoable, edit scratch, seat: 1)
-  @passes.count_change(@plan, @paths, @repeats, at_second, :undoable, edit scratch, seat: 1)
   if @passes.overlap() == overlap_before {
     @passes.keep()
     return true
@@ -313,46 +307,51 @@ pub fn Scratch.new(plan: Plan) -> Scratch {
 // A runner's change from one branch to another.
 type Change { visit: Int, around: Surroundings, from: Pick, to: Pick }
 
-// The two visits may be close enough to share sequences. So the first changes while the second
-// still has its old branch, and the second changes once the first has its new one.
-inline fn swap_picks(
+// Whether a swap's changes to the counts can be rolled back, which takes a journal.
+type Mode = undoable | kept
+
+// Exchanges a team's branches at two visits, and counts both changes. Every kind of swap is made
+// here. It isn't a balancer's method, since a balancer can't be passed on with a trial half done.
+inline fn Passes.swap(
+  edit self,
   edit draw: Draw,
-  paths: Paths,
+  plan: Plan,
+  guide: Guide,
   team: Int,
   first: Int,
   second: Int,
-) -> (Change, Change) {
-  claim draw.is_swap_of(old draw, team, first, second)
-
-  (a, b) = (draw.row(team)[first], draw.row(team)[second])
-  at_first = Change {
-    visit: first,
-    around: paths.surroundings(draw.row(team), first),
-    from: a,
-    to: b,
-  }
-
-  draw.swap(team, first, second)
-  (
-    at_first,
-    Change { visit: second, around: paths.surroundings(draw.row(team), second), from: b, to: a },
-  )
-}
-
-type Mode = undoable | kept
-
-inline fn Passes.count_change(
-  edit self,
-  plan: Plan,
-  paths: Paths,
-  repeats: Repeats,
-  change: Change,
   mode: Mode,
   edit scratch: Scratch,
   seat: Int = 0,
 ) {
+  claim draw.is_swap_of(old draw, team, first, second)
   claim if mode is :undoable { @rolls_back_like(old self) }
 
+  // The two visits may be close enough to share sequences. So the first changes while the second
+  // still has its old branch, and the second changes once the first has its new one.
+  (a, b) = (draw.row(team)[first], draw.row(team)[second])
+  around_first = guide.paths.surroundings(draw.row(team), first)
+  draw.swap(team, first, second)
+  around_second = guide.paths.surroundings(draw.row(team), second)
+
+  at_first = Change { visit: first, around: around_first, from: a, to: b }
+  at_second = Change { visit: second, around: around_second, from: b, to: a }
+  @count_change(plan, guide, at_first, mode, edit scratch, seat)
+  @count_change(plan, guide, at_second, mode, edit scratch, seat)
+}
+
+inline fn Passes.count_change(
+  edit self,
+  plan: Plan,
+  guide: Guide,
+  change: Change,
+  mode: Mode,
+  edit scratch: Scratch,
+  seat: Int,
+) {
+  claim if mode is :undoable { @rolls_back_like(old self) }
+
+  Guide { paths, repeats } = guide
   Visit { fork, stage, .. } = plan.visits[change.visit]
   fixed = paths.fixed(change.visit)
   (removed, added) = if fixed.is_empty() {

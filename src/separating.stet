@@ -16,11 +16,19 @@ const trials_per_runner = 16
 // Looking for those runners counts as one trial for every so many runners who may move.
 const runners_per_trial = 128
 
-// Some rivals can never be separated, and these trials have no screen. So they're limited, to take
-// less time than a large relay's search does. A trial's time grows with about the square of the
-// length.
+// Settling screens a trial for each of the movers' picks in a round. Trials here have no screen, so
+// they get one step of work for this many picks, to take less time than a large relay's settling.
+const picks_per_step = 50
+
+// That would leave a smaller relay too few trials to help. Using all of these steps, in each of the
+// default rounds, takes about a tenth of a second.
+const min_steps_per_round = 2000
+
+// Some rivals can never be separated, so the trials have a limit. A trial's time grows with about
+// the square of the length, so it counts as that many steps.
 fn max_trials(plan: Plan, movers: Size, length: Size, rounds: Size) -> Int {
-  rounds.saturating_mul(max(movers * plan.visits.size / 50, 2000) / (length * length) + 1)
+  steps_per_round = max(movers * plan.visits.size / picks_per_step, min_steps_per_round)
+  rounds.saturating_mul(steps_per_round / (length * length) + 1)
 }
 
 // Only the draw's first `movers` teams move.
