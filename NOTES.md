@@ -52,6 +52,8 @@
 - Shared sequences are listed by stage, with the largest overlap first. Ties are in the order that
   they first appear in the courses.
 - A swap that leaves the overlap equal may be kept.
+- A relay gets the deeper search if the teams that may move visit forks at most 500 times in all, and
+  pass at most 10,000 checkpoints. So a few late entries to a large relay get it too.
 - More rounds never give a higher overlap. They may give more identical pairs.
 - The draw that a seed gives may change from one version to the next.
 

@@ -4,8 +4,8 @@
 // 3. Separating moves rivals off identical courses, and leaves the overlap as it is.
 import ./draw { fair_draw_has_equal_legs, pools_keep_loops, runs_every_loop }
 import ./outcome { Outcome }
-import ./separating
 import ./plan { Plan }
+import ./separating
 import ./sequences { Packing }
 import ./settling
 import ./shaking

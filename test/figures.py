@@ -1,5 +1,5 @@
 #!/usr/bin/env python3
-"""Checks the figures that README.md gives for the default options, seed by seed."""
+"""Checks what the default options reach on some fixed plans, seed by seed."""
 import sys
 from concurrent.futures import ThreadPoolExecutor
 
